@@ -1,0 +1,21 @@
+# Notes
+
+## Open questions for the owner
+1. **What should a delivery count as when the new plan wants more boards than were measured?**
+   Here it's *undecided*, unless the boards that were measured already reject it. It ends a good
+   streak, but isn't a rejection. So where inspectors stopped at the old record's smaller sample, a
+   mill can't earn lighter inspection in the replay, and the difference lasts.
+2. **Does a resubmitted load that fails again count against the mill?** The spec only says that it
+   never counts in the mill's favour. Here it's a rejection like any other, which is the safer reading.
+3. **After a correction takes a streak away, do the deliveries that were sampled lightly meanwhile
+   count toward the next streak?** Here they do, since each was accepted by the plan in force.
+
+## Rules that must always hold
+1. A delivery is judged by the plan in force when its sampling began, even after a correction.
+2. A rejected load that's sorted and resubmitted never counts toward a good streak.
+3. Lighter inspection requires the full number of consecutive accepted deliveries for that mill and
+   species.
+4. No load is accepted on fewer boards than its plan asks for.
+5. A worse verdict never earns a mill lighter inspection.
+6. Every differing sample size is shown, with a history that really produces it. That history is
+   only called the shortest when no shorter one does.
