@@ -1,0 +1,3 @@
+# timber
+
+Decides how closely to check timber deliveries. SPEC.md describes it.
