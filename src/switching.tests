@@ -1,0 +1,55 @@
+import ./helpers { example_rules }
+
+table outcome_of(letter: u8) -> Outcome {
+  'A'  => :accepted
+  's'  => :accepted_sorted
+  '?'  => :undecided
+  else => :rejected
+}
+
+// Returns the first letter of the level after each outcome.
+fn levels(letters: Str) -> Text {
+  var track = Track.new(example_rules()), initials = ""
+  for at, letter in letters.bytes {
+    track.record(at, outcome_of(letter))
+    initials.add(track.standing().level.name[..1])
+  }
+
+  initials
+}
+
+test "light takes the whole streak, and one rejection ends it" {
+  expect levels("AAAAAAR") == "nnnnlln"
+  expect levels("AAAARAAAAA") == "nnnnnnnnnl"
+}
+
+test "a sorted load neither adds to a streak nor ends it" {
+  expect levels("AAAAssA") == "nnnnnnl"
+  expect levels("RRsssAAA") == "nssssssn"
+}
+
+test "an undecided delivery ends a streak, but leaves the level" {
+  expect levels("AAAA?AAAAA?") == "nnnnnnnnnll"
+}
+
+test "rejections lead to strict only within the window" {
+  expect levels("RAAAR") == "nnnns"
+  expect levels("RAAAAR") == "nnnnnn"
+}
+
+test "the streak that leaves strict isn't counted again toward light" {
+  expect levels("RRAAAAAAAA") == "nsssnnnnnl"
+}
+
+test "a revised outcome counts as if it had been known all along" (
+  outcomes: List<Outcome>,
+  position: u8,
+  revised: Outcome,
+) {
+  at = Int(position) % (outcomes.size + 1)
+  var late = Track.new(example_rules()), early = Track.new(example_rules())
+  for next, outcome in outcomes { late.record(next, outcome) }
+  late.record(at, revised)
+  for next, outcome in late.outcomes { early.record(next, outcome) }
+  expect late.standing() == early.standing()
+}
