@@ -1,0 +1,126 @@
+// What the buyers can rely on about switching. These claims speak of the deliveries themselves, and
+// not of the counter that switching keeps. None of this runs.
+import ./rules { Rules }
+import ./switching { Outcome, standing_after }
+
+// How many consecutive accepted deliveries the outcomes end with. Sorted loads are passed over.
+pub spec fn good_run(outcomes: [Outcome]) -> Int {
+  claim result >= 0
+
+  last = outcomes.last() else return 0
+  match last {
+    :accepted => good_run(outcomes[..outcomes.size - 1]) + 1
+    :accepted_sorted => good_run(outcomes[..outcomes.size - 1])
+    :undecided | :rejected => 0
+  }
+}
+
+// The longest good run since the last rejection.
+pub spec fn best_run_since_rejection(outcomes: [Outcome]) -> Int {
+  last = outcomes.last() else return 0
+  if last == :rejected { return 0 }
+  max(good_run(outcomes), best_run_since_rejection(outcomes[..outcomes.size - 1]))
+}
+
+proof fn streak_is_real(rules: Rules, outcomes: [Outcome]) {
+  claim 0 <= standing_after(rules, outcomes).streak <= good_run(outcomes)
+}
+
+pub proof fn light_is_earned(rules: Rules, outcomes: [Outcome]) {
+  claim if standing_after(rules, outcomes).level == :light {
+    best_run_since_rejection(outcomes) >= rules.accepted_for_light
+  }
+
+  if outcomes.size > 0 {
+    streak_is_real(rules, outcomes[..outcomes.size - 1])
+    light_is_earned(rules, outcomes[..outcomes.size - 1])
+  }
+}
+
+pub proof fn leaving_strict_is_earned(rules: Rules, outcomes: [Outcome], next: Outcome) {
+  require standing_after(rules, outcomes).level == :strict
+  claim match standing_after(rules, outcomes + [next]).level {
+    :strict => true
+    :normal => good_run(outcomes + [next]) >= rules.accepted_to_leave_strict
+    :light => false
+  }
+
+  streak_is_real(rules, outcomes)
+}
+
+// How many more deliveries in a row would have to be accepted for inspection to be light.
+spec fn distance_to_light(rules: Rules, outcomes: [Outcome]) -> Int {
+  standing = standing_after(rules, outcomes)
+  match standing.level {
+    :light => 0
+    :normal => rules.accepted_for_light - standing.streak
+    :strict => rules.accepted_for_light + rules.accepted_to_leave_strict - standing.streak
+  }
+}
+
+proof fn streak_is_unfinished(rules: Rules, outcomes: [Outcome]) {
+  spec standing = standing_after(rules, outcomes)
+  claim match standing.level {
+    :light => standing.streak == 0
+    :normal => 0 <= standing.streak < rules.accepted_for_light
+    :strict => 0 <= standing.streak < rules.accepted_to_leave_strict
+  }
+
+  if outcomes.size > 0 { streak_is_unfinished(rules, outcomes[..outcomes.size - 1]) }
+}
+
+spec fn is_no_better(worse: [Outcome], better: [Outcome]) -> Bool {
+  worse.size == better.size
+    and every at in 0..worse.size { worse[at].badness >= better[at].badness }
+}
+
+proof fn worse_has_more_rejections(worse: [Outcome], better: [Outcome]) {
+  require is_no_better(worse, better)
+  claim worse.count(each => each == :rejected) >= better.count(each => each == :rejected)
+
+  if worse.size > 0 {
+    worse_has_more_rejections(worse[..worse.size - 1], better[..better.size - 1])
+  }
+}
+
+proof fn worse_is_further_from_light(rules: Rules, worse: [Outcome], better: [Outcome]) {
+  require is_no_better(worse, better)
+  claim distance_to_light(rules, worse) >= distance_to_light(rules, better)
+
+  if worse.size > 0 {
+    last = worse.size - 1
+    window_start = max(worse.size - rules.rejection_window, 0)
+    worse_is_further_from_light(rules, worse[..last], better[..last])
+    worse_has_more_rejections(worse[window_start..], better[window_start..])
+    streak_is_unfinished(rules, worse[..last])
+    streak_is_unfinished(rules, better[..last])
+  }
+}
+
+// No mill gains by a worse verdict, such as a correction that turns an old load into a rejection.
+pub proof fn worse_is_never_lighter(rules: Rules, worse: [Outcome], better: [Outcome]) {
+  require is_no_better(worse, better)
+  claim standing_after(rules, worse).level.strictness
+    >= standing_after(rules, better).level.strictness
+
+  worse_is_further_from_light(rules, worse, better)
+  streak_is_unfinished(rules, worse)
+  streak_is_unfinished(rules, better)
+}
+
+proof fn each_acceptance_counts(rules: Rules, outcomes: [Outcome]) {
+  claim distance_to_light(rules, outcomes)
+    <= max(rules.accepted_to_leave_strict + rules.accepted_for_light - good_run(outcomes), 0)
+
+  streak_is_unfinished(rules, outcomes)
+  if outcomes.size > 0 { each_acceptance_counts(rules, outcomes[..outcomes.size - 1]) }
+}
+
+// Nor is a good mill held back, whatever its past.
+pub proof fn a_long_run_reaches_light(rules: Rules, outcomes: [Outcome]) {
+  require good_run(outcomes) >= rules.accepted_to_leave_strict + rules.accepted_for_light
+  claim standing_after(rules, outcomes).level == :light
+
+  each_acceptance_counts(rules, outcomes)
+  streak_is_unfinished(rules, outcomes)
+}
