@@ -1,0 +1,1 @@
+# files: legacy/supplier_record.py
