@@ -1,0 +1,103 @@
+// The new system's record of one mill and species: each delivery's plan and verdict, and the level
+// that they lead to.
+import ./old_record { Grade }
+import ./rules { Level, Plan, Rules }
+import ./switching { Outcome, Track, standing_after }
+
+pub type Verdict = accepted | rejected | undecided
+
+// Judges a load by its first boards, as many as the plan asks for.
+pub fn judge(plan: Plan, grades: [Grade]) -> Verdict {
+  spec defects = grades[..min(grades.size, plan.sample_size)].count(grade => grade != :sound)
+  claim (result == :rejected) == (defects > plan.defects_allowed)
+  claim (result == :accepted)
+    == (defects <= plan.defects_allowed and grades.size >= plan.sample_size)
+
+  sample = grades.first_items(plan.sample_size)
+  if sample.count(grade => grade != :sound) > plan.defects_allowed { return :rejected }
+  if sample.size < plan.sample_size { :undecided } else { :accepted }
+}
+
+// `grades` is empty until the boards have been measured.
+pub data Inspection { level: Level, is_resubmitted: Bool, grades: List<Grade> }
+
+fn Inspection.outcome(self, rules: Rules) -> Outcome {
+  spec verdict = judge(rules.plan(@level), @grades)
+  claim (result == :accepted) == (verdict == :accepted and not @is_resubmitted)
+  claim (result == :accepted_sorted) == (verdict == :accepted and @is_resubmitted)
+  claim (result == :rejected) == (verdict == :rejected)
+
+  match judge(rules.plan(@level), @grades) {
+    :accepted => if @is_resubmitted { :accepted_sorted } else { :accepted }
+    :rejected => :rejected
+    :undecided => :undecided
+  }
+}
+
+// Deliveries are numbered from 0, in the order that their sampling began.
+pub type Ledger { pub readonly inspections: List<Inspection>, pub readonly track: Track }
+  // Switching always sees each delivery's latest measurements, judged by that delivery's own plan.
+  claim @track.outcomes.size == @inspections.size
+  claim every at, inspection in @inspections {
+    @track.outcomes[at] == inspection.outcome(@track.rules)
+  }
+
+  // Nothing that happens later changes the plan that a delivery began with.
+  claim every method {
+    @track.rules == old @track.rules
+      and @inspections.size >= old @inspections.size
+      and every at, before in old @inspections {
+        @inspections[at].level == before.level
+          and @inspections[at].is_resubmitted == before.is_resubmitted
+      }
+  }
+
+pub fn Ledger.new(rules: Rules) -> Ledger { Ledger { inspections: [], track: Track.new(rules) } }
+
+// The level for a delivery whose sampling begins now.
+pub fn Ledger.level(self) -> Level {
+  claim result == standing_after(@track.rules, @track.outcomes).level
+
+  @track.standing().level
+}
+
+pub fn Ledger.verdict(self, delivery: Size) -> Verdict {
+  require delivery < @inspections.size
+  claim result
+    == judge(@track.rules.plan(@inspections[delivery].level), @inspections[delivery].grades)
+
+  match @track.outcomes[delivery] {
+    :accepted | :accepted_sorted => :accepted
+    :rejected => :rejected
+    :undecided => :undecided
+  }
+}
+
+// Returns the new delivery's number.
+pub fn Ledger.begin(edit self, is_resubmitted: Bool) -> Size {
+  claim result == old @inspections.size
+  claim @inspections
+    == old @inspections + [Inspection { level: old @level(), is_resubmitted, grades: [] }]
+
+  delivery = @inspections.size
+  @inspections.push(Inspection { level: @level(), is_resubmitted, grades: [] })
+  @track.record(delivery, :undecided)
+  delivery
+}
+
+pub fn Ledger.measure(edit self, delivery: Size, grades: [Grade]) {
+  require delivery < @inspections.size
+  claim @inspections[delivery].grades == grades
+
+  @inspections[delivery].grades = grades
+  @track.record(delivery, @inspections[delivery].outcome(@track.rules))
+}
+
+pub fn Ledger.correct(edit self, delivery: Size, board: Size, grade: Grade) {
+  require delivery < @inspections.size, board < @inspections[delivery].grades.size
+  claim @inspections[delivery].grades[board] == grade
+
+  var grades = copy @inspections[delivery].grades
+  grades[board] = grade
+  @measure(delivery, grades)
+}
