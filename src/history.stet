@@ -1,0 +1,188 @@
+// Reads a history, which has a JSON object on each line, and puts the events of each mill and
+// species in the order that they happened.
+import json { Json }
+import unicode
+import ./old_record { Board, Grade, OldRecord }
+import ./rules { Positive }
+
+pub type Action =
+  | began
+  | measured(boards: List<Board>, grades: List<Grade>)
+  | corrected(index: Size, board: Board, grade: Grade)
+
+// `delivery` is a position in the supply's deliveries.
+pub data Event { line: Int, at: Moment, delivery: Size, action: Action }
+
+// `resubmits` is a position in the supply's deliveries, and `began` and `measured` in its events.
+pub data Delivery { id: Text, resubmits: Size?, began: Size, measured: Size? }
+
+// All that came from one mill in one species. Deliveries are in the order that sampling began.
+pub data Supply {
+  mill: Text,
+  species: Text,
+  deliveries: List<Delivery> = [],
+  events: List<Event> = [],
+}
+
+pub data InvalidLine { line: Int, reason: Text }
+
+type Name = Text where not unicode.trim(it).is_empty(), "can't be blank"
+
+data DeliveryLine {
+  id: Name,
+  mill: Name,
+  species: Name,
+  resubmits: Name?,
+  began: Moment,
+  finished: Moment?,
+  boards: List<Board> = [],
+}
+  where (finished else began) >= began, "sampling can't finish before it began",
+    (finished is none) == boards.is_empty(), "give both finished and boards, or neither"
+
+data CorrectionLine {
+  delivery: Name,
+  at: Moment,
+  board: Positive,
+  moisture: old_record.Reading,
+  warp: old_record.Reading,
+}
+
+type Line = delivery(DeliveryLine) | correction(CorrectionLine)
+
+Line is Json { tag = :member("type") }
+
+// An event as the file gives it, before its ids have been looked up.
+type Report = began(DeliveryLine) | measured(Text, List<Board>) | corrected(CorrectionLine)
+data TimedReport { line: Int, at: Moment, report: Report }
+
+fn read_reports(text: Str) -> List<TimedReport> {
+  var reports = List<TimedReport>()
+  for index, source in text.lines() {
+    if source.is_blank() { continue }
+    line = index + 1
+    parsed = json.decode_strict<Line>(source) catch e {
+      // The decoder sees one line at a time, so its own line number would mislead.
+      fail InvalidLine { line, reason: "{e}".trim_prefix("line 1: ") }
+    }
+
+    match take parsed {
+      :delivery(delivery) => {
+        start = DeliveryLine { ..delivery, finished: none, boards: [] }
+        reports.push(TimedReport { line, at: delivery.began, report: :began(start) })
+        if delivery.finished is some(at) {
+          reports.push(TimedReport { line, at, report: :measured(delivery.id, delivery.boards) })
+        }
+      }
+      :correction(correction) => {
+        reports.push(TimedReport { line, at: correction.at, report: :corrected(correction) })
+      }
+    }
+  }
+
+  // The sort is stable, so events at the same time keep the file's order.
+  reports.sort_by(each => each.at)
+  reports
+}
+
+data Place { supply: Size, delivery: Size }
+
+type Builder {
+  supplies: List<Supply> = [],
+  supply_numbers: Map<(Text, Text), Size> = Map(),
+  places: Map<Text, Place> = Map(),
+}
+
+fn Builder.find_or_add_supply(edit self, mill: Str, species: Str) -> Size {
+  key = (unicode.name_key(mill), unicode.name_key(species))
+  if @supply_numbers.get(key) is some(known) { return known }
+
+  number = @supplies.size
+  @supply_numbers[key] = number
+  @supplies.push(Supply { mill: unicode.trim(mill), species: unicode.trim(species) })
+  number
+}
+
+fn Builder.find_measured(self, line: Int, id: Str) -> Place {
+  if @places.get(id) is some(place)
+      and @supplies[place.supply].deliveries[place.delivery].measured is not none {
+    return place
+  }
+
+  fail InvalidLine { line, reason: "no delivery {id} had been measured by then" }
+}
+
+fn Builder.begin(edit self, line: Int, at: Moment, new: DeliveryLine) {
+  if @places.has(new.id) {
+    fail InvalidLine { line, reason: "the id {new.id} is used twice" }
+  }
+
+  number = @find_or_add_supply(new.mill, new.species)
+  var resubmits: Size? = none
+  if new.resubmits is some(id) {
+    original = @find_measured(line, id)
+    if original.supply != number {
+      fail InvalidLine { line, reason: "{id} is from another mill or species" }
+    }
+
+    resubmits = original.delivery
+  }
+
+  edit supply = @supplies[number]
+  delivery = supply.deliveries.size
+  @places[new.id] = Place { supply: number, delivery }
+  supply.deliveries.push(Delivery {
+    id: new.id,
+    resubmits,
+    began: supply.events.size,
+    measured: none,
+  })
+
+  supply.events.push(Event { line, at, delivery, action: :began })
+}
+
+fn Builder.measure(edit self, line: Int, at: Moment, id: Str, take boards: List<Board>) {
+  place = @places.get(id) else panic("a delivery begins before it's measured")
+  grades = OldRecord.grade(boards)
+  edit supply = @supplies[place.supply]
+  supply.deliveries[place.delivery].measured = supply.events.size
+  supply.events.push(Event {
+    line,
+    at,
+    delivery: place.delivery,
+    action: :measured(boards, grades),
+  })
+}
+
+fn Builder.correct(edit self, line: Int, at: Moment, correction: CorrectionLine) {
+  place = @find_measured(line, correction.delivery)
+  edit supply = @supplies[place.supply]
+  if correction.board > supply.boards_measured(place.delivery) {
+    fail InvalidLine { line, reason: "{correction.delivery} has no board {correction.board}" }
+  }
+
+  board = Board { moisture: correction.moisture, warp: correction.warp }
+  action = Action.corrected(correction.board - 1, board, OldRecord.grade([board])[0])
+  supply.events.push(Event { line, at, delivery: place.delivery, action })
+}
+
+pub fn Supply.boards_measured(self, delivery: Size) -> Size {
+  position = @deliveries[delivery].measured else return 0
+  :measured(boards, _) = @events[position].action else panic("that event is the measurement")
+  boards.size
+}
+
+// Returns the supplies in the order of their first deliveries, with every board graded.
+pub fn parse(text: Str) -> List<Supply> {
+  var builder = Builder {}
+  for timed in take read_reports(text) {
+    TimedReport { line, at, report } = take timed
+    match take report {
+      :began(delivery) => builder.begin(line, at, delivery)
+      :measured(id, boards) => builder.measure(line, at, id, boards)
+      :corrected(correction) => builder.correct(line, at, correction)
+    }
+  }
+
+  builder.supplies
+}

@@ -1,0 +1,71 @@
+import ./helpers { correction_line, delivery_line, only_supply }
+
+fn refusal(lines: [Text]) -> Text {
+  _ = parse(lines.join("\n")) catch e { return "{e.line}: {e.reason}" }
+  "not refused"
+}
+
+test "events go by their times, and by the file's order in a tie" {
+  supply = only_supply([
+    correction_line("a", 9, 1, true),
+    delivery_line("b", 2, lasts: 3),
+    delivery_line("a", 1, lasts: 4),
+    delivery_line("c", 5, lasts: 0),
+  ])
+  expect supply.events.map(event => event.line) == [3, 2, 2, 3, 4, 4, 1]
+  expect supply.deliveries.map(delivery => delivery.id) == ["a", "b", "c"]
+}
+
+test "boards are graded as they're read" {
+  supply = only_supply([delivery_line("a", 0, wet: 1, boards: 2), correction_line("a", 2, 2, true)])
+  expect supply.events[1].action is :measured(_, grades) and grades == [:wet, :sound]
+  expect supply.events[2].action is :corrected(1, _, :wet)
+}
+
+test "a supply is one mill and species, however they're typed" {
+  lines = [
+    delivery_line("a", 0),
+    delivery_line("b", 2, mill: " a\u{30a}sby", species: "PINE"),
+    delivery_line("c", 4, mill: "Asby"),
+    delivery_line("d", 6, species: "birch"),
+  ]
+  expect parse(lines.join("\r\n\r\n"))
+      .map(each => "{each.mill} {each.species} {each.deliveries.size}")
+    == ["Åsby pine 2", "Asby pine 1", "Åsby birch 1"]
+}
+
+test "a delivery may still be being sampled" {
+  line = `{"type":"delivery","id":"a","mill":"m","species":"s","began":"2026-03-02T08:00:00+01:00"}`
+  expect only_supply([line]).deliveries[0].measured is none
+}
+
+test "a line has to agree with what happened before it" {
+  first = delivery_line("a", 0, lasts: 5)
+  expect refusal([first, delivery_line("a", 9, mill: "Ekhult")]) == "2: the id a is used twice"
+  expect refusal([first, correction_line("a", 9, 14, true)]) == "2: a has no board 14"
+  expect refusal([first, correction_line("a", 4, 1, true)])
+    == "2: no delivery a had been measured by then"
+  expect refusal([first, delivery_line("b", 4, resubmits: "a")])
+    == "2: no delivery a had been measured by then"
+  expect refusal([first, delivery_line("b", 9, resubmits: "b")])
+    == "2: no delivery b had been measured by then"
+  expect refusal([first, delivery_line("b", 9, resubmits: "a", species: "birch")])
+    == "2: a is from another mill or species"
+}
+
+test "a line has to make sense by itself" {
+  line = delivery_line("b", 0, resubmits: "a")
+  expect refusal([delivery_line("a", 5, lasts: -1)]) == "1: sampling can't finish before it began"
+  expect refusal([delivery_line("a", 0, boards: 0)])
+    == "1: give both finished and boards, or neither"
+  expect refusal([delivery_line("a", 0, mill: " ")]) == `1: "mill": can't be blank`
+  expect refusal([line.replace(":9,", each(":-9,", `:"NaN",`))])
+    == `1: "boards[0].moisture": must be a number, 0 or more`
+  expect refusal([correction_line("a", 4, 0, true)]) == `1: "board": must be at least 1`
+  expect refusal([line[..30]]) == "1: must be JSON, but ends too soon"
+}
+
+test "a misspelled field can't make a sorted load pass for a new one" {
+  line = delivery_line("b", 0, resubmits: "a").replace("resubmits", "resubmit")
+  expect refusal(["", line]) == "2: resubmit isn't allowed here. Did you mean resubmits?"
+}
