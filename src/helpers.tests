@@ -38,3 +38,46 @@ pub fn only_supply(lines: [Text]) -> Supply {
   [supply] = history.parse(lines.join("\n")) else panic("the lines are about one mill and species")
   supply
 }
+
+// Generated histories are made of these. Most loads are good, so that streaks are common.
+pub type Few = Int where 0 <= it <= 3
+
+pub type Happening =
+  | good_loads(Few)
+  | load(wet: Few, size: SampleSize)
+  | slow_load(wet: Few, overlaps: Few)
+  | sorted_load(wet: Few, back: Few)
+  | correction(back: Few, board: Few, is_wet: Bool)
+
+pub table SampleSize | boards: Size {
+  small              | 5
+  medium             | 8
+  large              | 13
+}
+
+// Returns a valid history for one mill and species, in which a line starts every two hours.
+pub fn lines_of(happenings: [Happening]) -> List<Text> {
+  var lines = List<Text>(), measured = List<Text>()
+  for happening in happenings {
+    times = if happening is :good_loads(more) { more + 1 } else { 1 }
+    for _ in 0..times {
+      id = "d{lines.size}"
+      now = 2 * lines.size
+      lines.push(match happening {
+        :good_loads(_) => delivery_line(id, now, wet: 1)
+        :load(wet, size) => delivery_line(id, now, wet, size.boards)
+        :slow_load(wet, overlaps) => delivery_line(id, now, wet, lasts: overlaps + 2)
+        :sorted_load(wet, back) => {
+          delivery_line(id, now, wet, resubmits: measured.last_items(back + 1).first() else break)
+        }
+        :correction(back, board, is_wet) => {
+          correction_line(measured.last_items(back + 1).first() else break, now, board + 1, is_wet)
+        }
+      })
+
+      if happening is :good_loads(_) | :load(_, _) | :sorted_load(_, _) { measured.push(id) }
+    }
+  }
+
+  lines
+}

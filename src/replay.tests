@@ -1,0 +1,109 @@
+import ./helpers {
+  Few, Happening, correction_line, delivery_line, example_rules, lines_of, only_supply,
+}
+import ./rules { Plan }
+
+// The old and the new sample size for the delivery after these lines.
+fn next_sizes(lines: [Text]) -> (Int, Int) {
+  supply = only_supply(lines)
+  (by_old_record(supply).next_sample_size, by_rules(example_rules(), supply).0.next_sample_size)
+}
+
+fn plain_loads(wet_counts: [Int]) -> List<Text> {
+  List.filled_by(wet_counts.size, at => delivery_line("d{at}", 2 * at, wet_counts[at]))
+}
+
+test "under matching rules, the two agree on plain runs and rejections" (runs: List<(Few, Few)>) {
+  wet_counts = [0] + runs.flat_map(((a, b)) => List.filled(a * b + a, 1) + [2])
+  supply = only_supply(plain_loads(wet_counts))
+  expect by_rules(example_rules(), supply).0 == by_old_record(supply)
+}
+
+test "only the old record counts a sorted load" {
+  sorted = delivery_line("again", 20, resubmits: "d0")
+  expect next_sizes(plain_loads([2, 0, 0, 0, 0]) + [sorted]) == (5, 8)
+}
+
+test "only the new rules follow a correction, in both directions" {
+  expect next_sizes(plain_loads([0, 0, 1, 0, 0]) + [correction_line("d2", 20, 2, true)]) == (5, 8)
+  expect next_sizes(plain_loads([2, 2]) + [correction_line("d1", 20, 2, false)]) == (13, 8)
+}
+
+test "only the old record changes a delivery's plan during its sampling" {
+  // Board 1 is wet and board 8 warped, so the load passes a light inspection and fails a normal
+  // one.
+  slow = delivery_line("slow", 11, wet: 1, boards: 8, lasts: 5).replace(`1}]`, `9}]`)
+  supply = only_supply(plain_loads([0, 0, 0, 0]) + [delivery_line("fifth", 10, lasts: 2), slow])
+  expect by_old_record(supply).findings[5].verdict == :accepted
+  expect by_rules(example_rules(), supply).0.findings[5].verdict == :rejected
+}
+
+// A model of the rules as README.md words them, which starts from the beginning every time.
+data ModelLoad { plan: Plan, is_sorted: Bool, defects: List<Bool> = [] }
+
+fn ModelLoad.verdict(self) -> Verdict {
+  var found = 0
+  for at in 0..@plan.sample_size {
+    if at == @defects.size { return :undecided }
+    if @defects[at] { found += 1 }
+    if found > @plan.defects_allowed { return :rejected }
+  }
+
+  :accepted
+}
+
+fn model_plan(rules: Rules, loads: [ModelLoad]) -> Plan {
+  var level = "normal", run = 0, rejected_at = List<Int>()
+  for at, load in loads {
+    if load.verdict() != :accepted { run = 0 } else if not load.is_sorted { run += 1 }
+    if load.verdict() == :rejected {
+      rejected_at.push(at)
+      recent = rejected_at.count(earlier => at - earlier < rules.rejection_window)
+      if level == "light" { level = "normal" }
+      if recent >= rules.rejected_for_strict { level = "strict" }
+    }
+
+    if level == "normal" and run == rules.accepted_for_light { level = "light" }
+    if level == "strict" and run == rules.accepted_to_leave_strict {
+      level = "normal"
+      run = 0
+    }
+  }
+
+  if level == "light" {
+    rules.light
+  } else if level == "normal" {
+    rules.normal
+  } else {
+    rules.strict
+  }
+}
+
+test "the new rules match a plain model" (happenings: List<Happening>, limits: [Few; 4]) {
+  supplied = Rules {
+    ..example_rules(),
+    light: Plan { sample_size: 5, defects_allowed: 2 },
+    accepted_for_light: limits[0] + 1,
+    accepted_to_leave_strict: limits[1] + 1,
+    rejected_for_strict: limits[2] + 1,
+    rejection_window: limits[2] + limits[3] + 1,
+  }
+
+  supply = only_supply(lines_of([Happening.good_loads(0)] + happenings))
+
+  var loads = List<ModelLoad>()
+  for event in supply.events {
+    is_sorted = supply.deliveries[event.delivery].resubmits is not none
+    match event.action {
+      :began => loads.push(ModelLoad { plan: model_plan(supplied, loads), is_sorted })
+      :measured(boards, _) =>
+        loads[event.delivery].defects = boards.map(each => each.moisture > 12.0)
+      :corrected(index, board, _) => loads[event.delivery].defects[index] = board.moisture > 12.0
+    }
+  }
+
+  (replayed, _) = by_rules(supplied, supply)
+  expect replayed.findings.map(each => (each.sample_size, each.verdict))
+    == loads.map(load => (Int(load.plan.sample_size), load.verdict()))
+  expect replayed.next_sample_size == model_plan(supplied, loads).sample_size
+}
