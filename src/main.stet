@@ -1,29 +1,69 @@
-// timber RULES
+// timber RULES HISTORY
 //
-// Checks a file of inspection rules, and prints the sample size for a new supplier.
+// Replays timber deliveries through the supplied rules and through the old Python record. Exits
+// with 0 if every sample size is the same, 1 if any differs, and 2 if the input can't be used.
 import cli
 import io
 import system
+import ./comparison { Comparison }
+import ./history { Supply }
+import ./report
 import ./rules { Rules }
 
-// Checks the inspection rules.
-data Options { rules: cli.File }
+// Compares the sample sizes that inspection rules give with those of the old supplier record.
+data Options {
+  rules: cli.File,    // the plans and switching rules, as JSON
+  history: cli.File,  // the deliveries and corrections, as JSON lines
+}
 
-Options is cli.Cli { rules as "RULES" }
+Options is cli.Cli { rules as "RULES", history as "HISTORY" }
 
 type Failure { message: Text }
 
+fn read_text(file: cli.File) -> Text {
+  io.read_text(file.path()) catch e { fail Failure { message: "{e.unquoted()}" } }
+}
+
 fn read_rules(file: cli.File) -> Rules {
-  source = io.read(file.path()) catch e { fail Failure { message: "{e.unquoted()}" } }
-  Rules.parse(source) catch e { fail Failure { message: "{file}: {e}" } }
+  text = read_text(file)
+  Rules.parse(text) catch e { fail Failure { message: "{file}: {e}" } }
+}
+
+fn read_history(file: cli.File) -> List<Supply> {
+  text = read_text(file)
+  history.parse(text) catch e {
+    fail Failure { message: "{file}: line {e.line}: {e.reason}" }
+  }
+}
+
+// Returns whether any sample size differs.
+fn run(options: Options) -> Bool {
+  supplied = read_rules(options.rules)
+  var past = 0, differing_past = 0, differing_next = 0
+  for supply in take read_history(options.history) {
+    compared = Comparison(supplied, supply)
+    Console.print(report.summary(compared))
+
+    count = compared.supply.deliveries.size
+    past += count
+    for difference in comparison.differences(compared.sizes()) {
+      differing_past += min(difference.last + 1, count) - difference.first
+      if difference.last == count { differing_next += 1 }
+    }
+  }
+
+  Console.print(
+    "Sample sizes differ for {differing_past} of {past.with_noun("delivery", "deliveries")}, "
+      + "and for {differing_next} still to come."
+  )
+  differing_past + differing_next > 0
 }
 
 fn main() -> u8 {
   options = cli.read<Options>("timber") catch e { return cli.report(e) }
-  supplied = read_rules(options.rules) catch failure {
+  differs = run(options) catch failure {
     return io.report(2, "timber: {system.unquoted_line(failure.message)}")
   }
 
-  Console.print("{supplied.plan(:normal).sample_size}")
-  0
+  if differs { 1 } else { 0 }
 }

@@ -1,16 +1,72 @@
 // These tests run the real main on a simulated machine.
-import server/scenarios { CommandResult, run_command }
-
-const example_rules: Str = embed "../example/rules.json"
+import server/scenarios { CommandResult, run_command, write_file }
+import ./helpers { correction_line, delivery_line, example_rules_json }
 
 fn with_tool(scene: fn()) {
-  scenarios.run(main, autostart: false, files: [("rules", example_rules)], scene)
+  scenarios.run(main, autostart: false, files: [("rules", example_rules_json)], scene)
 }
 
-test "the rules are read from a file" with scenarios {
+fn compare(lines: [Text]) -> CommandResult {
+  write_file("history", lines.join("\n"))
+  run_command("rules history")
+}
+
+test "it exits with 0 when the two systems agree" with scenarios {
+  stdout = """
+    Åsby, pine: 1 delivery
+      Next delivery: normal inspection, 8 boards (old record: 8)
+      Every sample size and verdict so far is the same.
+
+    Sample sizes differ for 0 of 1 delivery, and for 0 still to come.
+
+    """
   with_tool(() => {
-    expect run_command("rules") == CommandResult { stdout: "8\n" }
-    expect run_command("x")
+    expect compare([delivery_line("a", 0)]) == CommandResult { stdout }
+    expect compare([]).exit_code == 0
+  })
+}
+
+test "it shows the sample sizes that differ, and exits with 1" with scenarios {
+  lines = [
+    delivery_line("a", 0, wet: 2),
+    delivery_line("b", 2),
+    delivery_line("c", 4, wet: 1),
+    correction_line("c", 6, 2, true),
+    delivery_line("d", 8, boards: 8),
+  ]
+  stdout = """
+    Åsby, pine: 4 deliveries
+      Next delivery: strict inspection, 13 boards (old record: 8)
+
+      Delivery  Old size  New size  Old verdict  New verdict
+      d                8        13  accepted     undecided (8 measured)
+
+    Sample sizes differ for 1 of 4 deliveries, and for 1 still to come.
+
+    """
+  with_tool(() => {
+    expect compare(lines) == CommandResult { exit_code: 1, stdout }
+  })
+}
+
+test "another mill or species neither completes a streak nor ends it" with scenarios {
+  four = List.filled_by(4, at => delivery_line("d{at}", 2 * at))
+  wet = each(0, 2)
+  others = [delivery_line("x", 8, wet, species: "oak"), delivery_line("y", 8, wet, mill: "Ek")]
+  with_tool(() => {
+    expect compare(four + others).stdout.lines()[1].contains("normal inspection")
+    expect compare(four + others + [delivery_line("z", 10)]).stdout.lines()[1].contains("light")
+  })
+}
+
+test "input that can't be used is refused before anything is printed" with scenarios {
+  with_tool(() => {
+    expect run_command("rules x")
       == CommandResult { exit_code: 2, stderr: "timber: x: no such file or folder\n" }
+    expect compare([delivery_line("a", 0), correction_line("a", 2, 14, true)])
+      == CommandResult { exit_code: 2, stderr: "timber: history: line 2: a has no board 14\n" }
+    write_file("rules", "[]")
+    expect compare([])
+      == CommandResult { exit_code: 2, stderr: "timber: rules: must be an object\n" }
   })
 }

@@ -1,6 +1,9 @@
 #!/bin/sh
-# Runs the built program, $PROGRAM, on the example.
+# Runs the built program, $PROGRAM, with its Python, on the example.
 set -eu
 example=$(dirname "$0")/../example
 
-test "$("$PROGRAM" "$example/rules.json")" = 8
+code=0
+"$PROGRAM" "$example/rules.json" "$example/history.jsonl" > report || code=$?
+test "$code" = 1
+diff "$example/report.txt" report

@@ -1,0 +1,69 @@
+// Sets the two replays of a supply side by side.
+import ./history { Supply }
+import ./replay { Replay }
+import ./rules { Level, Rules }
+
+pub data Comparison { supply: Supply, by_record: Replay, by_rules: Replay, next_level: Level }
+
+pub fn Comparison.new(rules: Rules, take supply: Supply) -> Comparison {
+  (by_rules, next_level) = replay.by_rules(rules, supply)
+  by_record = replay.by_old_record(supply)
+  Comparison { supply, by_record, by_rules, next_level }
+}
+
+pub data Sizes { by_record: Int, by_rules: Int }
+
+// The sample sizes for each delivery, and then for the one that comes next.
+pub fn Comparison.sizes(self) -> List<Sizes> {
+  past = List.filled_by(@supply.deliveries.size, at => Sizes {
+    by_record: @by_record.findings[at].sample_size,
+    by_rules: @by_rules.findings[at].sample_size,
+  })
+
+  past + [Sizes { by_record: @by_record.next_sample_size, by_rules: @by_rules.next_sample_size }]
+}
+
+// A run of deliveries whose sample sizes differ in the same way.
+pub data Difference { first: Size, last: Size, sizes: Sizes }
+
+pub fn differences(all_sizes: [Sizes]) -> List<Difference> {
+  // None is missed.
+  claim every at, sizes in all_sizes {
+    sizes.by_record == sizes.by_rules or any run in result { run.first <= at <= run.last }
+  }
+
+  // None is made up.
+  claim every run in result { is_real(run, all_sizes) }
+
+  var runs = List<Difference>()
+  for at, sizes in all_sizes {
+    invariant every run in runs { is_real(run, all_sizes) }
+    invariant every done in 0..at {
+      all_sizes[done].by_record == all_sizes[done].by_rules
+        or any run in runs { run.first <= done <= run.last }
+    }
+
+    if sizes.by_record == sizes.by_rules { continue }
+    if runs.last() is some(run) and run.last + 1 == at and run.sizes == sizes {
+      runs[runs.size - 1].last = at
+    } else {
+      runs.push(Difference { first: at, last: at, sizes })
+    }
+  }
+
+  runs
+}
+
+spec fn is_real(run: Difference, all_sizes: [Sizes]) -> Bool {
+  run.first <= run.last < all_sizes.size
+    and run.sizes.by_record != run.sizes.by_rules
+    and every at in run.first..=run.last { all_sizes[at] == run.sizes }
+}
+
+test "neighbours that differ in the same way make one run" {
+  same = Sizes { by_record: 8, by_rules: 8 }
+  lighter = Sizes { by_record: 5, by_rules: 8 }
+  stricter = Sizes { by_record: 13, by_rules: 8 }
+  runs = differences([lighter, lighter, stricter, same, stricter])
+  expect runs.map(run => "{run.first}-{run.last}") == ["0-1", "2-2", "4-4"]
+}
