@@ -1,0 +1,72 @@
+// Finds the fewest items of a list that pass a test. Nothing is assumed about the test, since it
+// asks the old record, whose counters are hidden. So only trying every smaller choice can show that
+// an answer is the shortest, and a long list has too many. The answer says how far it got.
+
+pub data Found {
+  picks: List<Size>,  // positions in the list, in order
+  searched: Size,     // no shorter choice from this many of the last items passes
+}
+
+// The whole list has to pass. `tries` limits the search that follows a first, quick shortening.
+pub fn find(size: Size, tries: Size, passes: fn([Size]) -> Bool) -> Found {
+  var best = shortened(passing_tail(size, passes), passes)
+
+  // An age is how far an item is from the end of the list.
+  var ages = List<Size>(), tried = 0
+  while best.size > 1 {
+    advance(edit ages, best.size - 1)
+    if ages[0] >= size { break }
+    if tried == tries { return Found { picks: best, searched: ages[0] } }
+
+    tried += 1
+    picks: List<Size> = ages.map(age => size - 1 - age)
+    if passes(picks) { best = shortened(picks, passes) }
+  }
+
+  Found { picks: best, searched: size }
+}
+
+// Tries no items, and then ever more of the last ones, so that a recent cause is cheap to find.
+fn passing_tail(size: Size, passes: fn([Size]) -> Bool) -> List<Size> {
+  var length: Size = 0
+  loop {
+    picks: List<Size> = List.filled_by(length, at => size - length + at)
+    if passes(picks) { return picks }
+    if length == size { panic("the whole list passes") }
+    length = min(2 * length + 1, size)
+  }
+}
+
+// Drops ever smaller stretches, oldest first, until no single item can be dropped.
+fn shortened(take picks: List<Size>, passes: fn([Size]) -> Bool) -> List<Size> {
+  var kept = picks, width = max(kept.size / 2, 1)
+  loop {
+    size_before = kept.size
+    var start = 0
+    while start < kept.size {
+      rest = kept[..start] + kept[min(start + width, kept.size)..]
+      if passes(rest) { kept = rest } else { start += width }
+    }
+
+    if width == 1 and kept.size == size_before { return kept }
+    width = max(width / 2, 1)
+  }
+}
+
+// Moves on to the next choice of at most `most` ages, which are kept oldest first. This is counting
+// in binary with a bit for each age, so all choices among newer items come before an older item.
+fn advance(edit ages: List<Size>, most: Int) {
+  require most >= 1
+
+  loop {
+    // A full choice skips those that would only add to it.
+    var carry: Size = if ages.size < most { 0 } else { ages[ages.size - 1] }
+    while ages.last() == carry {
+      _ = ages.pop()
+      carry += 1
+    }
+
+    ages.push(carry)
+    if ages.size <= most { return }
+  }
+}

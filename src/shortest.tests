@@ -1,0 +1,40 @@
+fn mask_of(picks: [Size]) -> Int { picks.sum(at => 1 << at) }
+
+fn bits_in(mask: Int) -> Int { mask.to_radix(2, 1).count("1") }
+
+test "choices come newest first, and none is too large" {
+  var ages = List<Size>()
+  for mask in 1..256 {
+    if bits_in(mask) > 3 { continue }
+    advance(edit ages, 3)
+    expect mask_of(ages) == mask
+  }
+}
+
+test "it finds a choice that dropping stretches can't reach" {
+  passing = [0b111111, 0b010010]
+  expect find(6, 0, picks => passing.has(mask_of(picks))).picks.size == 6
+  expect find(6, 64, picks => passing.has(mask_of(picks))) == Found { picks: [1, 4], searched: 6 }
+}
+
+test "nothing is picked if nothing is needed" {
+  size = each(0, 9)
+  expect find(size, 0, _ => true) == Found { picks: [], searched: size }
+}
+
+test "whichever choices pass, the answer does, and says truly how short it is" (
+  masks: List<u8>,
+  tries: u8,
+) {
+  passing = masks.map(mask => Int(mask)) + [255]
+  for limit in [Int(tries), 256] {
+    found = find(8, limit, picks => passing.has(mask_of(picks)))
+    answer = mask_of(found.picks)
+    expect passing.has(answer) and found.picks.is_sorted()
+    expect found.picks.all(at => not passing.has(answer - (1 << at)))
+    expect limit < 256 or found.searched == 8
+
+    unsearched = (1 << (8 - found.searched)) - 1
+    expect passing.all(mask => (mask & unsearched) != 0 or bits_in(mask) >= found.picks.size)
+  }
+}
