@@ -1,0 +1,95 @@
+// Explains a difference by the fewest of the recorded deliveries and corrections that produce it.
+import ./comparison { Comparison, Difference }
+import ./history { Delivery, Event, Supply }
+import ./replay { Replay }
+import ./rules { Rules }
+import ./shortest
+
+// An entry is a delivery or a correction, which is to say one line of the history.
+pub data Explanation {
+  history: Supply,
+  length: Size,    // in entries
+  earlier: Size,   // how many entries came before the difference
+  searched: Size,  // nothing shorter can be made from this many of the latest
+}
+
+pub fn explain(
+  rules: Rules,
+  compared: Comparison,
+  difference: Difference,
+  tries: Size,
+) -> Explanation {
+  supply = compared.supply
+
+  // The delivery that's still to come begins after every event.
+  end = supply.deliveries.get(difference.first)?.began else supply.events.size
+  var entries = List<Size>()
+  for position in 0..end {
+    if supply.events[position].action is not :measured(_, _) { entries.push(position) }
+  }
+
+  found = shortest.find(entries.size, tries, picks => {
+    part = Excerpt(supply, picks.map(pick => entries[pick]), end)
+    (by_rules, _) = replay.by_rules(rules, part.supply)
+    if not part.reproduces(by_rules, compared.by_rules, difference.sizes.by_rules) { return false }
+
+    by_record = replay.by_old_record(part.supply)
+    part.reproduces(by_record, compared.by_record, difference.sizes.by_record)
+  })
+
+  Explanation {
+    history: Excerpt(supply, found.picks.map(pick => entries[pick]), end).supply,
+    length: found.picks.size,
+    earlier: entries.size,
+    searched: found.searched,
+  }
+}
+
+// Some entries of a supply, as a supply of their own. `numbers` goes from a delivery's number in
+// the whole to its number here.
+type Excerpt { supply: Supply, numbers: Map<Size, Size> }
+
+// Keeps the entries that start at these positions, as far as they had got before the event `end`.
+// A correction or a resubmission is left out along with the delivery that it refers to.
+fn Excerpt.new(whole: Supply, entries: [Size], end: Size) -> Excerpt {
+  var supply = Supply { mill: whole.mill, species: whole.species }, numbers = Map<Size, Size>()
+  for position in event_positions(whole, entries, end) {
+    event = whole.events[position]
+    if event.action is :began {
+      original = whole.deliveries[event.delivery]
+      var resubmits: Size? = none
+      if original.resubmits is some(rejected) { resubmits = numbers.get(rejected) else continue }
+
+      numbers[event.delivery] = supply.deliveries.size
+      began = supply.events.size
+      supply.deliveries.push(Delivery { id: original.id, resubmits, began, measured: none })
+    }
+
+    delivery = numbers.get(event.delivery) else continue
+    if event.action is :measured(_, _) { supply.deliveries[delivery].measured = supply.events.size }
+    supply.events.push(Event { ..event, delivery })
+  }
+
+  Excerpt { supply, numbers }
+}
+
+fn event_positions(supply: Supply, entries: [Size], end: Size) -> List<Size> {
+  var positions = copy entries
+  for position in entries {
+    event = supply.events[position]
+    measured = supply.deliveries[event.delivery].measured else continue
+    if event.action is :began and measured < end { positions.push(measured) }
+  }
+
+  positions.sort()
+  positions
+}
+
+// Leaving entries out can put a delivery under another plan, and so change its verdict. Such a
+// history would blame something that never happened, so it doesn't count.
+fn Excerpt.reproduces(self, alone: Replay, whole: Replay, sample_size: Int) -> Bool {
+  alone.next_sample_size == sample_size and @numbers.all((original, here) => {
+    @supply.deliveries[here].measured is none
+      or alone.findings[here].first_verdict == whole.findings[original].first_verdict
+  })
+}

@@ -1,0 +1,80 @@
+import ./helpers { Happening, correction_line, delivery_line, example_rules, lines_of, only_supply }
+
+fn line_numbers(found: Explanation) -> List<Int> {
+  Set.of(found.history.events.map(event => event.line)).keys()
+}
+
+// The lines that explain each difference.
+fn explanations(lines: [Text], supplied: Rules) -> List<List<Int>> {
+  compared = Comparison(supplied, only_supply(lines))
+  comparison.differences(compared.sizes())
+    .map(difference => line_numbers(explain(supplied, compared, difference, 5000)))
+}
+
+test "a sorted load comes with the rejected one, and what went before is dropped" {
+  lines = lines_of([:good_loads(2), :load(2, :large), :sorted_load(0, 0), :good_loads(3)])
+  expect explanations(lines, example_rules()) == [[4, 5, 6, 7, 8, 9]]
+}
+
+test "a correction comes with its delivery, and the good loads between are dropped" {
+  lines = lines_of([:load(2, :large), :good_loads(2), :load(2, :large), :correction(0, 0, false)])
+  expect explanations(lines, example_rules()) == [[1, 5, 6]]
+}
+
+test "a delivery that was still being sampled stays unfinished" {
+  lines = lines_of([:good_loads(3)])
+    + [delivery_line("slow", 8, lasts: 9), delivery_line("a", 10), delivery_line("b", 12)]
+  expect explanations(lines, example_rules()) == [[1, 2, 3, 4, 5, 6]]
+}
+
+test "a different normal plan needs no history" {
+  supplied = Rules { ..example_rules(), normal: rules.Plan { sample_size: 9, defects_allowed: 1 } }
+  expect explanations([delivery_line("a", 0)], supplied) == [[]]
+}
+
+test "samples that were large enough at the time aren't blamed" {
+  // Alone, the five light samples would give the same two sizes, by being too small to judge.
+  light = List.filled(5, Happening.load(1, :small))
+  lines = lines_of([Happening.good_loads(3), :good_loads(0)] + light)
+    + [correction_line("d9", 30, 2, true)]
+  expect explanations(lines, example_rules()) == [[1, 2, 3, 4, 5, 10, 11]]
+}
+
+// Replays lines of the file through the real reader, with none of the code that makes excerpts.
+fn reproduces_from_text(lines: [Text], supplied: Rules, whole: Comparison) -> Bool {
+  [supply] = (history.parse(lines.join("\n")) catch _ { return false }) else return false
+  alone = Comparison(supplied, supply)
+  for here, delivery in alone.supply.deliveries {
+    there =
+      whole.supply.deliveries.find_where(each => each.id == delivery.id) else panic("it's a part")
+    if alone.by_rules.findings[here].first_verdict != whole.by_rules.findings[there].first_verdict
+        or alone.by_record.findings[here].first_verdict
+          != whole.by_record.findings[there].first_verdict {
+      return false
+    }
+  }
+
+  alone.sizes().last() == whole.sizes().last()
+}
+
+test "the lines shown produce the difference, and no fewer do" (happenings: List<Happening>) {
+  supplied = Rules { ..example_rules(), accepted_for_light: 3 }
+  lines = copy lines_of([Happening.good_loads(0)] + happenings).first_items(8)
+  compared = Comparison(supplied, only_supply(lines))
+  next = compared.supply.deliveries.size
+  sizes = compared.sizes()[next]
+  if sizes.by_record == sizes.by_rules { return }
+
+  found = explain(supplied, compared, Difference { first: next, last: next, sizes }, 256)
+  shown = line_numbers(found).map(number => lines[number - 1])
+  expect found.searched == lines.size and found.length == shown.size
+  expect reproduces_from_text(shown, supplied, compared)
+  for mask in 0..(1 << lines.size) {
+    var chosen = List<Text>()
+    for at, line in lines {
+      if ((mask >> at) & 1) == 1 { chosen.push(line) }
+    }
+
+    expect chosen.size >= shown.size or not reproduces_from_text(chosen, supplied, compared)
+  }
+}
