@@ -8,9 +8,10 @@ import ./shortest
 // An entry is a delivery or a correction, which is to say one line of the history.
 pub data Explanation {
   history: Supply,
-  length: Size,    // in entries
-  earlier: Size,   // how many entries came before the difference
-  searched: Size,  // nothing shorter can be made from this many of the latest
+  original_numbers: List<Size>,  // of its deliveries, in the whole supply
+  length: Size,                  // in entries
+  earlier: Size,                 // how many entries came before the difference
+  searched: Size,                // nothing shorter can be made from this many of the latest
 }
 
 pub fn explain(
@@ -37,8 +38,10 @@ pub fn explain(
     part.reproduces(by_record, compared.by_record, difference.sizes.by_record)
   })
 
+  best = Excerpt(supply, found.picks.map(pick => entries[pick]), end)
   Explanation {
-    history: Excerpt(supply, found.picks.map(pick => entries[pick]), end).supply,
+    history: best.supply,
+    original_numbers: best.numbers.keys(),
     length: found.picks.size,
     earlier: entries.size,
     searched: found.searched,

@@ -1,4 +1,4 @@
-// timber RULES HISTORY
+// timber [--tries N] RULES HISTORY
 //
 // Replays timber deliveries through the supplied rules and through the old Python record. Exits
 // with 0 if every sample size is the same, 1 if any differs, and 2 if the input can't be used.
@@ -6,17 +6,19 @@ import cli
 import io
 import system
 import ./comparison { Comparison }
+import ./explanation
 import ./history { Supply }
 import ./report
 import ./rules { Rules }
 
 // Compares the sample sizes that inspection rules give with those of the old supplier record.
 data Options {
-  rules: cli.File,    // the plans and switching rules, as JSON
-  history: cli.File,  // the deliveries and corrections, as JSON lines
+  rules: cli.File,     // the plans and switching rules, as JSON
+  history: cli.File,   // the deliveries and corrections, as JSON lines
+  tries: Size = 5000,  // how many shorter histories to try for each difference
 }
 
-Options is cli.Cli { rules as "RULES", history as "HISTORY" }
+Options is cli.Cli { rules as "RULES", history as "HISTORY", tries as "--tries N" }
 
 type Failure { message: Text }
 
@@ -47,6 +49,8 @@ fn run(options: Options) -> Bool {
     count = compared.supply.deliveries.size
     past += count
     for difference in comparison.differences(compared.sizes()) {
+      found = explanation.explain(supplied, compared, difference, options.tries)
+      Console.print(report.explained(compared, difference, found))
       differing_past += min(difference.last + 1, count) - difference.first
       if difference.last == count { differing_next += 1 }
     }

@@ -1,6 +1,6 @@
 // These tests run the real main on a simulated machine.
 import server/scenarios { CommandResult, run_command, write_file }
-import ./helpers { correction_line, delivery_line, example_rules_json }
+import ./helpers { correction_line, delivery_line, example_rules_json, lines_of }
 
 fn with_tool(scene: fn()) {
   scenarios.run(main, autostart: false, files: [("rules", example_rules_json)], scene)
@@ -41,11 +41,35 @@ test "it shows the sample sizes that differ, and exits with 1" with scenarios {
       Delivery  Old size  New size  Old verdict  New verdict
       d                8        13  accepted     undecided (8 measured)
 
+      Old size 8, new size 13, from d to the next delivery.
+      The shortest history has 3 lines:
+        line 1  1970-01-01 01:00 UTC  a  rejected
+        line 3  1970-01-01 05:00 UTC  c  accepted
+        line 4  1970-01-01 06:00 UTC  c  board 2 corrected to wet
+
     Sample sizes differ for 1 of 4 deliveries, and for 1 still to come.
 
     """
   with_tool(() => {
     expect compare(lines) == CommandResult { exit_code: 1, stdout }
+  })
+}
+
+test "a search that was cut short says so" with scenarios {
+  lines = lines_of([:good_loads(2), :load(2, :large), :sorted_load(0, 0), :good_loads(3)])
+  with_tool(() => {
+    expect compare(lines).stdout.contains("The shortest history has 6 lines:")
+    expect run_command("--tries 7 rules history").stdout.contains(
+      "The shortest history found has 6 lines (searched fully: the last 3 of 9 earlier lines):"
+    )
+  })
+}
+
+test "a history shows where samplings overlapped" with scenarios {
+  lines = lines_of([:good_loads(3)])
+    + [delivery_line("slow", 8, lasts: 9), delivery_line("a", 10), delivery_line("b", 12)]
+  with_tool(() => {
+    expect compare(lines).stdout.contains("line 5  1970-01-01 08:00 UTC  slow  sampling began\n")
   })
 }
 

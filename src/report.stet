@@ -1,7 +1,10 @@
 // Writes a comparison for the buyers to read.
 import printf
+import time
 import unicode
-import ./comparison { Comparison }
+import ./comparison { Comparison, Difference }
+import ./explanation { Explanation }
+import ./history { Supply }
 
 // The level for the supply's next delivery, and the deliveries that the two systems disagree on.
 pub fn summary(compared: Comparison) -> Text {
@@ -44,4 +47,68 @@ fn disagreement(compared: Comparison, delivery: Size) -> List<Text>? {
 
 fn indented(text: Str, margin: Str) -> Text {
   text.lines().map(line => "{margin}{line}\n").join("")
+}
+
+// A difference, and the history that produces it.
+pub fn explained(compared: Comparison, difference: Difference, found: Explanation) -> Text {
+  first = delivery_name(compared.supply, difference.first)
+  last = delivery_name(compared.supply, difference.last)
+  span = if difference.first == difference.last { "for {first}" } else { "from {first} to {last}" }
+  heading =
+    "  Old size {difference.sizes.by_record}, new size {difference.sizes.by_rules}, {span}.\n"
+  if found.length == 0 {
+    return heading + "  It takes no history: the normal plans differ.\n"
+  }
+
+  length = found.length.with_noun("line", "lines")
+  title = if found.searched == found.earlier {
+    "The shortest history has {length}:"
+  } else {
+    "The shortest history found has {length} "
+      + "(searched fully: the last {found.searched} of {found.earlier} earlier lines):"
+  }
+
+  events = unicode.format_table(history_rows(compared, found), [])
+  heading + "  {title}\n" + indented(events, "    ")
+}
+
+fn delivery_name(supply: Supply, number: Size) -> Text {
+  delivery = supply.deliveries.get(number) else return "the next delivery"
+  printf.replace_control_chars(delivery.id)
+}
+
+fn history_rows(compared: Comparison, found: Explanation) -> List<List<Text>> {
+  var rows = List<List<Text>>()
+  for position, event in found.history.events {
+    delivery = found.history.deliveries[event.delivery]
+
+    // The start of sampling only matters if something else happened before it finished.
+    if event.action is :began and delivery.measured == position + 1 { continue }
+
+    var name = copy delivery.id
+    if delivery.resubmits is some(original) {
+      name.add(" ({found.history.deliveries[original].id} sorted)")
+    }
+
+    happened: Text = match event.action {
+      :began => "sampling began"
+      :measured(_, _) => first_verdicts(compared, found.original_numbers[event.delivery])
+      :corrected(index, _, grade) => "board {index + 1} corrected to {grade.name}"
+    }
+
+    rows.push(["line {event.line}", utc_minute(event.at), name, happened])
+  }
+
+  rows
+}
+
+fn first_verdicts(compared: Comparison, delivery: Size) -> Text {
+  by_record = compared.by_record.findings[delivery].first_verdict
+  by_rules = compared.by_rules.findings[delivery].first_verdict
+  if by_record == by_rules { by_rules.name } else { "old: {by_record.name}, new: {by_rules.name}" }
+}
+
+fn utc_minute(moment: Moment) -> Text {
+  clock = time.time_of_day(moment)
+  "{time.date(moment)} {clock.hour.zero_pad(2)}:{clock.minute.zero_pad(2)} UTC"
 }
