@@ -1,7 +1,7 @@
 // timber [--tries N] RULES HISTORY
 //
 // Replays timber deliveries through the supplied rules and through the old Python record. Exits
-// with 0 if every sample size is the same, 1 if any differs, and 2 if the input can't be used.
+// with 0 if every sample size is the same, 1 if any differs, and 2 for bad input or lost output.
 import cli
 import io
 import system
@@ -38,25 +38,30 @@ fn read_history(file: cli.File) -> List<Supply> {
   }
 }
 
+// Lost output has to be told from the exit code for a difference.
+fn print(text: Str) {
+  io.write_stdout("{text}\n") catch e { fail Failure { message: "the report is incomplete: {e}" } }
+}
+
 // Returns whether any sample size differs.
 fn run(options: Options) -> Bool {
   supplied = read_rules(options.rules)
   var past = 0, differing_past = 0, differing_next = 0
   for supply in take read_history(options.history) {
     compared = Comparison(supplied, supply)
-    Console.print(report.summary(compared))
+    print(report.summary(compared))
 
     count = compared.supply.deliveries.size
     past += count
     for difference in comparison.differences(compared.sizes()) {
       found = explanation.explain(supplied, compared, difference, options.tries)
-      Console.print(report.explained(compared, difference, found))
+      print(report.explained(compared, difference, found))
       differing_past += min(difference.last + 1, count) - difference.first
       if difference.last == count { differing_next += 1 }
     }
   }
 
-  Console.print(
+  print(
     "Sample sizes differ for {differing_past} of {past.with_noun("delivery", "deliveries")}, "
       + "and for {differing_next} still to come."
   )
