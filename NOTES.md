@@ -9,6 +9,8 @@
    never counts in the mill's favour. Here it's a rejection like any other, which is the safer reading.
 3. **After a correction takes a streak away, do the deliveries that were sampled lightly meanwhile
    count toward the next streak?** Here they do, since each was accepted by the plan in force.
+4. **Should the shortest histories be real ones?** Here they're drawn from the recorded lines, and not
+   invented. In a long record the search can't try every choice, and the report then says so.
 
 ## Rules that must always hold
 1. A delivery is judged by the plan in force when its sampling began, even after a correction.
@@ -19,3 +21,18 @@
 5. A worse verdict never earns a mill lighter inspection.
 6. Every differing sample size is shown, with a history that really produces it. That history is
    only called the shortest when no shorter one does.
+
+## Other rules
+- Deliveries are consecutive in the order that their sampling began. One that's still being sampled
+  is undecided until it's measured, so no streak runs across it. It doesn't end light inspection.
+- An accepted resubmission doesn't end a streak, and takes a place in the rejection window.
+- Events at the same instant happen in the order of their lines.
+- Names of mills and species match whatever their case or surrounding spaces, but Å isn't A. The old
+  record is given the first spelling. Ids match exactly, and are unique in the whole history.
+- A correction or a resubmission has to name a delivery that had been measured by then. A resubmission
+  has to be from the same mill and species, but its original needn't be rejected, since the two
+  systems may disagree on that.
+- One bad line stops the run before anything is printed.
+- The old size is what the old record asked for when sampling began, even if it later judged by another.
+- A delivery whose verdicts differ is listed even if its sizes don't, but gets no history and doesn't
+  change the exit code.
