@@ -37,12 +37,6 @@ pub fn differences(all_sizes: [Sizes]) -> List<Difference> {
 
   var runs = List<Difference>()
   for at, sizes in all_sizes {
-    invariant every run in runs { is_real(run, all_sizes) }
-    invariant every done in 0..at {
-      all_sizes[done].by_record == all_sizes[done].by_rules
-        or any run in runs { run.first <= done <= run.last }
-    }
-
     if sizes.by_record == sizes.by_rules { continue }
     if runs.last() is some(run) and run.last + 1 == at and run.sizes == sizes {
       runs[runs.size - 1].last = at

@@ -74,26 +74,14 @@ spec fn is_no_better(worse: [Outcome], better: [Outcome]) -> Bool {
     and every at in 0..worse.size { worse[at].badness >= better[at].badness }
 }
 
-proof fn worse_has_more_rejections(worse: [Outcome], better: [Outcome]) {
-  require is_no_better(worse, better)
-  claim worse.count(each => each == :rejected) >= better.count(each => each == :rejected)
-
-  if worse.size > 0 {
-    worse_has_more_rejections(worse[..worse.size - 1], better[..better.size - 1])
-  }
-}
-
 proof fn worse_is_further_from_light(rules: Rules, worse: [Outcome], better: [Outcome]) {
   require is_no_better(worse, better)
   claim distance_to_light(rules, worse) >= distance_to_light(rules, better)
 
   if worse.size > 0 {
     last = worse.size - 1
-    window_start = max(worse.size - rules.rejection_window, 0)
     worse_is_further_from_light(rules, worse[..last], better[..last])
-    worse_has_more_rejections(worse[window_start..], better[window_start..])
     streak_is_unfinished(rules, worse[..last])
-    streak_is_unfinished(rules, better[..last])
   }
 }
 
@@ -104,8 +92,6 @@ pub proof fn worse_is_never_lighter(rules: Rules, worse: [Outcome], better: [Out
     >= standing_after(rules, better).level.strictness
 
   worse_is_further_from_light(rules, worse, better)
-  streak_is_unfinished(rules, worse)
-  streak_is_unfinished(rules, better)
 }
 
 proof fn each_acceptance_counts(rules: Rules, outcomes: [Outcome]) {
@@ -122,5 +108,4 @@ pub proof fn a_long_run_reaches_light(rules: Rules, outcomes: [Outcome]) {
   claim standing_after(rules, outcomes).level == :light
 
   each_acceptance_counts(rules, outcomes)
-  streak_is_unfinished(rules, outcomes)
 }

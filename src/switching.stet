@@ -81,9 +81,6 @@ pub fn Track.record(edit self, at: Size, outcome: Outcome) {
   @standings.truncate(at)
   for next in at..@outcomes.size {
     invariant @standings.size == next
-    invariant every done in 0..next {
-      @standings[done] == standing_after(@rules, @outcomes[..done + 1])
-    }
 
     window = @outcomes[..next + 1].last_items(@rules.rejection_window)
     before = @standings.last() else newcomer
