@@ -66,7 +66,8 @@ These hold for any rules and any order of events, in the ledger of one mill and 
 - A load is accepted exactly when its whole sample was measured and has no more defects than allowed.
 - A resubmitted load never adds to a streak.
 - Inspection is only light if there's been a full streak since the last rejection, and an added
-  delivery only ends strict inspection by completing a streak. Both streaks in a row always reach light.
+  delivery only ends strict inspection by completing a streak.
+- A good run as long as both streaks together always leads to light inspection.
 - The level always follows from the latest measurements, and a worse verdict, with the other
   verdicts unchanged, never makes it lighter.
 

@@ -88,6 +88,9 @@ pub fn Ledger.begin(edit self, is_resubmitted: Bool) -> Size {
 pub fn Ledger.measure(edit self, delivery: Size, grades: [Grade]) {
   require delivery < @inspections.size
   claim @inspections[delivery].grades == grades
+  claim every other, before in old @inspections {
+    other == delivery or @inspections[other] == before
+  }
 
   @inspections[delivery].grades = grades
   @track.record(delivery, @inspections[delivery].outcome(@track.rules))
@@ -96,6 +99,14 @@ pub fn Ledger.measure(edit self, delivery: Size, grades: [Grade]) {
 pub fn Ledger.correct(edit self, delivery: Size, board: Size, grade: Grade) {
   require delivery < @inspections.size, board < @inspections[delivery].grades.size
   claim @inspections[delivery].grades[board] == grade
+  claim @inspections[delivery].grades.size == (old @inspections)[delivery].grades.size
+  claim every other, before in (old @inspections)[delivery].grades {
+    other == board or @inspections[delivery].grades[other] == before
+  }
+
+  claim every other, before in old @inspections {
+    other == delivery or @inspections[other] == before
+  }
 
   var grades = copy @inspections[delivery].grades
   grades[board] = grade

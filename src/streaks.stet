@@ -1,5 +1,5 @@
-// What the buyers can rely on about switching. These claims speak of the deliveries themselves, and
-// not of the counter that switching keeps. None of this runs.
+// What the buyers can rely on about switching. These claims count the deliveries themselves, and
+// don't trust the counter that switching keeps. None of this runs.
 import ./rules { Rules }
 import ./switching { Outcome, standing_after }
 
@@ -22,7 +22,8 @@ pub spec fn best_run_since_rejection(outcomes: [Outcome]) -> Int {
   max(good_run(outcomes), best_run_since_rejection(outcomes[..outcomes.size - 1]))
 }
 
-proof fn streak_is_real(rules: Rules, outcomes: [Outcome]) {
+// The counter never includes a sorted load, or anything from before a break.
+pub proof fn streak_is_real(rules: Rules, outcomes: [Outcome]) {
   claim 0 <= standing_after(rules, outcomes).streak <= good_run(outcomes)
 }
 
