@@ -30,6 +30,8 @@ pub Rules is Json
 pub fn Rules.parse(source: [u8]) -> Rules { json.decode_strict<Rules>(source) }
 
 pub fn Rules.plan(self, level: Level) -> Plan {
+  claim result == [@light, @normal, @strict][level.strictness]
+
   match level {
     :light => @light
     :normal => @normal

@@ -8,8 +8,10 @@ table outcome_of(letter: u8) -> Outcome {
 }
 
 // Returns the first letter of the level after each outcome.
-fn levels(letters: Str) -> Text {
-  var track = Track.new(example_rules()), initials = ""
+fn levels(letters: Str) -> Text { levels_under(example_rules(), letters) }
+
+fn levels_under(supplied: Rules, letters: Str) -> Text {
+  var track = Track.new(supplied), initials = ""
   for at, letter in letters.bytes {
     track.record(at, outcome_of(letter))
     initials.add(track.standing().level.name[..1])
@@ -39,6 +41,20 @@ test "rejections lead to strict only within the window" {
 
 test "the streak that leaves strict isn't counted again toward light" {
   expect levels("RRAAAAAAAA") == "nsssnnnnnl"
+}
+
+test "ten in a row for light takes ten, from the start and after strict" {
+  supplied = Rules { ..example_rules(), accepted_for_light: 10, accepted_to_leave_strict: 5 }
+  expect levels_under(supplied, "AAAAAAAAAA") == "nnnnnnnnnl"
+  expect levels_under(supplied, "RRAAAAAAAAAAAAAAA") == "nsssssnnnnnnnnnnl"
+  expect levels_under(supplied, "RRAAAAAsAAAAAAAAAsA") == "nsssssnnnnnnnnnnnnl"
+}
+
+test "a wide window holds just as many deliveries as the rules say" {
+  window = each(8, 10, 40)
+  supplied = Rules { ..example_rules(), rejection_window: window }
+  expect levels_under(supplied, "R{"A".repeat(window - 2)}R").ends_with("ls")
+  expect levels_under(supplied, "R{"A".repeat(window - 1)}R").ends_with("ln")
 }
 
 test "a revised outcome counts as if it had been known all along" (

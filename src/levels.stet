@@ -1,0 +1,68 @@
+// The switching table in README.md, stated on the deliveries themselves. It keeps no counter, and
+// mustn't share code with switching.stet, or one slip could change both. None of this runs.
+import ./rules { Level, Rules }
+import ./streaks { good_run }
+import ./switching { Outcome, standing_after }
+
+pub spec fn level_after(rules: Rules, outcomes: [Outcome]) -> Level {
+  run = good_run(outcomes)
+  match level_before_run(rules, outcomes) {
+    :light => :light
+    :normal => if run >= rules.accepted_for_light { :light } else { :normal }
+    :strict if run >= rules.accepted_to_leave_strict + rules.accepted_for_light => :light
+    :strict => if run >= rules.accepted_to_leave_strict { :normal } else { :strict }
+  }
+}
+
+// The level just after the last rejected or undecided delivery.
+spec fn level_before_run(rules: Rules, outcomes: [Outcome]) -> Level {
+  last = outcomes.last() else return :normal
+  earlier = outcomes[..outcomes.size - 1]
+  match last {
+    :accepted | :accepted_sorted => level_before_run(rules, earlier)
+    :undecided => level_after(rules, earlier)
+    :rejected if has_too_many_rejections(rules, outcomes) => :strict
+    :rejected => if level_after(rules, earlier) == :strict { :strict } else { :normal }
+  }
+}
+
+spec fn has_too_many_rejections(rules: Rules, outcomes: [Outcome]) -> Bool {
+  outcomes.last_items(rules.rejection_window).count(each => each == :rejected)
+    >= rules.rejected_for_strict
+}
+
+pub proof fn switching_follows_the_table(rules: Rules, outcomes: [Outcome]) {
+  spec standing = standing_after(rules, outcomes)
+  claim standing.level == level_after(rules, outcomes)
+
+  // The counter is exactly the good run, less the part that it took to leave strict inspection.
+  claim standing.streak == match (level_before_run(rules, outcomes), standing.level) {
+    (_, :light) => 0
+    (:strict, :normal) => good_run(outcomes) - rules.accepted_to_leave_strict
+    else => good_run(outcomes)
+  }
+
+  if outcomes.size > 0 {
+    switching_follows_the_table(rules, outcomes[..outcomes.size - 1])
+  }
+}
+
+// No mill is put under strict inspection without cause, and none with too many rejections escapes.
+pub proof fn strict_takes_enough_rejections(rules: Rules, outcomes: [Outcome], next: Outcome) {
+  require standing_after(rules, outcomes).level != :strict
+  claim (standing_after(rules, outcomes + [next]).level == :strict)
+    == (next == :rejected and has_too_many_rejections(rules, outcomes + [next]))
+}
+
+// A resubmitted load has one of these outcomes. It never adds to the streak or lightens the level,
+// and if it passes, it costs the mill nothing either.
+pub proof fn a_sorted_load_earns_nothing(rules: Rules, outcomes: [Outcome], next: Outcome) {
+  require next != :accepted
+
+  spec before = standing_after(rules, outcomes)
+  spec after = standing_after(rules, outcomes + [next])
+  claim after.streak <= before.streak and after.level.strictness >= before.level.strictness
+  claim if next == :accepted_sorted { after == before }
+
+  streaks.streak_is_real(rules, outcomes)
+}
