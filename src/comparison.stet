@@ -1,7 +1,7 @@
 // Sets the two replays of a supply side by side.
-import ./history { Supply }
 import ./replay { Replay }
 import ./rules { Level, Rules }
+import ./supply { Supply }
 
 pub data Comparison { supply: Supply, by_record: Replay, by_rules: Replay, next_level: Level }
 

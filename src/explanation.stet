@@ -1,9 +1,9 @@
 // Explains a difference by the fewest of the recorded deliveries and corrections that produce it.
 import ./comparison { Comparison, Difference }
-import ./history { Delivery, Event, Supply }
 import ./replay { Replay }
 import ./rules { Rules }
 import ./shortest
+import ./supply { Event, Supply }
 
 // An entry is a delivery or a correction, which is to say one line of the history.
 pub data Explanation {
@@ -55,7 +55,7 @@ type Excerpt { supply: Supply, numbers: Map<Size, Size> }
 // Keeps the entries that start at these positions, as far as they had got before the event `end`.
 // A correction or a resubmission is left out along with the delivery that it refers to.
 fn Excerpt.new(whole: Supply, entries: [Size], end: Size) -> Excerpt {
-  var supply = Supply { mill: whole.mill, species: whole.species }, numbers = Map<Size, Size>()
+  var supply = Supply(whole.mill, whole.species), numbers = Map<Size, Size>()
   for position in event_positions(whole, entries, end) {
     event = whole.events[position]
     if event.action is :began {
@@ -63,14 +63,10 @@ fn Excerpt.new(whole: Supply, entries: [Size], end: Size) -> Excerpt {
       var resubmits: Size? = none
       if original.resubmits is some(rejected) { resubmits = numbers.get(rejected) else continue }
 
-      numbers[event.delivery] = supply.deliveries.size
-      began = supply.events.size
-      supply.deliveries.push(Delivery { id: original.id, resubmits, began, measured: none })
+      numbers[event.delivery] = supply.begin(event.line, event.at, original.id, resubmits)
+    } else if numbers.get(event.delivery) is some(delivery) {
+      supply.add(Event { ..event, delivery })
     }
-
-    delivery = numbers.get(event.delivery) else continue
-    if event.action is :measured(_, _) { supply.deliveries[delivery].measured = supply.events.size }
-    supply.events.push(Event { ..event, delivery })
   }
 
   Excerpt { supply, numbers }

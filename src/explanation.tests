@@ -1,4 +1,5 @@
 import ./helpers { Happening, correction_line, delivery_line, example_rules, lines_of, only_supply }
+import ./history
 
 fn line_numbers(found: Explanation) -> List<Int> {
   Set.of(found.history.events.map(event => event.line)).keys()

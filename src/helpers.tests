@@ -1,6 +1,7 @@
 // Helpers that several modules' tests share.
-import ./history { Supply }
+import ./history
 import ./rules { Rules }
+import ./supply { Supply }
 
 pub const example_rules_json: Str = embed "../example/rules.json"
 

@@ -2,27 +2,9 @@
 // species in the order that they happened.
 import json { Json }
 import unicode
-import ./old_record { Board, Grade, OldRecord }
+import ./old_record { Board, OldRecord }
 import ./rules { Positive }
-
-pub type Action =
-  | began
-  | measured(boards: List<Board>, grades: List<Grade>)
-  | corrected(index: Size, board: Board, grade: Grade)
-
-// `delivery` is a position in the supply's deliveries.
-pub data Event { line: Int, at: Moment, delivery: Size, action: Action }
-
-// `resubmits` is a position in the supply's deliveries, and `began` and `measured` in its events.
-pub data Delivery { id: Text, resubmits: Size?, began: Size, measured: Size? }
-
-// All that came from one mill in one species. Deliveries are in the order that sampling began.
-pub data Supply {
-  mill: Text,
-  species: Text,
-  deliveries: List<Delivery> = [],
-  events: List<Event> = [],
-}
+import ./supply { Action, Event, Supply }
 
 pub data InvalidLine { line: Int, reason: Text }
 
@@ -99,7 +81,7 @@ fn Builder.find_or_add_supply(edit self, mill: Str, species: Str) -> Size {
 
   number = @supplies.size
   @supply_numbers[key] = number
-  @supplies.push(Supply { mill: unicode.trim(mill), species: unicode.trim(species) })
+  @supplies.push(Supply(unicode.trim(mill), unicode.trim(species)))
   number
 }
 
@@ -128,30 +110,15 @@ fn Builder.begin(edit self, line: Int, at: Moment, new: DeliveryLine) {
     resubmits = original.delivery
   }
 
-  edit supply = @supplies[number]
-  delivery = supply.deliveries.size
+  delivery = @supplies[number].begin(line, at, new.id, resubmits)
   @places[new.id] = Place { supply: number, delivery }
-  supply.deliveries.push(Delivery {
-    id: new.id,
-    resubmits,
-    began: supply.events.size,
-    measured: none,
-  })
-
-  supply.events.push(Event { line, at, delivery, action: :began })
 }
 
 fn Builder.measure(edit self, line: Int, at: Moment, id: Str, take boards: List<Board>) {
   place = @places.get(id) else panic("a delivery begins before it's measured")
   grades = OldRecord.grade(boards)
-  edit supply = @supplies[place.supply]
-  supply.deliveries[place.delivery].measured = supply.events.size
-  supply.events.push(Event {
-    line,
-    at,
-    delivery: place.delivery,
-    action: :measured(boards, grades),
-  })
+  action = Action.measured(boards, grades)
+  @supplies[place.supply].add(Event { line, at, delivery: place.delivery, action })
 }
 
 fn Builder.correct(edit self, line: Int, at: Moment, correction: CorrectionLine) {
@@ -163,13 +130,7 @@ fn Builder.correct(edit self, line: Int, at: Moment, correction: CorrectionLine)
 
   board = Board { moisture: correction.moisture, warp: correction.warp }
   action = Action.corrected(correction.board - 1, board, OldRecord.grade([board])[0])
-  supply.events.push(Event { line, at, delivery: place.delivery, action })
-}
-
-pub fn Supply.boards_measured(self, delivery: Size) -> Size {
-  position = @deliveries[delivery].measured else return 0
-  :measured(boards, _) = @events[position].action else panic("that event is the measurement")
-  boards.size
+  supply.add(Event { line, at, delivery: place.delivery, action })
 }
 
 // Returns the supplies in the order of their first deliveries, with every board graded.

@@ -7,9 +7,10 @@ import io
 import system
 import ./comparison { Comparison }
 import ./explanation
-import ./history { Supply }
+import ./history
 import ./report
 import ./rules { Rules }
+import ./supply { Supply }
 
 // Compares the sample sizes that inspection rules give with those of the old supplier record.
 data Options {

@@ -1,8 +1,8 @@
 // Replays a supply's events through the supplied rules, or through the old Python record.
-import ./history { Supply }
 import ./ledger { Ledger, Verdict }
 import ./old_record { Record }
 import ./rules { Level, Rules }
+import ./supply { Supply }
 
 // What one system made of one delivery.
 pub data Finding {

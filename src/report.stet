@@ -4,7 +4,7 @@ import time
 import unicode
 import ./comparison { Comparison, Difference }
 import ./explanation { Explanation }
-import ./history { Supply }
+import ./supply { Supply }
 
 // The level for the supply's next delivery, and the deliveries that the two systems disagree on.
 pub fn summary(compared: Comparison) -> Text {

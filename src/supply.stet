@@ -1,0 +1,73 @@
+// All that came from one mill in one species: its deliveries, and what happened to them.
+import ./old_record { Board, Grade }
+
+pub type Action =
+  | began
+  | measured(boards: List<Board>, grades: List<Grade>)
+  | corrected(index: Size, board: Board, grade: Grade)
+
+// `delivery` is a position in the supply's deliveries.
+pub data Event { line: Int, at: Moment, delivery: Size, action: Action }
+
+// `resubmits` is a position in the supply's deliveries, and `began` and `measured` in its events.
+pub data Delivery { id: Text, resubmits: Size?, began: Size, measured: Size? }
+
+pub type Supply {
+  pub readonly mill: Text,
+  pub readonly species: Text,
+  pub readonly deliveries: List<Delivery>,
+  pub readonly events: List<Event>,
+}
+  // Events are in the order of their times, and deliveries in the order that sampling began.
+  claim every later in 1..@events.size { @events[later - 1].at <= @events[later].at }
+  claim every later in 0..@deliveries.size {
+    every earlier in 0..later { @deliveries[earlier].began < @deliveries[later].began }
+  }
+
+  // Each delivery begins exactly once, before anything else happens to it.
+  claim every number, delivery in @deliveries {
+    @events.get(delivery.began) is some(event)
+      and event.delivery == number
+      and event.action is :began
+  }
+
+  claim every position, event in @events {
+    @deliveries.get(event.delivery) is some(delivery)
+      and if event.action is :began {
+        delivery.began == position
+      } else {
+        delivery.began < position
+      }
+  }
+
+pub fn Supply.new(mill: Str, species: Str) -> Supply {
+  Supply { mill, species, deliveries: [], events: [] }
+}
+
+// Returns the new delivery's number.
+pub fn Supply.begin(edit self, line: Int, at: Moment, id: Str, resubmits: Size?) -> Size {
+  require @has_nothing_after(at)
+
+  delivery = @deliveries.size
+  @deliveries.push(Delivery { id, resubmits, began: @events.size, measured: none })
+  @events.push(Event { line, at, delivery, action: :began })
+  delivery
+}
+
+// Adds a measurement or a correction.
+pub fn Supply.add(edit self, take event: Event) {
+  require event.action is not :began,
+    event.delivery < @deliveries.size,
+    @has_nothing_after(event.at)
+
+  if event.action is :measured(_, _) { @deliveries[event.delivery].measured = @events.size }
+  @events.push(event)
+}
+
+pub fn Supply.has_nothing_after(self, at: Moment) -> Bool { (@events.last()?.at else at) <= at }
+
+pub fn Supply.boards_measured(self, delivery: Size) -> Size {
+  position = @deliveries[delivery].measured else return 0
+  :measured(boards, _) = @events[position].action else panic("that event is the measurement")
+  boards.size
+}
