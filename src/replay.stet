@@ -1,5 +1,7 @@
 // Replays a supply's events through the supplied rules, or through the old Python record.
+import ./hindsight { latest_grades, level_at, outcome_at, verdict_at }
 import ./ledger { Ledger, Verdict }
+import ./levels
 import ./old_record { Record }
 import ./rules { Level, Rules }
 import ./supply { Supply }
@@ -20,8 +22,30 @@ fn Finding.decide(edit self, verdict: Verdict) {
 
 // Also returns the level for the next delivery.
 pub fn by_rules(rules: Rules, supply: Supply) -> (Replay, Level) {
+  // Every delivery has a finding, and each finding and the next level are what the rules give.
+  claim result.0.findings.size == supply.deliveries.size
+  claim every number, finding in result.0.findings {
+    is_finding_at(rules, supply, supply.events.size, number, finding)
+  }
+
+  claim result.1 == level_at(rules, supply, supply.events.size)
+  claim result.0.next_sample_size == rules.plan(result.1).sample_size
+
+  // No load is shown as accepted on fewer boards than the sample size that's shown beside it.
+  claim every number, finding in result.0.findings {
+    if finding.verdict == :accepted {
+      latest_grades(supply.events, number).size >= finding.sample_size
+    }
+  }
+
   var book = Ledger.new(rules), findings = List<Finding>()
-  for event in supply.events {
+  for now, event in supply.events {
+    invariant is_ledger_at(rules, supply, now, book) and findings.size == book.inspections.size
+    invariant every number, finding in findings {
+      is_finding_at(rules, supply, now, number, finding)
+    }
+
+    proof ledger_has_the_level(rules, supply, now, book)
     delivery = event.delivery
     match event.action {
       :began => {
@@ -39,7 +63,53 @@ pub fn by_rules(rules: Rules, supply: Supply) -> (Replay, Level) {
     }
   }
 
+  proof ledger_has_the_level(rules, supply, supply.events.size, book)
   (Replay { findings, next_sample_size: rules.plan(book.level()).sample_size }, book.level())
+}
+
+spec fn is_finding_at(
+  rules: Rules,
+  supply: Supply,
+  now: Size,
+  number: Int,
+  finding: Finding,
+) -> Bool {
+  delivery = supply.deliveries.get(number) else return false
+  finding.sample_size == rules.plan(level_at(rules, supply, delivery.began)).sample_size
+    and finding.verdict == verdict_at(rules, supply, now, number)
+    and finding.first_verdict == match delivery.measured {
+      some(measured) if measured < now => verdict_at(rules, supply, measured + 1, number)
+      else => :undecided
+    }
+}
+
+spec fn is_ledger_at(rules: Rules, supply: Supply, now: Size, book: Ledger) -> Bool {
+  past = supply.events.first_items(now)
+  book.track.rules == rules
+    and book.inspections.size == past.count(event => event.action is :began)
+    and book.inspections.size <= supply.deliveries.size
+    and every number, delivery in supply.deliveries {
+      (number < book.inspections.size) == (delivery.began < now)
+    }
+    and every number, inspection in book.inspections {
+      inspection.level == level_at(rules, supply, supply.deliveries[number].began)
+        and inspection.is_resubmitted == (supply.deliveries[number].resubmits is not none)
+        and inspection.grades == latest_grades(past, number)
+    }
+}
+
+proof fn ledger_has_the_level(rules: Rules, supply: Supply, now: Size, book: Ledger) {
+  require is_ledger_at(rules, supply, now, book)
+  claim book.level() == level_at(rules, supply, now)
+
+  prove every number, outcome in book.track.outcomes {
+    outcome == outcome_at(rules, supply, now, number)
+  }
+
+  prove book.track.outcomes
+    == range_list(0, book.inspections.size).map(number => outcome_at(rules, supply, now, number))
+
+  levels.switching_follows_the_table(rules, book.track.outcomes)
 }
 
 pub fn by_old_record(supply: Supply) -> Replay {

@@ -40,6 +40,19 @@ pub type Supply {
       }
   }
 
+  // `measured` is where the delivery's measurement is, if it has one.
+  claim every number, delivery in @deliveries {
+    if delivery.measured is some(position) {
+      @events.get(position) is some(event)
+        and event.delivery == number
+        and event.action is :measured(_, _)
+    }
+  }
+
+  claim every position, event in @events {
+    if event.action is :measured(_, _) { @deliveries.get(event.delivery)?.measured == position }
+  }
+
 pub fn Supply.new(mill: Str, species: Str) -> Supply {
   Supply { mill, species, deliveries: [], events: [] }
 }
@@ -54,11 +67,12 @@ pub fn Supply.begin(edit self, line: Int, at: Moment, id: Str, resubmits: Size?)
   delivery
 }
 
-// Adds a measurement or a correction.
+// Adds a delivery's one measurement, or a correction to it.
 pub fn Supply.add(edit self, take event: Event) {
   require event.action is not :began,
     event.delivery < @deliveries.size,
     @has_nothing_after(event.at)
+  require (event.action is :measured(_, _)) == (@deliveries[event.delivery].measured is none)
 
   if event.action is :measured(_, _) { @deliveries[event.delivery].measured = @events.size }
   @events.push(event)

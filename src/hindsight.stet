@@ -1,0 +1,53 @@
+// What the rules make of a supply at each point of its history, worked out by looking back at the
+// events, with no ledger. `now` is how many of the events have happened. None of this runs.
+import ./ledger { Verdict, verdict_by }
+import ./levels { level_after }
+import ./old_record { Grade }
+import ./rules { Level, Rules }
+import ./supply { Event, Supply }
+import ./switching { Outcome }
+
+// The level follows from the latest verdicts of the deliveries that have begun.
+pub spec fn level_at(rules: Rules, supply: Supply, now: Size) -> Level {
+  decreases (now, 2)
+
+  begun = supply.events.first_items(now).count(event => event.action is :began)
+  level_after(rules, range_list(0, begun).map(number => outcome_at(rules, supply, now, number)))
+}
+
+// Only a load that wasn't resubmitted can count toward a good run.
+pub spec fn outcome_at(rules: Rules, supply: Supply, now: Size, number: Int) -> Outcome {
+  decreases (now, 1)
+
+  is_resubmitted = supply.deliveries.get(number)?.resubmits is not none
+  match verdict_at(rules, supply, now, number) {
+    :accepted => if is_resubmitted { :accepted_sorted } else { :accepted }
+    :rejected => :rejected
+    :undecided => :undecided
+  }
+}
+
+// A delivery's latest grades are judged by the plan in force when its sampling began.
+pub spec fn verdict_at(rules: Rules, supply: Supply, now: Size, number: Int) -> Verdict {
+  decreases (now, 0)
+
+  began = supply.deliveries.get(number)?.began else now
+  if began >= now { return :undecided }
+  plan = rules.plan(level_at(rules, supply, began))
+  verdict_by(plan, latest_grades(supply.events.first_items(now), number))
+}
+
+pub spec fn latest_grades(events: [Event], number: Int) -> [Grade] {
+  last = events.last() else return []
+  before = latest_grades(events[..events.size - 1], number)
+  if last.delivery != number { return before }
+  match last.action {
+    :began => []
+    :measured(_, grades) => grades
+    :corrected(index, _, grade) => if index < before.size {
+      before.with_item_at(index, grade)
+    } else {
+      before
+    }
+  }
+}
