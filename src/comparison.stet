@@ -6,6 +6,9 @@ import ./supply { Supply }
 pub data Comparison { supply: Supply, by_record: Replay, by_rules: Replay, next_level: Level }
 
 pub fn Comparison.new(rules: Rules, take supply: Supply) -> Comparison {
+  claim identical(result.supply, old supply)
+  claim (result.by_rules, result.next_level) == replay.by_rules(rules, old supply)
+
   (by_rules, next_level) = replay.by_rules(rules, supply)
   by_record = replay.by_old_record(supply)
   Comparison { supply, by_record, by_rules, next_level }
@@ -15,6 +18,16 @@ pub data Sizes { by_record: Int, by_rules: Int }
 
 // The sample sizes for each delivery, and then for the one that comes next.
 pub fn Comparison.sizes(self) -> List<Sizes> {
+  spec next = @supply.deliveries.size
+  claim result.size == next + 1
+  claim every at in 0..next {
+    result[at].by_record == @by_record.findings.get(at)?.sample_size
+      and result[at].by_rules == @by_rules.findings.get(at)?.sample_size
+  }
+
+  claim result[next].by_record == @by_record.next_sample_size
+    and result[next].by_rules == @by_rules.next_sample_size
+
   past = List.filled_by(@supply.deliveries.size, at => Sizes {
     by_record: @by_record.findings[at].sample_size,
     by_rules: @by_rules.findings[at].sample_size,
@@ -35,6 +48,9 @@ pub fn differences(all_sizes: [Sizes]) -> List<Difference> {
   // None is made up.
   claim every run in result { is_real(run, all_sizes) }
 
+  // None is counted twice, and no run is cut in two.
+  claim every later in 1..result.size { is_apart(result[later - 1], result[later]) }
+
   var runs = List<Difference>()
   for at, sizes in all_sizes {
     if sizes.by_record == sizes.by_rules { continue }
@@ -52,6 +68,10 @@ spec fn is_real(run: Difference, all_sizes: [Sizes]) -> Bool {
   run.first <= run.last < all_sizes.size
     and run.sizes.by_record != run.sizes.by_rules
     and every at in run.first..=run.last { all_sizes[at] == run.sizes }
+}
+
+spec fn is_apart(run: Difference, next: Difference) -> Bool {
+  run.last < next.first and (run.last + 1 < next.first or run.sizes != next.sizes)
 }
 
 test "neighbours that differ in the same way make one run" {
