@@ -11,6 +11,11 @@
    count toward the next streak?** Here they do, since each was accepted by the plan in force.
 4. **Should the shortest histories be real ones?** Here they're drawn from the recorded lines, and not
    invented. In a long record the search can't try every choice, and the report then says so.
+5. **Should rules be refused if a stricter plan allows more defects than a lighter one?** They can break
+   rule 5 over a whole history. Say that light allows no defect, normal allows one, and two in a row
+   earn light. Loads with 0, 0, 1 and 0 defects then end at normal, but 0, 2, 1 and 0 end at light, since
+   the rejection spared the third load the light plan. Here such rules are accepted, since ordinary
+   sampling tables look like that, and the spec has each load judged by the plan in force.
 
 ## Rules that must always hold
 1. A delivery is judged by the plan in force when its sampling began, even after a correction.

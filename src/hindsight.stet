@@ -9,10 +9,16 @@ import ./switching { Outcome }
 
 // The level follows from the latest verdicts of the deliveries that have begun.
 pub spec fn level_at(rules: Rules, supply: Supply, now: Size) -> Level {
+  decreases (now, 3)
+
+  level_after(rules, outcomes_at(rules, supply, now))
+}
+
+pub spec fn outcomes_at(rules: Rules, supply: Supply, now: Size) -> [Outcome] {
   decreases (now, 2)
 
   begun = supply.events.first_items(now).count(event => event.action is :began)
-  level_after(rules, range_list(0, begun).map(number => outcome_at(rules, supply, now, number)))
+  range_list(0, begun).map(number => outcome_at(rules, supply, now, number))
 }
 
 // Only a load that wasn't resubmitted can count toward a good run.

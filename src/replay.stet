@@ -1,5 +1,5 @@
 // Replays a supply's events through the supplied rules, or through the old Python record.
-import ./hindsight { latest_grades, level_at, outcome_at, verdict_at }
+import ./hindsight { latest_grades, level_at, outcome_at, outcomes_at, verdict_at }
 import ./ledger { Ledger, Verdict }
 import ./levels
 import ./old_record { Record }
@@ -106,8 +106,7 @@ proof fn ledger_has_the_level(rules: Rules, supply: Supply, now: Size, book: Led
     outcome == outcome_at(rules, supply, now, number)
   }
 
-  prove book.track.outcomes
-    == range_list(0, book.inspections.size).map(number => outcome_at(rules, supply, now, number))
+  prove book.track.outcomes == outcomes_at(rules, supply, now)
 
   levels.switching_follows_the_table(rules, book.track.outcomes)
 }

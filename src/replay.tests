@@ -38,6 +38,14 @@ test "only the old record changes a delivery's plan during its sampling" {
   expect by_rules(example_rules(), supply).0.findings[5].verdict == :rejected
 }
 
+// This is open question 5 in NOTES.md.
+test "a rejection can end in lighter inspection, if the normal plan allows more defects than light" {
+  light = Plan { sample_size: 5, defects_allowed: 0 }
+  supplied = Rules { ..example_rules(), light, accepted_for_light: 2 }
+  expect by_rules(supplied, only_supply(plain_loads([0, 0, 1, 0]))).1 == :normal
+  expect by_rules(supplied, only_supply(plain_loads([0, 2, 1, 0]))).1 == :light
+}
+
 // A model of the rules as README.md words them, which starts from the beginning every time.
 data ModelLoad { plan: Plan, is_sorted: Bool, defects: List<Bool> = [] }
 

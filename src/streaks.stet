@@ -70,7 +70,7 @@ proof fn streak_is_unfinished(rules: Rules, outcomes: [Outcome]) {
   if outcomes.size > 0 { streak_is_unfinished(rules, outcomes[..outcomes.size - 1]) }
 }
 
-spec fn is_no_better(worse: [Outcome], better: [Outcome]) -> Bool {
+pub spec fn is_no_better(worse: [Outcome], better: [Outcome]) -> Bool {
   worse.size == better.size
     and every at in 0..worse.size { worse[at].badness >= better[at].badness }
 }

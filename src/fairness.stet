@@ -1,0 +1,107 @@
+// No mill gains by worse boards, over a whole history. None of this runs.
+import ./hindsight { latest_grades, level_at, outcome_at, outcomes_at }
+import ./ledger { verdict_by }
+import ./levels { level_after }
+import ./old_record { Grade }
+import ./rules { Plan, Rules }
+import ./streaks
+import ./supply { Event, Supply }
+import ./switching { Outcome }
+
+// Under any rules, a correction that finds a defect doesn't lighten the level in force.
+pub proof fn a_defect_never_lightens(rules: Rules, supply: Supply, now: Size) {
+  require supply.events.get(now) is some(event) and event.action is :corrected(_, _, :wet | :warped)
+  claim level_at(rules, supply, now + 1).strictness >= level_at(rules, supply, now).strictness
+
+  prove every number in 0..outcomes_at(rules, supply, now).size {
+    outcome_at(rules, supply, now + 1, number).badness
+      >= outcome_at(rules, supply, now, number).badness
+  } by {
+    if supply.deliveries.get(number) is some(delivery) {
+      plan = rules.plan(level_at(rules, supply, delivery.began))
+      after = latest_grades(supply.events.first_items(now + 1), number)
+      before = latest_grades(supply.events.first_items(now), number)
+      verdict_is_no_better(plan, after, plan, before)
+    }
+  }
+
+  level_is_no_lighter(rules, outcomes_at(rules, supply, now + 1), outcomes_at(rules, supply, now))
+}
+
+// Worse boards can put later loads under other plans, and so change their verdicts too. That never
+// ends in lighter inspection, unless a stricter plan allows more defects (see NOTES.md).
+pub proof fn worse_boards_never_lighten(rules: Rules, worse: Supply, better: Supply, now: Size) {
+  require rules.light.defects_allowed
+    >= rules.normal.defects_allowed
+    >= rules.strict.defects_allowed
+  require worse.deliveries == better.deliveries
+    and has_no_better_boards(worse.events, better.events)
+  claim level_at(rules, worse, now).strictness >= level_at(rules, better, now).strictness
+  decreases now
+
+  prove every number in 0..outcomes_at(rules, worse, now).size {
+    outcome_at(rules, worse, now, number).badness >= outcome_at(rules, better, now, number).badness
+  } by {
+    if worse.deliveries.get(number) is some(delivery) and delivery.began < now {
+      worse_boards_never_lighten(rules, worse, better, delivery.began)
+      grades_are_no_better(worse.events.first_items(now), better.events.first_items(now), number)
+      verdict_is_no_better(
+        rules.plan(level_at(rules, worse, delivery.began)),
+        latest_grades(worse.events.first_items(now), number),
+        rules.plan(level_at(rules, better, delivery.began)),
+        latest_grades(better.events.first_items(now), number),
+      )
+    }
+  }
+
+  as_many_begin(worse.events.first_items(now), better.events.first_items(now))
+  level_is_no_lighter(rules, outcomes_at(rules, worse, now), outcomes_at(rules, better, now))
+}
+
+// The same things happen in the same order, but more of the boards may have defects.
+spec fn has_no_better_boards(worse: [Event], better: [Event]) -> Bool {
+  worse.size == better.size and every at, event in worse {
+    event.delivery == better[at].delivery and match (event.action, better[at].action) {
+      (:began, :began) => true
+      (:measured(_, grades), :measured(_, others)) => has_every_defect(grades, others)
+      (:corrected(index, _, grade), :corrected(other_index, _, other)) =>
+        index == other_index and (grade != :sound or other == :sound)
+      else => false
+    }
+  }
+}
+
+spec fn has_every_defect(worse: [Grade], better: [Grade]) -> Bool {
+  worse.size == better.size and every at, grade in worse { grade != :sound or better[at] == :sound }
+}
+
+proof fn as_many_begin(worse: [Event], better: [Event]) {
+  require has_no_better_boards(worse, better)
+  claim worse.count(event => event.action is :began)
+    == better.count(event => event.action is :began)
+}
+
+proof fn grades_are_no_better(worse: [Event], better: [Event], number: Int) {
+  require has_no_better_boards(worse, better)
+  claim has_every_defect(latest_grades(worse, number), latest_grades(better, number))
+
+  if worse.size > 0 {
+    grades_are_no_better(worse[..worse.size - 1], better[..worse.size - 1], number)
+  }
+}
+
+proof fn verdict_is_no_better(harder: Plan, worse: [Grade], easier: Plan, better: [Grade]) {
+  require harder.sample_size >= easier.sample_size, harder.defects_allowed <= easier.defects_allowed
+  require has_every_defect(worse, better)
+  claim if verdict_by(harder, worse) == :accepted { verdict_by(easier, better) == :accepted }
+  claim if verdict_by(easier, better) == :rejected { verdict_by(harder, worse) == :rejected }
+}
+
+proof fn level_is_no_lighter(rules: Rules, worse: [Outcome], better: [Outcome]) {
+  require streaks.is_no_better(worse, better)
+  claim level_after(rules, worse).strictness >= level_after(rules, better).strictness
+
+  streaks.worse_is_never_lighter(rules, worse, better)
+  levels.switching_follows_the_table(rules, worse)
+  levels.switching_follows_the_table(rules, better)
+}
