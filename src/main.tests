@@ -65,6 +65,18 @@ test "a search that was cut short says so" with scenarios {
   })
 }
 
+test "by default, every smaller choice among 12 earlier lines is tried" with scenarios {
+  // Only all 12 loads together earn light inspection, so no choice can be skipped.
+  supplied = example_rules_json
+    .replace(`_for_light": 5`, `_for_light": 12`)
+    .replace(`"sample_size": 5`, `"sample_size": 4`)
+  with_tool(() => {
+    write_file("rules", supplied)
+    expect compare(lines_of([:good_loads(3), :good_loads(3), :good_loads(3)])).stdout
+      .contains("The shortest history has 12 lines:")
+  })
+}
+
 test "a history shows where samplings overlapped" with scenarios {
   lines = lines_of([:good_loads(3)])
     + [delivery_line("slow", 8, lasts: 9), delivery_line("a", 10), delivery_line("b", 12)]

@@ -1,6 +1,7 @@
 // Finds the fewest items of a list that pass a test. Nothing is assumed about the test, since it
 // asks the old record, whose counters are hidden. So only trying every smaller choice can show that
 // an answer is the shortest, and a long list has too many. The answer says how far it got.
+import ./choices { ages_of, comes_before, is_choice, is_oldest_first, skips_none }
 
 pub data Found {
   picks: List<Size>,  // positions in the list, in order
@@ -9,29 +10,60 @@ pub data Found {
 
 // The whole list has to pass. `tries` limits the search that follows a first, quick shortening.
 pub fn find(size: Size, tries: Size, passes: fn([Size]) -> Bool) -> Found {
+  // The answer was tried and passed, and every shorter choice of the searched items was tried and
+  // failed.
+  claim has_passed(result.picks)
+  claim every picks: List<Size> {
+    if picks.size < result.picks.size and is_choice(picks, size - result.searched, size) {
+      has_failed(picks)
+    }
+  }
+
   var best = shortened(passing_tail(size, passes), passes)
 
   // An age is how far an item is from the end of the list.
   var ages = List<Size>(), tried = 0
   while best.size > 1 {
+    invariant has_passed(best) and is_oldest_first(ages)
+    invariant every picks: List<Size> {
+      if picks.size < best.size and is_choice(picks, 0, size) {
+        has_failed(picks) or comes_before(ages, ages_of(picks, size))
+      }
+    }
+
     advance(edit ages, best.size - 1)
     if ages[0] >= size { break }
     if tried == tries { return Found { picks: best, searched: ages[0] } }
 
     tried += 1
     picks: List<Size> = ages.map(age => size - 1 - age)
-    if passes(picks) { best = shortened(picks, passes) }
+    if attempt(picks, passes) { best = shortened(picks, passes) }
   }
 
   Found { picks: best, searched: size }
 }
 
+// Every use of the test goes through here, so that claims can say what has been tried.
+fn attempt(picks: [Size], passes: fn([Size]) -> Bool) -> Bool { passes(picks) }
+
+spec fn has_passed(picks: [Size]) -> Bool {
+  any attempt(tried, _) returned passed { tried == picks and passed }
+}
+
+spec fn has_failed(picks: [Size]) -> Bool {
+  any attempt(tried, _) returned passed { tried == picks and not passed }
+}
+
 // Tries no items, and then ever more of the last ones, so that a recent cause is cheap to find.
 fn passing_tail(size: Size, passes: fn([Size]) -> Bool) -> List<Size> {
+  claim has_passed(result) and (result.size == 0 or has_failed([]))
+
   var length: Size = 0
   loop {
+    invariant length == 0 or has_failed([])
+
     picks: List<Size> = List.filled_by(length, at => size - length + at)
-    if passes(picks) { return picks }
+    if attempt(picks, passes) { return picks }
     if length == size { panic("the whole list passes") }
     length = min(2 * length + 1, size)
   }
@@ -39,13 +71,19 @@ fn passing_tail(size: Size, passes: fn([Size]) -> Bool) -> List<Size> {
 
 // Drops ever smaller stretches, oldest first, until no single item can be dropped.
 fn shortened(take picks: List<Size>, passes: fn([Size]) -> Bool) -> List<Size> {
+  claim result.size <= old picks.size and (result == old picks or has_passed(result))
+
   var kept = picks, width = max(kept.size / 2, 1)
   loop {
+    invariant kept.size <= old picks.size and (kept == old picks or has_passed(kept))
+
     size_before = kept.size
     var start = 0
     while start < kept.size {
+      invariant kept.size <= old picks.size and (kept == old picks or has_passed(kept))
+
       rest = kept[..start] + kept[min(start + width, kept.size)..]
-      if passes(rest) { kept = rest } else { start += width }
+      if attempt(rest, passes) { kept = rest } else { start += width }
     }
 
     if width == 1 and kept.size == size_before { return kept }
@@ -57,16 +95,30 @@ fn shortened(take picks: List<Size>, passes: fn([Size]) -> Bool) -> List<Size> {
 // in binary with a bit for each age, so all choices among newer items come before an older item.
 fn advance(edit ages: List<Size>, most: Int) {
   require most >= 1
+  proved require is_oldest_first(ages)
+  claim is_oldest_first(ages) and 1 <= ages.size <= most
+  claim skips_none(old ages, ages, most)
 
   loop {
+    invariant is_oldest_first(ages) and skips_none(old ages, ages, most)
+    invariant ages == old ages or ages.size > most
+
+    spec from = ages
+
     // A full choice skips those that would only add to it.
     var carry: Size = if ages.size < most { 0 } else { ages[ages.size - 1] }
+    spec lowest = carry
     while ages.last() == carry {
+      invariant ages.size <= from.size and ages == from[..ages.size]
+      invariant carry == lowest + from.size - ages.size
+      invariant every at in ages.size..from.size { from[at] == lowest + from.size - 1 - at }
+
       _ = ages.pop()
       carry += 1
     }
 
     ages.push(carry)
+    prove skips_none(from, ages, most)
     if ages.size <= most { return }
   }
 }
