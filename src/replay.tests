@@ -1,6 +1,7 @@
 import ./helpers {
   Few, Happening, correction_line, delivery_line, example_rules, lines_of, only_supply,
 }
+import ./model { ModelLoad, model_plan }
 import ./rules { Plan }
 
 // The old and the new sample size for the delivery after these lines.
@@ -44,47 +45,6 @@ test "a rejection can end in lighter inspection, if the normal plan allows more 
   supplied = Rules { ..example_rules(), light, accepted_for_light: 2 }
   expect by_rules(supplied, only_supply(plain_loads([0, 0, 1, 0]))).1 == :normal
   expect by_rules(supplied, only_supply(plain_loads([0, 2, 1, 0]))).1 == :light
-}
-
-// A model of the rules as README.md words them, which starts from the beginning every time.
-data ModelLoad { plan: Plan, is_sorted: Bool, defects: List<Bool> = [] }
-
-fn ModelLoad.verdict(self) -> Verdict {
-  var found = 0
-  for at in 0..@plan.sample_size {
-    if at == @defects.size { return :undecided }
-    if @defects[at] { found += 1 }
-    if found > @plan.defects_allowed { return :rejected }
-  }
-
-  :accepted
-}
-
-fn model_plan(rules: Rules, loads: [ModelLoad]) -> Plan {
-  var level = "normal", run = 0, rejected_at = List<Int>()
-  for at, load in loads {
-    if load.verdict() != :accepted { run = 0 } else if not load.is_sorted { run += 1 }
-    if load.verdict() == :rejected {
-      rejected_at.push(at)
-      recent = rejected_at.count(earlier => at - earlier < rules.rejection_window)
-      if level == "light" { level = "normal" }
-      if recent >= rules.rejected_for_strict { level = "strict" }
-    }
-
-    if level == "normal" and run == rules.accepted_for_light { level = "light" }
-    if level == "strict" and run == rules.accepted_to_leave_strict {
-      level = "normal"
-      run = 0
-    }
-  }
-
-  if level == "light" {
-    rules.light
-  } else if level == "normal" {
-    rules.normal
-  } else {
-    rules.strict
-  }
 }
 
 test "the new rules match a plain model" (happenings: List<Happening>, limits: [Few; 4]) {

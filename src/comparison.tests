@@ -1,0 +1,86 @@
+// These tests take drawn histories from their text to both replays.
+import random
+import ./drawn { Line, Source, draw_lines, draw_rules, history_text }
+import ./history
+import ./model { Judged, first_dangling, modeled, steps_by_source, steps_of }
+
+fn compare(supplied: Rules, lines: [Line]) -> List<Comparison> {
+  history.parse(history_text(lines)).map(each => Comparison(supplied, each))
+}
+
+fn judged(replayed: Replay) -> List<Judged> {
+  replayed.findings.map(each => Judged {
+    size: each.sample_size,
+    first: each.first_verdict,
+    last: each.verdict,
+  }) + [Judged { size: replayed.next_sample_size }]
+}
+
+test "several mills' lines, some out of order, are replayed or refused as the model says" (
+  seed: u64,
+) {
+  var rng = random.new(seed)
+  supplied = draw_rules(edit rng, 12)
+  var lines = draw_lines(edit rng, 80, Source.all)
+  for _ in 0..8 { lines.swap(rng.below(lines.size), rng.below(lines.size)) }
+
+  // In a tie, a line may now come before the measurement that it needs.
+  if first_dangling(lines, steps_of(lines)) is some(index) {
+    expect compare(supplied, lines) fails history.InvalidLine { line, .. } and line == index + 1
+    return
+  }
+
+  compared = compare(supplied, lines)
+  expect compared.size == steps_by_source(lines).size
+  for at, steps in steps_by_source(lines).values() {
+    expected = modeled(supplied, lines, steps)
+    expect compared[at].supply.deliveries.map(each => copy each.id) + [model.next_id]
+      == expected.deliveries.keys()
+    expect judged(compared[at].by_rules) == expected.deliveries.map((_, both) => both.by_rules)
+    expect judged(compared[at].by_record) == expected.deliveries.map((_, both) => both.by_record)
+    expect compared[at].next_level.name == expected.next_level
+  }
+}
+
+// All that was decided, for each mill and species.
+fn decisions(supplied: Rules, lines: [Line]) -> Map<Text, (List<Text>, Replay, Replay, Level)> {
+  Map.of(compare(supplied, lines), each => {
+    ids = each.supply.deliveries.map(delivery => copy delivery.id)
+    (
+      "{each.supply.mill}, {each.supply.species}",
+      (ids, each.by_record, each.by_rules, each.next_level),
+    )
+  })
+}
+
+test "each mill and species gets the same decisions alone as among the others" (seed: u64) {
+  var rng = random.new(seed)
+  supplied = draw_rules(edit rng, 4)
+  lines = draw_lines(edit rng, 40, Source.all)
+  alone = Source.all.flat_map(
+    source => decisions(supplied, lines.filter(line => line.source == source)).entry_list()
+  )
+  together = decisions(supplied, lines)
+  expect together.size == alone.size
+  for entry in alone { expect together.get(entry.key) == entry.value }
+}
+
+fn is_tie(one: Line, other: Line) -> Bool {
+  one.source == other.source
+    and steps_of([one]).any(step => steps_of([other]).any(each => each.hour == step.hour))
+}
+
+test "the order of lines only matters in a tie within one mill and species" (seed: u64) {
+  var rng = random.new(seed)
+  supplied = draw_rules(edit rng, 4)
+  lines = draw_lines(edit rng, 40, Source.all)
+
+  // Each line goes anywhere after the earlier lines that it ties with.
+  var shuffled = List<Line>()
+  for line in lines {
+    earliest = (shuffled.find_last_where(other => is_tie(line, other)) else -1) + 1
+    shuffled.insert(rng.between(earliest, shuffled.size), line)
+  }
+
+  expect decisions(supplied, shuffled) == decisions(supplied, lines)
+}

@@ -1,0 +1,143 @@
+// Draws rules and histories as plain values, and writes them as the command reads them.
+import random { Rng }
+import time
+import ./old_record { Board, Grade }
+import ./rules { Plan, Rules }
+
+// The hours are counted from the epoch.
+pub data Line { source: Source, id: Text, hour: Int, kind: Kind }
+pub type Kind = load(Load) | correction(index: Size, grade: Grade)
+pub data Load { is_shouted: Bool, resubmits: Text?, finished: Int?, grades: List<Grade> }
+
+// The last two would be taken for the first if accents were dropped, or the names were joined.
+pub table Source | mill: Str | species: Str {
+  usual          | "Åsby"    | "pine"
+  other_species  | "Åsby"    | "birch"
+  other_mill     | "Asby"    | "pine"
+  same_letters   | "Åsbyp"   | "ine"
+}
+
+// No streak or window is longer than `longest`. A stricter plan may allow more defects or fewer.
+pub fn draw_rules(edit rng: Rng, longest: Int) -> Rules {
+  Rules {
+    light: Plan { sample_size: rng.between(4, 5), defects_allowed: rng.below(3) },
+    normal: Plan {
+      sample_size: if rng.chance(0.9) { 8 } else { 5 },
+      defects_allowed: rng.below(3),
+    },
+    strict: Plan { sample_size: rng.between(12, 13), defects_allowed: rng.below(3) },
+    accepted_for_light: rng.between(1, longest),
+    accepted_to_leave_strict: rng.between(1, longest),
+    rejected_for_strict: rng.between(1, 3),
+    rejection_window: rng.between(3, longest),
+  }
+}
+
+// Returns a valid history, in which many events tie. Good and bad spells take turns, so that long
+// streaks are common, and so is strict inspection.
+pub fn draw_lines(edit rng: Rng, count: Size, sources: [Source]) -> List<Line> {
+  var lines = List<Line>(), hour = 24, is_bad_spell = rng.chance(0.5)
+  for number in 1..=count {
+    hour += rng.below(4)
+    if rng.chance(if is_bad_spell { 0.12 } else { 0.05 }) { is_bad_spell = not is_bad_spell }
+    source = sources[if rng.chance(0.6) { 0 } else { rng.below(sources.size) }]
+    var resubmits: Text? = none
+    if rng.choice(measured_by(lines, source, hour).last_items(6)) is some((id, boards)) {
+      if rng.chance(0.2) {
+        kind = Kind.correction(rng.below(boards), draw_grade(edit rng, 0.6))
+        lines.push(Line { source, id, hour, kind })
+        continue
+      }
+
+      if rng.chance(0.15) { resubmits = id }
+    }
+
+    load = Load { ..draw_load(edit rng, hour, is_bad_spell), resubmits }
+    lines.push(Line { source, id: "d{number}", hour, kind: :load(load) })
+  }
+
+  lines
+}
+
+// The id and the number of boards of each load that had been measured.
+fn measured_by(lines: [Line], source: Source, hour: Int) -> List<(Text, Size)> {
+  lines.filter_map(line => {
+    :load(load) = line.kind else return none
+    if line.source != source or (try load.finished) > hour { return none }
+    (copy line.id, Size(load.grades.size))
+  })
+}
+
+fn draw_load(edit rng: Rng, began: Int, is_bad_spell: Bool) -> Load {
+  trouble = if is_bad_spell { 0.2 } else { 0.01 }
+  is_shouted = rng.chance(0.2)
+  if rng.chance(trouble / 3.0) {
+    return Load { is_shouted, resubmits: none, finished: none, grades: [] }
+  }
+
+  boards = if rng.chance(trouble) { rng.between(1, 12) } else { rng.between(13, 14) }
+  finished = began + rng.below(if rng.chance(0.2) { 9 } else { 2 })
+  Load {
+    is_shouted,
+    resubmits: none,
+    finished,
+    grades: List.filled_by(boards, _ => draw_grade(edit rng, trouble)),
+  }
+}
+
+fn draw_grade(edit rng: Rng, chance_of_defect: F64) -> Grade {
+  if not rng.chance(chance_of_defect) { return :sound }
+  if rng.chance(0.5) { :wet } else { :warped }
+}
+
+pub table board_of(grade: Grade) -> Board {
+  :sound  => Board { moisture: 12.0, warp: 4.0 }
+  :wet    => Board { moisture: 12.1, warp: 0.0 }
+  :warped => Board { moisture: 3.0, warp: 4.1 }
+}
+
+// The mill and the species as this load's line has them.
+pub fn Load.names(self, source: Source) -> (Text, Text) {
+  if @is_shouted {
+    (source.mill.upper_ascii(), source.species.upper_ascii())
+  } else {
+    (source.mill, source.species)
+  }
+}
+
+// As in 1970-01-02T08:00.
+pub fn clock(hour: Int) -> Text { time.format(Moment.epoch() + 1h * hour)[..16] }
+
+// Lines are in different time zones, so their times don't sort as text.
+fn Line.timestamp(self, hour: Int) -> Text {
+  offset = Int(@id[@id.size - 1]) % 3
+  "{clock(hour + offset)}:00+0{offset}:00"
+}
+
+fn readings(grade: Grade) -> Text {
+  "'moisture':{board_of(grade).moisture},'warp':{board_of(grade).warp}"
+}
+
+pub fn Line.json(self) -> Text {
+  var fields = ""
+  match @kind {
+    :correction(index, grade) => {
+      fields += "'type':'correction','delivery':'{@id}','at':'{@timestamp(@hour)}'"
+      fields += ",'board':{index + 1},{readings(grade)}"
+    }
+    :load(load) => {
+      (mill, species) = load.names(@source)
+      fields += "'type':'delivery','id':'{@id}','mill':' {mill}','species':'{species} '"
+      fields += ",'began':'{@timestamp(@hour)}'"
+      if load.resubmits is some(original) { fields += ",'resubmits':'{original}'" }
+      if load.finished is some(hour) {
+        boards = load.grades.map(grade => "\{{readings(grade)}}").join(",")
+        fields += ",'finished':'{@timestamp(hour)}','boards':[{boards}]"
+      }
+    }
+  }
+
+  "\{{fields}}".replace("'", "\"")
+}
+
+pub fn history_text(lines: [Line]) -> Text { lines.map(line => line.json()).join("\n") }

@@ -1,0 +1,139 @@
+// A model of the rules as README.md words them, which starts from the beginning every time. It
+// works on drawn lines, so it shares neither the reader nor the replays with the program.
+import ./drawn { Line, Source, board_of }
+import ./ledger { Verdict }
+import ./old_record { Record }
+import ./rules { Plan, Rules }
+
+pub data ModelLoad { plan: Plan, is_sorted: Bool, defects: List<Bool> = [] }
+
+pub fn ModelLoad.verdict(self) -> Verdict {
+  var found = 0
+  for at in 0..@plan.sample_size {
+    if at == @defects.size { return :undecided }
+    if @defects[at] { found += 1 }
+    if found > @plan.defects_allowed { return :rejected }
+  }
+
+  :accepted
+}
+
+fn model_level(rules: Rules, loads: [ModelLoad]) -> Text {
+  var level = "normal", run = 0, rejected_at = List<Int>()
+  for at, load in loads {
+    if load.verdict() != :accepted { run = 0 } else if not load.is_sorted { run += 1 }
+    if load.verdict() == :rejected {
+      rejected_at.push(at)
+      recent = rejected_at.count(earlier => at - earlier < rules.rejection_window)
+      if level == "light" { level = "normal" }
+      if recent >= rules.rejected_for_strict { level = "strict" }
+    }
+
+    if level == "normal" and run == rules.accepted_for_light { level = "light" }
+    if level == "strict" and run == rules.accepted_to_leave_strict {
+      level = "normal"
+      run = 0
+    }
+  }
+
+  level
+}
+
+pub fn model_plan(rules: Rules, loads: [ModelLoad]) -> Plan {
+  level = model_level(rules, loads)
+  if level == "light" {
+    rules.light
+  } else if level == "normal" {
+    rules.normal
+  } else {
+    rules.strict
+  }
+}
+
+// A line's start, or the end of its sampling. `index` is the line's position in the history.
+pub data Step { hour: Int, index: Size, is_end: Bool }
+
+pub fn steps_of(lines: [Line]) -> List<Step> {
+  var steps = List<Step>()
+  for index, line in lines {
+    steps.push(Step { hour: line.hour, index, is_end: false })
+    if line.kind is :load(load) and load.finished is some(hour) {
+      steps.push(Step { hour, index, is_end: true })
+    }
+  }
+
+  steps.sorted_by(step => (step.hour, step.index, step.is_end))
+}
+
+// The sources in the order of their first deliveries, each with its own steps.
+pub fn steps_by_source(lines: [Line]) -> Map<Source, List<Step>> {
+  steps_of(lines).group_by(step => lines[step.index].source)
+}
+
+// The index of the first line to name a delivery that hasn't been measured.
+pub fn first_dangling(lines: [Line], steps: [Step]) -> Size? {
+  var measured = Set<Text>()
+  for step in steps {
+    line = lines[step.index]
+    named: Text? = if line.kind is :load(load) { load.resubmits } else { line.id }
+    if named is some(id) and not measured.has(id) { return step.index }
+    if step.is_end { measured.add(line.id) }
+  }
+
+  none
+}
+
+// What one system made of a delivery.
+pub data Judged { size: Int, first: Verdict = :undecided, last: Verdict = :undecided }
+pub data Both { by_record: Judged, by_rules: Judged }
+
+// `deliveries` ends with the one that's still to come.
+pub data Modeled { deliveries: Map<Text, Both>, next_level: Text }
+
+pub const next_id = "the next delivery"
+
+// Replays the steps of one source. The old record is the real one.
+pub fn modeled(rules: Rules, lines: [Line], steps: [Step]) -> Modeled {
+  var record = Record.open(), loads = List<ModelLoad>(), deliveries = Map<Text, Both>()
+  for step in steps {
+    line = lines[step.index]
+    lot = deliveries.keys().find(line.id) else loads.size
+    edit both = deliveries.get_or_insert_by(line.id, () => asked_for(rules, loads, record))
+    is_accepted = match line.kind {
+      :load(load) if not step.is_end => {
+        record.open_lot(lot, "mill", "species")
+        loads.push(ModelLoad {
+          plan: model_plan(rules, loads),
+          is_sorted: load.resubmits is not none,
+        })
+
+        continue
+      }
+      :load(load) => {
+        loads[lot].defects = load.grades.map(grade => grade != :sound)
+        record.enter_results(lot, load.grades.map(board_of))
+      }
+      :correction(index, grade) => {
+        loads[lot].defects[index] = grade != :sound
+        record.amend(lot, index, board_of(grade))
+      }
+    }
+
+    both.by_record.last = if is_accepted { :accepted } else { :rejected }
+    both.by_rules.last = loads[lot].verdict()
+    if step.is_end {
+      both.by_record.first = both.by_record.last
+      both.by_rules.first = both.by_rules.last
+    }
+  }
+
+  deliveries[next_id] = asked_for(rules, loads, record)
+  Modeled { deliveries, next_level: model_level(rules, loads) }
+}
+
+fn asked_for(rules: Rules, loads: [ModelLoad], record: Record) -> Both {
+  Both {
+    by_record: Judged { size: record.sample_size("mill", "species") },
+    by_rules: Judged { size: model_plan(rules, loads).sample_size },
+  }
+}
