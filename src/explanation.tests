@@ -1,5 +1,8 @@
+import random
+import ./drawn
 import ./helpers { Happening, correction_line, delivery_line, example_rules, lines_of, only_supply }
 import ./history
+import ./model
 
 fn line_numbers(found: Explanation) -> List<Int> {
   Set.of(found.history.events.map(event => event.line)).keys()
@@ -26,6 +29,18 @@ test "a delivery that was still being sampled stays unfinished" {
   lines = lines_of([:good_loads(3)])
     + [delivery_line("slow", 8, lasts: 9), delivery_line("a", 10), delivery_line("b", 12)]
   expect explanations(lines, example_rules()) == [[1, 2, 3, 4, 5, 6]]
+}
+
+test "a past difference isn't explained by what was measured or corrected after it" {
+  lines = [
+    delivery_line("a", 0, wet: 2),
+    delivery_line("b", 2, wet: 1),
+    delivery_line("slow", 4, wet: 2, lasts: 9),
+    correction_line("b", 6, 8, true),
+    delivery_line("c", 8),
+    correction_line("b", 8, 8, false),
+  ]
+  expect explanations(lines, example_rules()) == [[1, 2, 4]]
 }
 
 test "a different normal plan needs no history" {
@@ -77,5 +92,36 @@ test "the lines shown produce the difference, and no fewer do" (happenings: List
     }
 
     expect chosen.size >= shown.size or not reproduces_from_text(chosen, supplied, compared)
+  }
+}
+
+test "no fewer of the searched lines produce any difference, whatever lines follow it" (seed: u64) {
+  set_time_limit(120s)
+  var rng = random.new(seed)
+  supplied = drawn.draw_rules(edit rng, 3)
+  lines = drawn.draw_lines(edit rng, 10, [:usual])
+  steps = model.steps_of(lines)
+  whole = model.modeled(supplied, lines, steps)
+  compared = Comparison(supplied, only_supply(lines.map(line => line.json())))
+  for difference in comparison.differences(compared.sizes()) {
+    id = whole.deliveries.keys()[difference.first]
+    before = model.steps_before(lines, steps, id)
+
+    // The drawn lines are in the order that they start, so the earlier ones come first.
+    earlier = before.count(step => not step.is_end)
+    for tries in [rng.below(20), 1 << earlier] {
+      found = explain(supplied, compared, difference, tries)
+      shown = before.filter(step => line_numbers(found).has(step.index + 1))
+      expect found.history.events.map(event => event.line) == shown.map(step => step.index + 1)
+      expect model.produces(supplied, lines, shown, whole, id)
+      expect found.earlier == earlier and found.length == line_numbers(found).size
+      expect tries < (1 << earlier) or found.searched == earlier
+
+      for mask in 0..(1 << found.searched) {
+        chosen = before.filter(step => ((mask >> (earlier - 1 - step.index)) & 1) == 1)
+        expect chosen.count(step => not step.is_end) >= found.length
+          or not model.produces(supplied, lines, chosen, whole, id)
+      }
+    }
   }
 }

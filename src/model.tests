@@ -137,3 +137,24 @@ fn asked_for(rules: Rules, loads: [ModelLoad], record: Record) -> Both {
     by_rules: Judged { size: model_plan(rules, loads).sample_size },
   }
 }
+
+// The steps before a delivery begins, which for the next one is all of them.
+pub fn steps_before(lines: [Line], steps: [Step], id: Str) -> List<Step> {
+  steps[..steps.find_where(step => lines[step.index].id == id) else steps.size]
+}
+
+// Whether these steps alone lead to the sizes that a delivery got in the whole replay, with each
+// load getting the verdicts that it got there when it was measured.
+pub fn produces(rules: Rules, lines: [Line], steps: [Step], whole: Modeled, id: Str) -> Bool {
+  if first_dangling(lines, steps) is not none { return false }
+  alone = modeled(rules, lines, steps)
+  measured = steps.filter(step => step.is_end).map(step => copy lines[step.index].id)
+  alone.deliveries[next_id].sizes() == whole.deliveries[id].sizes()
+    and measured.all(
+      each => alone.deliveries[each].first_verdicts() == whole.deliveries[each].first_verdicts()
+    )
+}
+
+pub fn Both.sizes(self) -> (Int, Int) { (@by_record.size, @by_rules.size) }
+pub fn Both.differs(self) -> Bool { @by_record.size != @by_rules.size }
+pub fn Both.first_verdicts(self) -> (Verdict, Verdict) { (@by_record.first, @by_rules.first) }
