@@ -97,6 +97,7 @@ test "another mill or species neither completes a streak nor ends it" with scena
 
 test "input that can't be used is refused before anything is printed" with scenarios {
   with_tool(() => {
+    expect run_command("rules").exit_code == 2
     expect run_command("rules x")
       == CommandResult { exit_code: 2, stderr: "timber: x: no such file or folder\n" }
     expect compare([delivery_line("a", 0), correction_line("a", 2, 14, true)])

@@ -1,0 +1,124 @@
+// Compares all that the command prints for a drawn history with what the model makes of it.
+import json
+import random
+import server/scenarios { run_command, write_file }
+import ./drawn { Line, Source }
+import ./main as command
+import ./model { Modeled, Step, next_id }
+import ./rules { Rules }
+
+// The report's lines that are yet to be checked, without blank ones or padding.
+type Printed { rules: Rules, history: List<Line>, rows: Deque<Text> }
+
+fn Printed.next(edit self) -> Text { @rows.pop_front() else "the end of the report" }
+
+fn Printed.check_summary(edit self, steps: [Step], whole: Modeled) {
+  first = @history[steps[0].index]
+  :load(first_load) = first.kind else panic("a load comes before its corrections")
+  (mill, species) = first_load.names(first.source)
+  (old_size, new_size) = whole.deliveries[next_id].sizes()
+  count = whole.deliveries.size - 1
+  expect @next() == "{mill}, {species}: {count.with_noun("delivery", "deliveries")}"
+  expect @next()
+    == "Next delivery: {whole.next_level} inspection, {new_size} boards (old record: {old_size})"
+
+  var rows = List<Text>()
+  for step in steps.filter(step => not step.is_end) {
+    line = @history[step.index]
+    :load(load) = line.kind else continue
+    model.Both { by_record, by_rules } = whole.deliveries[line.id]
+    if (by_record.size, by_record.last) == (by_rules.size, by_rules.last) { continue }
+    note = if by_rules.last == :undecided { " ({load.grades.size} measured)" } else { "" }
+    verdicts = "{by_record.last.name} {by_rules.last.name}{note}"
+    rows.push("{line.id} {by_record.size} {by_rules.size} {verdicts}")
+  }
+
+  expect @next()
+    == if rows.is_empty() {
+      "Every sample size and verdict so far is the same."
+    } else {
+      "Delivery Old size New size Old verdict New verdict"
+    }
+
+  for row in rows { expect @next() == row }
+}
+
+fn Printed.check_differences(edit self, steps: [Step], whole: Modeled) {
+  ids = whole.deliveries.keys()
+  for run in ids.chunks_by(id => whole.deliveries[id].sizes()) {
+    (old_size, new_size) = whole.deliveries[run[0]].sizes()
+    if old_size == new_size { continue }
+    span = if run.size == 1 { "for {run[0]}" } else { "from {run[0]} to {run[run.size - 1]}" }
+    expect @next() == "Old size {old_size}, new size {new_size}, {span}."
+    @check_history(model.steps_before(@history, steps, run[0]), whole, run[0])
+  }
+}
+
+// Several histories may be equally short, so this takes the line numbers from the report.
+fn Printed.check_history(edit self, before: [Step], whole: Modeled, id: Str) {
+  title = @next()
+  var rows = List<Text>()
+  while @rows[0].starts_with("line ") { rows.push(@next()) }
+  shown = before.filter(step => rows.any(row => row.starts_with("line {step.index + 1} ")))
+  expect model.produces(@rules, @history, shown, whole, id)
+
+  length = shown.count(step => not step.is_end)
+  expect title.contains(if length == 0 { "It takes no history" } else { " has {length} line" })
+
+  var expected = List<Text>()
+  for at, step in shown {
+    if shown.get(at + 1)?.index == step.index { continue }
+    expected.push(
+      "line {step.index + 1} {drawn.clock(step.hour).replace("T", " ")} UTC "
+        + happened(@history[step.index], step, whole)
+    )
+  }
+
+  expect rows == expected
+}
+
+fn happened(line: Line, step: Step, whole: Modeled) -> Text {
+  match line.kind {
+    :correction(index, grade) => "{line.id} board {index + 1} corrected to {grade.name}"
+    :load(load) => {
+      name = line.id + (load.resubmits.map(original => " ({original} sorted)") else "")
+      (by_record, by_rules) = whole.deliveries[line.id].first_verdicts()
+      if not step.is_end { return "{name} sampling began" }
+      if by_record == by_rules { return "{name} {by_rules.name}" }
+      "{name} old: {by_record.name}, new: {by_rules.name}"
+    }
+  }
+}
+
+test "the report shows every difference, with a history that produces it" (seed: u64)
+    with scenarios {
+  set_time_limit(120s)
+  var rng = random.new(seed)
+  supplied = drawn.draw_rules(edit rng, 6)
+  count = rng.below(30)
+  lines = drawn.draw_lines(edit rng, count, Source.all)
+  scenarios.run(command.main, autostart: false, () => {
+    write_file("rules", json.encode(supplied))
+    write_file("history", drawn.history_text(lines))
+    ran = run_command("--tries 20 rules history")
+    var printed = Printed { rules: supplied, history: lines, rows: Deque() }
+    for row in ran.stdout.lines() {
+      if not row.is_blank() { printed.rows.push_back(row.words().list().join(" ")) }
+    }
+
+    var past = 0, to_come = 0
+    for _, steps in model.steps_by_source(lines) {
+      whole = model.modeled(supplied, lines, steps)
+      printed.check_summary(steps, whole)
+      printed.check_differences(steps, whole)
+      past += whole.deliveries.count((id, both) => id != next_id and both.differs())
+      if whole.deliveries[next_id].differs() { to_come += 1 }
+    }
+
+    loads = lines.count(line => line.kind is :load(_)).with_noun("delivery", "deliveries")
+    expect printed.next()
+      == "Sample sizes differ for {past} of {loads}, and for {to_come} still to come."
+    expect printed.rows.is_empty() and ran.stderr == ""
+    expect ran.exit_code == if past + to_come > 0 { 1 } else { 0 }
+  })
+}
