@@ -56,6 +56,18 @@ test "samples that were large enough at the time aren't blamed" {
   expect explanations(lines, example_rules()) == [[1, 2, 3, 4, 5, 10, 11]]
 }
 
+test "a load that the old record accepted isn't blamed as one that it rejected" {
+  strict = rules.Plan { sample_size: 12, defects_allowed: 1 }
+  supplied = Rules { ..example_rules(), strict, accepted_for_light: 10, rejected_for_strict: 3 }
+
+  // Board 8 is warped, so the old record only accepts this load after the five good ones. Without
+  // them, the last three lines would still give the same two sizes.
+  borderline = delivery_line("a", 10, wet: 1, boards: 8).replace(`1}]`, `9}]`)
+  lines = lines_of([:good_loads(3), :good_loads(0)])
+    + [borderline, delivery_line("b", 12, wet: 2), delivery_line("c", 14, wet: 2)]
+  expect explanations(lines, supplied) == [[1, 2, 3, 4, 5], [1, 2, 3, 4, 5, 6, 7, 8]]
+}
+
 // Replays lines of the file through the real reader, with none of the code that makes excerpts.
 fn reproduces_from_text(lines: [Text], supplied: Rules, whole: Comparison) -> Bool {
   [supply] = (history.parse(lines.join("\n")) catch _ { return false }) else return false

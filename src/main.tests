@@ -74,6 +74,12 @@ test "by default, every smaller choice among 12 earlier lines is tried" with sce
     write_file("rules", supplied)
     expect compare(lines_of([:good_loads(3), :good_loads(3), :good_loads(3)])).stdout
       .contains("The shortest history has 12 lines:")
+
+    // There are 4,094 smaller choices, besides the empty one. Leaving out even one has to be said.
+    expect run_command("--tries 4094 rules history").stdout.contains("The shortest history has")
+    expect run_command("--tries 4093 rules history").stdout.contains(
+      "The shortest history found has 12 lines (searched fully: the last 11 of 12 earlier lines):"
+    )
   })
 }
 
