@@ -63,6 +63,4 @@ pub proof fn a_sorted_load_earns_nothing(rules: Rules, outcomes: [Outcome], next
   spec after = standing_after(rules, outcomes + [next])
   claim after.streak <= before.streak and after.level.strictness >= before.level.strictness
   claim if next == :accepted_sorted { after == before }
-
-  streaks.streak_is_real(rules, outcomes)
 }

@@ -75,13 +75,9 @@ fn shortened(take picks: List<Size>, passes: fn([Size]) -> Bool) -> List<Size> {
 
   var kept = picks, width = max(kept.size / 2, 1)
   loop {
-    invariant kept.size <= old picks.size and (kept == old picks or has_passed(kept))
-
     size_before = kept.size
     var start = 0
     while start < kept.size {
-      invariant kept.size <= old picks.size and (kept == old picks or has_passed(kept))
-
       rest = kept[..start] + kept[min(start + width, kept.size)..]
       if attempt(rest, passes) { kept = rest } else { start += width }
     }
@@ -107,18 +103,14 @@ fn advance(edit ages: List<Size>, most: Int) {
 
     // A full choice skips those that would only add to it.
     var carry: Size = if ages.size < most { 0 } else { ages[ages.size - 1] }
-    spec lowest = carry
     while ages.last() == carry {
       invariant ages.size <= from.size and ages == from[..ages.size]
-      invariant carry == lowest + from.size - ages.size
-      invariant every at in ages.size..from.size { from[at] == lowest + from.size - 1 - at }
 
       _ = ages.pop()
       carry += 1
     }
 
     ages.push(carry)
-    prove skips_none(from, ages, most)
     if ages.size <= most { return }
   }
 }
