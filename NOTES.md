@@ -31,7 +31,7 @@
 - Deliveries are consecutive in the order that their sampling began. One that's still being sampled
   is undecided until it's measured, so no streak runs across it. It doesn't end light inspection.
 - An accepted resubmission doesn't end a streak, and takes a place in the rejection window.
-- Events at the same instant happen in the order of their lines.
+- Events at the same instant, to the microsecond, happen in the order of their lines.
 - Names of mills and species match whatever their case or surrounding spaces, but Å isn't A. The old
   record is given the first spelling. Ids match exactly, and are unique in the whole history.
 - A correction or a resubmission has to name a delivery that had been measured by then. A resubmission

@@ -61,19 +61,45 @@ out of tries, it says "the shortest history *found*", and how far back it search
 changes that number. By default, 2,000 deliveries take a few seconds, and 20,000 about half a minute.
 
 ## What's proved
-These hold for any rules and any order of events, in the ledger of one mill and species:
-- A delivery gets the level in force when its sampling begins, and is always judged by that plan.
+**The new sample sizes, verdicts and next level,** for any rules and any events of one mill and
+species (`src/replay.stet`, against `src/hindsight.stet`):
+- A delivery gets the sample size in force when its sampling begins, and is always judged by that
+  plan, on its latest grades.
 - A load is accepted exactly when its whole sample was measured and has no more defects than allowed.
-- A resubmitted load never adds to a streak.
+- The level is always exactly what the table above gives for the latest verdicts. That includes just
+  when rejections lead to strict, and that the streak which leaves strict isn't counted again.
+  `src/levels.stet` states the table without the code that switches.
+- A resubmitted load never adds to a streak. One that's accepted doesn't end it either.
 - Inspection is only light if there's been a full streak since the last rejection, and an added
   delivery only ends strict inspection by completing a streak.
 - A good run as long as both streaks together always leads to light inspection.
-- The level always follows from the latest measurements, and a worse verdict, with the other
-  verdicts unchanged, never makes it lighter.
 
-It's also proved that grouping the sample sizes into differences misses none and makes none up.
+**Worse timber doesn't earn lighter inspection,** within these limits (`src/fairness.stet`):
+- A worse verdict, with the other verdicts unchanged, never makes the level lighter. A correction
+  that finds a defect never lightens the level in force.
+- If no stricter plan allows more defects than a lighter one, as in the example, then more defects
+  anywhere in a history never lead to a lighter level at any later time. Under other rules they can
+  (question 5 in NOTES.md).
 
-The rest is only tested: reading the files, sorting events by time, mill and species, feeding them
-to the ledger, just when rejections lead to strict inspection, the Python module, the search and the
-report. The new rules are compared with a plain model, and the search with trying every choice. The
-rules file, the history and the types of Python's answers are checked at run time.
+**The differences and the search:**
+- The sizes that are compared are the two replays' own. Grouping them into differences misses none,
+  makes none up and counts none twice.
+- The choice of lines that the search returns was tried and passed. Every shorter choice among the
+  lines that it says it searched was tried and failed. The trial itself, which cuts those lines out
+  and replays them, is only tested, and so is how far the search gets with its tries.
+
+The proofs begin with events that are already graded and grouped by mill and species, and end before
+the report is written. They don't rule out a panic.
+
+## What's only tested
+That leaves reading the files, sorting and grouping the events, the Python module and its replay, the
+search's trials, the report and the exit code. Besides examples, the tests draw rules and histories
+with several mills and species, ties, time zones, unfinished loads, and defects and corrections on
+any board. On those they check that:
+- both replays and the printed report agree with a plain model, `src/model.tests`
+- mills and species don't affect each other, and the order of lines only matters in a tie
+- each history produces its difference, whether for a past delivery or the next, and that in records
+  of ten lines no fewer do
+
+The rules file, the history and the types of Python's answers are checked at run time. So is that
+events reach the replay in time order, with each load measured at most once, before any correction.

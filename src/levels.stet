@@ -54,8 +54,8 @@ pub proof fn strict_takes_enough_rejections(rules: Rules, outcomes: [Outcome], n
     == (next == :rejected and has_too_many_rejections(rules, outcomes + [next]))
 }
 
-// A resubmitted load has one of these outcomes. It never adds to the streak or lightens the level,
-// and if it passes, it costs the mill nothing either.
+// A resubmitted load has any outcome but :accepted. Adding one never adds to the streak or lightens
+// the level, and if it passed, it costs the mill nothing either.
 pub proof fn a_sorted_load_earns_nothing(rules: Rules, outcomes: [Outcome], next: Outcome) {
   require next != :accepted
 

@@ -67,6 +67,8 @@ pub fn by_rules(rules: Rules, supply: Supply) -> (Replay, Level) {
   (Replay { findings, next_sample_size: rules.plan(book.level()).sample_size }, book.level())
 }
 
+// The size is from when sampling began, the first verdict from just after the measurement, and the
+// verdict from after the first `now` events.
 spec fn is_finding_at(
   rules: Rules,
   supply: Supply,
@@ -83,6 +85,7 @@ spec fn is_finding_at(
     }
 }
 
+// The ledger holds just what the first `now` events have said of each delivery.
 spec fn is_ledger_at(rules: Rules, supply: Supply, now: Size, book: Ledger) -> Bool {
   past = supply.events.first_items(now)
   book.track.rules == rules

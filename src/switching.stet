@@ -36,7 +36,8 @@ fn Standing.extended(self, needed: rules.Positive, lighter: Level) -> Standing {
   Standing { level: @level, streak: @streak + 1 }
 }
 
-// The standing that a list of outcomes leads to, worked out from the start.
+// The standing that a list of outcomes leads to, worked out from the start. It calls the code
+// above, so it can't show that the code is right. levels.stet does that.
 pub spec fn standing_after(rules: Rules, outcomes: [Outcome]) -> Standing {
   last = outcomes.last() else return newcomer
   rejections = min(rejections_in_window(rules, outcomes), rules.rejected_for_strict)
