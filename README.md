@@ -58,7 +58,8 @@ The old record's counters are hidden, so the only way to be sure of the fewest i
 smaller choice. The command first drops lines until none can go, and then tries up to 5,000 smaller
 choices, newest lines first. That's all of them if there are at most 12 earlier lines. If it runs
 out of tries, it says "the shortest history *found*", and how far back it searched fully. `--tries N`
-changes that number. By default, 2,000 deliveries take a few seconds, and 20,000 about half a minute.
+changes that number. By default, 2,000 deliveries take a few seconds, and 20,000 from 30 to 90
+seconds, depending on the machine.
 
 ## What's proved
 **The new sample sizes, verdicts and next level,** for any rules and any events of one mill and
