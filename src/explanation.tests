@@ -68,6 +68,28 @@ test "a load that the old record accepted isn't blamed as one that it rejected" 
   expect explanations(lines, supplied) == [[1, 2, 3, 4, 5], [1, 2, 3, 4, 5, 6, 7, 8]]
 }
 
+// Corrections reject y, and z is rejected outright, so only the new rules go to strict inspection.
+fn corrected_into_strict() -> List<Text> {
+  [
+    delivery_line("y", 20),
+    delivery_line("z", 22, wet: 2),
+    correction_line("y", 24, 1, true),
+    correction_line("y", 26, 2, true),
+  ]
+}
+
+test "a correction that rejected nothing isn't blamed" {
+  // Board 7 is outside x's light sample. Without the five good loads, it would reject x.
+  lines = lines_of([:good_loads(3), :good_loads(0)])
+    + [delivery_line("x", 10, wet: 1), correction_line("x", 12, 7, true)]
+  expect explanations(lines + corrected_into_strict(), example_rules()) == [[8, 9, 10, 11]]
+}
+
+test "a correction that was taken back isn't blamed" {
+  lines = lines_of([:good_loads(0), :correction(0, 1, true), :correction(0, 1, false)])
+  expect explanations(lines + corrected_into_strict(), example_rules()) == [[4, 5, 6, 7]]
+}
+
 // Replays lines of the file through the real reader, with none of the code that makes excerpts.
 fn reproduces_from_text(lines: [Text], supplied: Rules, whole: Comparison) -> Bool {
   [supply] = (history.parse(lines.join("\n")) catch _ { return false }) else return false
