@@ -35,7 +35,12 @@ pub fn draw_rules(edit rng: Rng, longest: Int) -> Rules {
 
 // Returns a valid history, in which many events tie. Good and bad spells take turns, so that long
 // streaks are common, and so is strict inspection.
-pub fn draw_lines(edit rng: Rng, count: Size, sources: [Source]) -> List<Line> {
+pub fn draw_lines(
+  edit rng: Rng,
+  count: Size,
+  sources: [Source],
+  chance_of_correction: F64 = 0.2,
+) -> List<Line> {
   var lines = List<Line>(), hour = 24, is_bad_spell = rng.chance(0.5)
   for number in 1..=count {
     hour += rng.below(4)
@@ -43,7 +48,7 @@ pub fn draw_lines(edit rng: Rng, count: Size, sources: [Source]) -> List<Line> {
     source = sources[if rng.chance(0.6) { 0 } else { rng.below(sources.size) }]
     var resubmits: Text? = none
     if rng.choice(measured_by(lines, source, hour).last_items(6)) is some((id, boards)) {
-      if rng.chance(0.2) {
+      if rng.chance(chance_of_correction) {
         kind = Kind.correction(rng.below(boards), draw_grade(edit rng, 0.6))
         lines.push(Line { source, id, hour, kind })
         continue

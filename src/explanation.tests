@@ -2,6 +2,7 @@ import random
 import ./drawn
 import ./helpers { Happening, correction_line, delivery_line, example_rules, lines_of, only_supply }
 import ./history
+import ./ledger { Verdict }
 import ./model
 
 fn line_numbers(found: Explanation) -> List<Int> {
@@ -90,6 +91,12 @@ test "a correction that was taken back isn't blamed" {
   expect explanations(lines + corrected_into_strict(), example_rules()) == [[4, 5, 6, 7]]
 }
 
+fn verdicts(compared: Comparison, delivery: Size) -> List<(Verdict, Verdict)> {
+  [compared.by_record.findings[delivery], compared.by_rules.findings[delivery]].map(
+    finding => (finding.first_verdict, finding.verdict)
+  )
+}
+
 // Replays lines of the file through the real reader, with none of the code that makes excerpts.
 fn reproduces_from_text(lines: [Text], supplied: Rules, whole: Comparison) -> Bool {
   [supply] = (history.parse(lines.join("\n")) catch _ { return false }) else return false
@@ -97,11 +104,7 @@ fn reproduces_from_text(lines: [Text], supplied: Rules, whole: Comparison) -> Bo
   for here, delivery in alone.supply.deliveries {
     there =
       whole.supply.deliveries.find_where(each => each.id == delivery.id) else panic("it's a part")
-    if alone.by_rules.findings[here].first_verdict != whole.by_rules.findings[there].first_verdict
-        or alone.by_record.findings[here].first_verdict
-          != whole.by_record.findings[there].first_verdict {
-      return false
-    }
+    if verdicts(alone, here) != verdicts(whole, there) { return false }
   }
 
   alone.sizes().last() == whole.sizes().last()
@@ -140,6 +143,7 @@ test "no fewer of the searched lines produce any difference, whatever lines foll
   for difference in comparison.differences(compared.sizes()) {
     id = whole.deliveries.keys()[difference.first]
     before = model.steps_before(lines, steps, id)
+    all_earlier = model.modeled(supplied, lines, before)
 
     // The drawn lines are in the order that they start, so the earlier ones come first.
     earlier = before.count(step => not step.is_end)
@@ -147,15 +151,29 @@ test "no fewer of the searched lines produce any difference, whatever lines foll
       found = explain(supplied, compared, difference, tries)
       shown = before.filter(step => line_numbers(found).has(step.index + 1))
       expect found.history.events.map(event => event.line) == shown.map(step => step.index + 1)
-      expect model.produces(supplied, lines, shown, whole, id)
+      expect model.produces(supplied, lines, shown, all_earlier)
       expect found.earlier == earlier and found.length == line_numbers(found).size
       expect tries < (1 << earlier) or found.searched == earlier
 
       for mask in 0..(1 << found.searched) {
         chosen = before.filter(step => ((mask >> (earlier - 1 - step.index)) & 1) == 1)
         expect chosen.count(step => not step.is_end) >= found.length
-          or not model.produces(supplied, lines, chosen, whole, id)
+          or not model.produces(supplied, lines, chosen, all_earlier)
       }
     }
+  }
+}
+
+test "among many corrections, each load in a history stands as it really did" (seed: u64) {
+  var rng = random.new(seed)
+  supplied = drawn.draw_rules(edit rng, 4)
+  lines = drawn.draw_lines(edit rng, 80, [:usual], chance_of_correction: 0.6)
+  compared = Comparison(supplied, only_supply(lines.map(line => line.json())))
+  for difference in comparison.differences(compared.sizes()) {
+    id = compared.supply.deliveries.get(difference.first)?.id else model.next_id
+    before = model.steps_before(lines, model.steps_of(lines), id)
+    numbers = line_numbers(explain(supplied, compared, difference, 20))
+    shown = before.filter(step => numbers.has(step.index + 1))
+    expect model.produces(supplied, lines, shown, model.modeled(supplied, lines, before))
   }
 }

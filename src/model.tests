@@ -143,16 +143,17 @@ pub fn steps_before(lines: [Line], steps: [Step], id: Str) -> List<Step> {
   steps[..steps.find_where(step => lines[step.index].id == id) else steps.size]
 }
 
-// Whether these steps alone lead to the sizes that a delivery got in the whole replay, with each
-// load getting the verdicts that it got there when it was measured.
-pub fn produces(rules: Rules, lines: [Line], steps: [Step], whole: Modeled, id: Str) -> Bool {
+// Whether these steps alone end in the same sizes as `all_earlier` does, with each of their loads
+// judged as it is there, both before and after its corrections.
+pub fn produces(rules: Rules, lines: [Line], steps: [Step], all_earlier: Modeled) -> Bool {
   if first_dangling(lines, steps) is not none { return false }
   alone = modeled(rules, lines, steps)
-  measured = steps.filter(step => step.is_end).map(step => copy lines[step.index].id)
-  alone.deliveries[next_id].sizes() == whole.deliveries[id].sizes()
-    and measured.all(
-      each => alone.deliveries[each].first_verdicts() == whole.deliveries[each].first_verdicts()
-    )
+  alone.deliveries[next_id].sizes() == all_earlier.deliveries[next_id].sizes()
+    and alone.deliveries.all((id, both) => both.verdicts() == all_earlier.deliveries[id].verdicts())
+}
+
+fn Both.verdicts(self) -> [Verdict; 4] {
+  [@by_record.first, @by_record.last, @by_rules.first, @by_rules.last]
 }
 
 pub fn Both.sizes(self) -> (Int, Int) { (@by_record.size, @by_rules.size) }

@@ -50,17 +50,17 @@ fn Printed.check_differences(edit self, steps: [Step], whole: Modeled) {
     if old_size == new_size { continue }
     span = if run.size == 1 { "for {run[0]}" } else { "from {run[0]} to {run[run.size - 1]}" }
     expect @next() == "Old size {old_size}, new size {new_size}, {span}."
-    @check_history(model.steps_before(@history, steps, run[0]), whole, run[0])
+    @check_history(model.steps_before(@history, steps, run[0]), whole)
   }
 }
 
 // Several histories may be equally short, so this takes the line numbers from the report.
-fn Printed.check_history(edit self, before: [Step], whole: Modeled, id: Str) {
+fn Printed.check_history(edit self, before: [Step], whole: Modeled) {
   title = @next()
   var rows = List<Text>()
   while @rows[0].starts_with("line ") { rows.push(@next()) }
   shown = before.filter(step => rows.any(row => row.starts_with("line {step.index + 1} ")))
-  expect model.produces(@rules, @history, shown, whole, id)
+  expect model.produces(@rules, @history, shown, model.modeled(@rules, @history, before))
 
   length = shown.count(step => not step.is_end)
   expect title.contains(if length == 0 { "It takes no history" } else { " has {length} line" })
