@@ -68,24 +68,34 @@ fn Printed.check_history(edit self, before: [Step], whole: Modeled) {
   var expected = List<Text>()
   for at, step in shown {
     if shown.get(at + 1)?.index == step.index { continue }
+    line = @history[step.index]
     expected.push(
       "line {step.index + 1} {drawn.clock(step.hour).replace("T", " ")} UTC "
-        + happened(@history[step.index], step, whole)
+        + "{@load_name(line.id)} {happened(line, step, whole)}"
     )
   }
 
   expect rows == expected
 }
 
+fn Printed.load_name(self, id: Str) -> Text {
+  for line in @history {
+    if line.id == id and line.kind is :load(load) and load.resubmits is some(original) {
+      return "{id} ({original} sorted)"
+    }
+  }
+
+  id
+}
+
 fn happened(line: Line, step: Step, whole: Modeled) -> Text {
   match line.kind {
-    :correction(index, grade) => "{line.id} board {index + 1} corrected to {grade.name}"
+    :correction(index, grade) => "board {index + 1} corrected to {grade.name}"
     :load(load) => {
-      name = line.id + (load.resubmits.map(original => " ({original} sorted)") else "")
       (by_record, by_rules) = whole.deliveries[line.id].first_verdicts()
-      if not step.is_end { return "{name} sampling began" }
-      if by_record == by_rules { return "{name} {by_rules.name}" }
-      "{name} old: {by_record.name}, new: {by_rules.name}"
+      if not step.is_end { return "sampling began" }
+      if by_record == by_rules { return by_rules.name }
+      "old: {by_record.name}, new: {by_rules.name}"
     }
   }
 }
