@@ -52,7 +52,7 @@ a load is still being sampled.
 ## Shortest histories
 Neighbouring deliveries that differ in the same way get one history, for the first of them. It's the
 fewest earlier lines that, replayed alone up to that moment, give the same two sample sizes, with
-each load getting the verdicts that it got when measured in the full replay.
+each load judged as it was in the full replay, both when it was measured and at that moment.
 
 The old record's counters are hidden, so the only way to be sure of the fewest is to try every
 smaller choice. The command first drops lines until none can go, and then tries up to 5,000 smaller

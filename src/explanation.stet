@@ -49,8 +49,8 @@ pub fn explain(
 }
 
 // Some entries of a supply, as a supply of their own. `numbers` goes from a delivery's number in
-// the whole to its number here.
-type Excerpt { supply: Supply, numbers: Map<Size, Size> }
+// the whole to its number here, and `end` is where in the whole's events it stops.
+type Excerpt { supply: Supply, numbers: Map<Size, Size>, end: Size }
 
 // Keeps the entries that start at these positions, as far as they had got before the event `end`.
 // A correction or a resubmission is left out along with the delivery that it refers to.
@@ -69,7 +69,7 @@ fn Excerpt.new(whole: Supply, entries: [Size], end: Size) -> Excerpt {
     }
   }
 
-  Excerpt { supply, numbers }
+  Excerpt { supply, numbers, end }
 }
 
 fn event_positions(supply: Supply, entries: [Size], end: Size) -> List<Size> {
@@ -84,11 +84,14 @@ fn event_positions(supply: Supply, entries: [Size], end: Size) -> List<Size> {
   positions
 }
 
-// Leaving entries out can put a delivery under another plan, and so change its verdict. Such a
-// history would blame something that never happened, so it doesn't count.
+// Leaving entries out can put a delivery under another plan, or lose a correction to it, and so
+// change its verdict. Such a history would blame something that never happened, or had been put
+// right, so it doesn't count.
 fn Excerpt.reproduces(self, alone: Replay, whole: Replay, sample_size: Int) -> Bool {
   alone.next_sample_size == sample_size and @numbers.all((original, here) => {
-    @supply.deliveries[here].measured is none
-      or alone.findings[here].first_verdict == whole.findings[original].first_verdict
+    if @supply.deliveries[here].measured is none { return true }
+    real = whole.findings[original]
+    alone.findings[here].first_verdict == real.first_verdict
+      and alone.findings[here].verdict == real.verdict_before(@end)
   })
 }

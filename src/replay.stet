@@ -11,13 +11,27 @@ pub data Finding {
   sample_size: Int,                     // what it asked for when sampling began
   first_verdict: Verdict = :undecided,  // before any correction
   verdict: Verdict = :undecided,
+  revisions: List<Revision> = [],
 }
+
+// The verdict just after a correction, which is at `position` in the supply's events.
+pub data Revision { position: Size, verdict: Verdict }
 
 pub data Replay { findings: List<Finding>, next_sample_size: Int }
 
 fn Finding.decide(edit self, verdict: Verdict) {
   @first_verdict = verdict
   @verdict = verdict
+}
+
+fn Finding.revise(edit self, position: Size, verdict: Verdict) {
+  @revisions.push(Revision { position, verdict })
+  @verdict = verdict
+}
+
+// For a delivery that had been measured before the event `end`, the verdict that stood by then.
+pub fn Finding.verdict_before(self, end: Size) -> Verdict {
+  @revisions.last_where(revision => revision.position < end)?.verdict else @first_verdict
 }
 
 // Also returns the level for the next delivery.
@@ -58,7 +72,7 @@ pub fn by_rules(rules: Rules, supply: Supply) -> (Replay, Level) {
       }
       :corrected(index, _, grade) => {
         book.correct(delivery, index, grade)
-        findings[delivery].verdict = book.verdict(delivery)
+        findings[delivery].revise(now, book.verdict(delivery))
       }
     }
   }
@@ -116,7 +130,7 @@ proof fn ledger_has_the_level(rules: Rules, supply: Supply, now: Size, book: Led
 
 pub fn by_old_record(supply: Supply) -> Replay {
   var record = Record.open(), findings = List<Finding>()
-  for event in supply.events {
+  for now, event in supply.events {
     lot = event.delivery
     match event.action {
       :began => {
@@ -125,7 +139,7 @@ pub fn by_old_record(supply: Supply) -> Replay {
       }
       :measured(boards, _) => findings[lot].decide(verdict_of(record.enter_results(lot, boards)))
       :corrected(index, board, _) => {
-        findings[lot].verdict = verdict_of(record.amend(lot, index, board))
+        findings[lot].revise(now, verdict_of(record.amend(lot, index, board)))
       }
     }
   }
