@@ -25,6 +25,22 @@ test "only the old record counts a sorted load" {
   expect next_sizes(plain_loads([2, 0, 0, 0, 0]) + [sorted]) == (5, 8)
 }
 
+test "a rejected load that's resubmitted doesn't count, even if a correction clears it" {
+  sorted = delivery_line("again", 20, resubmits: "d0")
+  cleared = correction_line("d0", each(18, 22), 1, false)
+  lines = plain_loads([2, 0, 0, 0, 0]) + [sorted, cleared]
+  expect next_sizes(lines) == (5, 8)
+  expect next_sizes(lines + [delivery_line("fifth", 24)]) == (5, 5)
+}
+
+test "nor does a resubmitted load count if only the old record rejected it" {
+  supplied = Rules { ..example_rules(), normal: Plan { sample_size: 8, defects_allowed: 2 } }
+  lines = plain_loads([2, 0, 0, 0, 0])
+  expect by_rules(supplied, only_supply(lines)).1 == :light
+  expect by_rules(supplied, only_supply(lines + [delivery_line("again", 20, resubmits: "d0")])).1
+    == :normal
+}
+
 test "only the new rules follow a correction, in both directions" {
   expect next_sizes(plain_loads([0, 0, 1, 0, 0]) + [correction_line("d2", 20, 2, true)]) == (5, 8)
   expect next_sizes(plain_loads([2, 2]) + [correction_line("d1", 20, 2, false)]) == (13, 8)
