@@ -25,12 +25,17 @@ pub spec fn outcomes_at(rules: Rules, supply: Supply, now: Size) -> [Outcome] {
 pub spec fn outcome_at(rules: Rules, supply: Supply, now: Size, number: Int) -> Outcome {
   decreases (now, 1)
 
-  is_resubmitted = supply.deliveries.get(number)?.resubmits is not none
   match verdict_at(rules, supply, now, number) {
-    :accepted => if is_resubmitted { :accepted_sorted } else { :accepted }
+    :accepted => if is_resubmitted_at(supply, now, number) { :accepted_sorted } else { :accepted }
     :rejected => :rejected
     :undecided => :undecided
   }
+}
+
+// A resubmission and the delivery that it names are the same load.
+pub spec fn is_resubmitted_at(supply: Supply, now: Size, number: Int) -> Bool {
+  supply.deliveries.get(number)?.resubmits is not none
+    or any later in supply.deliveries { later.resubmits == number and later.began < now }
 }
 
 // A delivery's latest grades are judged by the plan in force when its sampling began.

@@ -87,8 +87,8 @@ pub fn first_dangling(lines: [Line], steps: [Step]) -> Size? {
 pub data Judged { size: Int, first: Verdict = :undecided, last: Verdict = :undecided }
 pub data Both { by_record: Judged, by_rules: Judged }
 
-// `deliveries` ends with the one that's still to come.
-pub data Modeled { deliveries: Map<Text, Both>, next_level: Text }
+// `deliveries` ends with the one that's still to come. `good` has those that can add to a streak.
+pub data Modeled { deliveries: Map<Text, Both>, good: Set<Text>, next_level: Text }
 
 pub const next_id = "the next delivery"
 
@@ -97,7 +97,8 @@ pub fn modeled(rules: Rules, lines: [Line], steps: [Step]) -> Modeled {
   var record = Record.open(), loads = List<ModelLoad>(), deliveries = Map<Text, Both>()
   for step in steps {
     line = lines[step.index]
-    lot = deliveries.keys().find(line.id) else loads.size
+    ids = deliveries.keys()
+    lot = ids.find(line.id) else loads.size
     edit both = deliveries.get_or_insert_by(line.id, () => asked_for(rules, loads, record))
     is_accepted = match line.kind {
       :load(load) if not step.is_end => {
@@ -106,6 +107,10 @@ pub fn modeled(rules: Rules, lines: [Line], steps: [Step]) -> Modeled {
           plan: model_plan(rules, loads),
           is_sorted: load.resubmits is not none,
         })
+
+        if load.resubmits is some(original) {
+          loads[ids.find(original) else panic("it came first")].is_sorted = true
+        }
 
         continue
       }
@@ -127,8 +132,13 @@ pub fn modeled(rules: Rules, lines: [Line], steps: [Step]) -> Modeled {
     }
   }
 
+  var good = Set<Text>()
+  for lot, id in deliveries.keys() {
+    if loads[lot].verdict() == :accepted and not loads[lot].is_sorted { good.add(id) }
+  }
+
   deliveries[next_id] = asked_for(rules, loads, record)
-  Modeled { deliveries, next_level: model_level(rules, loads) }
+  Modeled { deliveries, good, next_level: model_level(rules, loads) }
 }
 
 fn asked_for(rules: Rules, loads: [ModelLoad], record: Record) -> Both {
@@ -144,12 +154,13 @@ pub fn steps_before(lines: [Line], steps: [Step], id: Str) -> List<Step> {
 }
 
 // Whether these steps alone end in the same sizes as `all_earlier` does, with each of their loads
-// judged as it is there, both before and after its corrections.
+// judged as it is there, both before and after its corrections, and none counted that isn't there.
 pub fn produces(rules: Rules, lines: [Line], steps: [Step], all_earlier: Modeled) -> Bool {
   if first_dangling(lines, steps) is not none { return false }
   alone = modeled(rules, lines, steps)
   alone.deliveries[next_id].sizes() == all_earlier.deliveries[next_id].sizes()
     and alone.deliveries.all((id, both) => both.verdicts() == all_earlier.deliveries[id].verdicts())
+    and all_earlier.good.has_all(alone.good)
 }
 
 fn Both.verdicts(self) -> [Verdict; 4] {

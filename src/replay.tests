@@ -77,9 +77,16 @@ test "the new rules match a plain model" (happenings: List<Happening>, limits: [
 
   var loads = List<ModelLoad>()
   for event in supply.events {
-    is_sorted = supply.deliveries[event.delivery].resubmits is not none
+    resubmits = supply.deliveries[event.delivery].resubmits
     match event.action {
-      :began => loads.push(ModelLoad { plan: model_plan(supplied, loads), is_sorted })
+      :began => {
+        loads.push(ModelLoad {
+          plan: model_plan(supplied, loads),
+          is_sorted: resubmits is not none,
+        })
+
+        if resubmits is some(original) { loads[original].is_sorted = true }
+      }
       :measured(boards, _) =>
         loads[event.delivery].defects = boards.map(each => each.moisture > 12.0)
       :corrected(index, board, _) => loads[event.delivery].defects[index] = board.moisture > 12.0
