@@ -16,10 +16,15 @@
    earn light. Loads with 0, 0, 1 and 0 defects then end at normal, but 0, 2, 1 and 0 end at light, since
    the rejection spared the third load the light plan. Here such rules are accepted, since ordinary
    sampling tables look like that, and the spec has each load judged by the plan in force.
+6. **Should a load's first delivery count after all, if it shouldn't have been rejected?** A correction
+   may clear it, or only the old record may have rejected it. Here it stops counting once the load is
+   resubmitted, since the spec says never. That can take back light inspection, though the resubmission
+   itself keeps the plan that was in force when it began.
 
 ## Rules that must always hold
 1. A delivery is judged by the plan in force when its sampling began, even after a correction.
-2. A rejected load that's sorted and resubmitted never counts toward a good streak.
+2. A rejected load that's sorted and resubmitted never counts toward a good streak, through any of its
+   deliveries.
 3. Lighter inspection requires the full number of consecutive accepted deliveries for that mill and
    species.
 4. No load is accepted on fewer boards than its plan asks for.

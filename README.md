@@ -70,7 +70,8 @@ species (`src/replay.stet`, against `src/hindsight.stet`):
 - The level is always exactly what the table above gives for the latest verdicts. That includes just
   when rejections lead to strict, and that the streak which leaves strict isn't counted again.
   `src/levels.stet` states the table without the code that switches.
-- A resubmitted load never adds to a streak. One that's accepted doesn't end it either.
+- A resubmission never adds to a streak, and once it has begun, nor does the delivery that it names.
+  If either is accepted, it doesn't end a streak.
 - Inspection is only light if there's been a full streak since the last rejection, and an added
   delivery only ends strict inspection by completing a streak.
 - A good run as long as both streaks together always leads to light inspection.

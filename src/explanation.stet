@@ -33,6 +33,7 @@ pub fn explain(
     part = Excerpt(supply, picks.map(pick => entries[pick]), end)
     (by_rules, _) = replay.by_rules(rules, part.supply)
     if not part.reproduces(by_rules, compared.by_rules, difference.sizes.by_rules) { return false }
+    if part.counts_a_sorted_load(by_rules, supply) { return false }
 
     by_record = replay.by_old_record(part.supply)
     part.reproduces(by_record, compared.by_record, difference.sizes.by_record)
@@ -93,5 +94,14 @@ fn Excerpt.reproduces(self, alone: Replay, whole: Replay, sample_size: Int) -> B
     real = whole.findings[original]
     alone.findings[here].first_verdict == real.first_verdict
       and alone.findings[here].verdict == real.verdict_before(@end)
+  })
+}
+
+// Leaving a resubmission out would let the delivery that it names add to a streak.
+fn Excerpt.counts_a_sorted_load(self, alone: Replay, whole: Supply) -> Bool {
+  @numbers.any((original, here) => {
+    alone.findings[here].verdict == :accepted
+      and whole.deliveries[original].was_sorted_before(@end)
+      and not @supply.deliveries[here].was_sorted_before(@supply.events.size)
   })
 }

@@ -91,6 +91,16 @@ test "a correction that was taken back isn't blamed" {
   expect explanations(lines + corrected_into_strict(), example_rules()) == [[4, 5, 6, 7]]
 }
 
+test "a streak in a history doesn't include a load that was resubmitted" {
+  lines = [
+    delivery_line("slow", 0, lasts: 9),
+    delivery_line("a", 2),
+    delivery_line("again", 4, resubmits: "a"),
+    delivery_line("b", 6),
+  ]
+  expect explanations(lines, Rules { ..example_rules(), accepted_for_light: 2 }) == [[1, 4]]
+}
+
 fn verdicts(compared: Comparison, delivery: Size) -> List<(Verdict, Verdict)> {
   [compared.by_record.findings[delivery], compared.by_rules.findings[delivery]].map(
     finding => (finding.first_verdict, finding.verdict)

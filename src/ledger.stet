@@ -49,13 +49,14 @@ pub type Ledger { pub readonly inspections: List<Inspection>, pub readonly track
     @track.outcomes[at] == inspection.outcome(@track.rules)
   }
 
-  // Nothing that happens later changes the plan that a delivery began with.
+  // Nothing that happens later changes the plan that a delivery began with, or lets a resubmitted
+  // load count again.
   claim every method {
     @track.rules == old @track.rules
       and @inspections.size >= old @inspections.size
       and every at, before in old @inspections {
         @inspections[at].level == before.level
-          and @inspections[at].is_resubmitted == before.is_resubmitted
+          and (@inspections[at].is_resubmitted or not before.is_resubmitted)
       }
   }
 
@@ -92,9 +93,21 @@ pub fn Ledger.begin(edit self, is_resubmitted: Bool) -> Size {
   delivery
 }
 
+// The delivery's load has been sorted, and has come back as another delivery.
+pub fn Ledger.mark_resubmitted(edit self, delivery: Size) {
+  require delivery < @inspections.size
+  claim @inspections == (old @inspections).with_item_at(delivery, Inspection {
+    ..(old @inspections)[delivery],
+    is_resubmitted: true,
+  })
+
+  @inspections[delivery].is_resubmitted = true
+  @track.record(delivery, @inspections[delivery].outcome(@track.rules))
+}
+
 pub fn Ledger.measure(edit self, delivery: Size, grades: [Grade]) {
   require delivery < @inspections.size
-  claim @inspections[delivery].grades == grades
+  claim @inspections[delivery] == Inspection { ..(old @inspections)[delivery], grades }
   claim every other, before in old @inspections {
     other == delivery or @inspections[other] == before
   }
@@ -105,6 +118,7 @@ pub fn Ledger.measure(edit self, delivery: Size, grades: [Grade]) {
 
 pub fn Ledger.correct(edit self, delivery: Size, board: Size, grade: Grade) {
   require delivery < @inspections.size, board < @inspections[delivery].grades.size
+  claim @inspections[delivery].is_resubmitted == (old @inspections)[delivery].is_resubmitted
   claim @inspections[delivery].grades[board] == grade
   claim @inspections[delivery].grades.size == (old @inspections)[delivery].grades.size
   claim every other, before in (old @inspections)[delivery].grades {

@@ -1,5 +1,7 @@
 // Replays a supply's events through the supplied rules, or through the old Python record.
-import ./hindsight { latest_grades, level_at, outcome_at, outcomes_at, verdict_at }
+import ./hindsight {
+  is_resubmitted_at, latest_grades, level_at, outcome_at, outcomes_at, verdict_at,
+}
 import ./ledger { Ledger, Verdict }
 import ./levels
 import ./old_record { Record }
@@ -60,11 +62,14 @@ pub fn by_rules(rules: Rules, supply: Supply) -> (Replay, Level) {
     }
 
     proof ledger_has_the_level(rules, supply, now, book)
+    proof only_a_resubmission_marks(supply, now)
     delivery = event.delivery
     match event.action {
       :began => {
         findings.push(Finding { sample_size: rules.plan(book.level()).sample_size })
-        _ = book.begin(is_resubmitted: supply.deliveries[delivery].resubmits is not none)
+        resubmits = supply.deliveries[delivery].resubmits
+        _ = book.begin(is_resubmitted: resubmits is not none)
+        if resubmits is some(original) { book.mark_resubmitted(original) }
       }
       :measured(_, grades) => {
         book.measure(delivery, grades)
@@ -110,7 +115,7 @@ spec fn is_ledger_at(rules: Rules, supply: Supply, now: Size, book: Ledger) -> B
     }
     and every number, inspection in book.inspections {
       inspection.level == level_at(rules, supply, supply.deliveries[number].began)
-        and inspection.is_resubmitted == (supply.deliveries[number].resubmits is not none)
+        and inspection.is_resubmitted == is_resubmitted_at(supply, now, number)
         and inspection.grades == latest_grades(past, number)
     }
 }
@@ -126,6 +131,17 @@ proof fn ledger_has_the_level(rules: Rules, supply: Supply, now: Size, book: Led
   prove book.track.outcomes == outcomes_at(rules, supply, now)
 
   levels.switching_follows_the_table(rules, book.track.outcomes)
+}
+
+proof fn only_a_resubmission_marks(supply: Supply, now: Size) {
+  require now < supply.events.size
+
+  spec event = supply.events[now]
+  claim every number: Int {
+    is_resubmitted_at(supply, now + 1, number)
+      == (is_resubmitted_at(supply, now, number)
+        or (event.action is :began and supply.deliveries[event.delivery].resubmits == number))
+  }
 }
 
 pub fn by_old_record(supply: Supply) -> Replay {

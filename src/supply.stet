@@ -9,8 +9,19 @@ pub type Action =
 // `delivery` is a position in the supply's deliveries.
 pub data Event { line: Int, at: Moment, delivery: Size, action: Action }
 
-// `resubmits` is a position in the supply's deliveries, and `began` and `measured` in its events.
-pub data Delivery { id: Text, resubmits: Size?, began: Size, measured: Size? }
+// `resubmits` is a position in the supply's deliveries, and the others are in its events.
+pub data Delivery {
+  id: Text,
+  resubmits: Size?,
+  began: Size,
+  measured: Size? = none,
+  came_back: Size? = none,  // where its first resubmission began
+}
+
+// Whether its load had been sorted before the event `end`.
+pub fn Delivery.was_sorted_before(self, end: Size) -> Bool {
+  @resubmits is not none or (@came_back is some(position) and position < end)
+}
 
 pub type Supply {
   pub readonly mill: Text,
@@ -40,6 +51,11 @@ pub type Supply {
       }
   }
 
+  // A resubmission names an earlier delivery.
+  claim every number, delivery in @deliveries {
+    if delivery.resubmits is some(original) { original < number }
+  }
+
   // `measured` is where the delivery's measurement is, if it has one.
   claim every number, delivery in @deliveries {
     if delivery.measured is some(position) {
@@ -60,9 +76,14 @@ pub fn Supply.new(mill: Str, species: Str) -> Supply {
 // Returns the new delivery's number.
 pub fn Supply.begin(edit self, line: Int, at: Moment, id: Str, resubmits: Size?) -> Size {
   require @has_nothing_after(at)
+  require if resubmits is some(original) { original < @deliveries.size }
+
+  if resubmits is some(original) and @deliveries[original].came_back is none {
+    @deliveries[original].came_back = @events.size
+  }
 
   delivery = @deliveries.size
-  @deliveries.push(Delivery { id, resubmits, began: @events.size, measured: none })
+  @deliveries.push(Delivery { id, resubmits, began: @events.size })
   @events.push(Event { line, at, delivery, action: :began })
   delivery
 }
