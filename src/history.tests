@@ -69,3 +69,8 @@ test "a misspelled field can't make a sorted load pass for a new one" {
   line = delivery_line("b", 0, resubmits: "a").replace("resubmits", "resubmit")
   expect refusal(["", line]) == "2: resubmit isn't allowed here. Did you mean resubmits?"
 }
+
+test "a misspelled reading is reported on its own line" {
+  expect refusal(["", delivery_line("a", 0).replace("warp", "varp")])
+    == `2: "boards[0]": varp isn't allowed here. Did you mean warp?`
+}
