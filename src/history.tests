@@ -74,3 +74,16 @@ test "a misspelled reading is reported on its own line" {
   expect refusal(["", delivery_line("a", 0).replace("warp", "varp")])
     == `2: "boards[0]": varp isn't allowed here. Did you mean warp?`
 }
+
+test "wherever a line is damaged, the reason names no other line" {
+  line = each(
+    delivery_line("b", 2, boards: 2, resubmits: "a", mill: "Ek"),
+    correction_line("a", 2, 1, true),
+  )
+  damage = each("", "x", `"`, `"note":1,`)
+  for at in 0..line.size {
+    for rest in [line[at..], line[at + 1..]] {
+      expect not refusal([delivery_line("a", 0), "{line[..at]}{damage}{rest}"]).contains("line 1")
+    }
+  }
+}
