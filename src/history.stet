@@ -45,7 +45,7 @@ fn read_reports(text: Str) -> List<TimedReport> {
     line = index + 1
     parsed = json.decode_strict<Line>(source) catch e {
       // The decoder sees one line at a time, so its own line number would mislead.
-      fail InvalidLine { line, reason: "{e}".trim_prefix("line 1: ") }
+      fail InvalidLine { line, reason: "{e}".replace("line 1: ", "") }
     }
 
     match take parsed {
