@@ -1,6 +1,7 @@
 // These tests run the real main on a simulated machine.
 import server/scenarios { CommandResult, run_command, write_file }
 import ./helpers { correction_line, delivery_line, example_rules_json, lines_of }
+import ./old_record { OldRecord }
 
 fn with_tool(scene: fn()) {
   scenarios.run(main, autostart: false, files: [("rules", example_rules_json)], scene)
@@ -111,5 +112,34 @@ test "input that can't be used is refused before anything is printed" with scena
     write_file("rules", "[]")
     expect compare([])
       == CommandResult { exit_code: 2, stderr: "timber: rules: must be an object\n" }
+  })
+}
+
+// How many loads the command replays through the old record, if `count` more follow `start`. Each
+// has this many boards, and the first ones of every 40 have these numbers of wet boards.
+fn loads_replayed(start: [Text], count: Size, boards: Size, wet: [Int]) -> Int {
+  rest = List.filled_by(
+    count,
+    at => delivery_line("r{at}", 100 + 2 * at, wet.get(at % 40) else 0, boards),
+  )
+  write_file("history", (start + rest).join("\n"))
+  before = OldRecord.open_lot.calls.size
+  expect run_command("--tries 0 rules history").exit_code == 1
+  OldRecord.open_lot.calls.size - before
+}
+
+test "a cause from long ago isn't searched for afresh at each difference" with scenarios {
+  // A correction leads to strict inspection, which samples of eight boards can never end.
+  start = lines_of([
+    :good_loads(0),
+    :correction(0, 1, true),
+    :load(2, :large),
+    :load(0, :medium),
+    :load(0, :medium),
+    :load(0, :medium),
+    :load(0, :medium),
+  ])
+  with_tool(() => {
+    expect loads_replayed(start, 800, 8, [2]) < 6 * loads_replayed(start, 200, 8, [2])
   })
 }
