@@ -1,6 +1,6 @@
 // These tests run the real main on a simulated machine.
 import server/scenarios { CommandResult, run_command, write_file }
-import ./helpers { correction_line, delivery_line, example_rules_json, lines_of }
+import ./helpers { Happening, correction_line, delivery_line, example_rules_json, lines_of }
 import ./old_record { OldRecord }
 
 fn with_tool(scene: fn()) {
@@ -141,5 +141,16 @@ test "a cause from long ago isn't searched for afresh at each difference" with s
   ])
   with_tool(() => {
     expect loads_replayed(start, 800, 8, [2]) < 6 * loads_replayed(start, 200, 8, [2])
+  })
+}
+
+test "the search grows with the history, whichever level the rules keep a mill at" with scenarios {
+  // The start decides the level. No later sample is enough for a verdict, except in the old record.
+  start =
+    lines_of(each([Happening.good_loads(3), :good_loads(0)], [:load(3, :large), :load(3, :large)]))
+  wet: List<Int> = each([2], [2, 2])
+  with_tool(() => {
+    write_file("rules", example_rules_json.replace(`_allowed": 1`, `_allowed": 2`))
+    expect loads_replayed(start, 800, 3, wet) < 6 * loads_replayed(start, 200, 3, wet)
   })
 }
