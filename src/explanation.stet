@@ -9,16 +9,18 @@ import ./supply { Event, Supply }
 pub data Explanation {
   history: Supply,
   original_numbers: List<Size>,  // of its deliveries, in the whole supply
-  length: Size,                  // in entries
+  picks: List<Size>,             // its entries' numbers, in the whole supply
   earlier: Size,                 // how many entries came before the difference
   searched: Size,                // nothing shorter can be made from this many of the latest
 }
 
+// `leads` are the picks that explained the supply's last difference, whose cause may still hold.
 pub fn explain(
   rules: Rules,
   compared: Comparison,
   difference: Difference,
   tries: Size,
+  leads: [Size] = [],
 ) -> Explanation {
   supply = compared.supply
 
@@ -29,7 +31,7 @@ pub fn explain(
     if supply.events[position].action is not :measured(_, _) { entries.push(position) }
   }
 
-  found = shortest.find(entries.size, tries, picks => {
+  found = shortest.find(entries.size, leads, tries, picks => {
     part = Excerpt(supply, picks.map(pick => entries[pick]), end)
     (by_rules, _) = replay.by_rules(rules, part.supply)
     if not part.reproduces(by_rules, compared.by_rules, difference.sizes.by_rules) { return false }
@@ -43,7 +45,7 @@ pub fn explain(
   Explanation {
     history: best.supply,
     original_numbers: best.numbers.keys(),
-    length: found.picks.size,
+    picks: found.picks,
     earlier: entries.size,
     searched: found.searched,
   }

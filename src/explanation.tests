@@ -130,7 +130,7 @@ test "the lines shown produce the difference, and no fewer do" (happenings: List
 
   found = explain(supplied, compared, Difference { first: next, last: next, sizes }, 256)
   shown = line_numbers(found).map(number => lines[number - 1])
-  expect found.searched == lines.size and found.length == shown.size
+  expect found.searched == lines.size and found.picks.size == shown.size
   expect reproduces_from_text(shown, supplied, compared)
   for mask in 0..(1 << lines.size) {
     var chosen = List<Text>()
@@ -162,12 +162,12 @@ test "no fewer of the searched lines produce any difference, whatever lines foll
       shown = before.filter(step => line_numbers(found).has(step.index + 1))
       expect found.history.events.map(event => event.line) == shown.map(step => step.index + 1)
       expect model.produces(supplied, lines, shown, all_earlier)
-      expect found.earlier == earlier and found.length == line_numbers(found).size
+      expect found.earlier == earlier and found.picks.size == line_numbers(found).size
       expect tries < (1 << earlier) or found.searched == earlier
 
       for mask in 0..(1 << found.searched) {
         chosen = before.filter(step => ((mask >> (earlier - 1 - step.index)) & 1) == 1)
-        expect chosen.count(step => not step.is_end) >= found.length
+        expect chosen.count(step => not step.is_end) >= found.picks.size
           or not model.produces(supplied, lines, chosen, all_earlier)
       }
     }

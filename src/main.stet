@@ -54,9 +54,11 @@ fn run(options: Options) -> Bool {
 
     count = compared.supply.deliveries.size
     past += count
+    var leads = List<Size>()
     for difference in comparison.differences(compared.sizes()) {
-      found = explanation.explain(supplied, compared, difference, options.tries)
+      found = explanation.explain(supplied, compared, difference, options.tries, leads)
       print(report.explained(compared, difference, found))
+      leads = found.picks
       differing_past += min(difference.last + 1, count) - difference.first
       if difference.last == count { differing_next += 1 }
     }

@@ -129,6 +129,8 @@ fn loads_replayed(start: [Text], count: Size, boards: Size, wet: [Int]) -> Int {
 }
 
 test "a cause from long ago isn't searched for afresh at each difference" with scenarios {
+  set_time_limit(120s)
+
   // A correction leads to strict inspection, which samples of eight boards can never end.
   start = lines_of([
     :good_loads(0),
@@ -145,6 +147,8 @@ test "a cause from long ago isn't searched for afresh at each difference" with s
 }
 
 test "the search grows with the history, whichever level the rules keep a mill at" with scenarios {
+  set_time_limit(120s)
+
   // The start decides the level. No later sample is enough for a verdict, except in the old record.
   start =
     lines_of(each([Happening.good_loads(3), :good_loads(0)], [:load(3, :large), :load(3, :large)]))

@@ -56,11 +56,11 @@ pub fn explained(compared: Comparison, difference: Difference, found: Explanatio
   span = if difference.first == difference.last { "for {first}" } else { "from {first} to {last}" }
   heading =
     "  Old size {difference.sizes.by_record}, new size {difference.sizes.by_rules}, {span}.\n"
-  if found.length == 0 {
+  if found.picks.is_empty() {
     return heading + "  It takes no history: the normal plans differ.\n"
   }
 
-  length = found.length.with_noun("line", "lines")
+  length = found.picks.size.with_noun("line", "lines")
   title = if found.searched == found.earlier {
     "The shortest history has {length}:"
   } else {

@@ -9,7 +9,8 @@ pub data Found {
 }
 
 // The whole list has to pass. `tries` limits the search that follows a first, quick shortening.
-pub fn find(size: Size, tries: Size, passes: fn([Size]) -> Bool) -> Found {
+// `leads` are positions, in order, of items that may be needed however old they are.
+pub fn find(size: Size, leads: [Size], tries: Size, passes: fn([Size]) -> Bool) -> Found {
   // The answer was tried and passed, and every shorter choice of the searched items was tried and
   // failed.
   claim has_passed(result.picks)
@@ -19,7 +20,7 @@ pub fn find(size: Size, tries: Size, passes: fn([Size]) -> Bool) -> Found {
     }
   }
 
-  var best = shortened(passing_tail(size, passes), passes)
+  var best = shortened(passing_tail(size, leads, passes), passes)
 
   // An age is how far an item is from the end of the list.
   var ages = List<Size>(), tried = 0
@@ -54,8 +55,11 @@ spec fn has_failed(picks: [Size]) -> Bool {
   any attempt(tried, _) returned passed { tried == picks and not passed }
 }
 
+const recent_items = 50  // A cause among this many of the last items is tried before any lead.
+
 // Tries no items, and then ever more of the last ones, so that a recent cause is cheap to find.
-fn passing_tail(size: Size, passes: fn([Size]) -> Bool) -> List<Size> {
+// Failing that, it adds the leads, which can save going all the way back to an old cause.
+fn passing_tail(size: Size, leads: [Size], passes: fn([Size]) -> Bool) -> List<Size> {
   claim has_passed(result) and (result.size == 0 or has_failed([]))
 
   var length: Size = 0
@@ -65,6 +69,11 @@ fn passing_tail(size: Size, passes: fn([Size]) -> Bool) -> List<Size> {
     picks: List<Size> = List.filled_by(length, at => size - length + at)
     if attempt(picks, passes) { return picks }
     if length == size { panic("the whole list passes") }
+    if length > recent_items {
+      with_leads = leads.filter(lead => lead < size - length) + picks
+      if with_leads.size > length and attempt(with_leads, passes) { return with_leads }
+    }
+
     length = min(2 * length + 1, size)
   }
 }

@@ -13,13 +13,21 @@ test "choices come newest first, and none is too large" {
 
 test "it finds a choice that dropping stretches can't reach" {
   passing = [0b111111, 0b010010]
-  expect find(6, 0, picks => passing.has(mask_of(picks))).picks.size == 6
-  expect find(6, 64, picks => passing.has(mask_of(picks))) == Found { picks: [1, 4], searched: 6 }
+  expect find(6, [], 0, picks => passing.has(mask_of(picks))).picks.size == 6
+  expect find(6, [], 64, picks => passing.has(mask_of(picks)))
+    == Found { picks: [1, 4], searched: 6 }
+}
+
+test "leads don't hide a recent cause, and wrong ones don't lose an old one" {
+  expect find(300, [7], 0, picks => picks.has(7) or picks.has(260)).picks == [260]
+
+  leads: List<Size> = each([], [7], [3, 290], [3, 7, 100, 290])
+  expect find(300, leads, 0, picks => picks.has(7) and picks.has(290)).picks == [7, 290]
 }
 
 test "nothing is picked if nothing is needed" {
   size = each(0, 9)
-  expect find(size, 0, _ => true) == Found { picks: [], searched: size }
+  expect find(size, [], 0, _ => true) == Found { picks: [], searched: size }
 }
 
 test "whichever choices pass, the answer does, and says truly how short it is" (
@@ -28,7 +36,7 @@ test "whichever choices pass, the answer does, and says truly how short it is" (
 ) {
   passing = masks.map(mask => Int(mask)) + [255]
   for limit in [Int(tries), 256] {
-    found = find(8, limit, picks => passing.has(mask_of(picks)))
+    found = find(8, [], limit, picks => passing.has(mask_of(picks)))
     answer = mask_of(found.picks)
     expect passing.has(answer) and found.picks.is_sorted()
     expect found.picks.all(at => not passing.has(answer - (1 << at)))
