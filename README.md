@@ -52,14 +52,16 @@ a load is still being sampled.
 ## Shortest histories
 Neighbouring deliveries that differ in the same way get one history, for the first of them. It's the
 fewest earlier lines that, replayed alone up to that moment, give the same two sample sizes, with
-each load judged as it was in the full replay, both when it was measured and at that moment.
+each load judged as it was in the full replay, both when it was measured and at that moment. That
+may be an older cause of the same two sizes, and not the latest one (question 4 in NOTES.md).
 
 The old record's counters are hidden, so the only way to be sure of the fewest is to try every
 smaller choice. The command first drops lines until none can go, and then tries up to 5,000 smaller
 choices, newest lines first. That's all of them if there are at most 12 earlier lines. If it runs
 out of tries, it says "the shortest history *found*", and how far back it searched fully. `--tries N`
-changes that number. By default, 2,000 deliveries take a few seconds, and 20,000 from 30 to 90
-seconds, depending on the machine.
+changes that number. By default, each difference takes from a tenth to half a second. Under the
+example's rules, that's a few seconds for 2,000 deliveries, and 30 to 90 for 20,000. Rules that differ
+more from the old record's can take ten times as long or more, unless you lower `--tries`.
 
 ## What's proved
 **The new sample sizes, verdicts and next level,** for any rules and any events of one mill and
@@ -71,9 +73,11 @@ species (`src/replay.stet`, against `src/hindsight.stet`):
   when rejections lead to strict, and that the streak which leaves strict isn't counted again.
   `src/levels.stet` states the table without the code that switches.
 - A resubmission never adds to a streak, and once it has begun, nor does the delivery that it names.
-  If either is accepted, it doesn't end a streak.
+  If either is accepted, it doesn't end a streak. It can still help a mill, by pushing a rejection
+  out of the window (question 7 in NOTES.md).
 - Inspection is only light if there's been a full streak since the last rejection, and an added
-  delivery only ends strict inspection by completing a streak.
+  delivery only ends strict inspection by completing a streak. Deliveries count in the order that
+  they began, whenever their verdicts came.
 - A good run as long as both streaks together always leads to light inspection.
 
 **Worse timber doesn't earn lighter inspection,** within these limits (`src/fairness.stet`):

@@ -6,6 +6,7 @@ with the switching here, so the habits below are kept on purpose:
 - A lot is judged at the level in force when its results are entered.
 - Results count in the order that they're entered.
 - A resubmitted load is entered as a new lot, like any other.
+- A lot can be accepted on fewer boards than its level asks for.
 - An amended measurement changes the lot's verdict, but never the counters.
 """
 

@@ -101,6 +101,20 @@ test "a streak in a history doesn't include a load that was resubmitted" {
   expect explanations(lines, Rules { ..example_rules(), accepted_for_light: 2 }) == [[1, 4]]
 }
 
+// This is open question 4 in NOTES.md.
+test "an earlier cause of the same two sizes is shown, if it takes fewer lines" {
+  supplied = Rules { ..example_rules(), rejected_for_strict: 1, accepted_to_leave_strict: 1 }
+  lines = lines_of([
+    :good_loads(0),
+    :correction(0, 1, true),
+    :good_loads(0),
+    :load(0, :large),
+    :correction(0, 0, true),
+    :correction(0, 1, true),
+  ])
+  expect explanations(lines, supplied) == [[1, 2], [1, 2]]
+}
+
 fn verdicts(compared: Comparison, delivery: Size) -> List<(Verdict, Verdict)> {
   [compared.by_record.findings[delivery], compared.by_rules.findings[delivery]].map(
     finding => (finding.first_verdict, finding.verdict)

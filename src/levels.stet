@@ -55,8 +55,8 @@ pub proof fn strict_takes_enough_rejections(rules: Rules, outcomes: [Outcome], n
 }
 
 // A resubmitted load has any outcome but :accepted. Adding one never adds to the streak or lightens
-// the level, and if it passed, it costs the mill nothing either.
-pub proof fn a_sorted_load_earns_nothing(rules: Rules, outcomes: [Outcome], next: Outcome) {
+// the level there and then, though it takes a place in the window for later rejections.
+pub proof fn a_sorted_load_adds_no_streak(rules: Rules, outcomes: [Outcome], next: Outcome) {
   require next != :accepted
 
   spec before = standing_after(rules, outcomes)
