@@ -5,6 +5,12 @@ fn refusal(lines: [Text]) -> Text {
   "not refused"
 }
 
+const example: Str = embed "../example/history.jsonl"
+
+test "the example has three supplies" {
+  expect parse(example).map(each => each.deliveries.size) == [8, 3, 1]
+}
+
 test "events go by their times, and by the file's order in a tie" {
   supply = only_supply([
     correction_line("a", 9, 1, true),
