@@ -105,6 +105,7 @@ fn advance(edit ages: List<Size>, most: Int) {
   claim skips_none(old ages, ages, most)
 
   loop {
+    // Each choice that's passed over is too large.
     invariant is_oldest_first(ages) and skips_none(old ages, ages, most)
     invariant ages == old ages or ages.size > most
 

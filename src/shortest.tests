@@ -25,6 +25,16 @@ test "leads don't hide a recent cause, and wrong ones don't lose an old one" {
   expect find(300, leads, 0, picks => picks.has(7) and picks.has(290)).picks == [7, 290]
 }
 
+test "wherever a lead is, each choice that's tried is in order and has no item twice" {
+  lead = each(0..130)
+  found = find(130, [lead], 0, picks => {
+    expect picks.is_sorted() and Set.of(picks).size == picks.size
+    picks.has(0)
+  })
+
+  expect found.picks == [0]
+}
+
 test "nothing is picked if nothing is needed" {
   size = each(0, 9)
   expect find(size, [], 0, _ => true) == Found { picks: [], searched: size }

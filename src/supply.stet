@@ -51,9 +51,19 @@ pub type Supply {
       }
   }
 
-  // A resubmission names an earlier delivery.
+  // A resubmission names an earlier delivery, whose `came_back` is where the first one began.
   claim every number, delivery in @deliveries {
-    if delivery.resubmits is some(original) { original < number }
+    if delivery.resubmits is some(original) {
+      original < number and @deliveries[original].came_back is some(first) and first <= delivery.began
+    }
+  }
+
+  claim every number, delivery in @deliveries {
+    if delivery.came_back is some(position) {
+      @events.get(position) is some(event)
+        and event.action is :began
+        and @deliveries.get(event.delivery)?.resubmits == number
+    }
   }
 
   // `measured` is where the delivery's measurement is, if it has one.
