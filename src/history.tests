@@ -7,6 +7,11 @@ fn refusal(lines: [Text]) -> Text {
 
 const example: Str = embed "../example/history.jsonl"
 
+// This stops short of grading, since the input of a test that can call Python is never damaged.
+test "the example has twelve measured deliveries and a correction" {
+  expect read_reports(example).size == 2 * 12 + 1
+}
+
 test "the example has three supplies" {
   expect parse(example).map(each => each.deliveries.size) == [8, 3, 1]
 }

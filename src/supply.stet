@@ -54,7 +54,9 @@ pub type Supply {
   // A resubmission names an earlier delivery, whose `came_back` is where the first one began.
   claim every number, delivery in @deliveries {
     if delivery.resubmits is some(original) {
-      original < number and @deliveries[original].came_back is some(first) and first <= delivery.began
+      original < number
+        and @deliveries[original].came_back is some(first)
+        and first <= delivery.began
     }
   }
 
