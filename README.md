@@ -52,14 +52,15 @@ a load is still being sampled.
 ## Shortest histories
 Neighbouring deliveries that differ in the same way get one history, for the first of them. It's the
 fewest earlier lines that, replayed alone up to that moment, give the same two sample sizes, with
-each load judged as it was in the full replay, both when it was measured and at that moment. That
-may be an older cause of the same two sizes, and not the latest one (question 4 in NOTES.md).
+each load judged as it was in the full replay, both when it was measured and at that moment, and
+with no resubmitted load adding to a streak. That may be an older cause of the same two sizes, and
+not the latest one (question 4 in NOTES.md).
 
 The old record's counters are hidden, so the only way to be sure of the fewest is to try every
 smaller choice. The command first drops lines until none can go, and then tries up to 5,000 smaller
 choices, newest lines first. That's all of them if there are at most 12 earlier lines. If it runs
 out of tries, it says "the shortest history *found*", and how far back it searched fully. `--tries N`
-changes that number. By default, each difference takes from a tenth to half a second. Under the
+changes that number. By default, each difference takes up to about half a second. Under the
 example's rules, that's a few seconds for 2,000 deliveries, and 30 to 90 for 20,000. Rules that differ
 more from the old record's can take ten times as long or more, unless you lower `--tries`.
 
