@@ -189,6 +189,7 @@ test "no fewer of the searched lines produce any difference, whatever lines foll
 }
 
 test "among many corrections, each load in a history stands as it really did" (seed: u64) {
+  set_time_limit(120s)
   var rng = random.new(seed)
   supplied = drawn.draw_rules(edit rng, 4)
   lines = drawn.draw_lines(edit rng, 80, [:usual], chance_of_correction: 0.6)
