@@ -1,38 +1,5 @@
 # Notes
 
-## Open questions for the owner
-1. **What should a delivery count as when the new plan wants more boards than were measured?**
-   Here it's *undecided*, unless the boards that were measured already reject it. It ends a good
-   streak, but isn't a rejection. So where inspectors stopped at the old record's smaller sample, a
-   mill can't earn lighter inspection in the replay, and the difference lasts. Nor does it end
-   light inspection, however many loads go undecided. The alternative is a return to normal.
-2. **Does a resubmitted load that fails again count against the mill?** The spec only says that it
-   never counts toward a good streak. Here it's a rejection like any other, which is the safer reading.
-3. **After a correction takes a streak away, do the deliveries that were sampled lightly meanwhile
-   count toward the next streak?** Here they do, since each was accepted by the plan in force. The same
-   goes for loads accepted before a slow sampling ends in rejection. So a mill can earn its way out of
-   strict inspection without one strict sample. The alternative is to count from when the news came.
-4. **Should the shortest histories be real ones?** Here they're drawn from the recorded lines, and not
-   invented. In a long record the search can't try every choice, and the report then says so. Since
-   any lines may be left out, a history can show an older rejection that the mill has since made up
-   for, and not the latest cause. The alternative is an unbroken stretch of lines, which is longer.
-5. **Should rules be refused if a stricter plan allows more defects than a lighter one?** Then worse
-   timber can pay off. Say that light allows no defect, normal allows one, and two in a row
-   earn light. Loads with 0, 0, 1 and 0 defects then end at normal, but 0, 2, 1 and 0 end at light, since
-   the rejection spared the third load the light plan. Here such rules are accepted, since ordinary
-   sampling tables look like that, and the spec has each load judged by the plan in force.
-6. **Should a load's first delivery count after all, if it shouldn't have been rejected?** A correction
-   may clear it, or only the old record may have rejected it. Here it stops counting once the load is
-   resubmitted, since the spec says never. That can take back light inspection, though the resubmission
-   itself keeps the plan that was in force when it began.
-7. **Should an accepted resubmission, or an undecided load, take a place in the rejection window?**
-   Here it does, as in the old record, and that can help a mill. Under the example's rules, a rejection,
-   three good loads and a rejection lead to strict. Resubmit the first load in between, and the mill
-   stays at normal. The spec only speaks of streaks. Passing over such loads would be stricter.
-8. **If sampling begins at the very instant of another load's verdict, which comes first?** Here the
-   earlier line does. So with rounded times, a file that's newest first can give other sample sizes, or
-   be refused for naming a load too soon. The alternative is that the verdict always comes first.
-
 ## Rules that must always hold
 1. A delivery is judged by the plan in force when its sampling began, even after a correction.
 2. A rejected load that's sorted and resubmitted never counts toward a good streak, through any of its
@@ -40,14 +7,37 @@
 3. Lighter inspection requires the full number of consecutive accepted deliveries for that mill and
    species.
 4. The new rules accept no load on fewer boards than its plan asks for.
-5. A worse verdict, with the other verdicts unchanged, never earns a mill lighter inspection.
+5. A worse verdict, with the other verdicts unchanged, never earns a mill lighter inspection. That
+   goes for a resubmission's verdict too.
 6. Every differing sample size is shown, with a history that really produces it and misjudges no
    load. That history is only called the shortest when no shorter one does.
+7. With the other verdicts unchanged, adding a resubmission to a history never leaves the mill at a
+   lighter level, then or later.
+8. A delivery's plan takes account of every result and correction, up to and including the instant
+   that it begins, of the deliveries that began before that instant.
 
 ## Other rules
 - Deliveries are consecutive in the order that their sampling began. One that's still being sampled
   is undecided until it's measured, so no streak runs across it. It doesn't end light inspection.
-- Events at the same instant, to the microsecond, happen in the order of their lines.
+- A short sample is undecided unless it already rejects. It ends a streak, but not light inspection,
+  however many loads go undecided.
+- A resubmission that's accepted or undecided takes no place in the rejection window, which reaches one
+  delivery further back for each. That includes one that's still being sampled, and a resubmission of
+  a resubmission. Every other delivery keeps its place, even if it's undecided or later resubmitted.
+  The old record gives each a place.
+- A resubmission that fails is a rejection like any other, and takes its place in the window. The
+  latest verdict decides, so a correction can give it a place or take that away.
+- A load's first delivery stops counting toward a streak once its resubmission begins, even if a
+  correction clears it or only the old record rejected it. That can take back light inspection, though
+  the resubmission itself keeps the plan that was in force when it began.
+- Loads accepted by the plan in force count toward the next streak, even if news of an earlier
+  rejection came after them. So a mill can leave strict inspection without one strict sample.
+- Rules whose stricter plan allows more defects are accepted, though worse timber can then end in
+  lighter inspection, by changing the plans and so the verdicts of later loads.
+- Events at the same instant, to the microsecond, happen in three groups, for both systems and in the
+  shortest histories: results of samplings that began before that instant, then corrections to
+  deliveries that began before it, then everything else. Within a group, the order of lines decides.
+- Shortest histories are drawn from the recorded lines, and may show an older cause than the latest.
 - Names of mills and species match whatever their case or surrounding spaces, but Å isn't A. The old
   record is given the first spelling. Ids match exactly, and are unique in the whole history.
 - A correction or a resubmission has to name a delivery that had been measured by then. A resubmission

@@ -54,7 +54,7 @@ Neighbouring deliveries that differ in the same way get one history, for the fir
 fewest earlier lines that, replayed alone up to that moment, give the same two sample sizes, with
 each load judged as it was in the full replay, both when it was measured and at that moment, and
 with no resubmitted load adding to a streak. That may be an older cause of the same two sizes, and
-not the latest one (question 4 in NOTES.md).
+not the latest one.
 
 The old record's counters are hidden, so the only way to be sure of the fewest is to try every
 smaller choice. The command first drops lines until none can go, and then tries up to 5,000 smaller
@@ -75,7 +75,7 @@ species (`src/replay.stet`, against `src/hindsight.stet`):
   `src/levels.stet` states the table without the code that switches.
 - A resubmission never adds to a streak, and once it has begun, nor does the delivery that it names.
   If either is accepted, it doesn't end a streak. It can still help a mill, by pushing a rejection
-  out of the window (question 7 in NOTES.md).
+  out of the window.
 - Inspection is only light if there's been a full streak since the last rejection, and an added
   delivery only ends strict inspection by completing a streak. Deliveries count in the order that
   they began, whenever their verdicts came.
@@ -85,8 +85,7 @@ species (`src/replay.stet`, against `src/hindsight.stet`):
 - A worse verdict, with the other verdicts unchanged, never makes the level lighter. A correction
   that finds a defect never lightens the level in force.
 - If no stricter plan allows more defects than a lighter one, as in the example, then more defects
-  anywhere in a history never lead to a lighter level at any later time. Under other rules they can
-  (question 5 in NOTES.md).
+  anywhere in a history never lead to a lighter level at any later time. Under other rules they can.
 
 **The differences and the search:**
 - The sizes that are compared are the two replays' own. Grouping them into differences misses none,

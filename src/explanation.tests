@@ -101,7 +101,6 @@ test "a streak in a history doesn't include a load that was resubmitted" {
   expect explanations(lines, Rules { ..example_rules(), accepted_for_light: 2 }) == [[1, 4]]
 }
 
-// This is open question 4 in NOTES.md.
 test "an earlier cause of the same two sizes is shown, if it takes fewer lines" {
   supplied = Rules { ..example_rules(), rejected_for_strict: 1, accepted_to_leave_strict: 1 }
   lines = lines_of([

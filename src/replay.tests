@@ -55,20 +55,17 @@ test "only the old record changes a delivery's plan during its sampling" {
   expect by_rules(example_rules(), supply).0.findings[5].verdict == :rejected
 }
 
-// This is open question 1 in NOTES.md.
 test "light inspection outlasts any number of samples that are too small to judge" {
   short = List.filled_by(9, at => delivery_line("s{at}", 20 + 2 * at, wet: 1, boards: 1))
   expect next_sizes(plain_loads([0, 0, 0, 0, 0]) + short) == (5, 5)
 }
 
-// This is open question 3 in NOTES.md.
 test "loads accepted while a rejection was pending can spare a mill strict inspection" {
   good = List.filled_by(8, at => delivery_line("g{at}", 4 + 2 * at))
   expect next_sizes(plain_loads([2]) + [delivery_line("slow", 2, wet: 2, lasts: 50)] + good)
     == (8, 5)
 }
 
-// This is open question 5 in NOTES.md.
 test "a rejection can end in lighter inspection, if the normal plan allows more defects than light" {
   light = Plan { sample_size: 5, defects_allowed: 0 }
   supplied = Rules { ..example_rules(), light, accepted_for_light: 2 }
@@ -76,14 +73,12 @@ test "a rejection can end in lighter inspection, if the normal plan allows more 
   expect by_rules(supplied, only_supply(plain_loads([0, 2, 1, 0]))).1 == :light
 }
 
-// This is open question 7 in NOTES.md.
 test "a resubmitted or undecided load can push a rejection out of the window" {
   lines = plain_loads([2, 0, 0, 0]) + [delivery_line("bad", 20, wet: 2)]
   between = each(delivery_line("x", 10, resubmits: "d0"), delivery_line("x", 10, boards: 1))
   expect next_sizes(lines) == (13, 13) and next_sizes(lines + [between]) == (8, 8)
 }
 
-// This is open question 8 in NOTES.md.
 test "if a load begins just as another is rejected, the order of their lines decides its plan" {
   lines = [delivery_line("a", 0, wet: 2), delivery_line("b", 2, wet: 2), delivery_line("c", 3)]
   expect by_rules(example_rules(), only_supply(lines)).0.findings[2].sample_size == 13
