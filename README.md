@@ -36,6 +36,10 @@ the old record's own numbers. Each mill and species starts at normal inspection.
 | any level | strict | a rejection that makes `rejected_for_strict` in the last `rejection_window` deliveries |
 | strict | normal | `accepted_to_leave_strict` accepted in a row, which don't also count toward light |
 
+A resubmission that's accepted or undecided takes no place in the rejection window, which reaches one
+delivery further back for each. Its latest verdict decides that. In the old record every lot takes a
+place, so the two can differ here.
+
 A load is judged by its first `sample_size` boards. If fewer were measured, and those don't reject
 it, it's *undecided*, which ends a streak. A correction judges the load again by the plan that it
 began with, and the level is worked out afresh for deliveries that begin after the correction.
@@ -74,8 +78,8 @@ species (`src/replay.stet`, against `src/hindsight.stet`):
   when rejections lead to strict, and that the streak which leaves strict isn't counted again.
   `src/levels.stet` states the table without the code that switches.
 - A resubmission never adds to a streak, and once it has begun, nor does the delivery that it names.
-  If either is accepted, it doesn't end a streak. It can still help a mill, by pushing a rejection
-  out of the window.
+  If either is accepted, it doesn't end a streak. A resubmission only takes a place in the window
+  while it stands rejected, and every other delivery always does.
 - Inspection is only light if there's been a full streak since the last rejection, and an added
   delivery only ends strict inspection by completing a streak. Deliveries count in the order that
   they began, whenever their verdicts came.

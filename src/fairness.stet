@@ -4,7 +4,7 @@ import ./ledger { verdict_by }
 import ./levels { level_after }
 import ./old_record { Grade }
 import ./rules { Plan, Rules }
-import ./streaks
+import ./streaks { is_as_bad }
 import ./supply { Event, Supply }
 import ./switching { Outcome }
 
@@ -14,8 +14,7 @@ pub proof fn a_defect_never_lightens(rules: Rules, supply: Supply, now: Size) {
   claim level_at(rules, supply, now + 1).strictness >= level_at(rules, supply, now).strictness
 
   prove every number in 0..outcomes_at(rules, supply, now).size {
-    outcome_at(rules, supply, now + 1, number).badness
-      >= outcome_at(rules, supply, now, number).badness
+    is_as_bad(outcome_at(rules, supply, now + 1, number), outcome_at(rules, supply, now, number))
   } by {
     if supply.deliveries.get(number) is some(delivery) {
       plan = rules.plan(level_at(rules, supply, delivery.began))
@@ -40,7 +39,7 @@ pub proof fn worse_boards_never_lighten(rules: Rules, worse: Supply, better: Sup
   decreases now
 
   prove every number in 0..outcomes_at(rules, worse, now).size {
-    outcome_at(rules, worse, now, number).badness >= outcome_at(rules, better, now, number).badness
+    is_as_bad(outcome_at(rules, worse, now, number), outcome_at(rules, better, now, number))
   } by {
     if worse.deliveries.get(number) is some(delivery) and delivery.began < now {
       worse_boards_never_lighten(rules, worse, better, delivery.began)

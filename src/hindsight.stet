@@ -25,17 +25,22 @@ pub spec fn outcomes_at(rules: Rules, supply: Supply, now: Size) -> [Outcome] {
 pub spec fn outcome_at(rules: Rules, supply: Supply, now: Size, number: Int) -> Outcome {
   decreases (now, 1)
 
+  is_again = is_resubmission(supply, number)
   match verdict_at(rules, supply, now, number) {
-    :accepted => if is_resubmitted_at(supply, now, number) { :accepted_sorted } else { :accepted }
+    :accepted if is_again => :accepted_resubmission
+    :accepted => if came_back_by(supply, now, number) { :accepted_sorted } else { :accepted }
     :rejected => :rejected
-    :undecided => :undecided
+    :undecided => if is_again { :undecided_resubmission } else { :undecided }
   }
 }
 
-// A resubmission and the delivery that it names are the same load.
-pub spec fn is_resubmitted_at(supply: Supply, now: Size, number: Int) -> Bool {
+pub spec fn is_resubmission(supply: Supply, number: Int) -> Bool {
   supply.deliveries.get(number)?.resubmits is not none
-    or any later in supply.deliveries { later.resubmits == number and later.began < now }
+}
+
+// A resubmission and the delivery that it names are the same load.
+pub spec fn came_back_by(supply: Supply, now: Size, number: Int) -> Bool {
+  any later in supply.deliveries { later.resubmits == number and later.began < now }
 }
 
 // A delivery's latest grades are judged by the plan in force when its sampling began.

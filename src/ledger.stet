@@ -25,19 +25,27 @@ pub fn judge(plan: Plan, grades: [Grade]) -> Verdict {
   if sample.size < plan.sample_size { :undecided } else { :accepted }
 }
 
-// `grades` is empty until the boards have been measured.
-pub data Inspection { level: Level, is_resubmitted: Bool, grades: List<Grade> }
+pub data Inspection {
+  level: Level,
+  is_resubmission: Bool,
+  came_back: Bool = false,   // whether a later delivery resubmits it
+  grades: List<Grade> = [],  // empty until the boards have been measured
+}
 
 fn Inspection.outcome(self, rules: Rules) -> Outcome {
   spec verdict = judge(rules.plan(@level), @grades)
-  claim (result == :accepted) == (verdict == :accepted and not @is_resubmitted)
-  claim (result == :accepted_sorted) == (verdict == :accepted and @is_resubmitted)
+  spec is_sorted = @is_resubmission or @came_back
+  claim (result == :accepted) == (verdict == :accepted and not is_sorted)
+  claim (result is :accepted_sorted | :accepted_resubmission)
+    == (verdict == :accepted and is_sorted)
   claim (result == :rejected) == (verdict == :rejected)
+  claim result.has_place == (verdict == :rejected or not @is_resubmission)
 
   match judge(rules.plan(@level), @grades) {
-    :accepted => if @is_resubmitted { :accepted_sorted } else { :accepted }
+    :accepted if @is_resubmission => :accepted_resubmission
+    :accepted => if @came_back { :accepted_sorted } else { :accepted }
     :rejected => :rejected
-    :undecided => :undecided
+    :undecided => if @is_resubmission { :undecided_resubmission } else { :undecided }
   }
 }
 
@@ -56,7 +64,8 @@ pub type Ledger { pub readonly inspections: List<Inspection>, pub readonly track
       and @inspections.size >= old @inspections.size
       and every at, before in old @inspections {
         @inspections[at].level == before.level
-          and (@inspections[at].is_resubmitted or not before.is_resubmitted)
+          and @inspections[at].is_resubmission == before.is_resubmission
+          and (@inspections[at].came_back or not before.came_back)
       }
   }
 
@@ -75,21 +84,20 @@ pub fn Ledger.verdict(self, delivery: Size) -> Verdict {
     == judge(@track.rules.plan(@inspections[delivery].level), @inspections[delivery].grades)
 
   match @track.outcomes[delivery] {
-    :accepted | :accepted_sorted => :accepted
+    :accepted | :accepted_sorted | :accepted_resubmission => :accepted
     :rejected => :rejected
-    :undecided => :undecided
+    :undecided | :undecided_resubmission => :undecided
   }
 }
 
 // Returns the new delivery's number.
-pub fn Ledger.begin(edit self, is_resubmitted: Bool) -> Size {
+pub fn Ledger.begin(edit self, is_resubmission: Bool) -> Size {
   claim result == old @inspections.size
-  claim @inspections
-    == old @inspections + [Inspection { level: old @level(), is_resubmitted, grades: [] }]
+  claim @inspections == old @inspections + [Inspection { level: old @level(), is_resubmission }]
 
   delivery = @inspections.size
-  @inspections.push(Inspection { level: @level(), is_resubmitted, grades: [] })
-  @track.record(delivery, :undecided)
+  @inspections.push(Inspection { level: @level(), is_resubmission })
+  @track.record(delivery, @inspections[delivery].outcome(@track.rules))
   delivery
 }
 
@@ -98,10 +106,10 @@ pub fn Ledger.mark_resubmitted(edit self, delivery: Size) {
   require delivery < @inspections.size
   claim @inspections == (old @inspections).with_item_at(delivery, Inspection {
     ..(old @inspections)[delivery],
-    is_resubmitted: true,
+    came_back: true,
   })
 
-  @inspections[delivery].is_resubmitted = true
+  @inspections[delivery].came_back = true
   @track.record(delivery, @inspections[delivery].outcome(@track.rules))
 }
 
@@ -118,7 +126,7 @@ pub fn Ledger.measure(edit self, delivery: Size, grades: [Grade]) {
 
 pub fn Ledger.correct(edit self, delivery: Size, board: Size, grade: Grade) {
   require delivery < @inspections.size, board < @inspections[delivery].grades.size
-  claim @inspections[delivery].is_resubmitted == (old @inspections)[delivery].is_resubmitted
+  claim @inspections[delivery].came_back == (old @inspections)[delivery].came_back
   claim @inspections[delivery].grades[board] == grade
   claim @inspections[delivery].grades.size == (old @inspections)[delivery].grades.size
   claim every other, before in (old @inspections)[delivery].grades {

@@ -2,7 +2,7 @@
 // mustn't share code with switching.stet, or one slip could change both. None of this runs.
 import ./rules { Level, Rules }
 import ./streaks { good_run }
-import ./switching { Outcome, standing_after }
+import ./switching { Outcome, rejections_in_last, standing_after }
 
 pub spec fn level_after(rules: Rules, outcomes: [Outcome]) -> Level {
   run = good_run(outcomes)
@@ -19,16 +19,33 @@ spec fn level_before_run(rules: Rules, outcomes: [Outcome]) -> Level {
   last = outcomes.last() else return :normal
   earlier = outcomes[..outcomes.size - 1]
   match last {
-    :accepted | :accepted_sorted => level_before_run(rules, earlier)
-    :undecided => level_after(rules, earlier)
+    :accepted | :accepted_sorted | :accepted_resubmission => level_before_run(rules, earlier)
+    :undecided | :undecided_resubmission => level_after(rules, earlier)
     :rejected if has_too_many_rejections(rules, outcomes) => :strict
     :rejected => if level_after(rules, earlier) == :strict { :strict } else { :normal }
   }
 }
 
 spec fn has_too_many_rejections(rules: Rules, outcomes: [Outcome]) -> Bool {
-  outcomes.last_items(rules.rejection_window).count(each => each == :rejected)
+  window(outcomes, rules.rejection_window).count(each => each == :rejected)
     >= rules.rejected_for_strict
+}
+
+// A resubmission that's accepted or undecided takes no place in the window.
+spec fn window(outcomes: [Outcome], places: Int) -> [Outcome] {
+  placed =
+    outcomes.filter(each => each != :accepted_resubmission and each != :undecided_resubmission)
+  placed[max(placed.size - max(places, 0), 0)..]
+}
+
+proof fn switching_counts_the_window(outcomes: [Outcome], places: Int) {
+  claim rejections_in_last(outcomes, places)
+    == window(outcomes, places).count(each => each == :rejected)
+
+  if outcomes.size > 0 {
+    switching_counts_the_window(outcomes[..outcomes.size - 1], places)
+    switching_counts_the_window(outcomes[..outcomes.size - 1], places - 1)
+  }
 }
 
 pub proof fn switching_follows_the_table(rules: Rules, outcomes: [Outcome]) {
@@ -42,6 +59,7 @@ pub proof fn switching_follows_the_table(rules: Rules, outcomes: [Outcome]) {
     else => good_run(outcomes)
   }
 
+  switching_counts_the_window(outcomes, rules.rejection_window)
   if outcomes.size > 0 {
     switching_follows_the_table(rules, outcomes[..outcomes.size - 1])
   }
@@ -52,15 +70,17 @@ pub proof fn strict_takes_enough_rejections(rules: Rules, outcomes: [Outcome], n
   require standing_after(rules, outcomes).level != :strict
   claim (standing_after(rules, outcomes + [next]).level == :strict)
     == (next == :rejected and has_too_many_rejections(rules, outcomes + [next]))
+
+  switching_counts_the_window(outcomes + [next], rules.rejection_window)
 }
 
 // A resubmitted load has any outcome but :accepted. Adding one never adds to the streak or lightens
-// the level there and then, though it takes a place in the window for later rejections.
+// the level there and then.
 pub proof fn a_sorted_load_adds_no_streak(rules: Rules, outcomes: [Outcome], next: Outcome) {
   require next != :accepted
 
   spec before = standing_after(rules, outcomes)
   spec after = standing_after(rules, outcomes + [next])
   claim after.streak <= before.streak and after.level.strictness >= before.level.strictness
-  claim if next == :accepted_sorted { after == before }
+  claim if next is :accepted_sorted | :accepted_resubmission { after == before }
 }

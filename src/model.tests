@@ -5,7 +5,7 @@ import ./ledger { Verdict }
 import ./old_record { Record }
 import ./rules { Plan, Rules }
 
-pub data ModelLoad { plan: Plan, is_sorted: Bool, defects: List<Bool> = [] }
+pub data ModelLoad { plan: Plan, is_resubmission: Bool, is_sorted: Bool, defects: List<Bool> = [] }
 
 pub fn ModelLoad.verdict(self) -> Verdict {
   var found = 0
@@ -19,12 +19,13 @@ pub fn ModelLoad.verdict(self) -> Verdict {
 }
 
 fn model_level(rules: Rules, loads: [ModelLoad]) -> Text {
-  var level = "normal", run = 0, rejected_at = List<Int>()
-  for at, load in loads {
+  var level = "normal", run = 0, places = 0, rejected_at = List<Int>()
+  for load in loads {
+    if load.verdict() == :rejected or not load.is_resubmission { places += 1 }
     if load.verdict() != :accepted { run = 0 } else if not load.is_sorted { run += 1 }
     if load.verdict() == :rejected {
-      rejected_at.push(at)
-      recent = rejected_at.count(earlier => at - earlier < rules.rejection_window)
+      rejected_at.push(places)
+      recent = rejected_at.count(earlier => places - earlier < rules.rejection_window)
       if level == "light" { level = "normal" }
       if recent >= rules.rejected_for_strict { level = "strict" }
     }
@@ -105,6 +106,7 @@ pub fn modeled(rules: Rules, lines: [Line], steps: [Step]) -> Modeled {
         record.open_lot(lot, "mill", "species")
         loads.push(ModelLoad {
           plan: model_plan(rules, loads),
+          is_resubmission: load.resubmits is not none,
           is_sorted: load.resubmits is not none,
         })
 

@@ -1,6 +1,6 @@
 // Replays a supply's events through the supplied rules, or through the old Python record.
 import ./hindsight {
-  is_resubmitted_at, latest_grades, level_at, outcome_at, outcomes_at, verdict_at,
+  came_back_by, is_resubmission, latest_grades, level_at, outcome_at, outcomes_at, verdict_at,
 }
 import ./ledger { Ledger, Verdict }
 import ./levels
@@ -68,7 +68,7 @@ pub fn by_rules(rules: Rules, supply: Supply) -> (Replay, Level) {
       :began => {
         findings.push(Finding { sample_size: rules.plan(book.level()).sample_size })
         resubmits = supply.deliveries[delivery].resubmits
-        _ = book.begin(is_resubmitted: resubmits is not none)
+        _ = book.begin(is_resubmission: resubmits is not none)
         if resubmits is some(original) { book.mark_resubmitted(original) }
       }
       :measured(_, grades) => {
@@ -115,7 +115,8 @@ spec fn is_ledger_at(rules: Rules, supply: Supply, now: Size, book: Ledger) -> B
     }
     and every number, inspection in book.inspections {
       inspection.level == level_at(rules, supply, supply.deliveries[number].began)
-        and inspection.is_resubmitted == is_resubmitted_at(supply, now, number)
+        and inspection.is_resubmission == is_resubmission(supply, number)
+        and inspection.came_back == came_back_by(supply, now, number)
         and inspection.grades == latest_grades(past, number)
     }
 }
@@ -138,8 +139,8 @@ proof fn only_a_resubmission_marks(supply: Supply, now: Size) {
 
   spec event = supply.events[now]
   claim every number: Int {
-    is_resubmitted_at(supply, now + 1, number)
-      == (is_resubmitted_at(supply, now, number)
+    came_back_by(supply, now + 1, number)
+      == (came_back_by(supply, now, number)
         or (event.action is :began and supply.deliveries[event.delivery].resubmits == number))
   }
 }

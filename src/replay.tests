@@ -73,10 +73,44 @@ test "a rejection can end in lighter inspection, if the normal plan allows more 
   expect by_rules(supplied, only_supply(plain_loads([0, 2, 1, 0]))).1 == :light
 }
 
-test "a resubmitted or undecided load can push a rejection out of the window" {
-  lines = plain_loads([2, 0, 0, 0]) + [delivery_line("bad", 20, wet: 2)]
-  between = each(delivery_line("x", 10, resubmits: "d0"), delivery_line("x", 10, boards: 1))
-  expect next_sizes(lines) == (13, 13) and next_sizes(lines + [between]) == (8, 8)
+// A rejection, three good loads, these lines and a rejection. That leads to strict inspection
+// unless one of the lines takes a place in the window.
+fn sizes_around(between: [Text]) -> (Int, Int) {
+  next_sizes(plain_loads([2, 0, 0, 0]) + between + [delivery_line("bad", 20, wet: 2)])
+}
+
+test "only in the old record can a resubmission push a rejection out of the window" {
+  sorted = delivery_line("x", 10, boards: each(13, 1), resubmits: "d0")
+  expect sizes_around([]) == (13, 13)
+  expect sizes_around([sorted]) == (8, 13)
+  expect sizes_around([sorted, delivery_line("y", 12, resubmits: "x")]) == (8, 13)
+}
+
+test "a resubmission that's still being sampled takes no place in the window" {
+  slow = delivery_line("x", 10, wet: each(0, 2), lasts: 50, resubmits: "d0")
+  lines =
+    plain_loads([2, 0, 0, 0]) + [slow, delivery_line("bad", 20, wet: 2), delivery_line("next", 22)]
+  expect by_rules(example_rules(), only_supply(lines)).0.findings[6].sample_size == 13
+}
+
+test "a first delivery keeps its place in the window, even if it's undecided or comes back" {
+  first = delivery_line("x", 10, boards: each(13, 1))
+  expect sizes_around([first]) == (8, 8)
+  expect sizes_around([first, delivery_line("y", 12, resubmits: "x")]) == (8, 8)
+}
+
+test "a correction that clears a resubmission takes its place in the window away" {
+  lines = [
+    delivery_line("x", 10, wet: 2, resubmits: "d0"),
+    correction_line("x", each(12, 30), 1, false),
+  ]
+  expect sizes_around(lines).1 == 13
+}
+
+test "a correction that rejects a resubmission gives it a place in the window" {
+  lines = [delivery_line("fourth", 8), delivery_line("x", 10, wet: 1, resubmits: "d0")]
+  expect sizes_around(lines).1 == 8
+  expect sizes_around(lines + [correction_line("x", each(12, 30), 2, true)]).1 == 13
 }
 
 test "if a load begins just as another is rejected, the order of their lines decides its plan" {
@@ -104,6 +138,7 @@ test "the new rules match a plain model" (happenings: List<Happening>, limits: [
       :began => {
         loads.push(ModelLoad {
           plan: model_plan(supplied, loads),
+          is_resubmission: resubmits is not none,
           is_sorted: resubmits is not none,
         })
 

@@ -19,7 +19,7 @@ pub data Rules {
   accepted_for_light: Positive,        // the streak that leads from normal to light
   accepted_to_leave_strict: Positive,  // the streak that leads from strict to normal
   rejected_for_strict: Positive,       // the rejections within the window that lead to strict
-  rejection_window: Positive,          // in deliveries
+  rejection_window: Positive,          // in deliveries, counting a resubmission only if rejected
 }
   where light.sample_size <= normal.sample_size <= strict.sample_size,
     "a stricter level can't have a smaller sample_size",

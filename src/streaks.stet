@@ -1,7 +1,7 @@
 // What the buyers can rely on about switching. These claims count the deliveries themselves, and
 // don't trust the counter that switching keeps. None of this runs.
 import ./rules { Rules }
-import ./switching { Outcome, standing_after }
+import ./switching { Outcome, rejections_in_last, standing_after }
 
 // How many consecutive accepted deliveries the outcomes end with. Sorted loads are passed over.
 pub spec fn good_run(outcomes: [Outcome]) -> Int {
@@ -10,8 +10,8 @@ pub spec fn good_run(outcomes: [Outcome]) -> Int {
   last = outcomes.last() else return 0
   match last {
     :accepted => good_run(outcomes[..outcomes.size - 1]) + 1
-    :accepted_sorted => good_run(outcomes[..outcomes.size - 1])
-    :undecided | :rejected => 0
+    :accepted_sorted | :accepted_resubmission => good_run(outcomes[..outcomes.size - 1])
+    :undecided | :undecided_resubmission | :rejected => 0
   }
 }
 
@@ -70,9 +70,36 @@ proof fn streak_is_unfinished(rules: Rules, outcomes: [Outcome]) {
   if outcomes.size > 0 { streak_is_unfinished(rules, outcomes[..outcomes.size - 1]) }
 }
 
+// A worse verdict leaves a resubmission a resubmission, so only a rejection gives it a place.
+pub spec fn is_as_bad(worse: Outcome, better: Outcome) -> Bool {
+  worse.badness >= better.badness
+    and (better.has_place or not worse.has_place or worse == :rejected)
+}
+
 pub spec fn is_no_better(worse: [Outcome], better: [Outcome]) -> Bool {
-  worse.size == better.size
-    and every at in 0..worse.size { worse[at].badness >= better[at].badness }
+  worse.size == better.size and every at in 0..worse.size { is_as_bad(worse[at], better[at]) }
+}
+
+// A rejection that takes a place pushes at most one other out of the window.
+proof fn a_place_holds_one_rejection(outcomes: [Outcome], places: Int) {
+  claim 0 <= rejections_in_last(outcomes, places) - rejections_in_last(outcomes, places - 1) <= 1
+
+  if outcomes.size > 0 {
+    a_place_holds_one_rejection(outcomes[..outcomes.size - 1], places)
+    a_place_holds_one_rejection(outcomes[..outcomes.size - 1], places - 1)
+  }
+}
+
+proof fn worse_has_no_fewer_rejections(worse: [Outcome], better: [Outcome], places: Int) {
+  require is_no_better(worse, better)
+  claim rejections_in_last(worse, places) >= rejections_in_last(better, places)
+
+  if worse.size > 0 {
+    last = worse.size - 1
+    worse_has_no_fewer_rejections(worse[..last], better[..last], places)
+    worse_has_no_fewer_rejections(worse[..last], better[..last], places - 1)
+    a_place_holds_one_rejection(better[..last], places)
+  }
 }
 
 proof fn worse_is_further_from_light(rules: Rules, worse: [Outcome], better: [Outcome]) {
@@ -83,6 +110,7 @@ proof fn worse_is_further_from_light(rules: Rules, worse: [Outcome], better: [Ou
     last = worse.size - 1
     worse_is_further_from_light(rules, worse[..last], better[..last])
     streak_is_unfinished(rules, worse[..last])
+    worse_has_no_fewer_rejections(worse, better, rules.rejection_window)
   }
 }
 

@@ -1,12 +1,15 @@
 // Switches among light, normal and strict inspection, for one mill and species.
 import ./rules { Level, Rules }
 
-// What one delivery means for switching, from best to worst.
-pub table Outcome | badness: Int {
-  accepted        | 0
-  accepted_sorted | 1  // a resubmitted load that passed
-  undecided       | 2  // still being sampled, or too few boards were measured
-  rejected        | 3
+// What one delivery means for switching, from best to worst, and whether it takes a place in the
+// rejection window.
+pub table Outcome        | badness: Int | has_place: Bool {
+  accepted               | 0            | true
+  accepted_sorted        | 1            | true  // it passed, but was later resubmitted
+  accepted_resubmission  | 1            | false
+  undecided              | 2            | true  // still being sampled, or too small a sample
+  undecided_resubmission | 2            | false
+  rejected               | 3            | true  // whether or not it's a resubmission
 }
 
 // `streak` counts the consecutive accepted deliveries toward the next lighter level.
@@ -14,7 +17,7 @@ pub data Standing { level: Level, streak: Int }
 
 const newcomer = Standing { level: :normal, streak: 0 }
 
-// `rejections` is how many the window holds, including this outcome.
+// If the outcome is a rejection, `rejections` is how many the window holds, including that one.
 fn Standing.after(self, rules: Rules, outcome: Outcome, rejections: Int) -> Standing {
   match outcome {
     :accepted => match @level {
@@ -22,8 +25,8 @@ fn Standing.after(self, rules: Rules, outcome: Outcome, rejections: Int) -> Stan
       :normal => @extended(rules.accepted_for_light, :light)
       :strict => @extended(rules.accepted_to_leave_strict, :normal)
     }
-    :accepted_sorted => self
-    :undecided => Standing { level: @level, streak: 0 }
+    :accepted_sorted | :accepted_resubmission => self
+    :undecided | :undecided_resubmission => Standing { level: @level, streak: 0 }
     :rejected => {
       is_strict = @level == :strict or rejections >= rules.rejected_for_strict
       Standing { level: if is_strict { :strict } else { :normal }, streak: 0 }
@@ -40,12 +43,34 @@ fn Standing.extended(self, needed: rules.Positive, lighter: Level) -> Standing {
 // above, so it can't show that the code is right. levels.stet does that.
 pub spec fn standing_after(rules: Rules, outcomes: [Outcome]) -> Standing {
   last = outcomes.last() else return newcomer
-  rejections = min(rejections_in_window(rules, outcomes), rules.rejected_for_strict)
+  rejections = min(rejections_in_last(outcomes, rules.rejection_window), rules.rejected_for_strict)
   standing_after(rules, outcomes[..outcomes.size - 1]).after(rules, last, rejections)
 }
 
-spec fn rejections_in_window(rules: Rules, outcomes: [Outcome]) -> Int {
-  outcomes[max(outcomes.size - rules.rejection_window, 0)..].count(each => each == :rejected)
+pub spec fn rejections_in_last(outcomes: [Outcome], places: Int) -> Int {
+  claim 0 <= result <= outcomes.size
+
+  last = outcomes.last() else return 0
+  if places <= 0 { return 0 }
+  left = if last.has_place { places - 1 } else { places }
+  rejections_in_last(outcomes[..outcomes.size - 1], left) + if last == :rejected { 1 } else { 0 }
+}
+
+// How many rejections are in the window of this many places that the outcomes end with.
+fn count_rejections(outcomes: [Outcome], places: Int) -> Int {
+  claim result == rejections_in_last(outcomes, places)
+
+  var rejections = 0, left = places
+  for at, outcome in reverse outcomes {
+    invariant rejections + rejections_in_last(outcomes[..at], left)
+      == rejections_in_last(outcomes, places)
+
+    if left <= 0 { break }
+    if outcome.has_place { left -= 1 }
+    if outcome == :rejected { rejections += 1 }
+  }
+
+  rejections
 }
 
 // The outcomes of deliveries, in the order that their sampling began, and the standing after each.
@@ -83,8 +108,14 @@ pub fn Track.record(edit self, at: Size, outcome: Outcome) {
   for next in at..@outcomes.size {
     invariant @standings.size == next
 
-    window = @outcomes[..next + 1].last_items(@rules.rejection_window)
+    // Counting for every outcome would make a long run of resubmissions quadratic.
+    rejections = if @outcomes[next] == :rejected {
+      count_rejections(@outcomes[..next + 1], @rules.rejection_window)
+    } else {
+      0
+    }
+
     before = @standings.last() else newcomer
-    @standings.push(before.after(@rules, @outcomes[next], window.count(each => each == :rejected)))
+    @standings.push(before.after(@rules, @outcomes[next], rejections))
   }
 }

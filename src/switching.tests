@@ -3,7 +3,9 @@ import ./helpers { example_rules }
 table outcome_of(letter: u8) -> Outcome {
   'A'  => :accepted
   's'  => :accepted_sorted
+  'r'  => :accepted_resubmission
   '?'  => :undecided
+  'u'  => :undecided_resubmission
   else => :rejected
 }
 
@@ -28,15 +30,25 @@ test "light takes the whole streak, and one rejection ends it" {
 test "a sorted load neither adds to a streak nor ends it" {
   expect levels("AAAAssA") == "nnnnnnl"
   expect levels("RRsssAAA") == "nssssssn"
+  expect levels("AAAArrA") == "nnnnnnl"
+  expect levels("RRrrrAAA") == "nssssssn"
 }
 
 test "an undecided delivery ends a streak, but leaves the level" {
   expect levels("AAAA?AAAAA?") == "nnnnnnnnnll"
+  expect levels("AAAAuAAAAAu") == "nnnnnnnnnll"
 }
 
 test "rejections lead to strict only within the window" {
   expect levels("RAAAR") == "nnnns"
   expect levels("RAAAAR") == "nnnnnn"
+}
+
+test "the window reaches one further back for each resubmission that isn't rejected" {
+  passed_over = each("r", "u", "ru").repeat(each(1, 2, 50))
+  expect levels("R{passed_over}AAAR").ends_with("ns")
+  expect levels("RAAA{passed_over}R").ends_with("ns")
+  expect levels("R{passed_over}AAA{each("A", "s", "?")}R").ends_with("nn")
 }
 
 test "the streak that leaves strict isn't counted again toward light" {
