@@ -53,6 +53,16 @@ a load is still being sampled.
     {"type":"correction","delivery":"B1","at":"2026-11-02T15:00:00+01:00","board":1,"moisture":14.2,"warp":1.0}
     {"type":"delivery","id":"B1b","mill":"Ekhult","species":"birch","resubmits":"B1","began":"2026-11-03T08:00:00+01:00"}
 
+Events at one instant happen in three groups, for both systems and in the shortest histories:
+1. results of samplings that began before that instant
+2. corrections to deliveries that began before that instant
+3. everything else.
+
+So a load that begins at 09:00 gets its plan after an earlier load's rejection at 09:00, and may
+resubmit that load. Within a group, the input can't settle what came first, so the order of lines
+still decides. That can matter for samplings that begin at the same instant, even those that also
+finish then, for two corrections to one board, and in the old record for two results.
+
 ## Shortest histories
 Neighbouring deliveries that differ in the same way get one history, for the first of them. It's the
 fewest earlier lines that, replayed alone up to that moment, give the same two sample sizes, with
@@ -107,7 +117,8 @@ search's trials, the report and the exit code. Besides examples, the tests draw 
 with several mills and species, ties, time zones, unfinished loads, and defects and corrections on
 any board. On those they check that:
 - both replays and the printed report agree with a plain model, `src/model.tests`
-- mills and species don't affect each other, and the order of lines only matters in a tie
+- mills and species don't affect each other, and the order of lines only matters within one of an
+  instant's three groups
 - each history produces its difference, whether for a past delivery or the next, and that in records
   of ten lines no fewer do
 

@@ -65,22 +65,23 @@ test "each mill and species gets the same decisions alone as among the others" (
   for entry in alone { expect together.get(entry.key) == entry.value }
 }
 
-fn is_tie(one: Line, other: Line) -> Bool {
-  one.source == other.source
-    and steps_of([one]).any(step => steps_of([other]).any(each => each.hour == step.hour))
-}
-
-test "the order of lines only matters in a tie within one mill and species" (seed: u64) {
+test "the order of lines only matters within one group of an instant, for one mill and species" (
+  seed: u64,
+) {
   var rng = random.new(seed)
   supplied = draw_rules(edit rng, 4)
   lines = draw_lines(edit rng, 40, Source.all)
-
-  // Each line goes anywhere after the earlier lines that it ties with.
-  var shuffled = List<Line>()
-  for line in lines {
-    earliest = (shuffled.find_last_where(other => is_tie(line, other)) else -1) + 1
-    shuffled.insert(rng.between(earliest, shuffled.size), line)
+  var groups = List.filled(lines.size, Set<(Source, Int, Int)>())
+  for step in steps_of(lines) {
+    groups[step.index].add((lines[step.index].source, step.hour, step.group(lines)))
   }
 
-  expect decisions(supplied, shuffled) == decisions(supplied, lines)
+  // Each line goes anywhere after the earlier lines that it shares a group with.
+  var shuffled = List<Size>()
+  for index in 0..lines.size {
+    earliest = (shuffled.find_last_where(other => groups[index].has_any(groups[other])) else -1) + 1
+    shuffled.insert(rng.between(earliest, shuffled.size), index)
+  }
+
+  expect decisions(supplied, shuffled.map(index => lines[index])) == decisions(supplied, lines)
 }

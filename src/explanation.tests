@@ -39,9 +39,11 @@ test "a past difference isn't explained by what was measured or corrected after 
     delivery_line("slow", 4, wet: 2, lasts: 9),
     correction_line("b", 6, 8, true),
     delivery_line("c", 8),
-    correction_line("b", 8, 8, false),
   ]
-  expect explanations(lines, example_rules()) == [[1, 2, 4]]
+  expect explanations(lines + [correction_line("b", 9, 8, false)], example_rules()) == [[1, 2, 4]]
+
+  // A correction at the instant that c begins is in time for its plan.
+  expect explanations(lines + [correction_line("b", 8, 8, false)], example_rules()) == []
 }
 
 test "a different normal plan needs no history" {
@@ -168,8 +170,8 @@ test "no fewer of the searched lines produce any difference, whatever lines foll
     before = model.steps_before(lines, steps, id)
     all_earlier = model.modeled(supplied, lines, before)
 
-    // The drawn lines are in the order that they start, so the earlier ones come first.
-    earlier = before.count(step => not step.is_end)
+    newest_first = before.filter(step => not step.is_end).map(step => step.index).reversed()
+    earlier = newest_first.size
     for tries in [rng.below(20), 1 << earlier] {
       found = explain(supplied, compared, difference, tries)
       shown = before.filter(step => line_numbers(found).has(step.index + 1))
@@ -179,7 +181,11 @@ test "no fewer of the searched lines produce any difference, whatever lines foll
       expect tries < (1 << earlier) or found.searched == earlier
 
       for mask in 0..(1 << found.searched) {
-        chosen = before.filter(step => ((mask >> (earlier - 1 - step.index)) & 1) == 1)
+        chosen = before.filter(step => {
+          age = newest_first.find(step.index) else panic("a line starts before it ends")
+          ((mask >> age) & 1) == 1
+        })
+
         expect chosen.count(step => not step.is_end) >= found.picks.size
           or not model.produces(supplied, lines, chosen, all_earlier)
       }

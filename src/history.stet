@@ -36,10 +36,14 @@ Line is Json { tag = :member("type") }
 
 // An event as the file gives it, before its ids have been looked up.
 type Report = began(DeliveryLine) | measured(Text, List<Board>) | corrected(CorrectionLine)
-data TimedReport { line: Int, at: Moment, report: Report }
+data TimedReport { line: Int, at: Moment, turn: Turn = :other, report: Report }
+
+// Events at one instant happen in this order. The first two are only for deliveries that began
+// before that instant.
+type Turn = result | correction | other
 
 fn read_reports(text: Str) -> List<TimedReport> {
-  var reports = List<TimedReport>()
+  var reports = List<TimedReport>(), starts = Map<Text, Moment>()
   for index, source in text.lines() {
     if source.is_blank() { continue }
     line = index + 1
@@ -53,8 +57,13 @@ fn read_reports(text: Str) -> List<TimedReport> {
         start = DeliveryLine { ..delivery, finished: none, boards: [] }
         reports.push(TimedReport { line, at: delivery.began, report: :began(start) })
         if delivery.finished is some(at) {
-          reports.push(TimedReport { line, at, report: :measured(delivery.id, delivery.boards) })
+          turn: Turn = if delivery.began < at { :result } else { :other }
+          report = Report.measured(delivery.id, delivery.boards)
+          reports.push(TimedReport { line, at, turn, report })
         }
+
+        // If an id is used twice, it's the later delivery that will be refused.
+        starts[delivery.id] = min(delivery.began, starts.get(delivery.id) else delivery.began)
       }
       :correction(correction) => {
         reports.push(TimedReport { line, at: correction.at, report: :corrected(correction) })
@@ -62,8 +71,15 @@ fn read_reports(text: Str) -> List<TimedReport> {
     }
   }
 
-  // The sort is stable, so events at the same time keep the file's order.
-  reports.sort_by(each => each.at)
+  for edit timed in reports {
+    :corrected(correction) = timed.report else continue
+    if starts.get(correction.delivery) is some(began) and began < timed.at {
+      timed.turn = :correction
+    }
+  }
+
+  // The sort is stable, so events with the same time and turn keep the file's order.
+  reports.sort_by(each => (each.at, Int(each.turn)))
   reports
 }
 
@@ -137,7 +153,7 @@ fn Builder.correct(edit self, line: Int, at: Moment, correction: CorrectionLine)
 pub fn parse(text: Str) -> List<Supply> {
   var builder = Builder {}
   for timed in take read_reports(text) {
-    TimedReport { line, at, report } = take timed
+    TimedReport { line, at, turn: _, report } = take timed
     match take report {
       :began(delivery) => builder.begin(line, at, delivery)
       :measured(id, boards) => builder.measure(line, at, id, boards)

@@ -16,7 +16,7 @@ test "the example has three supplies" {
   expect parse(example).map(each => each.deliveries.size) == [8, 3, 1]
 }
 
-test "events go by their times, and by the file's order in a tie" {
+test "events go by their times, and tied results by the file's order" {
   supply = only_supply([
     correction_line("a", 9, 1, true),
     delivery_line("b", 2, lasts: 3),
@@ -25,6 +25,37 @@ test "events go by their times, and by the file's order in a tie" {
   ])
   expect supply.events.map(event => event.line) == [3, 2, 2, 3, 4, 4, 1]
   expect supply.deliveries.map(delivery => delivery.id) == ["a", "b", "c"]
+}
+
+test "at one instant, earlier deliveries' results come first, and then their corrections" {
+  supply = only_supply([
+    delivery_line("instant", 5, lasts: 0),
+    delivery_line("sorted", 5, resubmits: "a"),
+    correction_line("instant", 5, 1, true),
+    correction_line("a", 5, 1, true),
+    correction_line("b", 5, 1, true),
+    delivery_line("b", 4),
+    delivery_line("a", 0, lasts: 5),
+  ])
+  expect supply.events.map(event => event.line) == [7, 6, 6, 7, 4, 5, 1, 1, 2, 3, 2]
+}
+
+test "a sampling that takes no time can't be named at that instant by an earlier line" {
+  instant = delivery_line("a", 5, lasts: 0)
+  naming = each(correction_line("a", 5, 1, true), delivery_line("b", 5, resubmits: "a"))
+  expect refusal([instant, naming]) == "not refused"
+  expect refusal([naming, instant]) == "1: no delivery a had been measured by then"
+}
+
+test "a tie doesn't hide an id that's unknown or used twice" {
+  correction = correction_line("a", 5, 14, true)
+  first = delivery_line("a", 4)
+  second = delivery_line("a", 5, lasts: each(0, 1))
+  both: List<Text> = each([first, second], [second, first])
+  expect refusal([correction]) == "1: no delivery a had been measured by then"
+  expect refusal([second, first]) == "1: the id a is used twice"
+  expect refusal([first, second]) == "2: the id a is used twice"
+  expect refusal(both + [correction]) == "3: a has no board 14"
 }
 
 test "boards are graded as they're read" {

@@ -63,7 +63,14 @@ pub fn steps_of(lines: [Line]) -> List<Step> {
     }
   }
 
-  steps.sorted_by(step => (step.hour, step.index, step.is_end))
+  steps.sorted_by(step => (step.hour, step.group(lines), step.index, step.is_end))
+}
+
+// Which of README.md's three groups it's in, among the steps of its hour.
+pub fn Step.group(self, lines: [Line]) -> Int {
+  id = lines[@index].id
+  began_before = lines.any(line => line.id == id and line.kind is :load(_) and line.hour < @hour)
+  if not began_before { 3 } else if @is_end { 1 } else { 2 }
 }
 
 // The sources in the order of their first deliveries, each with its own steps.

@@ -113,10 +113,11 @@ test "a correction that rejects a resubmission gives it a place in the window" {
   expect sizes_around(lines + [correction_line("x", each(12, 30), 2, true)]).1 == 13
 }
 
-test "if a load begins just as another is rejected, the order of their lines decides its plan" {
+test "a load that begins just as another is rejected gets the same plan in any order of lines" {
   lines = [delivery_line("a", 0, wet: 2), delivery_line("b", 2, wet: 2), delivery_line("c", 3)]
-  expect by_rules(example_rules(), only_supply(lines)).0.findings[2].sample_size == 13
-  expect by_rules(example_rules(), only_supply(lines.reversed())).0.findings[2].sample_size == 8
+  supply = each(only_supply(lines), only_supply(lines.reversed()))
+  expect by_rules(example_rules(), supply).0.findings[2].sample_size == 13
+  expect by_old_record(supply).findings[2].sample_size == 13
 }
 
 test "the new rules match a plain model" (happenings: List<Happening>, limits: [Few; 4]) {
