@@ -95,9 +95,11 @@ species (`src/replay.stet`, against `src/hindsight.stet`):
   they began, whenever their verdicts came.
 - A good run as long as both streaks together always leads to light inspection.
 
-**Worse timber doesn't earn lighter inspection,** within these limits (`src/fairness.stet`):
-- A worse verdict, with the other verdicts unchanged, never makes the level lighter. A correction
-  that finds a defect never lightens the level in force.
+**Neither sorting nor worse timber earns lighter inspection,** within these limits (`src/fairness.stet`):
+- With the other verdicts unchanged, adding a resubmission never makes the level lighter, then or
+  later, whatever its own verdict.
+- A worse verdict, with the other verdicts unchanged, never makes the level lighter, and that goes for
+  a resubmission's too. A correction that finds a defect never lightens the level in force.
 - If no stricter plan allows more defects than a lighter one, as in the example, then more defects
   anywhere in a history never lead to a lighter level at any later time. Under other rules they can.
 

@@ -1,6 +1,7 @@
 // These tests take drawn histories from their text to both replays.
 import random
 import ./drawn { Line, Source, draw_lines, draw_rules, history_text }
+import ./helpers { delivery_line, example_rules, only_supply }
 import ./history
 import ./model { Judged, first_dangling, modeled, steps_by_source, steps_of }
 
@@ -84,4 +85,34 @@ test "the order of lines only matters within one group of an instant, for one mi
   }
 
   expect decisions(supplied, shuffled.map(index => lines[index])) == decisions(supplied, lines)
+}
+
+test "a resubmission added anywhere in a file never makes a sample smaller" (seed: u64) {
+  var rng = random.new(seed)
+  supplied = Rules { ..example_rules(), accepted_for_light: 3, rejection_window: rng.between(2, 5) }
+
+  // The wet boards come first, so every plan gives a load the same verdict.
+  lines = List.filled_by(20, at => {
+    delivery_line("d{at}", 2 * at, wet: rng.below(3), boards: if rng.chance(0.1) { 2 } else { 13 })
+  })
+
+  before = Comparison(supplied, only_supply(lines)).sizes()
+  for original in 0..lines.size {
+    added = delivery_line(
+      "added",
+      2 * original + rng.between(1, 9),
+      wet: rng.below(3),
+      boards: if rng.chance(0.3) { 2 } else { 13 },
+      lasts: rng.below(9),
+      resubmits: "d{original}",
+    )
+    var longer = copy lines
+    longer.insert(rng.between(0, lines.size), added)
+    compared = Comparison(supplied, only_supply(longer))
+    var after = compared.sizes()
+    number =
+      compared.supply.deliveries.find_where(each => each.id == "added") else panic("it's there")
+    _ = after.remove(number)
+    for at, sizes in before { expect after[at].by_rules >= sizes.by_rules }
+  }
 }

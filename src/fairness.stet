@@ -1,5 +1,7 @@
-// No mill gains by worse boards, over a whole history. None of this runs.
-import ./hindsight { latest_grades, level_at, outcome_at, outcomes_at }
+// No mill gains by worse boards or by sorting a load, over a whole history. None of this runs.
+import ./hindsight {
+  came_back_by, is_resubmission, latest_grades, level_at, outcome_at, outcomes_at, verdict_at,
+}
 import ./ledger { verdict_by }
 import ./levels { level_after }
 import ./old_record { Grade }
@@ -7,6 +9,67 @@ import ./rules { Plan, Rules }
 import ./streaks { is_as_bad }
 import ./supply { Event, Supply }
 import ./switching { Outcome }
+
+// Two histories have the same deliveries, and each verdict in one is the same or worse, whether or
+// not it's a resubmission's.
+pub proof fn worse_verdicts_never_lighten(
+  rules: Rules,
+  worse: Supply,
+  better: Supply,
+  worse_now: Size,
+  better_now: Size,
+) {
+  spec begun = outcomes_at(rules, better, better_now).size
+
+  require outcomes_at(rules, worse, worse_now).size == begun
+  require every number in 0..begun {
+    is_resubmission(worse, number) == is_resubmission(better, number)
+      and came_back_by(worse, worse_now, number) == came_back_by(better, better_now, number)
+      and (
+        verdict_at(rules, worse, worse_now, number),
+        verdict_at(rules, better, better_now, number),
+      ) is (:rejected, _) | (:undecided, :undecided) | (_, :accepted)
+  }
+
+  claim level_at(rules, worse, worse_now).strictness
+    >= level_at(rules, better, better_now).strictness
+
+  level_is_no_lighter(
+    rules,
+    outcomes_at(rules, worse, worse_now),
+    outcomes_at(rules, better, better_now),
+  )
+}
+
+// By some point, one history has all the deliveries that another has, with the same verdicts, and
+// a resubmission too, whose number is `added`. It may have any verdict, and be anywhere.
+pub proof fn sorting_never_lightens(
+  rules: Rules,
+  more: Supply,
+  fewer: Supply,
+  more_now: Size,
+  fewer_now: Size,
+  added: Size,
+) {
+  spec begun = outcomes_at(rules, fewer, fewer_now).size
+
+  require outcomes_at(rules, more, more_now).size == begun + 1
+  require added <= begun and is_resubmission(more, added)
+  require every number in 0..begun {
+    moved = if number < added { number } else { number + 1 }
+    verdict_at(rules, more, more_now, moved) == verdict_at(rules, fewer, fewer_now, number)
+      and is_resubmission(more, moved) == is_resubmission(fewer, number)
+      and (came_back_by(more, more_now, moved) or not came_back_by(fewer, fewer_now, number))
+  }
+
+  claim level_at(rules, more, more_now).strictness >= level_at(rules, fewer, fewer_now).strictness
+
+  longer = outcomes_at(rules, more, more_now)
+  shorter = outcomes_at(rules, fewer, fewer_now)
+  streaks.a_resubmission_is_never_lighter(rules, longer, shorter, added)
+  levels.switching_follows_the_table(rules, longer)
+  levels.switching_follows_the_table(rules, shorter)
+}
 
 // Under any rules, a correction that finds a defect doesn't lighten the level in force.
 pub proof fn a_defect_never_lightens(rules: Rules, supply: Supply, now: Size) {

@@ -123,6 +123,60 @@ pub proof fn worse_is_never_lighter(rules: Rules, worse: [Outcome], better: [Out
   worse_is_further_from_light(rules, worse, better)
 }
 
+// `more` has a resubmission at `added`, and its other outcomes are no better than those in `fewer`.
+pub spec fn adds_a_resubmission(more: [Outcome], fewer: [Outcome], added: Int) -> Bool {
+  more.size == fewer.size + 1
+    and 0 <= added < more.size
+    and more[added] is :accepted_resubmission | :undecided_resubmission | :rejected
+    and every at in 0..fewer.size {
+      is_as_bad(more[if at < added { at } else { at + 1 }], fewer[at])
+    }
+}
+
+proof fn a_resubmission_hides_no_rejection(
+  more: [Outcome],
+  fewer: [Outcome],
+  added: Int,
+  places: Int,
+) {
+  require adds_a_resubmission(more, fewer, added)
+  claim rejections_in_last(more, places) >= rejections_in_last(fewer, places)
+
+  last = more.size - 1
+  if added == last {
+    worse_has_no_fewer_rejections(more[..last], fewer, places)
+    a_place_holds_one_rejection(more[..last], places)
+  } else {
+    a_resubmission_hides_no_rejection(more[..last], fewer[..last - 1], added, places)
+    a_resubmission_hides_no_rejection(more[..last], fewer[..last - 1], added, places - 1)
+    a_place_holds_one_rejection(fewer[..last - 1], places)
+  }
+}
+
+pub proof fn a_resubmission_is_never_lighter(
+  rules: Rules,
+  more: [Outcome],
+  fewer: [Outcome],
+  added: Int,
+) {
+  require adds_a_resubmission(more, fewer, added)
+  claim distance_to_light(rules, more) >= distance_to_light(rules, fewer)
+  claim standing_after(rules, more).level.strictness
+    >= standing_after(rules, fewer).level.strictness
+
+  last = more.size - 1
+  streak_is_unfinished(rules, more[..last])
+  streak_is_unfinished(rules, more)
+  streak_is_unfinished(rules, fewer)
+  if added == last {
+    worse_is_further_from_light(rules, more[..last], fewer)
+  } else {
+    a_resubmission_is_never_lighter(rules, more[..last], fewer[..last - 1], added)
+    streak_is_unfinished(rules, fewer[..last - 1])
+    a_resubmission_hides_no_rejection(more, fewer, added, rules.rejection_window)
+  }
+}
+
 proof fn each_acceptance_counts(rules: Rules, outcomes: [Outcome]) {
   claim distance_to_light(rules, outcomes)
     <= max(rules.accepted_to_leave_strict + rules.accepted_for_light - good_run(outcomes), 0)
