@@ -83,6 +83,9 @@ more from the old record's can take ten times as long or more, unless you lower 
 species (`src/replay.stet`, against `src/hindsight.stet`):
 - A delivery gets the sample size in force when its sampling begins, and is always judged by that
   plan, on its latest grades.
+- That plan takes account of every result and correction, up to and including that instant, of the
+  deliveries that began before it. This rests on the order of the events, which is checked on every
+  call that adds one (`src/supply.stet`). Sorting them into that order is only tested.
 - A load is accepted exactly when its whole sample was measured and has no more defects than allowed.
 - The level is always exactly what the table above gives for the latest verdicts. That includes just
   when rejections lead to strict, and that the streak which leaves strict isn't counted again.
@@ -125,4 +128,6 @@ any board. On those they check that:
   of ten lines no fewer do
 
 The rules file, the history and the types of Python's answers are checked at run time. So is that
-events reach the replay in time order, with each load measured at most once, before any correction.
+events reach the replay in time order, with earlier deliveries' results and corrections ahead of any
+sampling that begins at the same instant, and with each load measured at most once, before any
+correction.

@@ -30,7 +30,10 @@ pub type Supply {
   pub readonly events: List<Event>,
 }
   // Events are in the order of their times, and deliveries in the order that sampling began.
-  claim every later in 1..@events.size { @events[later - 1].at <= @events[later].at }
+  claim every later in 0..@events.size {
+    every earlier in 0..later { @events[earlier].at <= @events[later].at }
+  }
+
   claim every later in 0..@deliveries.size {
     every earlier in 0..later { @deliveries[earlier].began < @deliveries[later].began }
   }
@@ -49,6 +52,17 @@ pub type Supply {
       } else {
         delivery.began < position
       }
+  }
+
+  // A delivery begins after all that has happened, by that very instant, to those that began
+  // before.
+  claim every delivery in @deliveries {
+    start = @events[delivery.began].at
+    every position, event in @events {
+      if event.at <= start and @events[@deliveries[event.delivery].began].at < start {
+        position < delivery.began
+      }
+    }
   }
 
   // A resubmission names an earlier delivery, whose `came_back` is where the first one began.
@@ -106,12 +120,15 @@ pub fn Supply.add(edit self, take event: Event) {
     event.delivery < @deliveries.size,
     @has_nothing_after(event.at)
   require (event.action is :measured(_, _)) == (@deliveries[event.delivery].measured is none)
+  require if @began_at(event.delivery) < event.at { @began_at(@deliveries.size - 1) < event.at }
 
   if event.action is :measured(_, _) { @deliveries[event.delivery].measured = @events.size }
   @events.push(event)
 }
 
 pub fn Supply.has_nothing_after(self, at: Moment) -> Bool { (@events.last()?.at else at) <= at }
+
+pub fn Supply.began_at(self, delivery: Size) -> Moment { @events[@deliveries[delivery].began].at }
 
 pub fn Supply.boards_measured(self, delivery: Size) -> Size {
   position = @deliveries[delivery].measured else return 0
