@@ -149,7 +149,6 @@ proof fn a_resubmission_hides_no_rejection(
   } else {
     a_resubmission_hides_no_rejection(more[..last], fewer[..last - 1], added, places)
     a_resubmission_hides_no_rejection(more[..last], fewer[..last - 1], added, places - 1)
-    a_place_holds_one_rejection(fewer[..last - 1], places)
   }
 }
 
@@ -166,13 +165,10 @@ pub proof fn a_resubmission_is_never_lighter(
 
   last = more.size - 1
   streak_is_unfinished(rules, more[..last])
-  streak_is_unfinished(rules, more)
-  streak_is_unfinished(rules, fewer)
   if added == last {
     worse_is_further_from_light(rules, more[..last], fewer)
   } else {
     a_resubmission_is_never_lighter(rules, more[..last], fewer[..last - 1], added)
-    streak_is_unfinished(rules, fewer[..last - 1])
     a_resubmission_hides_no_rejection(more, fewer, added, rules.rejection_window)
   }
 }

@@ -61,10 +61,7 @@ fn count_rejections(outcomes: [Outcome], places: Int) -> Int {
   claim result == rejections_in_last(outcomes, places)
 
   var rejections = 0, left = places
-  for at, outcome in reverse outcomes {
-    invariant rejections + rejections_in_last(outcomes[..at], left)
-      == rejections_in_last(outcomes, places)
-
+  for outcome in reverse outcomes {
     if left <= 0 { break }
     if outcome.has_place { left -= 1 }
     if outcome == :rejected { rejections += 1 }
