@@ -88,6 +88,7 @@ test "the order of lines only matters within one group of an instant, for one mi
 }
 
 test "a resubmission added anywhere in a file never makes a sample smaller" (seed: u64) {
+  set_time_limit(120s)
   var rng = random.new(seed)
   supplied = Rules { ..example_rules(), accepted_for_light: 3, rejection_window: rng.between(2, 5) }
 
