@@ -1,7 +1,9 @@
 # Notes
 
 ## Rules that must always hold
-1. A delivery is judged by the plan in force when its sampling began, even after a correction.
+1. A delivery is judged by the plan in force when its sampling began, even after a correction. For an
+   early delivery, one that began before its takeover, that's always the old record's plan from then,
+   so the supplied rules never change its verdict.
 2. A rejected load that's sorted and resubmitted never counts toward a good streak, through any of its
    deliveries.
 3. Lighter inspection requires the full number of consecutive accepted deliveries for that mill and
@@ -15,6 +17,10 @@
    lighter level, then or later.
 8. A delivery's plan takes account of every result and correction, up to and including the instant
    that it begins, of the deliveries that began before that instant.
+9. A takeover gives no lighter level that the full number of consecutive accepted deliveries hasn't
+   earned, and a sorted load counts toward none, on either side of it.
+10. "To reach" is exact: that many more accepted deliveries, none a resubmission, reach the level, and
+    one fewer doesn't.
 
 ## Other rules
 - Deliveries are consecutive in the order that their sampling began. One that's still being sampled
@@ -43,6 +49,16 @@
 - A correction or a resubmission has to name a delivery that had been measured by then. A resubmission
   has to be from the same mill and species, but its original needn't be rejected, since the two
   systems may disagree on that.
+- A takeover's names match as a delivery's do. It's a bad line if it has a species without a mill, if
+  no one delivery in the file has all its names, or if an earlier takeover has the same names, or like
+  it has none. One without names is valid even if there are no deliveries, and so is one that more
+  specific takeovers leave nothing to cover.
+- A delivery that begins at the very instant of its takeover isn't early. A resubmission goes by its
+  own beginning.
+- "Takeover at" gives what the first delivery to begin at that instant would get. Nothing later changes
+  it, not even a resubmission that takes back the level. Its time is printed without the seconds.
+- "To reach" takes a load that's still being sampled as undecided, so it counts from after that load.
+- "By the old plan" is only written in the table of deliveries, and not in shortest histories.
 - One bad line stops the run before anything is printed.
 - The old size is what the old record asked for when sampling began, even if it later judged by another.
 - A delivery whose verdicts differ is listed even if its sizes don't, but gets no history and doesn't
