@@ -58,7 +58,7 @@ type Excerpt { supply: Supply, numbers: Map<Size, Size>, end: Size }
 // Keeps the entries that start at these positions, as far as they had got before the event `end`.
 // A correction or a resubmission is left out along with the delivery that it refers to.
 fn Excerpt.new(whole: Supply, entries: [Size], end: Size) -> Excerpt {
-  var supply = Supply(whole.mill, whole.species), numbers = Map<Size, Size>()
+  var supply = Supply(whole.mill, whole.species, whole.takeover), numbers = Map<Size, Size>()
   for position in event_positions(whole, entries, end) {
     event = whole.events[position]
     if event.action is :began {

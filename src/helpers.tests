@@ -9,7 +9,7 @@ pub const example_rules_json: Str = embed "../example/rules.json"
 // two rejected out of five lead to strict, and three accepted lead back.
 pub fn example_rules() -> Rules { Rules.parse(example_rules_json) }
 
-fn hour(number: Int) -> Moment { Moment.epoch() + 1h * number }
+pub fn hour(number: Int) -> Moment { Moment.epoch() + 1h * number }
 
 // A history's line for a delivery whose first boards are wet. Times are in hours.
 pub fn delivery_line(
@@ -33,6 +33,14 @@ pub fn delivery_line(
 pub fn correction_line(id: Str, at: Int, board: Int, is_wet: Bool) -> Text {
   "\{\"type\":\"correction\",\"delivery\":\"{id}\",\"at\":\"{hour(at)}\",\"board\":{board},"
     + "\"moisture\":{if is_wet { 15 } else { 9 }},\"warp\":1}"
+}
+
+// An empty name is left out.
+pub fn takeover_line(at: Int, mill: Str = "", species: Str = "") -> Text {
+  var names = ""
+  if not mill.is_empty() { names += ",\"mill\":\"{mill}\"" }
+  if not species.is_empty() { names += ",\"species\":\"{species}\"" }
+  "\{\"type\":\"takeover\"{names},\"at\":\"{hour(at)}\"}"
 }
 
 pub fn only_supply(lines: [Text]) -> Supply {

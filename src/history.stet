@@ -5,6 +5,7 @@ import unicode
 import ./old_record { Board, OldRecord }
 import ./rules { Positive }
 import ./supply { Action, Event, Supply }
+import ./takeovers { Takeover, Takeovers }
 
 pub data InvalidLine { line: Int, reason: Text }
 
@@ -30,7 +31,10 @@ data CorrectionLine {
   warp: old_record.Reading,
 }
 
-type Line = delivery(DeliveryLine) | correction(CorrectionLine)
+data TakeoverLine { mill: Name?, species: Name?, at: Moment }
+  where species is none or mill is not none, "a takeover of a species has to name its mill"
+
+type Line = delivery(DeliveryLine) | correction(CorrectionLine) | takeover(TakeoverLine)
 
 Line is Json { tag = :member("type") }
 
@@ -42,8 +46,8 @@ data TimedReport { line: Int, at: Moment, turn: Turn = :other, report: Report }
 // before that instant.
 type Turn = result | correction | other
 
-fn read_reports(text: Str) -> List<TimedReport> {
-  var reports = List<TimedReport>(), starts = Map<Text, Moment>()
+fn read_reports(text: Str) -> (List<TimedReport>, Takeovers) {
+  var reports = List<TimedReport>(), starts = Map<Text, Moment>(), takeovers = Takeovers()
   for index, source in text.lines() {
     if source.is_blank() { continue }
     line = index + 1
@@ -68,6 +72,12 @@ fn read_reports(text: Str) -> List<TimedReport> {
       :correction(correction) => {
         reports.push(TimedReport { line, at: correction.at, report: :corrected(correction) })
       }
+      :takeover(given) => {
+        takeover = Takeover { line, mill: given.mill, species: given.species, at: given.at }
+        if not takeovers.add(takeover) {
+          fail InvalidLine { line, reason: "{takeover.subject()} is taken over twice" }
+        }
+      }
     }
   }
 
@@ -80,12 +90,13 @@ fn read_reports(text: Str) -> List<TimedReport> {
 
   // The sort is stable, so events with the same time and turn keep the file's order.
   reports.sort_by(each => (each.at, Int(each.turn)))
-  reports
+  (reports, takeovers)
 }
 
 data Place { supply: Size, delivery: Size }
 
 type Builder {
+  takeovers: Takeovers,
   supplies: List<Supply> = [],
   supply_numbers: Map<(Text, Text), Size> = Map(),
   places: Map<Text, Place> = Map(),
@@ -97,7 +108,8 @@ fn Builder.find_or_add_supply(edit self, mill: Str, species: Str) -> Size {
 
   number = @supplies.size
   @supply_numbers[key] = number
-  @supplies.push(Supply(unicode.trim(mill), unicode.trim(species)))
+  takeover = @takeovers.time_for(mill, species)
+  @supplies.push(Supply(unicode.trim(mill), unicode.trim(species), takeover))
   number
 }
 
@@ -151,14 +163,19 @@ fn Builder.correct(edit self, line: Int, at: Moment, correction: CorrectionLine)
 
 // Returns the supplies in the order of their first deliveries, with every board graded.
 pub fn parse(text: Str) -> List<Supply> {
-  var builder = Builder {}
-  for timed in take read_reports(text) {
+  (reports, takeovers) = read_reports(text)
+  var builder = Builder { takeovers }
+  for timed in take reports {
     TimedReport { line, at, turn: _, report } = take timed
     match take report {
       :began(delivery) => builder.begin(line, at, delivery)
       :measured(id, boards) => builder.measure(line, at, id, boards)
       :corrected(correction) => builder.correct(line, at, correction)
     }
+  }
+
+  if builder.takeovers.first_unmatched(builder.supplies) is some(takeover) {
+    fail InvalidLine { line: takeover.line, reason: "no delivery is from {takeover.subject()}" }
   }
 
   builder.supplies

@@ -1,4 +1,4 @@
-import ./helpers { correction_line, delivery_line, only_supply }
+import ./helpers { correction_line, delivery_line, hour, only_supply, takeover_line }
 
 fn refusal(lines: [Text]) -> Text {
   _ = parse(lines.join("\n")) catch e { return "{e.line}: {e.reason}" }
@@ -9,7 +9,7 @@ const example: Str = embed "../example/history.jsonl"
 
 // This stops short of grading, since the input of a test that can call Python is never damaged.
 test "the example has twelve measured deliveries and a correction" {
-  expect read_reports(example).size == 2 * 12 + 1
+  expect read_reports(example).0.size == 2 * 12 + 1
 }
 
 test "the example has three supplies" {
@@ -121,6 +121,7 @@ test "wherever a line is damaged, the reason names no other line" {
   line = each(
     delivery_line("b", 2, boards: 2, resubmits: "a", mill: "Ek"),
     correction_line("a", 2, 1, true),
+    takeover_line(2, "Ek", "pine"),
   )
   damage = each("", "x", `"`, `"note":1,`)
   for at in 0..line.size {
@@ -128,4 +129,61 @@ test "wherever a line is damaged, the reason names no other line" {
       expect not refusal([delivery_line("a", 0), "{line[..at]}{damage}{rest}"]).contains("line 1")
     }
   }
+}
+
+fn three_supplies() -> List<Text> {
+  [
+    delivery_line("a", 0),
+    delivery_line("b", 2, species: "birch"),
+    delivery_line("c", 4, mill: "Ek", species: "oak"),
+  ]
+}
+
+fn takeover_times(lines: [Text]) -> List<Moment?> {
+  parse(lines.join("\n")).map(each => each.takeover)
+}
+
+test "the most specific takeover applies, whatever its time and its place in the file" {
+  (of_species, of_mill, of_all) = each((1, 2, 3), (3, 2, 1), (2, 3, 1))
+  lines = [takeover_line(of_all), takeover_line(of_species, "åSBY ", " Pine")]
+    + three_supplies()
+    + [takeover_line(of_mill, "A\u{30a}sby")]
+  expect takeover_times(each(lines, lines.reversed()))
+    == [some(hour(of_species)), some(hour(of_mill)), some(hour(of_all))]
+}
+
+test "a takeover covers no other mill or species" {
+  at: Moment? = hour(9)
+  expect takeover_times(three_supplies() + [takeover_line(9, "Åsby")]) == [at, at, none]
+  expect takeover_times(three_supplies() + [takeover_line(9, "Åsby", "pine")]) == [at, none, none]
+}
+
+test "a takeover's names have to be those of one delivery" {
+  lines = three_supplies()
+  expect refusal(lines + [takeover_line(9, "Asby")]) == "4: no delivery is from Asby"
+  expect refusal([takeover_line(9, "Ek", "pine")] + lines) == "1: no delivery is from Ek, pine"
+  expect refusal(lines + [takeover_line(9, species: "pine")])
+    == "4: a takeover of a species has to name its mill"
+}
+
+test "a takeover needn't be left with anything to cover" {
+  overruled = [takeover_line(1), takeover_line(2, "Åsby"), takeover_line(3, "Åsby", "pine")]
+  expect refusal(overruled + [delivery_line("a", 0)]) == "not refused"
+  expect refusal([takeover_line(1)]) == "not refused"
+}
+
+test "of two takeovers with the same names, the later line is refused" {
+  at = each(1, 5, 9)
+  lines =
+    three_supplies() + [takeover_line(5), takeover_line(5, "Ek"), takeover_line(5, "Ek", "oak")]
+  expect refusal(lines + [takeover_line(at)]) == "7: every mill is taken over twice"
+  expect refusal(lines + [takeover_line(at, "EK ")]) == "7: EK is taken over twice"
+  expect refusal(lines + [takeover_line(at, "ek", " Oak")]) == "7: ek, Oak is taken over twice"
+}
+
+test "a blank or misspelled name can't widen a takeover" {
+  expect refusal([takeover_line(1, " ")]) == `1: "mill": can't be blank`
+  expect refusal([takeover_line(1, "Ek", " ")]) == `1: "species": can't be blank`
+  expect refusal([takeover_line(1, "Ek").replace("mill", "mil")])
+    == "1: mil isn't allowed here. Did you mean mill?"
 }

@@ -26,6 +26,7 @@ pub fn Delivery.was_sorted_before(self, end: Size) -> Bool {
 pub type Supply {
   pub readonly mill: Text,
   pub readonly species: Text,
+  pub readonly takeover: Moment?,
   pub readonly deliveries: List<Delivery>,
   pub readonly events: List<Event>,
 }
@@ -95,8 +96,8 @@ pub type Supply {
     if event.action is :measured(_, _) { @deliveries.get(event.delivery)?.measured == position }
   }
 
-pub fn Supply.new(mill: Str, species: Str) -> Supply {
-  Supply { mill, species, deliveries: [], events: [] }
+pub fn Supply.new(mill: Str, species: Str, takeover: Moment?) -> Supply {
+  Supply { mill, species, takeover, deliveries: [], events: [] }
 }
 
 // Returns the new delivery's number.
