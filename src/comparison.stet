@@ -1,17 +1,23 @@
 // Sets the two replays of a supply side by side.
 import ./replay { Replay }
-import ./rules { Level, Rules }
+import ./rules { Level, Plan, Rules }
 import ./supply { Supply }
 
-pub data Comparison { supply: Supply, by_record: Replay, by_rules: Replay, next_level: Level }
+pub data Comparison {
+  supply: Supply,
+  by_record: Replay,
+  old_plans: List<Plan>,  // for the early deliveries
+  by_rules: Replay,
+  next_level: Level,
+}
 
 pub fn Comparison.new(rules: Rules, take supply: Supply) -> Comparison {
   claim identical(result.supply, old supply)
-  claim (result.by_rules, result.next_level) == replay.by_rules(rules, old supply)
+  claim (result.by_rules, result.next_level) == replay.by_rules(rules, old supply, result.old_plans)
 
-  (by_rules, next_level) = replay.by_rules(rules, supply)
-  by_record = replay.by_old_record(supply)
-  Comparison { supply, by_record, by_rules, next_level }
+  (by_record, old_plans) = replay.by_old_record(supply)
+  (by_rules, next_level) = replay.by_rules(rules, supply, old_plans)
+  Comparison { supply, by_record, old_plans, by_rules, next_level }
 }
 
 pub data Sizes { by_record: Int, by_rules: Int }

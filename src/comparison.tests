@@ -1,8 +1,11 @@
-// These tests take drawn histories from their text to both replays.
+// These tests take histories from their text to both replays.
 import random
 import ./drawn { Line, Source, draw_lines, draw_rules, history_text }
-import ./helpers { delivery_line, example_rules, only_supply }
+import ./helpers {
+  correction_line, delivery_line, example_rules, lines_of, only_supply, takeover_line,
+}
 import ./history
+import ./ledger { Verdict }
 import ./model { Judged, first_dangling, modeled, steps_by_source, steps_of }
 
 fn compare(supplied: Rules, lines: [Line]) -> List<Comparison> {
@@ -116,4 +119,45 @@ test "a resubmission added anywhere in a file never makes a sample smaller" (see
     _ = after.remove(number)
     for at, sizes in before { expect after[at].by_rules >= sizes.by_rules }
   }
+}
+
+// The new verdicts, under rules that allow no defect where the old record allows one.
+fn harsh_verdicts(lines: [Text]) -> List<Verdict> {
+  plan = Plan { sample_size: 10, defects_allowed: 0 }
+  supplied = Rules { ..example_rules(), light: plan, normal: plan, strict: plan }
+  Comparison(supplied, only_supply(lines)).by_rules.findings.map(each => each.verdict)
+}
+
+test "a delivery is early if it began before its takeover, however late it finished" {
+  lines = [delivery_line("a", 4, wet: 1, lasts: 9), delivery_line("b", 5, wet: 1)]
+  just_after = takeover_line(5).replace(".000Z", ".000001Z")
+  expect harsh_verdicts(lines) == [:rejected, :rejected]
+  expect harsh_verdicts(lines + [takeover_line(5)]) == [:accepted, :rejected]
+  expect harsh_verdicts(lines + [just_after]) == [:accepted, :accepted]
+}
+
+test "a resubmission goes by its own beginning" {
+  lines = [delivery_line("a", 0, wet: 2), delivery_line("b", 5, wet: 1, resubmits: "a")]
+  expect harsh_verdicts(lines + [takeover_line(5)]) == [:rejected, :rejected]
+  expect harsh_verdicts(lines + [takeover_line(6)]) == [:rejected, :accepted]
+}
+
+test "an early delivery keeps the old plan, however late it's corrected" {
+  lines = [delivery_line("a", 0, boards: 8), takeover_line(5), correction_line("a", 99, 1, true)]
+  expect harsh_verdicts(lines) == [:accepted]
+  expect harsh_verdicts(lines + [correction_line("a", 99, 8, true)]) == [:rejected]
+}
+
+test "a sample that's short of the old plan is undecided, unless it already rejects" {
+  lines = [delivery_line("a", 0, wet: 1, boards: 7), delivery_line("b", 2, wet: 2, boards: 2)]
+  expect harsh_verdicts(lines + [takeover_line(5)]) == [:undecided, :rejected]
+}
+
+test "the old plan is from when sampling began, even if the old record judged by another" {
+  // Board 1 is wet and board 8 warped, and the old record turns to light during the sampling.
+  slow = delivery_line("slow", 11, wet: 1, boards: 8, lasts: 5).replace(`1}]`, `9}]`)
+  lines =
+    lines_of([:good_loads(3)]) + [delivery_line("fifth", 10, lasts: 2), slow, takeover_line(99)]
+  expect Comparison(example_rules(), only_supply(lines)).by_record.findings[5].verdict == :accepted
+  expect harsh_verdicts(lines)[5] == :rejected
 }

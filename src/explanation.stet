@@ -1,7 +1,7 @@
 // Explains a difference by the fewest of the recorded deliveries and corrections that produce it.
-import ./comparison { Comparison, Difference }
+import ./comparison { Comparison, Difference, Sizes }
 import ./replay { Replay }
-import ./rules { Rules }
+import ./rules { Plan, Rules }
 import ./shortest
 import ./supply { Event, Supply }
 
@@ -33,12 +33,7 @@ pub fn explain(
 
   found = shortest.find(entries.size, leads, tries, picks => {
     part = Excerpt(supply, picks.map(pick => entries[pick]), end)
-    (by_rules, _) = replay.by_rules(rules, part.supply)
-    if not part.reproduces(by_rules, compared.by_rules, difference.sizes.by_rules) { return false }
-    if part.counts_a_sorted_load(by_rules, supply) { return false }
-
-    by_record = replay.by_old_record(part.supply)
-    part.reproduces(by_record, compared.by_record, difference.sizes.by_record)
+    part.explains(rules, compared, difference.sizes)
   })
 
   best = Excerpt(supply, found.picks.map(pick => entries[pick]), end)
@@ -85,6 +80,28 @@ fn event_positions(supply: Supply, entries: [Size], end: Size) -> List<Size> {
 
   positions.sort()
   positions
+}
+
+fn Excerpt.explains(self, rules: Rules, whole: Comparison, sizes: Sizes) -> Bool {
+  // The old record is slow, so it goes last unless the rules need its plans.
+  needs_old_plans = not @supply.deliveries.is_empty() and @supply.is_early(0)
+  if not needs_old_plans and not @explains_new_size(rules, [], whole, sizes) { return false }
+
+  (by_record, old_plans) = replay.by_old_record(@supply)
+  @reproduces(by_record, whole.by_record, sizes.by_record)
+    and (not needs_old_plans or @explains_new_size(rules, old_plans, whole, sizes))
+}
+
+fn Excerpt.explains_new_size(
+  self,
+  rules: Rules,
+  old_plans: [Plan],
+  whole: Comparison,
+  sizes: Sizes,
+) -> Bool {
+  (by_rules, _) = replay.by_rules(rules, @supply, old_plans)
+  @reproduces(by_rules, whole.by_rules, sizes.by_rules)
+    and not @counts_a_sorted_load(by_rules, whole.supply)
 }
 
 // Leaving entries out can put a delivery under another plan, or lose a correction to it, and so

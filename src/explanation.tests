@@ -1,6 +1,8 @@
 import random
 import ./drawn
-import ./helpers { Happening, correction_line, delivery_line, example_rules, lines_of, only_supply }
+import ./helpers {
+  Happening, correction_line, delivery_line, example_rules, lines_of, only_supply, takeover_line,
+}
 import ./history
 import ./ledger { Verdict }
 import ./model
@@ -114,6 +116,16 @@ test "an earlier cause of the same two sizes is shown, if it takes fewer lines" 
     :correction(0, 1, true),
   ])
   expect explanations(lines, supplied) == [[1, 2], [1, 2]]
+}
+
+test "an early delivery's plan comes from the old record's replay of the short history" {
+  // By the light plan that x really had, the last three lines would be enough. Alone, x gets the
+  // normal plan, and its five boards are too few.
+  lines = [takeover_line(99)]
+    + lines_of([:good_loads(3), :good_loads(0)])
+    + [delivery_line("x", 10, wet: 1, boards: 5), delivery_line("y", 12, wet: 2)]
+    + [correction_line("x", 14, 2, true)]
+  expect explanations(lines, example_rules()) == [[2, 3, 4, 5, 6, 7, 8, 9]]
 }
 
 fn verdicts(compared: Comparison, delivery: Size) -> List<(Verdict, Verdict)> {

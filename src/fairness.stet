@@ -1,4 +1,5 @@
 // No mill gains by worse boards or by sorting a load, over a whole history. None of this runs.
+// Each supply comes with the old record's plans for its early deliveries.
 import ./hindsight {
   came_back_by, is_resubmission, latest_grades, level_at, outcome_at, outcomes_at, verdict_at,
 }
@@ -16,28 +17,30 @@ pub proof fn worse_verdicts_never_lighten(
   rules: Rules,
   worse: Supply,
   better: Supply,
+  worse_plans: [Plan],
+  better_plans: [Plan],
   worse_now: Size,
   better_now: Size,
 ) {
-  spec begun = outcomes_at(rules, better, better_now).size
+  spec begun = outcomes_at(rules, better, better_plans, better_now).size
 
-  require outcomes_at(rules, worse, worse_now).size == begun
+  require outcomes_at(rules, worse, worse_plans, worse_now).size == begun
   require every number in 0..begun {
     is_resubmission(worse, number) == is_resubmission(better, number)
       and came_back_by(worse, worse_now, number) == came_back_by(better, better_now, number)
       and (
-        verdict_at(rules, worse, worse_now, number),
-        verdict_at(rules, better, better_now, number),
+        verdict_at(rules, worse, worse_plans, worse_now, number),
+        verdict_at(rules, better, better_plans, better_now, number),
       ) is (:rejected, _) | (:undecided, :undecided) | (_, :accepted)
   }
 
-  claim level_at(rules, worse, worse_now).strictness
-    >= level_at(rules, better, better_now).strictness
+  claim level_at(rules, worse, worse_plans, worse_now).strictness
+    >= level_at(rules, better, better_plans, better_now).strictness
 
   level_is_no_lighter(
     rules,
-    outcomes_at(rules, worse, worse_now),
-    outcomes_at(rules, better, better_now),
+    outcomes_at(rules, worse, worse_plans, worse_now),
+    outcomes_at(rules, better, better_plans, better_now),
   )
 }
 
@@ -47,77 +50,113 @@ pub proof fn sorting_never_lightens(
   rules: Rules,
   more: Supply,
   fewer: Supply,
+  more_plans: [Plan],
+  fewer_plans: [Plan],
   more_now: Size,
   fewer_now: Size,
   added: Size,
 ) {
-  spec begun = outcomes_at(rules, fewer, fewer_now).size
+  spec begun = outcomes_at(rules, fewer, fewer_plans, fewer_now).size
 
-  require outcomes_at(rules, more, more_now).size == begun + 1
+  require outcomes_at(rules, more, more_plans, more_now).size == begun + 1
   require added <= begun and is_resubmission(more, added)
   require every number in 0..begun {
     moved = if number < added { number } else { number + 1 }
-    verdict_at(rules, more, more_now, moved) == verdict_at(rules, fewer, fewer_now, number)
+    verdict_at(rules, more, more_plans, more_now, moved)
+        == verdict_at(rules, fewer, fewer_plans, fewer_now, number)
       and is_resubmission(more, moved) == is_resubmission(fewer, number)
       and (came_back_by(more, more_now, moved) or not came_back_by(fewer, fewer_now, number))
   }
 
-  claim level_at(rules, more, more_now).strictness >= level_at(rules, fewer, fewer_now).strictness
+  claim level_at(rules, more, more_plans, more_now).strictness
+    >= level_at(rules, fewer, fewer_plans, fewer_now).strictness
 
-  longer = outcomes_at(rules, more, more_now)
-  shorter = outcomes_at(rules, fewer, fewer_now)
+  longer = outcomes_at(rules, more, more_plans, more_now)
+  shorter = outcomes_at(rules, fewer, fewer_plans, fewer_now)
   streaks.a_resubmission_is_never_lighter(rules, longer, shorter, added)
   levels.switching_follows_the_table(rules, longer)
   levels.switching_follows_the_table(rules, shorter)
 }
 
 // Under any rules, a correction that finds a defect doesn't lighten the level in force.
-pub proof fn a_defect_never_lightens(rules: Rules, supply: Supply, now: Size) {
+pub proof fn a_defect_never_lightens(rules: Rules, supply: Supply, old_plans: [Plan], now: Size) {
   require supply.events.get(now) is some(event) and event.action is :corrected(_, _, :wet | :warped)
-  claim level_at(rules, supply, now + 1).strictness >= level_at(rules, supply, now).strictness
+  claim level_at(rules, supply, old_plans, now + 1).strictness
+    >= level_at(rules, supply, old_plans, now).strictness
 
-  prove every number in 0..outcomes_at(rules, supply, now).size {
-    is_as_bad(outcome_at(rules, supply, now + 1, number), outcome_at(rules, supply, now, number))
+  prove every number in 0..outcomes_at(rules, supply, old_plans, now).size {
+    is_as_bad(
+      outcome_at(rules, supply, old_plans, now + 1, number),
+      outcome_at(rules, supply, old_plans, now, number),
+    )
   } by {
     if supply.deliveries.get(number) is some(delivery) {
-      plan = rules.plan(level_at(rules, supply, delivery.began))
+      plan =
+        old_plans.get(number) else rules.plan(level_at(rules, supply, old_plans, delivery.began))
       after = latest_grades(supply.events.first_items(now + 1), number)
       before = latest_grades(supply.events.first_items(now), number)
       verdict_is_no_better(plan, after, plan, before)
     }
   }
 
-  level_is_no_lighter(rules, outcomes_at(rules, supply, now + 1), outcomes_at(rules, supply, now))
+  level_is_no_lighter(
+    rules,
+    outcomes_at(rules, supply, old_plans, now + 1),
+    outcomes_at(rules, supply, old_plans, now),
+  )
 }
 
 // Worse boards can put later loads under other plans, and so change their verdicts too. That never
-// ends in lighter inspection, unless a stricter plan allows more defects (see NOTES.md).
-pub proof fn worse_boards_never_lighten(rules: Rules, worse: Supply, better: Supply, now: Size) {
+// ends in lighter inspection, unless a stricter plan allows more defects (see NOTES.md), or
+// the old record gives the worse timber an easier plan.
+pub proof fn worse_boards_never_lighten(
+  rules: Rules,
+  worse: Supply,
+  better: Supply,
+  worse_plans: [Plan],
+  better_plans: [Plan],
+  now: Size,
+) {
   require rules.light.defects_allowed
     >= rules.normal.defects_allowed
     >= rules.strict.defects_allowed
   require worse.deliveries == better.deliveries
     and has_no_better_boards(worse.events, better.events)
-  claim level_at(rules, worse, now).strictness >= level_at(rules, better, now).strictness
+  require worse_plans.size == better_plans.size and every number, plan in worse_plans {
+    plan.sample_size >= better_plans[number].sample_size
+      and plan.defects_allowed <= better_plans[number].defects_allowed
+  }
+
+  claim level_at(rules, worse, worse_plans, now).strictness
+    >= level_at(rules, better, better_plans, now).strictness
   decreases now
 
-  prove every number in 0..outcomes_at(rules, worse, now).size {
-    is_as_bad(outcome_at(rules, worse, now, number), outcome_at(rules, better, now, number))
+  prove every number in 0..outcomes_at(rules, worse, worse_plans, now).size {
+    is_as_bad(
+      outcome_at(rules, worse, worse_plans, now, number),
+      outcome_at(rules, better, better_plans, now, number),
+    )
   } by {
     if worse.deliveries.get(number) is some(delivery) and delivery.began < now {
-      worse_boards_never_lighten(rules, worse, better, delivery.began)
+      worse_boards_never_lighten(rules, worse, better, worse_plans, better_plans, delivery.began)
       grades_are_no_better(worse.events.first_items(now), better.events.first_items(now), number)
       verdict_is_no_better(
-        rules.plan(level_at(rules, worse, delivery.began)),
+        worse_plans.get(number)
+          else rules.plan(level_at(rules, worse, worse_plans, delivery.began)),
         latest_grades(worse.events.first_items(now), number),
-        rules.plan(level_at(rules, better, delivery.began)),
+        better_plans.get(number)
+          else rules.plan(level_at(rules, better, better_plans, delivery.began)),
         latest_grades(better.events.first_items(now), number),
       )
     }
   }
 
   as_many_begin(worse.events.first_items(now), better.events.first_items(now))
-  level_is_no_lighter(rules, outcomes_at(rules, worse, now), outcomes_at(rules, better, now))
+  level_is_no_lighter(
+    rules,
+    outcomes_at(rules, worse, worse_plans, now),
+    outcomes_at(rules, better, better_plans, now),
+  )
 }
 
 // The same things happen in the same order, but more of the boards may have defects.

@@ -1,32 +1,39 @@
 // What the rules make of a supply at each point of its history, worked out by looking back at the
-// events, with no ledger. `now` is how many of the events have happened. None of this runs.
+// events, with no ledger. `now` is how many of the events have happened, and `old_plans` are the
+// old record's plans for the early deliveries, which are the first ones. None of this runs.
 import ./ledger { Verdict, verdict_by }
 import ./levels { level_after }
 import ./old_record { Grade }
-import ./rules { Level, Rules }
+import ./rules { Level, Plan, Rules }
 import ./supply { Event, Supply }
 import ./switching { Outcome }
 
 // The level follows from the latest verdicts of the deliveries that have begun.
-pub spec fn level_at(rules: Rules, supply: Supply, now: Size) -> Level {
+pub spec fn level_at(rules: Rules, supply: Supply, old_plans: [Plan], now: Size) -> Level {
   decreases (now, 3)
 
-  level_after(rules, outcomes_at(rules, supply, now))
+  level_after(rules, outcomes_at(rules, supply, old_plans, now))
 }
 
-pub spec fn outcomes_at(rules: Rules, supply: Supply, now: Size) -> [Outcome] {
+pub spec fn outcomes_at(rules: Rules, supply: Supply, old_plans: [Plan], now: Size) -> [Outcome] {
   decreases (now, 2)
 
   begun = supply.events.first_items(now).count(event => event.action is :began)
-  range_list(0, begun).map(number => outcome_at(rules, supply, now, number))
+  range_list(0, begun).map(number => outcome_at(rules, supply, old_plans, now, number))
 }
 
 // Only a load that wasn't resubmitted can count toward a good run.
-pub spec fn outcome_at(rules: Rules, supply: Supply, now: Size, number: Int) -> Outcome {
+pub spec fn outcome_at(
+  rules: Rules,
+  supply: Supply,
+  old_plans: [Plan],
+  now: Size,
+  number: Int,
+) -> Outcome {
   decreases (now, 1)
 
   is_again = is_resubmission(supply, number)
-  match verdict_at(rules, supply, now, number) {
+  match verdict_at(rules, supply, old_plans, now, number) {
     :accepted if is_again => :accepted_resubmission
     :accepted => if came_back_by(supply, now, number) { :accepted_sorted } else { :accepted }
     :rejected => :rejected
@@ -44,12 +51,18 @@ pub spec fn came_back_by(supply: Supply, now: Size, number: Int) -> Bool {
 }
 
 // A delivery's latest grades are judged by the plan in force when its sampling began.
-pub spec fn verdict_at(rules: Rules, supply: Supply, now: Size, number: Int) -> Verdict {
+pub spec fn verdict_at(
+  rules: Rules,
+  supply: Supply,
+  old_plans: [Plan],
+  now: Size,
+  number: Int,
+) -> Verdict {
   decreases (now, 0)
 
   began = supply.deliveries.get(number)?.began else now
   if began >= now { return :undecided }
-  plan = rules.plan(level_at(rules, supply, began))
+  plan = old_plans.get(number) else rules.plan(level_at(rules, supply, old_plans, began))
   verdict_by(plan, latest_grades(supply.events.first_items(now), number))
 }
 

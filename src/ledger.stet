@@ -26,14 +26,14 @@ pub fn judge(plan: Plan, grades: [Grade]) -> Verdict {
 }
 
 pub data Inspection {
-  level: Level,
+  plan: Plan,
   is_resubmission: Bool,
   came_back: Bool = false,   // whether a later delivery resubmits it
   grades: List<Grade> = [],  // empty until the boards have been measured
 }
 
-fn Inspection.outcome(self, rules: Rules) -> Outcome {
-  spec verdict = judge(rules.plan(@level), @grades)
+fn Inspection.outcome(self) -> Outcome {
+  spec verdict = judge(@plan, @grades)
   spec is_sorted = @is_resubmission or @came_back
   claim (result == :accepted) == (verdict == :accepted and not is_sorted)
   claim (result is :accepted_sorted | :accepted_resubmission)
@@ -41,7 +41,7 @@ fn Inspection.outcome(self, rules: Rules) -> Outcome {
   claim (result == :rejected) == (verdict == :rejected)
   claim result.has_place == (verdict == :rejected or not @is_resubmission)
 
-  match judge(rules.plan(@level), @grades) {
+  match judge(@plan, @grades) {
     :accepted if @is_resubmission => :accepted_resubmission
     :accepted => if @came_back { :accepted_sorted } else { :accepted }
     :rejected => :rejected
@@ -53,9 +53,7 @@ fn Inspection.outcome(self, rules: Rules) -> Outcome {
 pub type Ledger { pub readonly inspections: List<Inspection>, pub readonly track: Track }
   // Switching always sees each delivery's latest measurements, judged by that delivery's own plan.
   claim @track.outcomes.size == @inspections.size
-  claim every at, inspection in @inspections {
-    @track.outcomes[at] == inspection.outcome(@track.rules)
-  }
+  claim every at, inspection in @inspections { @track.outcomes[at] == inspection.outcome() }
 
   // Nothing that happens later changes the plan that a delivery began with, or lets a resubmitted
   // load count again.
@@ -63,7 +61,7 @@ pub type Ledger { pub readonly inspections: List<Inspection>, pub readonly track
     @track.rules == old @track.rules
       and @inspections.size >= old @inspections.size
       and every at, before in old @inspections {
-        @inspections[at].level == before.level
+        @inspections[at].plan == before.plan
           and @inspections[at].is_resubmission == before.is_resubmission
           and (@inspections[at].came_back or not before.came_back)
       }
@@ -80,8 +78,7 @@ pub fn Ledger.level(self) -> Level {
 
 pub fn Ledger.verdict(self, delivery: Size) -> Verdict {
   require delivery < @inspections.size
-  claim result
-    == judge(@track.rules.plan(@inspections[delivery].level), @inspections[delivery].grades)
+  claim result == judge(@inspections[delivery].plan, @inspections[delivery].grades)
 
   match @track.outcomes[delivery] {
     :accepted | :accepted_sorted | :accepted_resubmission => :accepted
@@ -90,14 +87,17 @@ pub fn Ledger.verdict(self, delivery: Size) -> Verdict {
   }
 }
 
-// Returns the new delivery's number.
-pub fn Ledger.begin(edit self, is_resubmission: Bool) -> Size {
+// Returns the new delivery's number. An early one has an `old_plan`, in place of its level's.
+pub fn Ledger.begin(edit self, is_resubmission: Bool, old_plan: Plan? = none) -> Size {
   claim result == old @inspections.size
-  claim @inspections == old @inspections + [Inspection { level: old @level(), is_resubmission }]
+  claim @inspections
+    == old @inspections
+      + [Inspection { plan: old_plan else @track.rules.plan(old @level()), is_resubmission }]
 
   delivery = @inspections.size
-  @inspections.push(Inspection { level: @level(), is_resubmission })
-  @track.record(delivery, @inspections[delivery].outcome(@track.rules))
+  plan = old_plan else @track.rules.plan(@level())
+  @inspections.push(Inspection { plan, is_resubmission })
+  @track.record(delivery, @inspections[delivery].outcome())
   delivery
 }
 
@@ -110,7 +110,7 @@ pub fn Ledger.mark_resubmitted(edit self, delivery: Size) {
   })
 
   @inspections[delivery].came_back = true
-  @track.record(delivery, @inspections[delivery].outcome(@track.rules))
+  @track.record(delivery, @inspections[delivery].outcome())
 }
 
 pub fn Ledger.measure(edit self, delivery: Size, grades: [Grade]) {
@@ -121,7 +121,7 @@ pub fn Ledger.measure(edit self, delivery: Size, grades: [Grade]) {
   }
 
   @inspections[delivery].grades = grades
-  @track.record(delivery, @inspections[delivery].outcome(@track.rules))
+  @track.record(delivery, @inspections[delivery].outcome())
 }
 
 pub fn Ledger.correct(edit self, delivery: Size, board: Size, grade: Grade) {

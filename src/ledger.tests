@@ -34,7 +34,8 @@ test "a delivery keeps its plan when the level changes during its sampling" {
   ledger.measure(first, sample(8, wet: 2))
   expect ledger.level() == :strict
   ledger.measure(second, sample(8) + sample(5, wet: 5))
-  expect ledger.inspections[second].level == :normal and ledger.verdict(second) == :accepted
+  expect ledger.inspections[second].plan == example_rules().normal
+  expect ledger.verdict(second) == :accepted
 }
 
 test "a streak isn't complete while a delivery inside it is being sampled" {
@@ -59,7 +60,7 @@ test "a correction takes a streak away, and another gives it back" {
   var ledger = ledger_after([0, 0, 1, 0, 0, 0])
   ledger.correct(2, 1, :warped)
   expect ledger.verdict(2) == :rejected and ledger.level() == :normal
-  expect ledger.inspections[5].level == :light
+  expect ledger.inspections[5].plan == example_rules().light
   ledger.correct(2, 0, :sound)
   expect ledger.level() == :light
 }

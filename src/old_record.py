@@ -9,6 +9,12 @@ def grade(boards: list[Board]) -> list[Grade]:
     return [Grade(supplier_record.grade_board(board.moisture, board.warp)) for board in boards]
 
 
+def defects_allowed(sample_size: int) -> int:
+    # This raises an error, and doesn't guess, if two plans of that size allow different numbers.
+    [allowed] = {allowed for size, allowed in supplier_record.PLANS.values() if size == sample_size}
+    return allowed
+
+
 class Record:
     def __init__(self):
         self._record = supplier_record.SupplierRecord()

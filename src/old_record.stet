@@ -17,6 +17,9 @@ pub port OldRecord {
   grade(boards: [Board]) readonly -> List<Grade>
     guarded claim result.size == boards.size
 
+  // The record's level is hidden, so its plan has to be told from the sample size.
+  defects_allowed(sample_size: Size) readonly -> Size
+
   Record.open() -> Record
   Record.sample_size(self, mill: Str, species: Str) readonly -> Size
   Record.open_lot(edit self, lot: Size, mill: Str, species: Str)

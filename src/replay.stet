@@ -4,8 +4,8 @@ import ./hindsight {
 }
 import ./ledger { Ledger, Verdict }
 import ./levels
-import ./old_record { Record }
-import ./rules { Level, Rules }
+import ./old_record { OldRecord, Record }
+import ./rules { Level, Plan, Rules }
 import ./supply { Supply }
 
 // What one system made of one delivery.
@@ -36,39 +36,42 @@ pub fn Finding.verdict_before(self, end: Size) -> Verdict {
   @revisions.last_where(revision => revision.position < end)?.verdict else @first_verdict
 }
 
-// Also returns the level for the next delivery.
-pub fn by_rules(rules: Rules, supply: Supply) -> (Replay, Level) {
+// Judges the early deliveries by `old_plans`. Also returns the level for the next delivery.
+pub fn by_rules(rules: Rules, supply: Supply, old_plans: [Plan]) -> (Replay, Level) {
   // Every delivery has a finding, and each finding and the next level are what the rules give.
   claim result.0.findings.size == supply.deliveries.size
   claim every number, finding in result.0.findings {
-    is_finding_at(rules, supply, supply.events.size, number, finding)
+    is_finding_at(rules, supply, old_plans, supply.events.size, number, finding)
   }
 
-  claim result.1 == level_at(rules, supply, supply.events.size)
+  claim result.1 == level_at(rules, supply, old_plans, supply.events.size)
   claim result.0.next_sample_size == rules.plan(result.1).sample_size
 
-  // No load is shown as accepted on fewer boards than the sample size that's shown beside it.
+  // No load is shown as accepted on fewer boards than the sample size that's shown beside it,
+  // which for an early delivery is the old size.
   claim every number, finding in result.0.findings {
     if finding.verdict == :accepted {
-      latest_grades(supply.events, number).size >= finding.sample_size
+      latest_grades(supply.events, number).size
+        >= (old_plans.get(number)?.sample_size else finding.sample_size)
     }
   }
 
   var book = Ledger.new(rules), findings = List<Finding>()
   for now, event in supply.events {
-    invariant is_ledger_at(rules, supply, now, book) and findings.size == book.inspections.size
+    invariant is_ledger_at(rules, supply, old_plans, now, book)
+      and findings.size == book.inspections.size
     invariant every number, finding in findings {
-      is_finding_at(rules, supply, now, number, finding)
+      is_finding_at(rules, supply, old_plans, now, number, finding)
     }
 
-    proof ledger_has_the_level(rules, supply, now, book)
+    proof ledger_has_the_level(rules, supply, old_plans, now, book)
     proof only_a_resubmission_marks(supply, now)
     delivery = event.delivery
     match event.action {
       :began => {
         findings.push(Finding { sample_size: rules.plan(book.level()).sample_size })
         resubmits = supply.deliveries[delivery].resubmits
-        _ = book.begin(is_resubmission: resubmits is not none)
+        _ = book.begin(is_resubmission: resubmits is not none, old_plan: old_plans.get(delivery))
         if resubmits is some(original) { book.mark_resubmitted(original) }
       }
       :measured(_, grades) => {
@@ -82,7 +85,7 @@ pub fn by_rules(rules: Rules, supply: Supply) -> (Replay, Level) {
     }
   }
 
-  proof ledger_has_the_level(rules, supply, supply.events.size, book)
+  proof ledger_has_the_level(rules, supply, old_plans, supply.events.size, book)
   (Replay { findings, next_sample_size: rules.plan(book.level()).sample_size }, book.level())
 }
 
@@ -91,21 +94,28 @@ pub fn by_rules(rules: Rules, supply: Supply) -> (Replay, Level) {
 spec fn is_finding_at(
   rules: Rules,
   supply: Supply,
+  old_plans: [Plan],
   now: Size,
   number: Int,
   finding: Finding,
 ) -> Bool {
   delivery = supply.deliveries.get(number) else return false
-  finding.sample_size == rules.plan(level_at(rules, supply, delivery.began)).sample_size
-    and finding.verdict == verdict_at(rules, supply, now, number)
+  finding.sample_size == rules.plan(level_at(rules, supply, old_plans, delivery.began)).sample_size
+    and finding.verdict == verdict_at(rules, supply, old_plans, now, number)
     and finding.first_verdict == match delivery.measured {
-      some(measured) if measured < now => verdict_at(rules, supply, measured + 1, number)
+      some(measured) if measured < now => verdict_at(rules, supply, old_plans, measured + 1, number)
       else => :undecided
     }
 }
 
 // The ledger holds just what the first `now` events have said of each delivery.
-spec fn is_ledger_at(rules: Rules, supply: Supply, now: Size, book: Ledger) -> Bool {
+spec fn is_ledger_at(
+  rules: Rules,
+  supply: Supply,
+  old_plans: [Plan],
+  now: Size,
+  book: Ledger,
+) -> Bool {
   past = supply.events.first_items(now)
   book.track.rules == rules
     and book.inspections.size == past.count(event => event.action is :began)
@@ -114,22 +124,29 @@ spec fn is_ledger_at(rules: Rules, supply: Supply, now: Size, book: Ledger) -> B
       (number < book.inspections.size) == (delivery.began < now)
     }
     and every number, inspection in book.inspections {
-      inspection.level == level_at(rules, supply, supply.deliveries[number].began)
+      level = level_at(rules, supply, old_plans, supply.deliveries[number].began)
+      inspection.plan == (old_plans.get(number) else rules.plan(level))
         and inspection.is_resubmission == is_resubmission(supply, number)
         and inspection.came_back == came_back_by(supply, now, number)
         and inspection.grades == latest_grades(past, number)
     }
 }
 
-proof fn ledger_has_the_level(rules: Rules, supply: Supply, now: Size, book: Ledger) {
-  require is_ledger_at(rules, supply, now, book)
-  claim book.level() == level_at(rules, supply, now)
+proof fn ledger_has_the_level(
+  rules: Rules,
+  supply: Supply,
+  old_plans: [Plan],
+  now: Size,
+  book: Ledger,
+) {
+  require is_ledger_at(rules, supply, old_plans, now, book)
+  claim book.level() == level_at(rules, supply, old_plans, now)
 
   prove every number, outcome in book.track.outcomes {
-    outcome == outcome_at(rules, supply, now, number)
+    outcome == outcome_at(rules, supply, old_plans, now, number)
   }
 
-  prove book.track.outcomes == outcomes_at(rules, supply, now)
+  prove book.track.outcomes == outcomes_at(rules, supply, old_plans, now)
 
   levels.switching_follows_the_table(rules, book.track.outcomes)
 }
@@ -145,13 +162,19 @@ proof fn only_a_resubmission_marks(supply: Supply, now: Size) {
   }
 }
 
-pub fn by_old_record(supply: Supply) -> Replay {
-  var record = Record.open(), findings = List<Finding>()
+// Also returns the plan that it had for each early delivery, when its sampling began.
+pub fn by_old_record(supply: Supply) -> (Replay, List<Plan>) {
+  var record = Record.open(), findings = List<Finding>(), plans = List<Plan>()
   for now, event in supply.events {
     lot = event.delivery
     match event.action {
       :began => {
-        findings.push(Finding { sample_size: record.sample_size(supply.mill, supply.species) })
+        sample_size = record.sample_size(supply.mill, supply.species)
+        findings.push(Finding { sample_size })
+        if supply.is_early(lot) {
+          plans.push(Plan { sample_size, defects_allowed: OldRecord.defects_allowed(sample_size) })
+        }
+
         record.open_lot(lot, supply.mill, supply.species)
       }
       :measured(boards, _) => findings[lot].decide(verdict_of(record.enter_results(lot, boards)))
@@ -161,7 +184,7 @@ pub fn by_old_record(supply: Supply) -> Replay {
     }
   }
 
-  Replay { findings, next_sample_size: record.sample_size(supply.mill, supply.species) }
+  (Replay { findings, next_sample_size: record.sample_size(supply.mill, supply.species) }, plans)
 }
 
 fn verdict_of(is_accepted: Bool) -> Verdict {

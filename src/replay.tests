@@ -7,7 +7,10 @@ import ./rules { Plan }
 // The old and the new sample size for the delivery after these lines.
 fn next_sizes(lines: [Text]) -> (Int, Int) {
   supply = only_supply(lines)
-  (by_old_record(supply).next_sample_size, by_rules(example_rules(), supply).0.next_sample_size)
+  (
+    by_old_record(supply).0.next_sample_size,
+    by_rules(example_rules(), supply, []).0.next_sample_size,
+  )
 }
 
 fn plain_loads(wet_counts: [Int]) -> List<Text> {
@@ -17,7 +20,7 @@ fn plain_loads(wet_counts: [Int]) -> List<Text> {
 test "under matching rules, the two agree on plain runs and rejections" (runs: List<(Few, Few)>) {
   wet_counts = [0] + runs.flat_map(((a, b)) => List.filled(a * b + a, 1) + [2])
   supply = only_supply(plain_loads(wet_counts))
-  expect by_rules(example_rules(), supply).0 == by_old_record(supply)
+  expect by_rules(example_rules(), supply, []).0 == by_old_record(supply).0
 }
 
 test "only the old record counts a sorted load" {
@@ -36,9 +39,12 @@ test "a rejected load that's resubmitted doesn't count, even if a correction cle
 test "nor does a resubmitted load count if only the old record rejected it" {
   supplied = Rules { ..example_rules(), normal: Plan { sample_size: 8, defects_allowed: 2 } }
   lines = plain_loads([2, 0, 0, 0, 0])
-  expect by_rules(supplied, only_supply(lines)).1 == :light
-  expect by_rules(supplied, only_supply(lines + [delivery_line("again", 20, resubmits: "d0")])).1
-    == :normal
+  expect by_rules(supplied, only_supply(lines), []).1 == :light
+  expect by_rules(
+    supplied,
+    only_supply(lines + [delivery_line("again", 20, resubmits: "d0")]),
+    [],
+  ).1 == :normal
 }
 
 test "only the new rules follow a correction, in both directions" {
@@ -51,8 +57,8 @@ test "only the old record changes a delivery's plan during its sampling" {
   // one.
   slow = delivery_line("slow", 11, wet: 1, boards: 8, lasts: 5).replace(`1}]`, `9}]`)
   supply = only_supply(plain_loads([0, 0, 0, 0]) + [delivery_line("fifth", 10, lasts: 2), slow])
-  expect by_old_record(supply).findings[5].verdict == :accepted
-  expect by_rules(example_rules(), supply).0.findings[5].verdict == :rejected
+  expect by_old_record(supply).0.findings[5].verdict == :accepted
+  expect by_rules(example_rules(), supply, []).0.findings[5].verdict == :rejected
 }
 
 test "light inspection outlasts any number of samples that are too small to judge" {
@@ -69,8 +75,8 @@ test "loads accepted while a rejection was pending can spare a mill strict inspe
 test "a rejection can end in lighter inspection, if the normal plan allows more defects than light" {
   light = Plan { sample_size: 5, defects_allowed: 0 }
   supplied = Rules { ..example_rules(), light, accepted_for_light: 2 }
-  expect by_rules(supplied, only_supply(plain_loads([0, 0, 1, 0]))).1 == :normal
-  expect by_rules(supplied, only_supply(plain_loads([0, 2, 1, 0]))).1 == :light
+  expect by_rules(supplied, only_supply(plain_loads([0, 0, 1, 0])), []).1 == :normal
+  expect by_rules(supplied, only_supply(plain_loads([0, 2, 1, 0])), []).1 == :light
 }
 
 // A rejection, three good loads, these lines and a rejection. That leads to strict inspection
@@ -90,7 +96,7 @@ test "a resubmission that's still being sampled takes no place in the window" {
   slow = delivery_line("x", 10, wet: each(0, 2), lasts: 50, resubmits: "d0")
   lines =
     plain_loads([2, 0, 0, 0]) + [slow, delivery_line("bad", 20, wet: 2), delivery_line("next", 22)]
-  expect by_rules(example_rules(), only_supply(lines)).0.findings[6].sample_size == 13
+  expect by_rules(example_rules(), only_supply(lines), []).0.findings[6].sample_size == 13
 }
 
 test "a first delivery keeps its place in the window, even if it's undecided or comes back" {
@@ -116,8 +122,8 @@ test "a correction that rejects a resubmission gives it a place in the window" {
 test "a load that begins just as another is rejected gets the same plan in any order of lines" {
   lines = [delivery_line("a", 0, wet: 2), delivery_line("b", 2, wet: 2), delivery_line("c", 3)]
   supply = each(only_supply(lines), only_supply(lines.reversed()))
-  expect by_rules(example_rules(), supply).0.findings[2].sample_size == 13
-  expect by_old_record(supply).findings[2].sample_size == 13
+  expect by_rules(example_rules(), supply, []).0.findings[2].sample_size == 13
+  expect by_old_record(supply).0.findings[2].sample_size == 13
 }
 
 test "the new rules match a plain model" (happenings: List<Happening>, limits: [Few; 4]) {
@@ -151,7 +157,7 @@ test "the new rules match a plain model" (happenings: List<Happening>, limits: [
     }
   }
 
-  (replayed, _) = by_rules(supplied, supply)
+  (replayed, _) = by_rules(supplied, supply, [])
   expect replayed.findings.map(each => (each.sample_size, each.verdict))
     == loads.map(load => (Int(load.plan.sample_size), load.verdict()))
   expect replayed.next_sample_size == model_plan(supplied, loads).sample_size

@@ -131,6 +131,10 @@ pub fn Supply.has_nothing_after(self, at: Moment) -> Bool { (@events.last()?.at 
 
 pub fn Supply.began_at(self, delivery: Size) -> Moment { @events[@deliveries[delivery].began].at }
 
+pub fn Supply.is_early(self, delivery: Size) -> Bool {
+  @takeover is some(takeover) and @began_at(delivery) < takeover
+}
+
 pub fn Supply.boards_measured(self, delivery: Size) -> Size {
   position = @deliveries[delivery].measured else return 0
   :measured(boards, _) = @events[position].action else panic("that event is the measurement")
