@@ -1,6 +1,6 @@
 // These tests take histories from their text to both replays.
 import random
-import ./drawn { Line, Source, draw_lines, draw_rules, history_text }
+import ./drawn { Line, Source, Takeover, draw_lines, draw_rules, draw_takeovers, history_text }
 import ./helpers {
   correction_line, delivery_line, example_rules, lines_of, only_supply, takeover_line,
 }
@@ -8,8 +8,8 @@ import ./history
 import ./ledger { Verdict }
 import ./model { Judged, first_dangling, modeled, steps_by_source, steps_of }
 
-fn compare(supplied: Rules, lines: [Line]) -> List<Comparison> {
-  history.parse(history_text(lines)).map(each => Comparison(supplied, each))
+fn compare(supplied: Rules, lines: [Line], takeovers: [Takeover] = []) -> List<Comparison> {
+  history.parse(history_text(lines, takeovers)).map(each => Comparison(supplied, each))
 }
 
 fn judged(replayed: Replay) -> List<Judged> {
@@ -26,18 +26,21 @@ test "several mills' lines, some out of order, are replayed or refused as the mo
   var rng = random.new(seed)
   supplied = draw_rules(edit rng, 12)
   var lines = draw_lines(edit rng, 80, Source.all)
+  takeovers = each(List<Takeover>(), draw_takeovers(edit rng, lines))
   for _ in 0..8 { lines.swap(rng.below(lines.size), rng.below(lines.size)) }
 
   // In a tie, a line may now come before the measurement that it needs.
   if first_dangling(lines, steps_of(lines)) is some(index) {
-    expect compare(supplied, lines) fails history.InvalidLine { line, .. } and line == index + 1
+    expect compare(supplied, lines, takeovers) fails history.InvalidLine { line, .. }
+      and line == index + 1
     return
   }
 
-  compared = compare(supplied, lines)
+  compared = compare(supplied, lines, takeovers)
   expect compared.size == steps_by_source(lines).size
   for at, steps in steps_by_source(lines).values() {
-    expected = modeled(supplied, lines, steps)
+    takeover = model.takeover_of(takeovers, lines[steps[0].index].source)
+    expected = modeled(supplied, lines, takeover, steps)
     expect compared[at].supply.deliveries.map(each => copy each.id) + [model.next_id]
       == expected.deliveries.keys()
     expect judged(compared[at].by_rules) == expected.deliveries.map((_, both) => both.by_rules)

@@ -145,4 +145,30 @@ pub fn Line.json(self) -> Text {
   "\{{fields}}".replace("'", "\"")
 }
 
-pub fn history_text(lines: [Line]) -> Text { lines.map(line => line.json()).join("\n") }
+// `names` is a mill and a species, just a mill, or empty.
+pub data Takeover { names: List<Text>, hour: Int }
+
+// Their hours go from before the first line to after the last.
+pub fn draw_takeovers(edit rng: Rng, lines: [Line]) -> List<Takeover> {
+  var choices: List<List<Text>> = [[]]
+  for line in lines {
+    choices.push_unique([line.source.mill])
+    choices.push_unique([line.source.mill, line.source.species])
+  }
+
+  rng.shuffle(edit choices)
+  choices.truncate(rng.between(1, choices.size))
+  choices.map(names => Takeover { names, hour: rng.between(23, (lines.last()?.hour else 24) + 9) })
+}
+
+pub fn Takeover.json(self) -> Text {
+  var fields = "'type':'takeover','at':'{clock(@hour + 1)}:00+01:00'"
+  if @names.get(0) is some(mill) { fields += ",'mill':'{mill.upper_ascii()} '" }
+  if @names.get(1) is some(species) { fields += ",'species':'{species}'" }
+  "\{{fields}}".replace("'", "\"")
+}
+
+// The takeovers go last, so that a line's index still gives its number.
+pub fn history_text(lines: [Line], takeovers: [Takeover]) -> Text {
+  (lines.map(line => line.json()) + takeovers.map(takeover => takeover.json())).join("\n")
+}

@@ -169,18 +169,25 @@ test "the lines shown produce the difference, and no fewer do" (happenings: List
   }
 }
 
+// Runs the test both ways. Also returns the takeover's hour.
+fn with_and_without_takeover(edit rng: random.Rng, lines: [drawn.Line]) -> (Supply, Int?) {
+  takeovers = each(List<drawn.Takeover>(), drawn.draw_takeovers(edit rng, lines))
+  (only_supply([drawn.history_text(lines, takeovers)]), model.takeover_of(takeovers, :usual))
+}
+
 test "no fewer of the searched lines produce any difference, whatever lines follow it" (seed: u64) {
   set_time_limit(120s)
   var rng = random.new(seed)
   supplied = drawn.draw_rules(edit rng, 3)
   lines = drawn.draw_lines(edit rng, 10, [:usual])
+  (supply, takeover) = with_and_without_takeover(edit rng, lines)
   steps = model.steps_of(lines)
-  whole = model.modeled(supplied, lines, steps)
-  compared = Comparison(supplied, only_supply(lines.map(line => line.json())))
+  whole = model.modeled(supplied, lines, takeover, steps)
+  compared = Comparison(supplied, supply)
   for difference in comparison.differences(compared.sizes()) {
     id = whole.deliveries.keys()[difference.first]
     before = model.steps_before(lines, steps, id)
-    all_earlier = model.modeled(supplied, lines, before)
+    all_earlier = model.modeled(supplied, lines, takeover, before)
 
     newest_first = before.filter(step => not step.is_end).map(step => step.index).reversed()
     earlier = newest_first.size
@@ -188,7 +195,7 @@ test "no fewer of the searched lines produce any difference, whatever lines foll
       found = explain(supplied, compared, difference, tries)
       shown = before.filter(step => line_numbers(found).has(step.index + 1))
       expect found.history.events.map(event => event.line) == shown.map(step => step.index + 1)
-      expect model.produces(supplied, lines, shown, all_earlier)
+      expect model.produces(supplied, lines, takeover, shown, all_earlier)
       expect found.earlier == earlier and found.picks.size == line_numbers(found).size
       expect tries < (1 << earlier) or found.searched == earlier
 
@@ -199,7 +206,7 @@ test "no fewer of the searched lines produce any difference, whatever lines foll
         })
 
         expect chosen.count(step => not step.is_end) >= found.picks.size
-          or not model.produces(supplied, lines, chosen, all_earlier)
+          or not model.produces(supplied, lines, takeover, chosen, all_earlier)
       }
     }
   }
@@ -210,12 +217,14 @@ test "among many corrections, each load in a history stands as it really did" (s
   var rng = random.new(seed)
   supplied = drawn.draw_rules(edit rng, 4)
   lines = drawn.draw_lines(edit rng, 80, [:usual], chance_of_correction: 0.6)
-  compared = Comparison(supplied, only_supply(lines.map(line => line.json())))
+  (supply, takeover) = with_and_without_takeover(edit rng, lines)
+  compared = Comparison(supplied, supply)
   for difference in comparison.differences(compared.sizes()) {
     id = compared.supply.deliveries.get(difference.first)?.id else model.next_id
     before = model.steps_before(lines, model.steps_of(lines), id)
     numbers = line_numbers(explain(supplied, compared, difference, 20))
     shown = before.filter(step => numbers.has(step.index + 1))
-    expect model.produces(supplied, lines, shown, model.modeled(supplied, lines, before))
+    all_earlier = model.modeled(supplied, lines, takeover, before)
+    expect model.produces(supplied, lines, takeover, shown, all_earlier)
   }
 }

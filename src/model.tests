@@ -1,6 +1,6 @@
 // A model of the rules as README.md words them, which starts from the beginning every time. It
 // works on drawn lines, so it shares neither the reader nor the replays with the program.
-import ./drawn { Line, Source, board_of }
+import ./drawn { Line, Source, Takeover, board_of }
 import ./ledger { Verdict }
 import ./old_record { Record }
 import ./rules { Plan, Rules }
@@ -91,6 +91,15 @@ pub fn first_dangling(lines: [Line], steps: [Step]) -> Size? {
   none
 }
 
+// The hour of the takeover with the most names, of those that cover the source.
+pub fn takeover_of(takeovers: [Takeover], source: Source) -> Int? {
+  names: List<Text> = [source.mill, source.species]
+  covering = takeovers.filter(each => each.names == names[..each.names.size])
+  covering.max_by(each => each.names.size)?.hour
+}
+
+pub fn is_early(line: Line, takeover: Int?) -> Bool { takeover is some(hour) and line.hour < hour }
+
 // What one system made of a delivery.
 pub data Judged { size: Int, first: Verdict = :undecided, last: Verdict = :undecided }
 pub data Both { by_record: Judged, by_rules: Judged }
@@ -100,8 +109,8 @@ pub data Modeled { deliveries: Map<Text, Both>, good: Set<Text>, next_level: Tex
 
 pub const next_id = "the next delivery"
 
-// Replays the steps of one source. The old record is the real one.
-pub fn modeled(rules: Rules, lines: [Line], steps: [Step]) -> Modeled {
+// Replays the steps of one source. The old record is the real one, and always allows one defect.
+pub fn modeled(rules: Rules, lines: [Line], takeover: Int?, steps: [Step]) -> Modeled {
   var record = Record.open(), loads = List<ModelLoad>(), deliveries = Map<Text, Both>()
   for step in steps {
     line = lines[step.index]
@@ -111,8 +120,9 @@ pub fn modeled(rules: Rules, lines: [Line], steps: [Step]) -> Modeled {
     is_accepted = match line.kind {
       :load(load) if not step.is_end => {
         record.open_lot(lot, "mill", "species")
+        old_plan = Plan { sample_size: both.by_record.size, defects_allowed: 1 }
         loads.push(ModelLoad {
-          plan: model_plan(rules, loads),
+          plan: if is_early(line, takeover) { old_plan } else { model_plan(rules, loads) },
           is_resubmission: load.resubmits is not none,
           is_sorted: load.resubmits is not none,
         })
@@ -164,9 +174,15 @@ pub fn steps_before(lines: [Line], steps: [Step], id: Str) -> List<Step> {
 
 // Whether these steps alone end in the same sizes as `all_earlier` does, with each of their loads
 // judged as it is there, both before and after its corrections, and none counted that isn't there.
-pub fn produces(rules: Rules, lines: [Line], steps: [Step], all_earlier: Modeled) -> Bool {
+pub fn produces(
+  rules: Rules,
+  lines: [Line],
+  takeover: Int?,
+  steps: [Step],
+  all_earlier: Modeled,
+) -> Bool {
   if first_dangling(lines, steps) is not none { return false }
-  alone = modeled(rules, lines, steps)
+  alone = modeled(rules, lines, takeover, steps)
   alone.deliveries[next_id].sizes() == all_earlier.deliveries[next_id].sizes()
     and alone.deliveries.all((id, both) => both.verdicts() == all_earlier.deliveries[id].verdicts())
     and all_earlier.good.has_all(alone.good)

@@ -36,12 +36,13 @@ fn disagreement(compared: Comparison, delivery: Size) -> List<Text>? {
 
   measured = compared.supply.boards_measured(delivery)
   reason = if by_rules.verdict == :undecided { " ({measured} measured)" } else { "" }
+  plan = if compared.supply.is_early(delivery) { " by the old plan" } else { "" }
   [
     compared.supply.deliveries[delivery].id,
     "{by_record.sample_size}",
     "{by_rules.sample_size}",
     by_record.verdict.name,
-    "{by_rules.verdict.name}{reason}",
+    "{by_rules.verdict.name}{reason}{plan}",
   ]
 }
 

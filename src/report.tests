@@ -2,13 +2,14 @@
 import json
 import random
 import server/scenarios { run_command, write_file }
-import ./drawn { Line, Source }
+import ./drawn { Line, Source, Takeover }
 import ./main as command
 import ./model { Modeled, Step, next_id }
 import ./rules { Rules }
 
-// The report's lines that are yet to be checked, without blank ones or padding.
-type Printed { rules: Rules, history: List<Line>, rows: Deque<Text> }
+// The report's lines that are yet to be checked, without blank ones or padding. `takeover` is the
+// hour for the mill and species that they've got to.
+type Printed { rules: Rules, history: List<Line>, rows: Deque<Text>, takeover: Int? = none }
 
 fn Printed.next(edit self) -> Text { @rows.pop_front() else "the end of the report" }
 
@@ -29,7 +30,8 @@ fn Printed.check_summary(edit self, steps: [Step], whole: Modeled) {
     model.Both { by_record, by_rules } = whole.deliveries[line.id]
     if (by_record.size, by_record.last) == (by_rules.size, by_rules.last) { continue }
     note = if by_rules.last == :undecided { " ({load.grades.size} measured)" } else { "" }
-    verdicts = "{by_record.last.name} {by_rules.last.name}{note}"
+    plan = if model.is_early(line, @takeover) { " by the old plan" } else { "" }
+    verdicts = "{by_record.last.name} {by_rules.last.name}{note}{plan}"
     rows.push("{line.id} {by_record.size} {by_rules.size} {verdicts}")
   }
 
@@ -60,7 +62,8 @@ fn Printed.check_history(edit self, before: [Step], whole: Modeled) {
   var rows = List<Text>()
   while @rows[0].starts_with("line ") { rows.push(@next()) }
   shown = before.filter(step => rows.any(row => row.starts_with("line {step.index + 1} ")))
-  expect model.produces(@rules, @history, shown, model.modeled(@rules, @history, before))
+  all_earlier = model.modeled(@rules, @history, @takeover, before)
+  expect model.produces(@rules, @history, @takeover, shown, all_earlier)
 
   length = shown.count(step => not step.is_end)
   expect title.contains(if length == 0 { "It takes no history" } else { " has {length} line" })
@@ -107,9 +110,10 @@ test "the report shows every difference, with a history that produces it" (seed:
   supplied = drawn.draw_rules(edit rng, 6)
   count = rng.below(30)
   lines = drawn.draw_lines(edit rng, count, Source.all)
+  takeovers = each(List<Takeover>(), drawn.draw_takeovers(edit rng, lines))
   scenarios.run(command.main, autostart: false, () => {
     write_file("rules", json.encode(supplied))
-    write_file("history", drawn.history_text(lines))
+    write_file("history", drawn.history_text(lines, takeovers))
     ran = run_command("--tries 20 rules history")
     var printed = Printed { rules: supplied, history: lines, rows: Deque() }
     for row in ran.stdout.lines() {
@@ -117,8 +121,9 @@ test "the report shows every difference, with a history that produces it" (seed:
     }
 
     var past = 0, to_come = 0
-    for _, steps in model.steps_by_source(lines) {
-      whole = model.modeled(supplied, lines, steps)
+    for source, steps in model.steps_by_source(lines) {
+      printed.takeover = model.takeover_of(takeovers, source)
+      whole = model.modeled(supplied, lines, printed.takeover, steps)
       printed.check_summary(steps, whole)
       printed.check_differences(steps, whole)
       past += whole.deliveries.count((id, both) => id != next_id and both.differs())
