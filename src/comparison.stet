@@ -1,6 +1,6 @@
 // Sets the two replays of a supply side by side.
-import ./replay { Replay }
-import ./rules { Level, Plan, Rules }
+import ./replay { Progress, Replay }
+import ./rules { Plan, Rules }
 import ./supply { Supply }
 
 pub data Comparison {
@@ -8,16 +8,16 @@ pub data Comparison {
   by_record: Replay,
   old_plans: List<Plan>,  // for the early deliveries
   by_rules: Replay,
-  next_level: Level,
+  progress: Progress,
 }
 
 pub fn Comparison.new(rules: Rules, take supply: Supply) -> Comparison {
   claim identical(result.supply, old supply)
-  claim (result.by_rules, result.next_level) == replay.by_rules(rules, old supply, result.old_plans)
+  claim (result.by_rules, result.progress) == replay.by_rules(rules, old supply, result.old_plans)
 
   (by_record, old_plans) = replay.by_old_record(supply)
-  (by_rules, next_level) = replay.by_rules(rules, supply, old_plans)
-  Comparison { supply, by_record, old_plans, by_rules, next_level }
+  (by_rules, progress) = replay.by_rules(rules, supply, old_plans)
+  Comparison { supply, by_record, old_plans, by_rules, progress }
 }
 
 pub data Sizes { by_record: Int, by_rules: Int }

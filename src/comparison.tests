@@ -45,17 +45,17 @@ test "several mills' lines, some out of order, are replayed or refused as the mo
       == expected.deliveries.keys()
     expect judged(compared[at].by_rules) == expected.deliveries.map((_, both) => both.by_rules)
     expect judged(compared[at].by_record) == expected.deliveries.map((_, both) => both.by_record)
-    expect compared[at].next_level.name == expected.next_level
+    expect compared[at].progress.next_level.name == expected.next_level
   }
 }
 
 // All that was decided, for each mill and species.
-fn decisions(supplied: Rules, lines: [Line]) -> Map<Text, (List<Text>, Replay, Replay, Level)> {
+fn decisions(supplied: Rules, lines: [Line]) -> Map<Text, (List<Text>, Replay, Replay, Progress)> {
   Map.of(compare(supplied, lines), each => {
     ids = each.supply.deliveries.map(delivery => copy delivery.id)
     (
       "{each.supply.mill}, {each.supply.species}",
-      (ids, each.by_record, each.by_rules, each.next_level),
+      (ids, each.by_record, each.by_rules, each.progress),
     )
   })
 }

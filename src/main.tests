@@ -1,6 +1,8 @@
 // These tests run the real main on a simulated machine.
 import server/scenarios { CommandResult, run_command, write_file }
-import ./helpers { Happening, correction_line, delivery_line, example_rules_json, lines_of }
+import ./helpers {
+  Happening, correction_line, delivery_line, example_rules_json, lines_of, takeover_line,
+}
 import ./old_record { OldRecord }
 
 fn with_tool(scene: fn()) {
@@ -371,5 +373,48 @@ test "samplings that begin and finish at one instant go by their lines" with sce
   with_tool(() => {
     write_file("rules", strict_at_once())
     expect compare(lines) == CommandResult { exit_code: 1, stdout }
+  })
+}
+
+test "a takeover counts the early deliveries' news of its instant, and nothing else"
+    with scenarios {
+  lines = [
+    takeover_line(5),
+    delivery_line("instant", 5, wet: 2, lasts: 0),
+    delivery_line("a", 0, wet: 2),
+    delivery_line("b", 4, wet: 1),
+  ]
+  start = "  Takeover at 1970-01-01 05:00 UTC, after 2 deliveries:"
+  with_tool(() => {
+    expect compare(lines + [correction_line("b", 5, 2, true)]).stdout
+      .contains("{start} strict inspection, 13 boards (old record: 8)\n")
+    expect compare(lines + [correction_line("b", 6, 2, true)]).stdout
+      .contains("{start} normal inspection, 8 boards (old record: 8)\n")
+  })
+}
+
+test "a resubmission after a takeover takes back its level, but not its line" with scenarios {
+  lines = lines_of([:good_loads(3), :good_loads(0)])
+    + [takeover_line(10), delivery_line("again", each(10, 11), resubmits: "d0")]
+  with_tool(() => {
+    stdout = compare(lines).stdout
+    expect stdout.contains("Next delivery: normal inspection")
+    expect stdout.contains("after 5 deliveries: light inspection, 5 boards (old record: 5)\n")
+  })
+}
+
+test "a takeover is shown however far it is from the deliveries" with scenarios {
+  lines = [delivery_line("a", 0), takeover_line(0)]
+  with_tool(() => {
+    supplied = example_rules_json
+      .replace(`5, "defects_allowed": 1`, `1, "defects_allowed": 0`)
+      .replace(`8, "defects_allowed": 1`, `1, "defects_allowed": 0`)
+    write_file("rules", supplied)
+    expect compare([lines[0], lines[1].replace("1970", "1900")]).stdout.contains(
+      "Takeover at 1900-01-01 00:00 UTC, after 0 deliveries: normal inspection, 1 board (old"
+    )
+    expect compare([lines[0], lines[1].replace("1970", "9999")]).stdout.contains(
+      "Takeover at 9999-01-01 00:00 UTC, after 1 delivery: normal inspection, 1 board (old"
+    )
   })
 }

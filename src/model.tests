@@ -172,6 +172,14 @@ pub fn steps_before(lines: [Line], steps: [Step], id: Str) -> List<Step> {
   steps[..steps.find_where(step => lines[step.index].id == id) else steps.size]
 }
 
+// What the two systems would have made of a source, by the time that one more load began at the
+// takeover's hour, on the file's first line.
+pub fn at_takeover(rules: Rules, lines: [Line], source: Source, hour: Int) -> Modeled {
+  load = drawn.Load { is_shouted: false, resubmits: none, finished: none, grades: [] }
+  more = [Line { source, id: "added", hour, kind: :load(load) }] + lines
+  modeled(rules, more, hour, steps_before(more, steps_by_source(more)[source], "added"))
+}
+
 // Whether these steps alone end in the same sizes as `all_earlier` does, with each of their loads
 // judged as it is there, both before and after its corrections, and none counted that isn't there.
 pub fn produces(

@@ -19,7 +19,10 @@ pub data Finding {
 // The verdict just after a correction, which is at `position` in the supply's events.
 pub data Revision { position: Size, verdict: Verdict }
 
-pub data Replay { findings: List<Finding>, next_sample_size: Int }
+pub data Replay { findings: List<Finding>, next_sample_size: Int, takeover_sample_size: Int? }
+
+// Only the supplied rules show their levels.
+pub data Progress { next_level: Level, takeover_level: Level? }
 
 fn Finding.decide(edit self, verdict: Verdict) {
   @first_verdict = verdict
@@ -36,16 +39,16 @@ pub fn Finding.verdict_before(self, end: Size) -> Verdict {
   @revisions.last_where(revision => revision.position < end)?.verdict else @first_verdict
 }
 
-// Judges the early deliveries by `old_plans`. Also returns the level for the next delivery.
-pub fn by_rules(rules: Rules, supply: Supply, old_plans: [Plan]) -> (Replay, Level) {
+// Judges the early deliveries by `old_plans`.
+pub fn by_rules(rules: Rules, supply: Supply, old_plans: [Plan]) -> (Replay, Progress) {
   // Every delivery has a finding, and each finding and the next level are what the rules give.
   claim result.0.findings.size == supply.deliveries.size
   claim every number, finding in result.0.findings {
     is_finding_at(rules, supply, old_plans, supply.events.size, number, finding)
   }
 
-  claim result.1 == level_at(rules, supply, old_plans, supply.events.size)
-  claim result.0.next_sample_size == rules.plan(result.1).sample_size
+  claim result.1.next_level == level_at(rules, supply, old_plans, supply.events.size)
+  claim result.0.next_sample_size == rules.plan(result.1.next_level).sample_size
 
   // No load is shown as accepted on fewer boards than the sample size that's shown beside it,
   // which for an early delivery is the old size.
@@ -56,7 +59,8 @@ pub fn by_rules(rules: Rules, supply: Supply, old_plans: [Plan]) -> (Replay, Lev
     }
   }
 
-  var book = Ledger.new(rules), findings = List<Finding>()
+  takeover = supply.takeover_position()
+  var book = Ledger.new(rules), findings = List<Finding>(), takeover_level: Level? = none
   for now, event in supply.events {
     invariant is_ledger_at(rules, supply, old_plans, now, book)
       and findings.size == book.inspections.size
@@ -66,6 +70,7 @@ pub fn by_rules(rules: Rules, supply: Supply, old_plans: [Plan]) -> (Replay, Lev
 
     proof ledger_has_the_level(rules, supply, old_plans, now, book)
     proof only_a_resubmission_marks(supply, now)
+    if takeover == now { takeover_level = book.level() }
     delivery = event.delivery
     match event.action {
       :began => {
@@ -86,7 +91,14 @@ pub fn by_rules(rules: Rules, supply: Supply, old_plans: [Plan]) -> (Replay, Lev
   }
 
   proof ledger_has_the_level(rules, supply, old_plans, supply.events.size, book)
-  (Replay { findings, next_sample_size: rules.plan(book.level()).sample_size }, book.level())
+  if takeover == supply.events.size { takeover_level = book.level() }
+  replayed = Replay {
+    findings,
+    next_sample_size: rules.plan(book.level()).sample_size,
+    takeover_sample_size: takeover_level.map(level => Int(rules.plan(level).sample_size)),
+  }
+
+  (replayed, Progress { next_level: book.level(), takeover_level })
 }
 
 // The size is from when sampling began, the first verdict from just after the measurement, and the
@@ -164,8 +176,14 @@ proof fn only_a_resubmission_marks(supply: Supply, now: Size) {
 
 // Also returns the plan that it had for each early delivery, when its sampling began.
 pub fn by_old_record(supply: Supply) -> (Replay, List<Plan>) {
+  takeover = supply.takeover_position()
   var record = Record.open(), findings = List<Finding>(), plans = List<Plan>()
+  var takeover_sample_size: Int? = none
   for now, event in supply.events {
+    if takeover == now {
+      takeover_sample_size = record.sample_size(supply.mill, supply.species)
+    }
+
     lot = event.delivery
     match event.action {
       :began => {
@@ -184,7 +202,9 @@ pub fn by_old_record(supply: Supply) -> (Replay, List<Plan>) {
     }
   }
 
-  (Replay { findings, next_sample_size: record.sample_size(supply.mill, supply.species) }, plans)
+  next_sample_size = record.sample_size(supply.mill, supply.species)
+  if takeover == supply.events.size { takeover_sample_size = next_sample_size }
+  (Replay { findings, next_sample_size, takeover_sample_size }, plans)
 }
 
 fn verdict_of(is_accepted: Bool) -> Verdict {

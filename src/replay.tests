@@ -39,12 +39,12 @@ test "a rejected load that's resubmitted doesn't count, even if a correction cle
 test "nor does a resubmitted load count if only the old record rejected it" {
   supplied = Rules { ..example_rules(), normal: Plan { sample_size: 8, defects_allowed: 2 } }
   lines = plain_loads([2, 0, 0, 0, 0])
-  expect by_rules(supplied, only_supply(lines), []).1 == :light
+  expect by_rules(supplied, only_supply(lines), []).1.next_level == :light
   expect by_rules(
     supplied,
     only_supply(lines + [delivery_line("again", 20, resubmits: "d0")]),
     [],
-  ).1 == :normal
+  ).1.next_level == :normal
 }
 
 test "only the new rules follow a correction, in both directions" {
@@ -75,8 +75,8 @@ test "loads accepted while a rejection was pending can spare a mill strict inspe
 test "a rejection can end in lighter inspection, if the normal plan allows more defects than light" {
   light = Plan { sample_size: 5, defects_allowed: 0 }
   supplied = Rules { ..example_rules(), light, accepted_for_light: 2 }
-  expect by_rules(supplied, only_supply(plain_loads([0, 0, 1, 0])), []).1 == :normal
-  expect by_rules(supplied, only_supply(plain_loads([0, 2, 1, 0])), []).1 == :light
+  expect by_rules(supplied, only_supply(plain_loads([0, 0, 1, 0])), []).1.next_level == :normal
+  expect by_rules(supplied, only_supply(plain_loads([0, 2, 1, 0])), []).1.next_level == :light
 }
 
 // A rejection, three good loads, these lines and a rejection. That leads to strict inspection

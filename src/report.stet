@@ -4,16 +4,20 @@ import time
 import unicode
 import ./comparison { Comparison, Difference }
 import ./explanation { Explanation }
+import ./rules { Level }
 import ./supply { Supply }
 
 // The level for the supply's next delivery, and the deliveries that the two systems disagree on.
 pub fn summary(compared: Comparison) -> Text {
   supply = compared.supply
   name = printf.replace_control_chars("{supply.mill}, {supply.species}")
-  next_size = compared.by_rules.next_sample_size.with_noun("board", "boards")
+  next = inspection(
+    compared.progress.next_level, compared.by_rules.next_sample_size,
+    compared.by_record.next_sample_size,
+  )
   heading = "{name}: {supply.deliveries.size.with_noun("delivery", "deliveries")}\n"
-    + "  Next delivery: {compared.next_level.name} inspection, {next_size} "
-    + "(old record: {compared.by_record.next_sample_size})\n"
+    + "  Next delivery: {next}\n"
+    + (takeover_lines(compared) else "")
 
   var rows: List<List<Text>> = [["Delivery", "Old size", "New size", "Old verdict", "New verdict"]]
   for delivery in 0..supply.deliveries.size {
@@ -25,6 +29,22 @@ pub fn summary(compared: Comparison) -> Text {
   }
 
   heading + "\n" + indented(unicode.format_table(rows, [:left, :right, :right]), "  ")
+}
+
+fn inspection(level: Level, new_size: Int, old_size: Int) -> Text {
+  "{level.name} inspection, {new_size.with_noun("board", "boards")} (old record: {old_size})"
+}
+
+// Returns none if the supply has no takeover.
+fn takeover_lines(compared: Comparison) -> Text? {
+  at = try compared.supply.takeover
+  early = compared.old_plans.size.with_noun("delivery", "deliveries")
+  first = inspection(
+    try compared.progress.takeover_level,
+    try compared.by_rules.takeover_sample_size,
+    try compared.by_record.takeover_sample_size,
+  )
+  "  Takeover at {utc_minute(at)}, after {early}: {first}\n"
 }
 
 fn disagreement(compared: Comparison, delivery: Size) -> List<Text>? {

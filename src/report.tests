@@ -22,6 +22,7 @@ fn Printed.check_summary(edit self, steps: [Step], whole: Modeled) {
   expect @next() == "{mill}, {species}: {count.with_noun("delivery", "deliveries")}"
   expect @next()
     == "Next delivery: {whole.next_level} inspection, {new_size} boards (old record: {old_size})"
+  if @takeover is some(hour) { @check_takeover(first.source, hour) }
 
   var rows = List<Text>()
   for step in steps.filter(step => not step.is_end) {
@@ -43,6 +44,15 @@ fn Printed.check_summary(edit self, steps: [Step], whole: Modeled) {
     }
 
   for row in rows { expect @next() == row }
+}
+
+fn Printed.check_takeover(edit self, source: Source, hour: Int) {
+  before = model.at_takeover(@rules, @history, source, hour)
+  early = (before.deliveries.size - 1).with_noun("delivery", "deliveries")
+  (old_size, new_size) = before.deliveries[next_id].sizes()
+  expect @next()
+    == "Takeover at {drawn.clock(hour).replace("T", " ")} UTC, after {early}: "
+      + "{before.next_level} inspection, {new_size} boards (old record: {old_size})"
 }
 
 fn Printed.check_differences(edit self, steps: [Step], whole: Modeled) {

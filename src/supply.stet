@@ -135,6 +135,13 @@ pub fn Supply.is_early(self, delivery: Size) -> Bool {
   @takeover is some(takeover) and @began_at(delivery) < takeover
 }
 
+// Where among the events the first delivery to begin at the instant of the takeover would go.
+pub fn Supply.takeover_position(self) -> Size? {
+  takeover = try @takeover
+  @events.find_where(event => event.at > takeover or not @is_early(event.delivery))
+    else @events.size
+}
+
 pub fn Supply.boards_measured(self, delivery: Size) -> Size {
   position = @deliveries[delivery].measured else return 0
   :measured(boards, _) = @events[position].action else panic("that event is the measurement")
