@@ -164,3 +164,19 @@ test "the old plan is from when sampling began, even if the old record judged by
   expect Comparison(example_rules(), only_supply(lines)).by_record.findings[5].verdict == :accepted
   expect harsh_verdicts(lines)[5] == :rejected
 }
+
+test "as many good loads as a goal asks for reach it, and one fewer doesn't" (seed: u64) {
+  var rng = random.new(seed)
+  supplied = draw_rules(edit rng, 6)
+  lines = draw_lines(edit rng, 30, [:usual])
+
+  // The drawn lines are over by hour 200, so the takeover may come before the good loads or not.
+  text: List<Text> = [history_text(lines, []), takeover_line(each(50, 203, 999))]
+  before = Comparison(supplied, only_supply(text)).progress
+  expect (before.goal is none) == (before.next_level == :light)
+  goal = before.goal else return
+  good = List.filled_by(goal.deliveries, at => delivery_line("g{at}", 200 + 2 * at))
+  expect Comparison(supplied, only_supply(text + good)).progress.next_level == goal.level
+  expect Comparison(supplied, only_supply(text + good[1..])).progress.next_level
+    == before.next_level
+}

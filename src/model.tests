@@ -40,6 +40,20 @@ fn model_level(rules: Rules, loads: [ModelLoad]) -> Text {
   level
 }
 
+// Adds good loads until the level changes. Returns the new level, and how many that took.
+fn model_goal(rules: Rules, loads: [ModelLoad]) -> (Text, Int)? {
+  level = model_level(rules, loads)
+  if level == "light" { return none }
+  var more = copy loads
+  while model_level(rules, more) == level {
+    plan = model_plan(rules, more)
+    defects = List.filled(plan.sample_size, false)
+    more.push(ModelLoad { plan, is_resubmission: false, is_sorted: false, defects })
+  }
+
+  (model_level(rules, more), more.size - loads.size)
+}
+
 pub fn model_plan(rules: Rules, loads: [ModelLoad]) -> Plan {
   level = model_level(rules, loads)
   if level == "light" {
@@ -105,7 +119,12 @@ pub data Judged { size: Int, first: Verdict = :undecided, last: Verdict = :undec
 pub data Both { by_record: Judged, by_rules: Judged }
 
 // `deliveries` ends with the one that's still to come. `good` has those that can add to a streak.
-pub data Modeled { deliveries: Map<Text, Both>, good: Set<Text>, next_level: Text }
+pub data Modeled {
+  deliveries: Map<Text, Both>,
+  good: Set<Text>,
+  next_level: Text,
+  goal: (Text, Int)?,
+}
 
 pub const next_id = "the next delivery"
 
@@ -157,7 +176,12 @@ pub fn modeled(rules: Rules, lines: [Line], takeover: Int?, steps: [Step]) -> Mo
   }
 
   deliveries[next_id] = asked_for(rules, loads, record)
-  Modeled { deliveries, good, next_level: model_level(rules, loads) }
+  Modeled {
+    deliveries,
+    good,
+    next_level: model_level(rules, loads),
+    goal: model_goal(rules, loads),
+  }
 }
 
 fn asked_for(rules: Rules, loads: [ModelLoad], record: Record) -> Both {

@@ -7,6 +7,7 @@ import ./levels
 import ./old_record { OldRecord, Record }
 import ./rules { Level, Plan, Rules }
 import ./supply { Supply }
+import ./switching { Goal }
 
 // What one system made of one delivery.
 pub data Finding {
@@ -22,7 +23,7 @@ pub data Revision { position: Size, verdict: Verdict }
 pub data Replay { findings: List<Finding>, next_sample_size: Int, takeover_sample_size: Int? }
 
 // Only the supplied rules show their levels.
-pub data Progress { next_level: Level, takeover_level: Level? }
+pub data Progress { next_level: Level, goal: Goal?, takeover_level: Level? }
 
 fn Finding.decide(edit self, verdict: Verdict) {
   @first_verdict = verdict
@@ -98,7 +99,8 @@ pub fn by_rules(rules: Rules, supply: Supply, old_plans: [Plan]) -> (Replay, Pro
     takeover_sample_size: takeover_level.map(level => Int(rules.plan(level).sample_size)),
   }
 
-  (replayed, Progress { next_level: book.level(), takeover_level })
+  goal = book.track.standing().goal(rules)
+  (replayed, Progress { next_level: book.level(), goal, takeover_level })
 }
 
 // The size is from when sampling began, the first verdict from just after the measurement, and the

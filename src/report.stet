@@ -44,7 +44,9 @@ fn takeover_lines(compared: Comparison) -> Text? {
     try compared.by_rules.takeover_sample_size,
     try compared.by_record.takeover_sample_size,
   )
-  "  Takeover at {utc_minute(at)}, after {early}: {first}\n"
+  takeover = "  Takeover at {utc_minute(at)}, after {early}: {first}\n"
+  goal = compared.progress.goal else return takeover
+  "  To reach {goal.level.name} inspection: {goal.deliveries} more accepted in a row\n" + takeover
 }
 
 fn disagreement(compared: Comparison, delivery: Size) -> List<Text>? {

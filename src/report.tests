@@ -22,7 +22,7 @@ fn Printed.check_summary(edit self, steps: [Step], whole: Modeled) {
   expect @next() == "{mill}, {species}: {count.with_noun("delivery", "deliveries")}"
   expect @next()
     == "Next delivery: {whole.next_level} inspection, {new_size} boards (old record: {old_size})"
-  if @takeover is some(hour) { @check_takeover(first.source, hour) }
+  if @takeover is some(hour) { @check_takeover(first.source, hour, whole) }
 
   var rows = List<Text>()
   for step in steps.filter(step => not step.is_end) {
@@ -46,7 +46,11 @@ fn Printed.check_summary(edit self, steps: [Step], whole: Modeled) {
   for row in rows { expect @next() == row }
 }
 
-fn Printed.check_takeover(edit self, source: Source, hour: Int) {
+fn Printed.check_takeover(edit self, source: Source, hour: Int, whole: Modeled) {
+  if whole.goal is some((level, count)) {
+    expect @next() == "To reach {level} inspection: {count} more accepted in a row"
+  }
+
   before = model.at_takeover(@rules, @history, source, hour)
   early = (before.deliveries.size - 1).with_noun("delivery", "deliveries")
   (old_size, new_size) = before.deliveries[next_id].sizes()

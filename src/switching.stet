@@ -39,6 +39,17 @@ fn Standing.extended(self, needed: rules.Positive, lighter: Level) -> Standing {
   Standing { level: @level, streak: @streak + 1 }
 }
 
+// The next lighter level, and how many more accepted deliveries in a row would reach it.
+pub data Goal { level: Level, deliveries: Int }
+
+pub fn Standing.goal(self, rules: Rules) -> Goal? {
+  match @level {
+    :light => none
+    :normal => Goal { level: :light, deliveries: rules.accepted_for_light - @streak }
+    :strict => Goal { level: :normal, deliveries: rules.accepted_to_leave_strict - @streak }
+  }
+}
+
 // The standing that a list of outcomes leads to, worked out from the start. It calls the code
 // above, so it can't show that the code is right. levels.stet does that.
 pub spec fn standing_after(rules: Rules, outcomes: [Outcome]) -> Standing {
