@@ -11,6 +11,9 @@ pub fn example_rules() -> Rules { Rules.parse(example_rules_json) }
 
 pub fn hour(number: Int) -> Moment { Moment.epoch() + 1h * number }
 
+// The hour, counted from the epoch, of a time in November 2026.
+pub fn november(day: Int, hours: Int) -> Int { (20_757 + day) * 24 + hours }
+
 // A history's line for a delivery whose first boards are wet. Times are in hours.
 pub fn delivery_line(
   id: Str,

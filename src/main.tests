@@ -1,7 +1,7 @@
 // These tests run the real main on a simulated machine.
 import server/scenarios { CommandResult, run_command, write_file }
 import ./helpers {
-  Happening, correction_line, delivery_line, example_rules_json, lines_of, takeover_line,
+  Happening, correction_line, delivery_line, example_rules_json, lines_of, november, takeover_line,
 }
 import ./old_record { OldRecord }
 
@@ -160,9 +160,6 @@ test "the search grows with the history, whichever level the rules keep a mill a
     expect loads_replayed(start, 800, 3, wet) < 6 * loads_replayed(start, 200, 3, wet)
   })
 }
-
-// The hour, counted from the epoch, of a time in November 2026.
-fn november(day: Int, hour: Int) -> Int { (20_757 + day) * 24 + hour }
 
 test "sorting a load doesn't spare a mill strict inspection" with scenarios {
   lines = [

@@ -1,0 +1,263 @@
+// The owner's examples of takeovers, run through the real main.
+import json
+import server/scenarios { CommandResult, run_command }
+import ./helpers { correction_line, delivery_line, example_rules, november, takeover_line }
+import ./main as command
+import ./rules { Plan, Rules }
+
+fn expect_run(supplied: Rules, lines: [Text], expected: CommandResult) {
+  scenarios.run(command.main, autostart: false, () => {
+    scenarios.write_file("rules", json.encode(supplied))
+    scenarios.write_file("history", lines.join("\n"))
+    expect run_command("rules history") == expected
+  })
+}
+
+fn no_defects_allowed() -> Rules {
+  Rules.parse(helpers.example_rules_json.replace(`_allowed": 1`, `_allowed": 0`))
+}
+
+fn ekhult_pine(
+  id: Str,
+  began: Int,
+  wet: Int = 0,
+  boards: Size = 8,
+  lasts: Int = 1,
+  resubmits: Str = "",
+) -> Text {
+  delivery_line(id, began, wet, boards, lasts, resubmits, "Ekhult")
+}
+
+test "samples of the old size earn light inspection under rules that ask for more" with scenarios {
+  lines = [
+    ekhult_pine("A1", november(1, 8)),
+    ekhult_pine("A2", november(2, 8)),
+    ekhult_pine("A3", november(3, 8)),
+    ekhult_pine("A4", november(4, 8)),
+    ekhult_pine("A5", november(5, 8)),
+    ekhult_pine("A6", november(6, 8), boards: 5),
+    ekhult_pine("A7", november(7, 8), boards: 5),
+    ekhult_pine("A8", november(8, 8), boards: 5),
+    ekhult_pine("A9", november(9, 8), boards: 5),
+    ekhult_pine("A10", november(10, 8), boards: 5),
+    ekhult_pine("A11", november(11, 8), boards: 5),
+    takeover_line(november(12, 0)),
+  ]
+  stdout = """
+    Ekhult, pine: 11 deliveries
+      Next delivery: light inspection, 5 boards (old record: 5)
+      Takeover at 2026-11-12 00:00 UTC, after 11 deliveries: light inspection, 5 boards (old record: 5)
+
+      Delivery  Old size  New size  Old verdict  New verdict
+      A6               5         8  accepted     accepted by the old plan
+      A7               5         8  accepted     accepted by the old plan
+      A8               5         8  accepted     accepted by the old plan
+      A9               5         8  accepted     accepted by the old plan
+      A10              5         8  accepted     accepted by the old plan
+
+      Old size 5, new size 8, from A6 to A10.
+      The shortest history has 5 lines:
+        line 1  2026-11-01 09:00 UTC  A1  accepted
+        line 2  2026-11-02 09:00 UTC  A2  accepted
+        line 3  2026-11-03 09:00 UTC  A3  accepted
+        line 4  2026-11-04 09:00 UTC  A4  accepted
+        line 5  2026-11-05 09:00 UTC  A5  accepted
+
+    Sample sizes differ for 5 of 11 deliveries, and for 0 still to come.
+
+    """
+  supplied = Rules { ..example_rules(), accepted_for_light: 10 }
+  expect_run(supplied, lines, CommandResult { exit_code: 1, stdout })
+}
+
+test "a takeover doesn't inherit the old record's streak, with its sorted load" with scenarios {
+  lines = [
+    takeover_line(november(7, 0), "Ekhult"),
+    ekhult_pine("A", november(1, 8), wet: 2),
+    ekhult_pine("A2", november(2, 8), resubmits: "A"),
+    ekhult_pine("B", november(3, 8)),
+    ekhult_pine("C", november(4, 8)),
+    ekhult_pine("D", november(5, 8)),
+    ekhult_pine("E", november(6, 8)),
+  ]
+  stdout = """
+    Ekhult, pine: 6 deliveries
+      Next delivery: normal inspection, 8 boards (old record: 5)
+      To reach light inspection: 1 more accepted in a row
+      Takeover at 2026-11-07 00:00 UTC, after 6 deliveries: normal inspection, 8 boards (old record: 5)
+      Every sample size and verdict so far is the same.
+
+      Old size 5, new size 8, for the next delivery.
+      The shortest history has 6 lines:
+        line 2  2026-11-01 09:00 UTC  A              rejected
+        line 3  2026-11-02 09:00 UTC  A2 (A sorted)  accepted
+        line 4  2026-11-03 09:00 UTC  B              accepted
+        line 5  2026-11-04 09:00 UTC  C              accepted
+        line 6  2026-11-05 09:00 UTC  D              accepted
+        line 7  2026-11-06 09:00 UTC  E              accepted
+
+    Sample sizes differ for 0 of 6 deliveries, and for 1 still to come.
+
+    """
+  expect_run(example_rules(), lines, CommandResult { exit_code: 1, stdout })
+}
+
+test "a load that begins at the takeover gets the supplied plan, unlike one under way"
+    with scenarios {
+  lines = [
+    ekhult_pine("A", november(1, 8), wet: 1),
+    ekhult_pine("B", november(2, 8), wet: 1, lasts: 4),
+    ekhult_pine("C", november(2, 10), wet: 1, boards: 10, lasts: 3),
+    ekhult_pine("C2", november(3, 8), boards: 10, resubmits: "C"),
+    ekhult_pine("D", november(4, 8), boards: 10),
+    takeover_line(november(2, 10)),
+  ]
+  stdout = """
+    Ekhult, pine: 5 deliveries
+      Next delivery: normal inspection, 10 boards (old record: 5)
+      To reach light inspection: 4 more accepted in a row
+      Takeover at 2026-11-02 10:00 UTC, after 2 deliveries: normal inspection, 10 boards (old record: 8)
+
+      Delivery  Old size  New size  Old verdict  New verdict
+      A                8        10  accepted     accepted by the old plan
+      B                8        10  accepted     accepted by the old plan
+      C                8        10  accepted     rejected
+      C2               8        10  accepted     accepted
+      D                8        10  accepted     accepted
+
+      Old size 8, new size 10, from A to D.
+      It takes no history: the normal plans differ.
+
+      Old size 5, new size 10, for the next delivery.
+      The shortest history has 5 lines:
+        line 1  2026-11-01 09:00 UTC  A              accepted
+        line 2  2026-11-02 08:00 UTC  B              sampling began
+        line 3  2026-11-02 10:00 UTC  C              sampling began
+        line 2  2026-11-02 12:00 UTC  B              accepted
+        line 3  2026-11-02 13:00 UTC  C              old: accepted, new: rejected
+        line 4  2026-11-03 09:00 UTC  C2 (C sorted)  accepted
+        line 5  2026-11-04 09:00 UTC  D              accepted
+
+    Sample sizes differ for 5 of 5 deliveries, and for 1 still to come.
+
+    """
+  supplied = Rules { ..example_rules(), normal: Plan { sample_size: 10, defects_allowed: 0 } }
+  expect_run(supplied, lines, CommandResult { exit_code: 1, stdout })
+}
+
+test "a correction after the takeover goes by the old plan, and leaves its line alone"
+    with scenarios {
+  lines = [
+    ekhult_pine("A", november(1, 8), wet: 2),
+    ekhult_pine("B", november(2, 8), wet: 2),
+    takeover_line(november(3, 0)),
+    correction_line("B", november(4, 9), 1, false),
+  ]
+  stdout = """
+    Ekhult, pine: 2 deliveries
+      Next delivery: normal inspection, 8 boards (old record: 13)
+      To reach light inspection: 4 more accepted in a row
+      Takeover at 2026-11-03 00:00 UTC, after 2 deliveries: strict inspection, 13 boards (old record: 13)
+      Every sample size and verdict so far is the same.
+
+      Old size 13, new size 8, for the next delivery.
+      The shortest history has 3 lines:
+        line 1  2026-11-01 09:00 UTC  A  rejected
+        line 2  2026-11-02 09:00 UTC  B  rejected
+        line 4  2026-11-04 09:00 UTC  B  board 1 corrected to sound
+
+    Sample sizes differ for 0 of 2 deliveries, and for 1 still to come.
+
+    """
+  expect_run(no_defects_allowed(), lines, CommandResult { exit_code: 1, stdout })
+}
+
+test "each mill and species is taken over by the most specific line" with scenarios {
+  lines = [
+    takeover_line(november(9, 0)),
+    takeover_line(november(1, 0), " EKHULT"),
+    takeover_line(november(3, 0), "ekhult", "Oak"),
+    ekhult_pine("P1", november(2, 8), wet: 1),
+    delivery_line("O1", november(2, 9), wet: 1, boards: 8, mill: "Ekhult", species: "oak"),
+    delivery_line("S1", november(2, 10), wet: 1, boards: 8, mill: "Åsby"),
+    delivery_line("O2", november(4, 8), boards: 8, mill: "Ekhult", species: "oak"),
+    delivery_line("S2", november(4, 10), wet: 1, boards: 8, mill: "Åsby"),
+  ]
+  stdout = """
+    Ekhult, pine: 1 delivery
+      Next delivery: normal inspection, 8 boards (old record: 8)
+      To reach light inspection: 5 more accepted in a row
+      Takeover at 2026-11-01 00:00 UTC, after 0 deliveries: normal inspection, 8 boards (old record: 8)
+
+      Delivery  Old size  New size  Old verdict  New verdict
+      P1               8         8  accepted     rejected
+
+    Ekhult, oak: 2 deliveries
+      Next delivery: normal inspection, 8 boards (old record: 8)
+      To reach light inspection: 3 more accepted in a row
+      Takeover at 2026-11-03 00:00 UTC, after 1 delivery: normal inspection, 8 boards (old record: 8)
+      Every sample size and verdict so far is the same.
+
+    Åsby, pine: 2 deliveries
+      Next delivery: normal inspection, 8 boards (old record: 8)
+      To reach light inspection: 3 more accepted in a row
+      Takeover at 2026-11-09 00:00 UTC, after 2 deliveries: normal inspection, 8 boards (old record: 8)
+      Every sample size and verdict so far is the same.
+
+    Sample sizes differ for 0 of 5 deliveries, and for 0 still to come.
+
+    """
+  expect_run(no_defects_allowed(), lines, CommandResult { stdout })
+}
+
+test "a short early sample is undecided, and a mill with no takeover gets no new lines"
+    with scenarios {
+  lines = [
+    takeover_line(november(3, 9), "Ekhult"),
+    ekhult_pine("A", november(1, 8), wet: 2),
+    ekhult_pine("B", november(2, 8), boards: 4),
+    ekhult_pine("C", november(3, 8), wet: 2),
+    ekhult_pine("D", november(4, 8), boards: 13),
+    delivery_line("S", november(5, 8), boards: 4, mill: "Åsby"),
+  ]
+  stdout = """
+    Ekhult, pine: 4 deliveries
+      Next delivery: strict inspection, 13 boards (old record: 13)
+      To reach normal inspection: 2 more accepted in a row
+      Takeover at 2026-11-03 09:00 UTC, after 3 deliveries: strict inspection, 13 boards (old record: 13)
+
+      Delivery  Old size  New size  Old verdict  New verdict
+      B                8         8  accepted     undecided (4 measured) by the old plan
+
+    Åsby, pine: 1 delivery
+      Next delivery: normal inspection, 8 boards (old record: 8)
+
+      Delivery  Old size  New size  Old verdict  New verdict
+      S                8         8  accepted     undecided (4 measured)
+
+    Sample sizes differ for 0 of 5 deliveries, and for 0 still to come.
+
+    """
+  expect_run(example_rules(), lines, CommandResult { stdout })
+}
+
+test "a takeover can't name one delivery's mill and another's species" with scenarios {
+  lines = [
+    ekhult_pine("A", november(1, 8)),
+    delivery_line("S", november(1, 8), boards: 8, mill: "Åsby", species: "oak"),
+    takeover_line(november(2, 0), "Ekhult", "oak"),
+  ]
+  stderr = "timber: history: line 3: no delivery is from Ekhult, oak\n"
+  expect_run(example_rules(), lines, CommandResult { exit_code: 2, stderr })
+}
+
+test "a second takeover of a mill is refused, even with an earlier time" with scenarios {
+  lines = [
+    takeover_line(november(5, 0), "Ekhult"),
+    ekhult_pine("A", november(1, 8)),
+    takeover_line(november(3, 0)),
+    takeover_line(november(2, 0), "EKHULT "),
+  ]
+  stderr = "timber: history: line 4: EKHULT is taken over twice\n"
+  expect_run(example_rules(), lines, CommandResult { exit_code: 2, stderr })
+}
