@@ -15,7 +15,8 @@ pub fn Comparison.new(rules: Rules, take supply: Supply) -> Comparison {
   claim identical(result.supply, old supply)
   claim (result.by_rules, result.progress) == replay.by_rules(rules, old supply, result.old_plans)
 
-  (by_record, old_plans) = replay.by_old_record(supply)
+  by_record = replay.by_old_record(supply)
+  old_plans = replay.early_plans(supply, by_record)
   (by_rules, progress) = replay.by_rules(rules, supply, old_plans)
   Comparison { supply, by_record, old_plans, by_rules, progress }
 }

@@ -1,9 +1,11 @@
 // Explains a difference by the fewest of the recorded deliveries and corrections that produce it.
 import ./comparison { Comparison, Difference, Sizes }
+import ./ledger { Verdict }
 import ./replay { Replay }
 import ./rules { Plan, Rules }
 import ./shortest
 import ./supply { Event, Supply }
+import ./switching { Track }
 
 // An entry is a delivery or a correction, which is to say one line of the history.
 pub data Explanation {
@@ -83,13 +85,34 @@ fn event_positions(supply: Supply, entries: [Size], end: Size) -> List<Size> {
 }
 
 fn Excerpt.explains(self, rules: Rules, whole: Comparison, sizes: Sizes) -> Bool {
-  // The old record is slow, so it goes last unless the rules need its plans.
-  needs_old_plans = not @supply.deliveries.is_empty() and @supply.is_early(0)
-  if not needs_old_plans and not @explains_new_size(rules, [], whole, sizes) { return false }
+  // The old record is slow, so most excerpts have to be ruled out before it's asked.
+  if @supply.deliveries.is_empty() or not @supply.is_early(0) {
+    return @explains_new_size(rules, [], whole, sizes)
+      and @reproduces(replay.by_old_record(@supply), whole.by_record, sizes.by_record)
+  }
 
-  (by_record, old_plans) = replay.by_old_record(@supply)
+  if @size_by_real_verdicts(rules, whole.by_rules) != sizes.by_rules { return false }
+  by_record = replay.by_old_record(@supply)
   @reproduces(by_record, whole.by_record, sizes.by_record)
-    and (not needs_old_plans or @explains_new_size(rules, old_plans, whole, sizes))
+    and @explains_new_size(rules, replay.early_plans(@supply, by_record), whole, sizes)
+}
+
+// The new size that its replay has to end in, if that misjudges no load. This needs no old plans.
+fn Excerpt.size_by_real_verdicts(self, rules: Rules, whole: Replay) -> Int {
+  var track = Track.new(rules)
+  for original, here in @numbers {
+    delivery = @supply.deliveries[here]
+    verdict: Verdict = if delivery.measured is none {
+      :undecided
+    } else {
+      whole.findings[original].verdict_before(@end)
+    }
+
+    outcome = verdict.outcome(delivery.resubmits is not none, delivery.came_back is not none)
+    track.record(here, outcome)
+  }
+
+  rules.plan(track.standing().level).sample_size
 }
 
 fn Excerpt.explains_new_size(

@@ -41,11 +41,15 @@ fn Inspection.outcome(self) -> Outcome {
   claim (result == :rejected) == (verdict == :rejected)
   claim result.has_place == (verdict == :rejected or not @is_resubmission)
 
-  match judge(@plan, @grades) {
-    :accepted if @is_resubmission => :accepted_resubmission
-    :accepted => if @came_back { :accepted_sorted } else { :accepted }
+  judge(@plan, @grades).outcome(@is_resubmission, @came_back)
+}
+
+pub fn Verdict.outcome(self, is_resubmission: Bool, came_back: Bool) -> Outcome {
+  match self {
+    :accepted if is_resubmission => :accepted_resubmission
+    :accepted => if came_back { :accepted_sorted } else { :accepted }
     :rejected => :rejected
-    :undecided => if @is_resubmission { :undecided_resubmission } else { :undecided }
+    :undecided => if is_resubmission { :undecided_resubmission } else { :undecided }
   }
 }
 

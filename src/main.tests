@@ -415,3 +415,17 @@ test "a takeover is shown however far it is from the deliveries" with scenarios 
     )
   })
 }
+
+test "under a takeover, the old record isn't asked about choices that the rules exclude"
+    with scenarios {
+  // None of the 4,094 smaller choices has the 12 good loads that light inspection takes.
+  supplied = example_rules_json
+    .replace(`_for_light": 5`, `_for_light": 12`)
+    .replace(`"sample_size": 5`, `"sample_size": 4`)
+  lines = lines_of([:good_loads(3), :good_loads(3), :good_loads(3)]) + [takeover_line(99)]
+  with_tool(() => {
+    write_file("rules", supplied)
+    expect compare(lines).stdout.contains("The shortest history has 12 lines:")
+    expect OldRecord.open_lot.calls.size < 500
+  })
+}

@@ -176,11 +176,9 @@ proof fn only_a_resubmission_marks(supply: Supply, now: Size) {
   }
 }
 
-// Also returns the plan that it had for each early delivery, when its sampling began.
-pub fn by_old_record(supply: Supply) -> (Replay, List<Plan>) {
+pub fn by_old_record(supply: Supply) -> Replay {
   takeover = supply.takeover_position()
-  var record = Record.open(), findings = List<Finding>(), plans = List<Plan>()
-  var takeover_sample_size: Int? = none
+  var record = Record.open(), findings = List<Finding>(), takeover_sample_size: Int? = none
   for now, event in supply.events {
     if takeover == now {
       takeover_sample_size = record.sample_size(supply.mill, supply.species)
@@ -189,12 +187,7 @@ pub fn by_old_record(supply: Supply) -> (Replay, List<Plan>) {
     lot = event.delivery
     match event.action {
       :began => {
-        sample_size = record.sample_size(supply.mill, supply.species)
-        findings.push(Finding { sample_size })
-        if supply.is_early(lot) {
-          plans.push(Plan { sample_size, defects_allowed: OldRecord.defects_allowed(sample_size) })
-        }
-
+        findings.push(Finding { sample_size: record.sample_size(supply.mill, supply.species) })
         record.open_lot(lot, supply.mill, supply.species)
       }
       :measured(boards, _) => findings[lot].decide(verdict_of(record.enter_results(lot, boards)))
@@ -206,7 +199,19 @@ pub fn by_old_record(supply: Supply) -> (Replay, List<Plan>) {
 
   next_sample_size = record.sample_size(supply.mill, supply.species)
   if takeover == supply.events.size { takeover_sample_size = next_sample_size }
-  (Replay { findings, next_sample_size, takeover_sample_size }, plans)
+  Replay { findings, next_sample_size, takeover_sample_size }
+}
+
+// The plan that the old record had for each early delivery, when its sampling began.
+pub fn early_plans(supply: Supply, by_record: Replay) -> List<Plan> {
+  var plans = List<Plan>()
+  for delivery in 0..supply.deliveries.size {
+    if not supply.is_early(delivery) { break }
+    sample_size = by_record.findings[delivery].sample_size
+    plans.push(Plan { sample_size, defects_allowed: OldRecord.defects_allowed(sample_size) })
+  }
+
+  plans
 }
 
 fn verdict_of(is_accepted: Bool) -> Verdict {

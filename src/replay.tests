@@ -7,10 +7,7 @@ import ./rules { Plan }
 // The old and the new sample size for the delivery after these lines.
 fn next_sizes(lines: [Text]) -> (Int, Int) {
   supply = only_supply(lines)
-  (
-    by_old_record(supply).0.next_sample_size,
-    by_rules(example_rules(), supply, []).0.next_sample_size,
-  )
+  (by_old_record(supply).next_sample_size, by_rules(example_rules(), supply, []).0.next_sample_size)
 }
 
 fn plain_loads(wet_counts: [Int]) -> List<Text> {
@@ -20,7 +17,7 @@ fn plain_loads(wet_counts: [Int]) -> List<Text> {
 test "under matching rules, the two agree on plain runs and rejections" (runs: List<(Few, Few)>) {
   wet_counts = [0] + runs.flat_map(((a, b)) => List.filled(a * b + a, 1) + [2])
   supply = only_supply(plain_loads(wet_counts))
-  expect by_rules(example_rules(), supply, []).0 == by_old_record(supply).0
+  expect by_rules(example_rules(), supply, []).0 == by_old_record(supply)
 }
 
 test "only the old record counts a sorted load" {
@@ -57,7 +54,7 @@ test "only the old record changes a delivery's plan during its sampling" {
   // one.
   slow = delivery_line("slow", 11, wet: 1, boards: 8, lasts: 5).replace(`1}]`, `9}]`)
   supply = only_supply(plain_loads([0, 0, 0, 0]) + [delivery_line("fifth", 10, lasts: 2), slow])
-  expect by_old_record(supply).0.findings[5].verdict == :accepted
+  expect by_old_record(supply).findings[5].verdict == :accepted
   expect by_rules(example_rules(), supply, []).0.findings[5].verdict == :rejected
 }
 
@@ -123,7 +120,7 @@ test "a load that begins just as another is rejected gets the same plan in any o
   lines = [delivery_line("a", 0, wet: 2), delivery_line("b", 2, wet: 2), delivery_line("c", 3)]
   supply = each(only_supply(lines), only_supply(lines.reversed()))
   expect by_rules(example_rules(), supply, []).0.findings[2].sample_size == 13
-  expect by_old_record(supply).0.findings[2].sample_size == 13
+  expect by_old_record(supply).findings[2].sample_size == 13
 }
 
 test "the new rules match a plain model" (happenings: List<Happening>, limits: [Few; 4]) {

@@ -41,25 +41,36 @@ def make_history(deliveries, supplies):
             yield {"type": "correction", "delivery": lot, "at": later, "board": rng.randint(1, size)} | reading
 
 
-def run(lines):
+def run(lines, options=()):
     Path("history").write_text("\n".join(lines))
-    command = [os.environ["PROGRAM"], PROJECT / "example/rules.json", "history"]
+    command = [os.environ["PROGRAM"], *options, PROJECT / "example/rules.json", "history"]
     result = subprocess.run(command, capture_output=True, text=True)
     assert result.returncode == 1, result.stderr
     return result.stdout
 
 
-def main(deliveries=2000, supplies=20):
-    lines = [json.dumps(line) for line in make_history(deliveries, supplies)]
-    report = run(lines)
+def check(lines, deliveries, takeovers, options=()):
+    report = run(lines + takeovers, options)
     assert f"of {deliveries} deliveries" in report.replace(",", "")
 
     # The lines that a history names have to give the same two sizes when they're replayed alone.
     histories = re.findall(r"Old size (\d+), new size (\d+).*\n.*\n((?:    line .*\n)+)", report)
     assert len(histories) == report.count(", new size ") > 0
     for old, new, rows in histories[:: len(histories) // 20 + 1]:
-        alone = run(lines[int(number) - 1] for number in re.findall(r"line (\d+)", rows))
+        alone = run([lines[int(number) - 1] for number in re.findall(r"line (\d+)", rows)] + takeovers)
         assert f" {new} boards (old record: {old})" in alone, rows
+    return report
+
+
+def main(deliveries=2000, supplies=20):
+    lines = [json.dumps(line) for line in make_history(deliveries, supplies)]
+    assert "undecided" in check(lines, deliveries, [])
+
+    # Once the whole record is taken over, every sample is large enough. Fewer tries keep it quick.
+    end = START + timedelta(hours=4 * deliveries)
+    takeover = json.dumps({"type": "takeover", "at": end.isoformat()})
+    report = check(lines, deliveries, [takeover], ["--tries", "500"])
+    assert "undecided" not in report and report.count("Takeover at") == supplies
 
 
 main(*map(int, sys.argv[1:]))
