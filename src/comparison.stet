@@ -14,6 +14,7 @@ pub data Comparison {
 pub fn Comparison.new(rules: Rules, take supply: Supply) -> Comparison {
   claim identical(result.supply, old supply)
   claim (result.by_rules, result.progress) == replay.by_rules(rules, old supply, result.old_plans)
+  claim replay.are_early_plans(old supply, result.by_record, result.old_plans)
 
   by_record = replay.by_old_record(supply)
   old_plans = replay.early_plans(supply, by_record)

@@ -2,7 +2,7 @@
 // mustn't share code with switching.stet, or one slip could change both. None of this runs.
 import ./rules { Level, Rules }
 import ./streaks { good_run }
-import ./switching { Outcome, rejections_in_last, standing_after }
+import ./switching { Goal, Outcome, rejections_in_last, standing_after }
 
 pub spec fn level_after(rules: Rules, outcomes: [Outcome]) -> Level {
   run = good_run(outcomes)
@@ -83,4 +83,53 @@ pub proof fn a_sorted_load_adds_no_streak(rules: Rules, outcomes: [Outcome], nex
   spec after = standing_after(rules, outcomes + [next])
   claim after.streak <= before.streak and after.level.strictness >= before.level.strictness
   claim if next is :accepted_sorted | :accepted_resubmission { after == before }
+}
+
+spec fn with_accepted(outcomes: [Outcome], count: Int) -> [Outcome] {
+  if count <= 0 { outcomes } else { with_accepted(outcomes, count - 1) + [Outcome.accepted] }
+}
+
+// That many more accepted deliveries reach the next lighter level, and fewer leave the level as it
+// is.
+pub spec fn is_exact(rules: Rules, outcomes: [Outcome], goal: Goal) -> Bool {
+  level = level_after(rules, outcomes)
+  goal.level.strictness == level.strictness - 1
+    and level_after(rules, with_accepted(outcomes, goal.deliveries)) == goal.level
+    and every fewer in 0..goal.deliveries {
+      level_after(rules, with_accepted(outcomes, fewer)) == level
+    }
+}
+
+proof fn counts_toward_goal(rules: Rules, outcomes: [Outcome], goal: Goal, count: Int) {
+  spec before = standing_after(rules, outcomes)
+  spec after = standing_after(rules, with_accepted(outcomes, count))
+
+  require before.goal(rules) == goal and 0 <= count <= goal.deliveries
+
+  claim if count < goal.deliveries {
+    after.level == before.level and after.streak == before.streak + count
+  } else {
+    after.level == goal.level
+  }
+
+  streaks.streak_is_unfinished(rules, outcomes)
+  if count > 0 { counts_toward_goal(rules, outcomes, goal, count - 1) }
+}
+
+pub proof fn goal_is_exact(rules: Rules, outcomes: [Outcome]) {
+  claim if standing_after(rules, outcomes).goal(rules) is some(goal) {
+    is_exact(rules, outcomes, goal)
+  }
+
+  streaks.streak_is_unfinished(rules, outcomes)
+  switching_follows_the_table(rules, outcomes)
+  if standing_after(rules, outcomes).goal(rules) is some(goal) {
+    prove every count in 0..=goal.deliveries {
+      level_after(rules, with_accepted(outcomes, count))
+        == if count < goal.deliveries { level_after(rules, outcomes) } else { goal.level }
+    } by {
+      counts_toward_goal(rules, outcomes, goal, count)
+      switching_follows_the_table(rules, with_accepted(outcomes, count))
+    }
+  }
 }

@@ -2,7 +2,7 @@
 import ./hindsight {
   came_back_by, is_resubmission, latest_grades, level_at, outcome_at, outcomes_at, verdict_at,
 }
-import ./ledger { Ledger, Verdict }
+import ./ledger { Ledger, Verdict, verdict_by }
 import ./levels
 import ./old_record { OldRecord, Record }
 import ./rules { Level, Plan, Rules }
@@ -51,6 +51,28 @@ pub fn by_rules(rules: Rules, supply: Supply, old_plans: [Plan]) -> (Replay, Pro
   claim result.1.next_level == level_at(rules, supply, old_plans, supply.events.size)
   claim result.0.next_sample_size == rules.plan(result.1.next_level).sample_size
 
+  // Nothing in the rules has any bearing on an early delivery's verdict.
+  claim every number, finding in result.0.findings {
+    if old_plans.get(number) is some(plan) {
+      finding.verdict == verdict_by(plan, latest_grades(supply.events, number))
+    }
+  }
+
+  // The takeover's level and size come from the events before it alone.
+  claim match supply.takeover_position() {
+    some(position) => {
+      level = level_at(rules, supply, old_plans, position)
+      result.1.takeover_level == level
+        and result.0.takeover_sample_size == rules.plan(level).sample_size
+    }
+    none => result.1.takeover_level is none and result.0.takeover_sample_size is none
+  }
+
+  claim (result.1.goal is none) == (result.1.next_level == :light)
+  claim if result.1.goal is some(next) {
+    levels.is_exact(rules, outcomes_at(rules, supply, old_plans, supply.events.size), next)
+  }
+
   // No load is shown as accepted on fewer boards than the sample size that's shown beside it,
   // which for an early delivery is the old size.
   claim every number, finding in result.0.findings {
@@ -67,6 +89,12 @@ pub fn by_rules(rules: Rules, supply: Supply, old_plans: [Plan]) -> (Replay, Pro
       and findings.size == book.inspections.size
     invariant every number, finding in findings {
       is_finding_at(rules, supply, old_plans, now, number, finding)
+    }
+
+    invariant if takeover is some(position) and position < now {
+      takeover_level == level_at(rules, supply, old_plans, position)
+    } else {
+      takeover_level is none
     }
 
     proof ledger_has_the_level(rules, supply, old_plans, now, book)
@@ -99,6 +127,7 @@ pub fn by_rules(rules: Rules, supply: Supply, old_plans: [Plan]) -> (Replay, Pro
     takeover_sample_size: takeover_level.map(level => Int(rules.plan(level).sample_size)),
   }
 
+  proof levels.goal_is_exact(rules, book.track.outcomes)
   goal = book.track.standing().goal(rules)
   (replayed, Progress { next_level: book.level(), goal, takeover_level })
 }
@@ -154,6 +183,7 @@ proof fn ledger_has_the_level(
   book: Ledger,
 ) {
   require is_ledger_at(rules, supply, old_plans, now, book)
+  claim book.track.outcomes == outcomes_at(rules, supply, old_plans, now)
   claim book.level() == level_at(rules, supply, old_plans, now)
 
   prove every number, outcome in book.track.outcomes {
@@ -204,6 +234,8 @@ pub fn by_old_record(supply: Supply) -> Replay {
 
 // The plan that the old record had for each early delivery, when its sampling began.
 pub fn early_plans(supply: Supply, by_record: Replay) -> List<Plan> {
+  claim are_early_plans(supply, by_record, result)
+
   var plans = List<Plan>()
   for delivery in 0..supply.deliveries.size {
     if not supply.is_early(delivery) { break }
@@ -212,6 +244,18 @@ pub fn early_plans(supply: Supply, by_record: Replay) -> List<Plan> {
   }
 
   plans
+}
+
+// Just the deliveries that began before the takeover have a plan, and it's of their old size.
+pub spec fn are_early_plans(supply: Supply, by_record: Replay, plans: [Plan]) -> Bool {
+  plans.size <= supply.deliveries.size and every number, delivery in supply.deliveries {
+    if supply.takeover is some(takeover) and supply.events[delivery.began].at < takeover {
+      plans.get(number) is some(plan)
+        and by_record.findings.get(number)?.sample_size == plan.sample_size
+    } else {
+      number >= plans.size
+    }
+  }
 }
 
 fn verdict_of(is_accepted: Bool) -> Verdict {

@@ -59,7 +59,7 @@ spec fn distance_to_light(rules: Rules, outcomes: [Outcome]) -> Int {
   }
 }
 
-proof fn streak_is_unfinished(rules: Rules, outcomes: [Outcome]) {
+pub proof fn streak_is_unfinished(rules: Rules, outcomes: [Outcome]) {
   spec standing = standing_after(rules, outcomes)
   claim match standing.level {
     :light => standing.streak == 0
