@@ -180,3 +180,25 @@ test "as many good loads as a goal asks for reach it, and one fewer doesn't" (se
   expect Comparison(supplied, only_supply(text + good[1..])).progress.next_level
     == before.next_level
 }
+
+// The proof of this has to assume that the old record gives worse timber no easier plans.
+test "under a takeover, more wet boards never make either system's sample smaller" (seed: u64) {
+  var rng = random.new(seed)
+  var lines = draw_lines(edit rng, 40, [:usual])
+  takeovers = draw_takeovers(edit rng, lines)
+  var before = compare(example_rules(), lines, takeovers)[0].sizes()
+  for _ in 0..10 {
+    at = rng.below(lines.size)
+    if edit lines[at].kind is :load(load) and not load.grades.is_empty() {
+      for _ in 0..2 { load.grades[rng.below(load.grades.size)] = :wet }
+    }
+
+    after = compare(example_rules(), lines, takeovers)[0].sizes()
+    for delivery, sizes in before {
+      expect after[delivery].by_record >= sizes.by_record
+      expect after[delivery].by_rules >= sizes.by_rules
+    }
+
+    before = after
+  }
+}
