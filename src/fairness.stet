@@ -46,12 +46,6 @@ pub proof fn a_takeover_earns_nothing(rules: Rules, supply: Supply, old_plans: [
 
   streaks.light_is_earned(rules, outcomes)
   levels.switching_follows_the_table(rules, outcomes)
-  prove every at in 0..outcomes.size {
-    leaves_strict_fairly(rules, outcomes[..at], outcomes[at])
-  } by {
-    levels.switching_follows_the_table(rules, outcomes[..at])
-    levels.switching_follows_the_table(rules, outcomes[..at] + [outcomes[at]])
-  }
 }
 
 spec fn leaves_strict_fairly(rules: Rules, outcomes: [Outcome], next: Outcome) -> Bool {
@@ -200,7 +194,6 @@ pub proof fn worse_boards_never_lighten(
     }
   }
 
-  as_many_begin(worse.events.first_items(now), better.events.first_items(now))
   level_is_no_lighter(
     rules,
     outcomes_at(rules, worse, worse_plans, now),
@@ -223,12 +216,6 @@ spec fn has_no_better_boards(worse: [Event], better: [Event]) -> Bool {
 
 spec fn has_every_defect(worse: [Grade], better: [Grade]) -> Bool {
   worse.size == better.size and every at, grade in worse { grade != :sound or better[at] == :sound }
-}
-
-proof fn as_many_begin(worse: [Event], better: [Event]) {
-  require has_no_better_boards(worse, better)
-  claim worse.count(event => event.action is :began)
-    == better.count(event => event.action is :began)
 }
 
 proof fn grades_are_no_better(worse: [Event], better: [Event], number: Int) {

@@ -121,7 +121,6 @@ pub proof fn goal_is_exact(rules: Rules, outcomes: [Outcome]) {
     is_exact(rules, outcomes, goal)
   }
 
-  streaks.streak_is_unfinished(rules, outcomes)
   switching_follows_the_table(rules, outcomes)
   if standing_after(rules, outcomes).goal(rules) is some(goal) {
     prove every count in 0..=goal.deliveries {

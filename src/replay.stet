@@ -190,8 +190,6 @@ proof fn ledger_has_the_level(
     outcome == outcome_at(rules, supply, old_plans, now, number)
   }
 
-  prove book.track.outcomes == outcomes_at(rules, supply, old_plans, now)
-
   levels.switching_follows_the_table(rules, book.track.outcomes)
 }
 
