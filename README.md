@@ -45,9 +45,9 @@ it, it's *undecided*, which ends a streak. A correction judges the load again by
 began with, and the level is worked out afresh for deliveries that begin after the correction.
 
 ## The history
-Each line is a delivery or a correction, in any order. Boards are numbered from 1. A sorted load has
-an id of its own, and names the rejected one in `resubmits`. Leave out `finished` and `boards` while
-a load is still being sampled.
+Each line is a delivery, a correction or a takeover, in any order. Boards are numbered from 1. A sorted
+load has an id of its own, and names the rejected one in `resubmits`. Leave out `finished` and `boards`
+while a load is still being sampled.
 
     {"type":"delivery","id":"B1","mill":"Ekhult","species":"birch","began":"2026-11-02T10:00:00+01:00","finished":"2026-11-02T11:00:00+01:00","boards":[{"moisture":15.2,"warp":1.0},{"moisture":9.4,"warp":6.5}]}
     {"type":"correction","delivery":"B1","at":"2026-11-02T15:00:00+01:00","board":1,"moisture":14.2,"warp":1.0}
@@ -63,12 +63,46 @@ resubmit that load. Within a group, the input can't settle what came first, so t
 still decides. That can matter for samplings that begin at the same instant, even those that also
 finish then, for two corrections to one board, and in the old record for two results.
 
+## Taking over a real record
+Past loads were measured by the old record's sizes. Where the supplied rules ask for more, those loads
+would be undecided, and could keep a good mill at strict inspection. So add a line that says when the
+inspectors start to follow the supplied plans:
+
+    cp example/history.jsonl tmp/record.jsonl
+    echo '{"type":"takeover","at":"2026-11-10T00:00:00+01:00"}' >> tmp/record.jsonl
+    tmp/main example/rules.json tmp/record.jsonl
+
+That covers every mill. With `"mill"` it covers one, and with `"species"` as well, one species from that
+mill. The most specific line applies, whatever its time, so mills can be taken over one at a time.
+
+    {"type":"takeover","mill":"Ekhult","species":"oak","at":"2026-12-01T00:00:00+01:00"}
+
+A delivery is *early* if its sampling began before its takeover. It's judged by the plan that the old
+record had when it began, also after a correction, and is undecided if it's short of that plan and
+doesn't already reject. The supplied rules switch on all the verdicts, from the first delivery on, so
+streaks and the rejection window carry across. The old record's level and counters aren't inherited.
+
+    Åsby såg, pine: 8 deliveries
+      Next delivery: light inspection, 5 boards (old record: 5)
+      Takeover at 2026-11-09 23:00 UTC, after 6 deliveries: normal inspection, 8 boards (old record: 5)
+
+    Ekhult, birch: 3 deliveries
+      Next delivery: normal inspection, 8 boards (old record: 13)
+      To reach light inspection: 3 more accepted in a row
+      Takeover at 2026-11-09 23:00 UTC, after 3 deliveries: normal inspection, 8 boards (old record: 13)
+
+"Takeover at" counts the early deliveries, and gives what the first delivery to begin at that instant
+would get. "To reach" counts on from the end of the history, and is left out at light. An early
+delivery's new verdict ends in `by the old plan`. Its "New size" is still what the supplied rules would
+have asked for, so it can differ, and make the exit code 1.
+
 ## Shortest histories
 Neighbouring deliveries that differ in the same way get one history, for the first of them. It's the
 fewest earlier lines that, replayed alone up to that moment, give the same two sample sizes, with
 each load judged as it was in the full replay, both when it was measured and at that moment, and
 with no resubmitted load adding to a streak. That may be an older cause of the same two sizes, and
-not the latest one.
+not the latest one. A takeover stays in force, though it's neither shown nor counted, so early
+deliveries get their plans from the old record's replay of the short history.
 
 The old record's counters are hidden, so the only way to be sure of the fewest is to try every
 smaller choice. The command first drops lines until none can go, and then tries up to 5,000 smaller
@@ -76,13 +110,14 @@ choices, newest lines first. That's all of them if there are at most 12 earlier 
 out of tries, it says "the shortest history *found*", and how far back it searched fully. `--tries N`
 changes that number. By default, each difference takes up to about half a second. Under the
 example's rules, that's a few seconds for 2,000 deliveries, and 30 to 90 for 20,000. Rules that differ
-more from the old record's can take ten times as long or more, unless you lower `--tries`.
+more from the old record's can take ten times as long or more, unless you lower `--tries`. Early
+deliveries need the old record more often, so a record that's all early takes about four times as long.
 
 ## What's proved
 **The new sample sizes, verdicts and next level,** for any rules and any events of one mill and
 species (`src/replay.stet`, against `src/hindsight.stet`):
-- A delivery gets the sample size in force when its sampling begins, and is always judged by that
-  plan, on its latest grades.
+- A delivery's new size is from the supplied plan in force when its sampling begins. Unless it's early,
+  it's always judged by that plan, on its latest grades.
 - That plan takes account of every result and correction, up to and including that instant, of the
   deliveries that began before it. This rests on the order of the events, which is checked on every
   call that adds one (`src/supply.stet`). Sorting them into that order is only tested.
@@ -98,6 +133,16 @@ species (`src/replay.stet`, against `src/hindsight.stet`):
   they began, whenever their verdicts came.
 - A good run as long as both streaks together always leads to light inspection.
 
+**Takeovers,** given the takeover's time and the old record's answers. Choosing the takeover that applies
+is only tested, and so is asking the old record for its sizes and the defects that it allows.
+- Just the deliveries that began before the takeover get an old plan, which has their old size. They're
+  always judged by it, on their latest grades, so the supplied rules never change their verdicts.
+- On either side of a takeover, a lighter level takes a full streak, with no sorted load counted in it.
+- "To reach" is exact. By the table above, that many more accepted deliveries, none a resubmission,
+  reach the next lighter level, and any fewer leave the level as it is.
+- The level and new size at the takeover follow from just what had happened to the early deliveries, up
+  to and including that instant.
+
 **Neither sorting nor worse timber earns lighter inspection,** within these limits (`src/fairness.stet`):
 - With the other verdicts unchanged, adding a resubmission never makes the level lighter, then or
   later, whatever its own verdict.
@@ -105,6 +150,8 @@ species (`src/replay.stet`, against `src/hindsight.stet`):
   a resubmission's too. A correction that finds a defect never lightens the level in force.
 - If no stricter plan allows more defects than a lighter one, as in the example, then more defects
   anywhere in a history never lead to a lighter level at any later time. Under other rules they can.
+  With a takeover, this assumes that the old record gives worse timber no easier plans, which is only
+  tested.
 
 **The differences and the search:**
 - The sizes that are compared are the two replays' own. Grouping them into differences misses none,
@@ -121,11 +168,12 @@ That leaves reading the files, sorting and grouping the events, the Python modul
 search's trials, the report and the exit code. Besides examples, the tests draw rules and histories
 with several mills and species, ties, time zones, unfinished loads, and defects and corrections on
 any board. On those they check that:
-- both replays and the printed report agree with a plain model, `src/model.tests`
+- both replays and the printed report agree with a plain model, `src/model.tests`, with takeovers and
+  without
 - mills and species don't affect each other, and the order of lines only matters within one of an
   instant's three groups
 - each history produces its difference, whether for a past delivery or the next, and that in records
-  of ten lines no fewer do
+  of ten lines no fewer do, with a takeover and without
 
 The rules file, the history and the types of Python's answers are checked at run time. So is that
 events reach the replay in time order, with earlier deliveries' results and corrections ahead of any

@@ -8,6 +8,15 @@ code=0
 test "$code" = 1
 diff "$example/report.txt" report
 
+# README.md's takeover.
+cat "$example/history.jsonl" > record
+echo '{"type":"takeover","at":"2026-11-10T00:00:00+01:00"}' >> record
+code=0
+"$PROGRAM" "$example/rules.json" record > report || code=$?
+test "$code" = 1
+grep -E '^ +(Takeover at|To reach) ' "$example/../README.md" | cut -c 5- > shown
+grep -E -m 3 'Takeover at|To reach' report | diff shown -
+
 # A report that can't be written mustn't look like one that found differences.
 code=0
 "$PROGRAM" "$example/rules.json" "$example/history.jsonl" > /dev/full 2> errors || code=$?
