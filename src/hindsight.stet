@@ -37,6 +37,7 @@ pub spec fn outcome_at(
     :accepted if is_again => :accepted_resubmission
     :accepted => if came_back_by(supply, now, number) { :accepted_sorted } else { :accepted }
     :rejected => :rejected
+    :withdrawn => :withdrawn
     :undecided => if is_again { :undecided_resubmission } else { :undecided }
   }
 }

@@ -4,7 +4,7 @@ import ./old_record { Grade }
 import ./rules { Level, Plan, Rules }
 import ./switching { Outcome, Track, standing_after }
 
-pub type Verdict = accepted | rejected | undecided
+pub type Verdict = accepted | rejected | undecided | withdrawn
 
 pub spec fn verdict_by(plan: Plan, grades: [Grade]) -> Verdict {
   defects = grades[..min(grades.size, plan.sample_size)].count(grade => grade != :sound)
@@ -30,18 +30,24 @@ pub data Inspection {
   is_resubmission: Bool,
   came_back: Bool = false,   // whether a later delivery resubmits it
   grades: List<Grade> = [],  // empty until the boards have been measured
+  is_withdrawn: Bool = false,
+}
+
+fn Inspection.verdict(self) -> Verdict {
+  if @is_withdrawn { :withdrawn } else { judge(@plan, @grades) }
 }
 
 fn Inspection.outcome(self) -> Outcome {
-  spec verdict = judge(@plan, @grades)
+  spec verdict = @verdict()
   spec is_sorted = @is_resubmission or @came_back
   claim (result == :accepted) == (verdict == :accepted and not is_sorted)
   claim (result is :accepted_sorted | :accepted_resubmission)
     == (verdict == :accepted and is_sorted)
   claim (result == :rejected) == (verdict == :rejected)
-  claim result.has_place == (verdict == :rejected or not @is_resubmission)
+  claim (result == :withdrawn) == @is_withdrawn
+  claim result.has_place == (not @is_withdrawn and (verdict == :rejected or not @is_resubmission))
 
-  judge(@plan, @grades).outcome(@is_resubmission, @came_back)
+  @verdict().outcome(@is_resubmission, @came_back)
 }
 
 pub fn Verdict.outcome(self, is_resubmission: Bool, came_back: Bool) -> Outcome {
@@ -50,6 +56,7 @@ pub fn Verdict.outcome(self, is_resubmission: Bool, came_back: Bool) -> Outcome 
     :accepted => if came_back { :accepted_sorted } else { :accepted }
     :rejected => :rejected
     :undecided => if is_resubmission { :undecided_resubmission } else { :undecided }
+    :withdrawn => :withdrawn
   }
 }
 
@@ -60,7 +67,7 @@ pub type Ledger { pub readonly inspections: List<Inspection>, pub readonly track
   claim every at, inspection in @inspections { @track.outcomes[at] == inspection.outcome() }
 
   // Nothing that happens later changes the plan that a delivery began with, or lets a resubmitted
-  // load count again.
+  // load or a withdrawn delivery count again.
   claim every method {
     @track.rules == old @track.rules
       and @inspections.size >= old @inspections.size
@@ -68,6 +75,7 @@ pub type Ledger { pub readonly inspections: List<Inspection>, pub readonly track
         @inspections[at].plan == before.plan
           and @inspections[at].is_resubmission == before.is_resubmission
           and (@inspections[at].came_back or not before.came_back)
+          and (@inspections[at].is_withdrawn or not before.is_withdrawn)
       }
   }
 
@@ -82,12 +90,13 @@ pub fn Ledger.level(self) -> Level {
 
 pub fn Ledger.verdict(self, delivery: Size) -> Verdict {
   require delivery < @inspections.size
-  claim result == judge(@inspections[delivery].plan, @inspections[delivery].grades)
+  claim result == @inspections[delivery].verdict()
 
   match @track.outcomes[delivery] {
     :accepted | :accepted_sorted | :accepted_resubmission => :accepted
     :rejected => :rejected
     :undecided | :undecided_resubmission => :undecided
+    :withdrawn => :withdrawn
   }
 }
 
@@ -117,6 +126,17 @@ pub fn Ledger.mark_resubmitted(edit self, delivery: Size) {
   @track.record(delivery, @inspections[delivery].outcome())
 }
 
+pub fn Ledger.withdraw(edit self, delivery: Size) {
+  require delivery < @inspections.size
+  claim @inspections == (old @inspections).with_item_at(delivery, Inspection {
+    ..(old @inspections)[delivery],
+    is_withdrawn: true,
+  })
+
+  @inspections[delivery].is_withdrawn = true
+  @track.record(delivery, @inspections[delivery].outcome())
+}
+
 pub fn Ledger.measure(edit self, delivery: Size, grades: [Grade]) {
   require delivery < @inspections.size
   claim @inspections[delivery] == Inspection { ..(old @inspections)[delivery], grades }
@@ -131,6 +151,7 @@ pub fn Ledger.measure(edit self, delivery: Size, grades: [Grade]) {
 pub fn Ledger.correct(edit self, delivery: Size, board: Size, grade: Grade) {
   require delivery < @inspections.size, board < @inspections[delivery].grades.size
   claim @inspections[delivery].came_back == (old @inspections)[delivery].came_back
+  claim @inspections[delivery].is_withdrawn == (old @inspections)[delivery].is_withdrawn
   claim @inspections[delivery].grades[board] == grade
   claim @inspections[delivery].grades.size == (old @inspections)[delivery].grades.size
   claim every other, before in (old @inspections)[delivery].grades {

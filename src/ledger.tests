@@ -64,3 +64,11 @@ test "a correction takes a streak away, and another gives it back" {
   ledger.correct(2, 0, :sound)
   expect ledger.level() == :light
 }
+
+test "a withdrawn delivery stays withdrawn, and later ones keep their plans" {
+  var ledger = ledger_after([2, 2, 0])
+  ledger.withdraw(1)
+  expect ledger.level() == :normal and ledger.inspections[2].plan == example_rules().strict
+  ledger.correct(1, 2, :wet)
+  expect ledger.verdict(1) == :withdrawn and ledger.level() == :normal
+}

@@ -19,7 +19,8 @@ spec fn level_before_run(rules: Rules, outcomes: [Outcome]) -> Level {
   last = outcomes.last() else return :normal
   earlier = outcomes[..outcomes.size - 1]
   match last {
-    :accepted | :accepted_sorted | :accepted_resubmission => level_before_run(rules, earlier)
+    :accepted | :accepted_sorted | :accepted_resubmission | :withdrawn =>
+      level_before_run(rules, earlier)
     :undecided | :undecided_resubmission => level_after(rules, earlier)
     :rejected if has_too_many_rejections(rules, outcomes) => :strict
     :rejected => if level_after(rules, earlier) == :strict { :strict } else { :normal }
@@ -31,10 +32,12 @@ spec fn has_too_many_rejections(rules: Rules, outcomes: [Outcome]) -> Bool {
     >= rules.rejected_for_strict
 }
 
-// A resubmission that's accepted or undecided takes no place in the window.
+// A resubmission that's accepted or undecided takes no place in the window, and nor does a
+// withdrawn delivery.
 spec fn window(outcomes: [Outcome], places: Int) -> [Outcome] {
-  placed =
-    outcomes.filter(each => each != :accepted_resubmission and each != :undecided_resubmission)
+  placed = outcomes.filter(
+    each => each is not :accepted_resubmission | :undecided_resubmission | :withdrawn
+  )
   placed[max(placed.size - max(places, 0), 0)..]
 }
 

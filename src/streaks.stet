@@ -3,14 +3,16 @@
 import ./rules { Rules }
 import ./switching { Outcome, rejections_in_last, standing_after }
 
-// How many consecutive accepted deliveries the outcomes end with. Sorted loads are passed over.
+// How many consecutive accepted deliveries the outcomes end with. Sorted loads and withdrawn
+// deliveries are passed over.
 pub spec fn good_run(outcomes: [Outcome]) -> Int {
   claim result >= 0
 
   last = outcomes.last() else return 0
   match last {
     :accepted => good_run(outcomes[..outcomes.size - 1]) + 1
-    :accepted_sorted | :accepted_resubmission => good_run(outcomes[..outcomes.size - 1])
+    :accepted_sorted | :accepted_resubmission | :withdrawn =>
+      good_run(outcomes[..outcomes.size - 1])
     :undecided | :undecided_resubmission | :rejected => 0
   }
 }

@@ -6,6 +6,7 @@ table outcome_of(letter: u8) -> Outcome {
   'r'  => :accepted_resubmission
   '?'  => :undecided
   'u'  => :undecided_resubmission
+  'w'  => :withdrawn
   else => :rejected
 }
 
@@ -49,6 +50,12 @@ test "the window reaches one further back for each resubmission that isn't rejec
   expect levels("R{passed_over}AAAR").ends_with("ns")
   expect levels("RAAA{passed_over}R").ends_with("ns")
   expect levels("R{passed_over}AAA{each("A", "s", "?")}R").ends_with("nn")
+}
+
+test "a withdrawn delivery adds to no streak, ends none and takes no place in the window" {
+  expect levels("AAAAwwA") == "nnnnnnl"
+  expect levels("RRAwAwA") == "nsssssn"
+  expect levels("RAwAwAR") == "nnnnnns"
 }
 
 test "the streak that leaves strict isn't counted again toward light" {
