@@ -102,7 +102,7 @@ fn Excerpt.size_by_real_verdicts(self, rules: Rules, whole: Replay) -> Int {
   var track = Track.new(rules)
   for original, here in @numbers {
     delivery = @supply.deliveries[here]
-    verdict: Verdict = if delivery.measured is none {
+    verdict: Verdict = if delivery.measured is none and delivery.withdrawn is none {
       :undecided
     } else {
       whole.findings[original].verdict_before(@end)

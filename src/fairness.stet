@@ -74,7 +74,7 @@ pub proof fn worse_verdicts_never_lighten(
       and (
         verdict_at(rules, worse, worse_plans, worse_now, number),
         verdict_at(rules, better, better_plans, better_now, number),
-      ) is (:rejected, _) | (:undecided, :undecided) | (_, :accepted)
+      ) is (:rejected, _) | (:undecided, :undecided) | (:withdrawn, :withdrawn) | (_, :accepted)
   }
 
   claim level_at(rules, worse, worse_plans, worse_now).strictness
@@ -205,7 +205,7 @@ pub proof fn worse_boards_never_lighten(
 spec fn has_no_better_boards(worse: [Event], better: [Event]) -> Bool {
   worse.size == better.size and every at, event in worse {
     event.delivery == better[at].delivery and match (event.action, better[at].action) {
-      (:began, :began) => true
+      (:began, :began) | (:withdrawn, :withdrawn) => true
       (:measured(_, grades), :measured(_, others)) => has_every_defect(grades, others)
       (:corrected(index, _, grade), :corrected(other_index, _, other)) =>
         index == other_index and (grade != :sound or other == :sound)

@@ -38,6 +38,10 @@ pub fn correction_line(id: Str, at: Int, board: Int, is_wet: Bool) -> Text {
     + "\"moisture\":{if is_wet { 15 } else { 9 }},\"warp\":1}"
 }
 
+pub fn withdrawal_line(id: Str, at: Int) -> Text {
+  "\{\"type\":\"withdrawal\",\"delivery\":\"{id}\",\"at\":\"{hour(at)}\"}"
+}
+
 // An empty name is left out.
 pub fn takeover_line(at: Int, mill: Str = "", species: Str = "") -> Text {
   var names = ""

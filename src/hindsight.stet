@@ -46,6 +46,10 @@ pub spec fn is_resubmission(supply: Supply, number: Int) -> Bool {
   supply.deliveries.get(number)?.resubmits is not none
 }
 
+pub spec fn is_withdrawn_by(supply: Supply, now: Size, number: Int) -> Bool {
+  supply.deliveries.get(number)?.withdrawn is some(position) and position < now
+}
+
 // A resubmission and the delivery that it names are the same load.
 pub spec fn came_back_by(supply: Supply, now: Size, number: Int) -> Bool {
   any later in supply.deliveries { later.resubmits == number and later.began < now }
@@ -63,6 +67,7 @@ pub spec fn verdict_at(
 
   began = supply.deliveries.get(number)?.began else now
   if began >= now { return :undecided }
+  if is_withdrawn_by(supply, now, number) { return :withdrawn }
   plan = old_plans.get(number) else rules.plan(level_at(rules, supply, old_plans, began))
   verdict_by(plan, latest_grades(supply.events.first_items(now), number))
 }
@@ -73,6 +78,7 @@ pub spec fn latest_grades(events: [Event], number: Int) -> [Grade] {
   if last.delivery != number { return before }
   match last.action {
     :began => []
+    :withdrawn => before
     :measured(_, grades) => grades
     :corrected(index, _, grade) => if index < before.size {
       before.with_item_at(index, grade)

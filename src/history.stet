@@ -31,19 +31,30 @@ data CorrectionLine {
   warp: old_record.Reading,
 }
 
+data WithdrawalLine { delivery: Name, at: Moment }
+
 data TakeoverLine { mill: Name?, species: Name?, at: Moment }
   where species is none or mill is not none, "a takeover of a species has to name its mill"
 
-type Line = delivery(DeliveryLine) | correction(CorrectionLine) | takeover(TakeoverLine)
+type Line =
+  | delivery(DeliveryLine)
+  | correction(CorrectionLine)
+  | withdrawal(WithdrawalLine)
+  | takeover(TakeoverLine)
 
 Line is Json { tag = :member("type") }
 
 // An event as the file gives it, before its ids have been looked up.
-type Report = began(DeliveryLine) | measured(Text, List<Board>) | corrected(CorrectionLine)
+type Report =
+  | began(DeliveryLine)
+  | measured(Text, List<Board>)
+  | corrected(CorrectionLine)
+  | withdrawn(Text)
+
 data TimedReport { line: Int, at: Moment, turn: Turn = :other, report: Report }
 
 // Events at one instant happen in this order. The first two are only for deliveries that began
-// before that instant.
+// before that instant. A withdrawal has a correction's turn.
 type Turn = result | correction | other
 
 fn read_reports(text: Str) -> (List<TimedReport>, Takeovers) {
@@ -72,6 +83,13 @@ fn read_reports(text: Str) -> (List<TimedReport>, Takeovers) {
       :correction(correction) => {
         reports.push(TimedReport { line, at: correction.at, report: :corrected(correction) })
       }
+      :withdrawal(withdrawal) => {
+        reports.push(TimedReport {
+          line,
+          at: withdrawal.at,
+          report: :withdrawn(withdrawal.delivery),
+        })
+      }
       :takeover(given) => {
         takeover = Takeover { line, mill: given.mill, species: given.species, at: given.at }
         if not takeovers.add(takeover) {
@@ -82,10 +100,13 @@ fn read_reports(text: Str) -> (List<TimedReport>, Takeovers) {
   }
 
   for edit timed in reports {
-    :corrected(correction) = timed.report else continue
-    if starts.get(correction.delivery) is some(began) and began < timed.at {
-      timed.turn = :correction
+    start = match timed.report {
+      :corrected(correction) => starts.get(correction.delivery)
+      :withdrawn(id) => starts.get(id)
+      :began(_) | :measured(_, _) => continue
     }
+
+    if start is some(began) and began < timed.at { timed.turn = :correction }
   }
 
   // The sort is stable, so events with the same time and turn keep the file's order.
@@ -161,6 +182,17 @@ fn Builder.correct(edit self, line: Int, at: Moment, correction: CorrectionLine)
   supply.add(Event { line, at, delivery: place.delivery, action })
 }
 
+fn Builder.withdraw(edit self, line: Int, at: Moment, id: Str) {
+  place = @places.get(id)
+    else fail InvalidLine { line, reason: "no delivery {id} had begun by then" }
+  edit supply = @supplies[place.supply]
+  if supply.deliveries[place.delivery].withdrawn is not none {
+    fail InvalidLine { line, reason: "{id} is withdrawn twice" }
+  }
+
+  supply.add(Event { line, at, delivery: place.delivery, action: :withdrawn })
+}
+
 // Returns the supplies in the order of their first deliveries, with every board graded.
 pub fn parse(text: Str) -> List<Supply> {
   (reports, takeovers) = read_reports(text)
@@ -171,6 +203,7 @@ pub fn parse(text: Str) -> List<Supply> {
       :began(delivery) => builder.begin(line, at, delivery)
       :measured(id, boards) => builder.measure(line, at, id, boards)
       :corrected(correction) => builder.correct(line, at, correction)
+      :withdrawn(id) => builder.withdraw(line, at, id)
     }
   }
 

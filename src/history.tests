@@ -1,4 +1,6 @@
-import ./helpers { correction_line, delivery_line, hour, only_supply, takeover_line }
+import ./helpers {
+  correction_line, delivery_line, hour, only_supply, takeover_line, withdrawal_line,
+}
 
 fn refusal(lines: [Text]) -> Text {
   _ = parse(lines.join("\n")) catch e { return "{e.line}: {e.reason}" }
@@ -122,6 +124,7 @@ test "wherever a line is damaged, the reason names no other line" {
     delivery_line("b", 2, boards: 2, resubmits: "a", mill: "Ek"),
     correction_line("a", 2, 1, true),
     takeover_line(2, "Ek", "pine"),
+    withdrawal_line("a", 2),
   )
   damage = each("", "x", `"`, `"note":1,`)
   for at in 0..line.size {
@@ -186,4 +189,42 @@ test "a blank or misspelled name can't widen a takeover" {
   expect refusal([takeover_line(1, "Ek", " ")]) == `1: "species": can't be blank`
   expect refusal([takeover_line(1, "Ek").replace("mill", "mil")])
     == "1: mil isn't allowed here. Did you mean mill?"
+}
+
+test "at one instant, a withdrawal is ordered as a correction is" {
+  supply = only_supply([
+    delivery_line("new", 5),
+    withdrawal_line("new", 5),
+    withdrawal_line("a", 5),
+    correction_line("a", 5, 1, true),
+    withdrawal_line("b", 5),
+    delivery_line("b", 4),
+    delivery_line("a", 0),
+  ])
+  expect supply.events.map(event => event.line) == [7, 7, 6, 6, 3, 4, 5, 1, 2, 1]
+}
+
+test "a withdrawal has to name a delivery that had begun" {
+  slow = delivery_line("a", 5, lasts: 9)
+  expect refusal([slow, withdrawal_line("a", each(5, 6, 99))]) == "not refused"
+  expect refusal([slow, withdrawal_line("a", 4)]) == "2: no delivery a had begun by then"
+  expect refusal([withdrawal_line("a", 5), slow]) == "1: no delivery a had begun by then"
+  expect refusal([slow, withdrawal_line("A", 6)]) == "2: no delivery A had begun by then"
+}
+
+test "of two withdrawals of one delivery, the one that happens later is refused" {
+  lines = [delivery_line("a", 0), withdrawal_line("a", 5)]
+  expect refusal(lines + [withdrawal_line("a", each(5, 6))]) == "3: a is withdrawn twice"
+  expect refusal(lines + [withdrawal_line("a", each(0, 4))]) == "2: a is withdrawn twice"
+}
+
+test "other lines can still name a withdrawn delivery, and its id stays taken" {
+  lines = [delivery_line("a", 0), withdrawal_line("a", 2)]
+  naming = each(
+    correction_line("a", 4, 1, true),
+    delivery_line("b", 4, resubmits: "a"),
+    takeover_line(4, "Åsby"),
+  )
+  expect refusal(lines + [naming]) == "not refused"
+  expect refusal(lines + [delivery_line("a", 4, mill: "Ek")]) == "3: the id a is used twice"
 }

@@ -15,7 +15,7 @@ import ./supply { Supply }
 // Compares the sample sizes that inspection rules give with those of the old supplier record.
 data Options {
   rules: cli.File,     // the plans and switching rules, as JSON
-  history: cli.File,   // the deliveries and corrections, as JSON lines
+  history: cli.File,   // the deliveries, corrections and withdrawals, as JSON lines
   tries: Size = 5000,  // how many shorter histories to try for each difference
 }
 

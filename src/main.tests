@@ -2,6 +2,7 @@
 import server/scenarios { CommandResult, run_command, write_file }
 import ./helpers {
   Happening, correction_line, delivery_line, example_rules_json, lines_of, november, takeover_line,
+  withdrawal_line,
 }
 import ./old_record { OldRecord }
 
@@ -428,4 +429,28 @@ test "under a takeover, the old record isn't asked about choices that the rules 
     expect compare(lines).stdout.contains("The shortest history has 12 lines:")
     expect OldRecord.open_lot.calls.size < 500
   })
+}
+
+test "an early delivery that's withdrawn is just that, measured or not" with scenarios {
+  lines = [
+    delivery_line("a", 0, boards: 2),
+    `{"type":"delivery","id":"b","mill":"Åsby","species":"pine","began":"1970-01-01T02:00:00Z"}`,
+    withdrawal_line("a", 4),
+    withdrawal_line("b", 4),
+    takeover_line(9),
+  ]
+  stdout = """
+    Åsby, pine: 2 deliveries
+      Next delivery: normal inspection, 8 boards (old record: 8)
+      To reach light inspection: 5 more accepted in a row
+      Takeover at 1970-01-01 09:00 UTC, after 2 deliveries: normal inspection, 8 boards (old record: 8)
+
+      Delivery  Old size  New size  Old verdict  New verdict
+      a                8         8  accepted     withdrawn
+      b                8         8  undecided    withdrawn
+
+    Sample sizes differ for 0 of 2 deliveries, and for 0 still to come.
+
+    """
+  with_tool(() => { expect compare(lines) == CommandResult { stdout } })
 }

@@ -1,6 +1,7 @@
 // Replays a supply's events through the supplied rules, or through the old Python record.
 import ./hindsight {
-  came_back_by, is_resubmission, latest_grades, level_at, outcome_at, outcomes_at, verdict_at,
+  came_back_by, is_resubmission, is_withdrawn_by, latest_grades, level_at, outcome_at, outcomes_at,
+  verdict_at,
 }
 import ./ledger { Ledger, Verdict, verdict_by }
 import ./levels
@@ -17,7 +18,8 @@ pub data Finding {
   revisions: List<Revision> = [],
 }
 
-// The verdict just after a correction, which is at `position` in the supply's events.
+// The verdict just after a correction or a withdrawal, which is at `position` in the supply's
+// events.
 pub data Revision { position: Size, verdict: Verdict }
 
 pub data Replay { findings: List<Finding>, next_sample_size: Int, takeover_sample_size: Int? }
@@ -35,7 +37,8 @@ fn Finding.revise(edit self, position: Size, verdict: Verdict) {
   @verdict = verdict
 }
 
-// For a delivery that had been measured before the event `end`, the verdict that stood by then.
+// For a delivery that had been measured or withdrawn before the event `end`, the verdict that stood
+// by then.
 pub fn Finding.verdict_before(self, end: Size) -> Verdict {
   @revisions.last_where(revision => revision.position < end)?.verdict else @first_verdict
 }
@@ -54,7 +57,12 @@ pub fn by_rules(rules: Rules, supply: Supply, old_plans: [Plan]) -> (Replay, Pro
   // Nothing in the rules has any bearing on an early delivery's verdict.
   claim every number, finding in result.0.findings {
     if old_plans.get(number) is some(plan) {
-      finding.verdict == verdict_by(plan, latest_grades(supply.events, number))
+      finding.verdict
+        == if supply.deliveries[number].withdrawn is none {
+          verdict_by(plan, latest_grades(supply.events, number))
+        } else {
+          :withdrawn
+        }
     }
   }
 
@@ -116,6 +124,10 @@ pub fn by_rules(rules: Rules, supply: Supply, old_plans: [Plan]) -> (Replay, Pro
         book.correct(delivery, index, grade)
         findings[delivery].revise(now, book.verdict(delivery))
       }
+      :withdrawn => {
+        book.withdraw(delivery)
+        findings[delivery].revise(now, book.verdict(delivery))
+      }
     }
   }
 
@@ -171,6 +183,7 @@ spec fn is_ledger_at(
       inspection.plan == (old_plans.get(number) else rules.plan(level))
         and inspection.is_resubmission == is_resubmission(supply, number)
         and inspection.came_back == came_back_by(supply, now, number)
+        and inspection.is_withdrawn == is_withdrawn_by(supply, now, number)
         and inspection.grades == latest_grades(past, number)
     }
 }
@@ -222,6 +235,7 @@ pub fn by_old_record(supply: Supply) -> Replay {
       :corrected(index, board, _) => {
         findings[lot].revise(now, verdict_of(record.amend(lot, index, board)))
       }
+      :withdrawn => {}  // The old record can't withdraw a lot.
     }
   }
 

@@ -1,5 +1,6 @@
 import ./helpers {
   Few, Happening, correction_line, delivery_line, example_rules, lines_of, only_supply,
+  withdrawal_line,
 }
 import ./model { ModelLoad, model_plan }
 import ./rules { Plan }
@@ -123,6 +124,18 @@ test "a load that begins just as another is rejected gets the same plan in any o
   expect by_old_record(supply).findings[2].sample_size == 13
 }
 
+test "only the new rules follow a withdrawal, in both directions" {
+  expect next_sizes(plain_loads([2, 2]) + [withdrawal_line(each("d0", "d1"), 20)]) == (13, 8)
+  expect next_sizes(plain_loads([0, 0, 0, 0, 0]) + [withdrawal_line("d2", 20)]) == (5, 8)
+  expect sizes_around([delivery_line("x", 10), withdrawal_line("x", each(10, 12, 30))]) == (8, 13)
+}
+
+test "a load begun before a withdrawal keeps its plan, and is judged by it" {
+  lines = plain_loads([2, 2]) + [delivery_line("short", 4, boards: 8), withdrawal_line("d1", 6)]
+  short = by_rules(example_rules(), only_supply(lines), []).0.findings[2]
+  expect (short.sample_size, short.verdict) == (13, :undecided)
+}
+
 test "the new rules match a plain model" (happenings: List<Happening>, limits: [Few; 4]) {
   supplied = Rules {
     ..example_rules(),
@@ -151,6 +164,7 @@ test "the new rules match a plain model" (happenings: List<Happening>, limits: [
       :measured(boards, _) =>
         loads[event.delivery].defects = boards.map(each => each.moisture > 12.0)
       :corrected(index, board, _) => loads[event.delivery].defects[index] = board.moisture > 12.0
+      :withdrawn => panic("no happening is a withdrawal")
     }
   }
 

@@ -58,7 +58,8 @@ fn disagreement(compared: Comparison, delivery: Size) -> List<Text>? {
 
   measured = compared.supply.boards_measured(delivery)
   reason = if by_rules.verdict == :undecided { " ({measured} measured)" } else { "" }
-  plan = if compared.supply.is_early(delivery) { " by the old plan" } else { "" }
+  is_by_old_plan = compared.supply.is_early(delivery) and by_rules.verdict != :withdrawn
+  plan = if is_by_old_plan { " by the old plan" } else { "" }
   [
     compared.supply.deliveries[delivery].id,
     "{by_record.sample_size}",
@@ -117,6 +118,7 @@ fn history_rows(compared: Comparison, found: Explanation) -> List<List<Text>> {
       :began => "sampling began"
       :measured(_, _) => first_verdicts(compared, found.original_numbers[event.delivery])
       :corrected(index, _, grade) => "board {index + 1} corrected to {grade.name}"
+      :withdrawn => "withdrawn"
     }
 
     rows.push(["line {event.line}", utc_minute(event.at), name, happened])

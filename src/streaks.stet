@@ -129,7 +129,7 @@ pub proof fn worse_is_never_lighter(rules: Rules, worse: [Outcome], better: [Out
 pub spec fn adds_a_resubmission(more: [Outcome], fewer: [Outcome], added: Int) -> Bool {
   more.size == fewer.size + 1
     and 0 <= added < more.size
-    and more[added] is :accepted_resubmission | :undecided_resubmission | :rejected
+    and more[added] is :accepted_resubmission | :undecided_resubmission | :rejected | :withdrawn
     and every at in 0..fewer.size {
       is_as_bad(more[if at < added { at } else { at + 1 }], fewer[at])
     }

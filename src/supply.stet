@@ -5,6 +5,7 @@ pub type Action =
   | began
   | measured(boards: List<Board>, grades: List<Grade>)
   | corrected(index: Size, board: Board, grade: Grade)
+  | withdrawn
 
 // `delivery` is a position in the supply's deliveries.
 pub data Event { line: Int, at: Moment, delivery: Size, action: Action }
@@ -15,7 +16,12 @@ pub data Delivery {
   resubmits: Size?,
   began: Size,
   measured: Size? = none,
+  withdrawn: Size? = none,
   came_back: Size? = none,  // where its first resubmission began
+}
+
+pub fn Delivery.was_withdrawn_before(self, end: Size) -> Bool {
+  @withdrawn is some(position) and position < end
 }
 
 // Whether its load had been sorted before the event `end`.
@@ -96,6 +102,19 @@ pub type Supply {
     if event.action is :measured(_, _) { @deliveries.get(event.delivery)?.measured == position }
   }
 
+  // Likewise for `withdrawn`.
+  claim every number, delivery in @deliveries {
+    if delivery.withdrawn is some(position) {
+      @events.get(position) is some(event)
+        and event.delivery == number
+        and event.action is :withdrawn
+    }
+  }
+
+  claim every position, event in @events {
+    if event.action is :withdrawn { @deliveries.get(event.delivery)?.withdrawn == position }
+  }
+
 pub fn Supply.new(mill: Str, species: Str, takeover: Moment?) -> Supply {
   Supply { mill, species, takeover, deliveries: [], events: [] }
 }
@@ -115,15 +134,21 @@ pub fn Supply.begin(edit self, line: Int, at: Moment, id: Str, resubmits: Size?)
   delivery
 }
 
-// Adds a delivery's one measurement, or a correction to it.
+// Adds a delivery's one measurement, a correction to it, or the delivery's one withdrawal.
 pub fn Supply.add(edit self, take event: Event) {
   require event.action is not :began,
     event.delivery < @deliveries.size,
     @has_nothing_after(event.at)
-  require (event.action is :measured(_, _)) == (@deliveries[event.delivery].measured is none)
+  require if event.action is :withdrawn {
+    @deliveries[event.delivery].withdrawn is none
+  } else {
+    (event.action is :measured(_, _)) == (@deliveries[event.delivery].measured is none)
+  }
+
   require if @began_at(event.delivery) < event.at { @began_at(@deliveries.size - 1) < event.at }
 
   if event.action is :measured(_, _) { @deliveries[event.delivery].measured = @events.size }
+  if event.action is :withdrawn { @deliveries[event.delivery].withdrawn = @events.size }
   @events.push(event)
 }
 
