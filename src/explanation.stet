@@ -1,4 +1,4 @@
-// Explains a difference by the fewest of the recorded deliveries and corrections that produce it.
+// Explains a difference by the fewest of the recorded lines that produce it.
 import ./comparison { Comparison, Difference, Sizes }
 import ./ledger { Verdict }
 import ./replay { Replay }
@@ -7,7 +7,7 @@ import ./shortest
 import ./supply { Event, Supply }
 import ./switching { Track }
 
-// An entry is a delivery or a correction, which is to say one line of the history.
+// An entry is a delivery, a correction or a withdrawal, which is to say one line of the history.
 pub data Explanation {
   history: Supply,
   original_numbers: List<Size>,  // of its deliveries, in the whole supply
@@ -53,7 +53,8 @@ pub fn explain(
 type Excerpt { supply: Supply, numbers: Map<Size, Size>, end: Size }
 
 // Keeps the entries that start at these positions, as far as they had got before the event `end`.
-// A correction or a resubmission is left out along with the delivery that it refers to.
+// A correction, a withdrawal or a resubmission is left out along with the delivery that it refers
+// to.
 fn Excerpt.new(whole: Supply, entries: [Size], end: Size) -> Excerpt {
   var supply = Supply(whole.mill, whole.species, whole.takeover), numbers = Map<Size, Size>()
   for position in event_positions(whole, entries, end) {
@@ -85,6 +86,8 @@ fn event_positions(supply: Supply, entries: [Size], end: Size) -> List<Size> {
 }
 
 fn Excerpt.explains(self, rules: Rules, whole: Comparison, sizes: Sizes) -> Bool {
+  if @lacks_a_withdrawal(whole.supply) { return false }
+
   // The old record is slow, so most excerpts have to be ruled out before it's asked.
   if @supply.deliveries.is_empty() or not @supply.is_early(0) {
     return @explains_new_size(rules, [], whole, sizes)
@@ -95,6 +98,14 @@ fn Excerpt.explains(self, rules: Rules, whole: Comparison, sizes: Sizes) -> Bool
   by_record = replay.by_old_record(@supply)
   @reproduces(by_record, whole.by_record, sizes.by_record)
     and @explains_new_size(rules, replay.early_plans(@supply, by_record), whole, sizes)
+}
+
+// A delivery that had been withdrawn can't be shown as if it stood, even if it was never measured.
+fn Excerpt.lacks_a_withdrawal(self, whole: Supply) -> Bool {
+  @numbers.any((original, here) => {
+    whole.deliveries[original].was_withdrawn_before(@end)
+      and @supply.deliveries[here].withdrawn is none
+  })
 }
 
 // The new size that its replay has to end in, if that misjudges no load. This needs no old plans.

@@ -2,6 +2,7 @@ import random
 import ./drawn
 import ./helpers {
   Happening, correction_line, delivery_line, example_rules, lines_of, only_supply, takeover_line,
+  withdrawal_line,
 }
 import ./history
 import ./ledger { Verdict }
@@ -126,6 +127,24 @@ test "an early delivery's plan comes from the old record's replay of the short h
     + [delivery_line("x", 10, wet: 1, boards: 5), delivery_line("y", 12, wet: 2)]
     + [correction_line("x", 14, 2, true)]
   expect explanations(lines, example_rules()) == [[2, 3, 4, 5, 6, 7, 8, 9]]
+}
+
+test "a delivery comes with its withdrawal, if that had happened by then" {
+  lines = [delivery_line("a", 0, wet: 2), delivery_line("b", 2, wet: 2), delivery_line("c", 6)]
+  strict = rules.Plan { sample_size: 12, defects_allowed: 1 }
+  supplied = Rules { ..example_rules(), strict }
+  expect explanations(lines + [withdrawal_line("b", 6)], supplied) == [[1, 2, 4]]
+  expect explanations(lines + [withdrawal_line("b", 7)], supplied) == [[1, 2], [1, 2, 4]]
+}
+
+test "a withdrawn load that was still being sampled isn't blamed for breaking a streak" {
+  // Without its withdrawal, the slow load would stand in for a and its corrections.
+  lines = lines_of([:good_loads(3)])
+    + [delivery_line("slow", 8, lasts: 99), withdrawal_line("slow", 9), delivery_line("a", 10)]
+    + [delivery_line("b", 12), correction_line("a", 14, 1, true), correction_line("a", 14, 2, true)]
+    + [delivery_line("c", 16)]
+    + each(List<Text>(), [takeover_line(99)])
+  expect explanations(lines, example_rules()) == [[2, 3, 4, 7, 8, 9, 10]]
 }
 
 fn verdicts(compared: Comparison, delivery: Size) -> List<(Verdict, Verdict)> {
