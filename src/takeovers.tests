@@ -5,7 +5,7 @@ import ./helpers { correction_line, delivery_line, example_rules, november, take
 import ./main as command
 import ./rules { Plan, Rules }
 
-fn expect_run(supplied: Rules, lines: [Text], expected: CommandResult) {
+pub fn expect_run(supplied: Rules, lines: [Text], expected: CommandResult) {
   scenarios.run(command.main, autostart: false, () => {
     scenarios.write_file("rules", json.encode(supplied))
     scenarios.write_file("history", lines.join("\n"))
@@ -17,7 +17,7 @@ fn no_defects_allowed() -> Rules {
   Rules.parse(helpers.example_rules_json.replace(`_allowed": 1`, `_allowed": 0`))
 }
 
-fn ekhult_pine(
+pub fn ekhult_pine(
   id: Str,
   began: Int,
   wet: Int = 0,
