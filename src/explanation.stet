@@ -119,8 +119,8 @@ fn Excerpt.size_by_real_verdicts(self, rules: Rules, whole: Replay) -> Int {
       whole.findings[original].verdict_before(@end)
     }
 
-    outcome = verdict.outcome(delivery.resubmits is not none, delivery.came_back is not none)
-    track.record(here, outcome)
+    came_back = @supply.came_back_before(here, @supply.events.size)
+    track.record(here, verdict.outcome(delivery.resubmits is not none, came_back))
   }
 
   rules.plan(track.standing().level).sample_size
@@ -150,11 +150,11 @@ fn Excerpt.reproduces(self, alone: Replay, whole: Replay, sample_size: Int) -> B
   })
 }
 
-// Leaving a resubmission out would let the delivery that it names add to a streak.
+// Leaving a resubmission out would let its load's first delivery add to a streak.
 fn Excerpt.counts_a_sorted_load(self, alone: Replay, whole: Supply) -> Bool {
   @numbers.any((original, here) => {
     alone.findings[here].verdict == :accepted
-      and whole.deliveries[original].was_sorted_before(@end)
-      and not @supply.deliveries[here].was_sorted_before(@supply.events.size)
+      and whole.was_sorted_before(original, @end)
+      and not @supply.was_sorted_before(here, @supply.events.size)
   })
 }

@@ -50,9 +50,11 @@ pub spec fn is_withdrawn_by(supply: Supply, now: Size, number: Int) -> Bool {
   supply.deliveries.get(number)?.withdrawn is some(position) and position < now
 }
 
-// A resubmission and the delivery that it names are the same load.
+// A load's first delivery has come back while any resubmission of that load stands.
 pub spec fn came_back_by(supply: Supply, now: Size, number: Int) -> Bool {
-  any later in supply.deliveries { later.resubmits == number and later.began < now }
+  any at, later in supply.deliveries {
+    later.first_delivery == number and later.began < now and not is_withdrawn_by(supply, now, at)
+  }
 }
 
 // A delivery's latest grades are judged by the plan in force when its sampling began.

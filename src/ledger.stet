@@ -28,7 +28,7 @@ pub fn judge(plan: Plan, grades: [Grade]) -> Verdict {
 pub data Inspection {
   plan: Plan,
   is_resubmission: Bool,
-  came_back: Bool = false,   // whether a later delivery resubmits it
+  came_back: Bool = false,   // whether it's a first delivery, and a resubmission of its load stands
   grades: List<Grade> = [],  // empty until the boards have been measured
   is_withdrawn: Bool = false,
 }
@@ -66,15 +66,14 @@ pub type Ledger { pub readonly inspections: List<Inspection>, pub readonly track
   claim @track.outcomes.size == @inspections.size
   claim every at, inspection in @inspections { @track.outcomes[at] == inspection.outcome() }
 
-  // Nothing that happens later changes the plan that a delivery began with, or lets a resubmitted
-  // load or a withdrawn delivery count again.
+  // Nothing that happens later changes the plan that a delivery began with, or lets a
+  // resubmission or a withdrawn delivery count again.
   claim every method {
     @track.rules == old @track.rules
       and @inspections.size >= old @inspections.size
       and every at, before in old @inspections {
         @inspections[at].plan == before.plan
           and @inspections[at].is_resubmission == before.is_resubmission
-          and (@inspections[at].came_back or not before.came_back)
           and (@inspections[at].is_withdrawn or not before.is_withdrawn)
       }
   }
@@ -114,15 +113,18 @@ pub fn Ledger.begin(edit self, is_resubmission: Bool, old_plan: Plan? = none) ->
   delivery
 }
 
-// The delivery's load has been sorted, and has come back as another delivery.
-pub fn Ledger.mark_resubmitted(edit self, delivery: Size) {
+// Says whether the delivery's load has been sorted, and has come back as another delivery.
+pub fn Ledger.set_came_back(edit self, delivery: Size, came_back: Bool) {
   require delivery < @inspections.size
   claim @inspections == (old @inspections).with_item_at(delivery, Inspection {
     ..(old @inspections)[delivery],
-    came_back: true,
+    came_back,
   })
 
-  @inspections[delivery].came_back = true
+  // Recording it again would make a long chain of resubmissions quadratic.
+  if @inspections[delivery].came_back == came_back { return }
+
+  @inspections[delivery].came_back = came_back
   @track.record(delivery, @inspections[delivery].outcome())
 }
 

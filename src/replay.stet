@@ -109,12 +109,13 @@ pub fn by_rules(rules: Rules, supply: Supply, old_plans: [Plan]) -> (Replay, Pro
     proof only_a_resubmission_marks(supply, now)
     if takeover == now { takeover_level = book.level() }
     delivery = event.delivery
+    first_delivery = supply.deliveries[delivery].first_delivery
     match event.action {
       :began => {
         findings.push(Finding { sample_size: rules.plan(book.level()).sample_size })
         resubmits = supply.deliveries[delivery].resubmits
         _ = book.begin(is_resubmission: resubmits is not none, old_plan: old_plans.get(delivery))
-        if resubmits is some(original) { book.mark_resubmitted(original) }
+        if first_delivery is some(first) { book.set_came_back(first, true) }
       }
       :measured(_, grades) => {
         book.measure(delivery, grades)
@@ -126,6 +127,10 @@ pub fn by_rules(rules: Rules, supply: Supply, old_plans: [Plan]) -> (Replay, Pro
       }
       :withdrawn => {
         book.withdraw(delivery)
+        if first_delivery is some(first) {
+          book.set_came_back(first, supply.came_back_before(first, now + 1))
+        }
+
         findings[delivery].revise(now, book.verdict(delivery))
       }
     }
@@ -210,10 +215,13 @@ proof fn only_a_resubmission_marks(supply: Supply, now: Size) {
   require now < supply.events.size
 
   spec event = supply.events[now]
+  spec first = supply.deliveries[event.delivery].first_delivery
   claim every number: Int {
-    came_back_by(supply, now + 1, number)
-      == (came_back_by(supply, now, number)
-        or (event.action is :began and supply.deliveries[event.delivery].resubmits == number))
+    came_back_by(supply, now + 1, number) == match event.action {
+      :began if first == number => true
+      :withdrawn if first == number => supply.came_back_before(number, now + 1)
+      else => came_back_by(supply, now, number)
+    }
   }
 }
 

@@ -136,6 +136,27 @@ test "a load begun before a withdrawal keeps its plan, and is judged by it" {
   expect (short.sample_size, short.verdict) == (13, :undecided)
 }
 
+// The new size after five loads, of which d0 was cleared and then resubmitted as x, and these
+// lines.
+fn size_after_sorting(more: [Text]) -> Int {
+  sorted = [correction_line("d0", 10, 1, false), delivery_line("x", 12, resubmits: "d0")]
+  next_sizes(plain_loads([2, 0, 0, 0, 0]) + sorted + more).1
+}
+
+test "a load counts again once all its resubmissions are withdrawn, and no sooner" {
+  again = delivery_line("y", each(14, 30), resubmits: each("d0", "x"))
+  expect size_after_sorting([]) == 8
+  expect size_after_sorting([withdrawal_line("x", each(12, 20))]) == 5
+  expect size_after_sorting([again, withdrawal_line("x", 20)]) == 8
+  expect size_after_sorting([again, withdrawal_line("y", 40)]) == 8
+  expect size_after_sorting([again, withdrawal_line("x", 20), withdrawal_line("y", 40)]) == 5
+}
+
+test "a resubmission doesn't count even if the delivery that it names is withdrawn" {
+  expect size_after_sorting([withdrawal_line("d0", each(11, 20))]) == 8
+  expect size_after_sorting([withdrawal_line("d0", 20), delivery_line("fifth", 22)]) == 5
+}
+
 test "the new rules match a plain model" (happenings: List<Happening>, limits: [Few; 4]) {
   supplied = Rules {
     ..example_rules(),

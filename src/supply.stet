@@ -10,23 +10,20 @@ pub type Action =
 // `delivery` is a position in the supply's deliveries.
 pub data Event { line: Int, at: Moment, delivery: Size, action: Action }
 
-// `resubmits` is a position in the supply's deliveries, and the others are in its events.
+// `began`, `measured` and `withdrawn` are positions in the supply's events, and the others are in
+// its deliveries.
 pub data Delivery {
   id: Text,
   resubmits: Size?,
+  first_delivery: Size?,           // of its load, if it's a resubmission
+  resubmissions: List<Size> = [],  // all of its load's, if it's a first delivery
   began: Size,
   measured: Size? = none,
   withdrawn: Size? = none,
-  came_back: Size? = none,  // where its first resubmission began
 }
 
 pub fn Delivery.was_withdrawn_before(self, end: Size) -> Bool {
   @withdrawn is some(position) and position < end
-}
-
-// Whether its load had been sorted before the event `end`.
-pub fn Delivery.was_sorted_before(self, end: Size) -> Bool {
-  @resubmits is not none or (@came_back is some(position) and position < end)
 }
 
 pub type Supply {
@@ -72,21 +69,26 @@ pub type Supply {
     }
   }
 
-  // A resubmission names an earlier delivery, whose `came_back` is where the first one began.
+  // A resubmission names an earlier delivery, and is of the same load.
   claim every number, delivery in @deliveries {
-    if delivery.resubmits is some(original) {
-      original < number
-        and @deliveries[original].came_back is some(first)
-        and first <= delivery.began
+    match delivery.resubmits {
+      some(original) => original < number
+        and delivery.first_delivery == (@deliveries[original].first_delivery else original)
+      none => delivery.first_delivery is none
+    }
+  }
+
+  // A load's first delivery lists all its resubmissions, and nothing else.
+  claim every number, delivery in @deliveries {
+    if delivery.first_delivery is some(first) {
+      first < number
+        and @deliveries[first].resubmits is none
+        and @deliveries[first].resubmissions.has(number)
     }
   }
 
   claim every number, delivery in @deliveries {
-    if delivery.came_back is some(position) {
-      @events.get(position) is some(event)
-        and event.action is :began
-        and @deliveries.get(event.delivery)?.resubmits == number
-    }
+    every later in delivery.resubmissions { @deliveries.get(later)?.first_delivery == number }
   }
 
   // `measured` is where the delivery's measurement is, if it has one.
@@ -124,12 +126,11 @@ pub fn Supply.begin(edit self, line: Int, at: Moment, id: Str, resubmits: Size?)
   require @has_nothing_after(at)
   require if resubmits is some(original) { original < @deliveries.size }
 
-  if resubmits is some(original) and @deliveries[original].came_back is none {
-    @deliveries[original].came_back = @events.size
-  }
-
   delivery = @deliveries.size
-  @deliveries.push(Delivery { id, resubmits, began: @events.size })
+  first_delivery = resubmits.map(original => @deliveries[original].first_delivery else original)
+  if first_delivery is some(first) { @deliveries[first].resubmissions.push(delivery) }
+
+  @deliveries.push(Delivery { id, resubmits, first_delivery, began: @events.size })
   @events.push(Event { line, at, delivery, action: :began })
   delivery
 }
@@ -155,6 +156,18 @@ pub fn Supply.add(edit self, take event: Event) {
 pub fn Supply.has_nothing_after(self, at: Moment) -> Bool { (@events.last()?.at else at) <= at }
 
 pub fn Supply.began_at(self, delivery: Size) -> Moment { @events[@deliveries[delivery].began].at }
+
+// Whether it's the first delivery of a load with a resubmission that stood before the event `end`.
+pub fn Supply.came_back_before(self, delivery: Size, end: Size) -> Bool {
+  @deliveries[delivery].resubmissions.any(later => {
+    @deliveries[later].began < end and not @deliveries[later].was_withdrawn_before(end)
+  })
+}
+
+// Whether its load had been sorted before the event `end`.
+pub fn Supply.was_sorted_before(self, delivery: Size, end: Size) -> Bool {
+  @deliveries[delivery].resubmits is not none or @came_back_before(delivery, end)
+}
 
 pub fn Supply.is_early(self, delivery: Size) -> Bool {
   @takeover is some(takeover) and @began_at(delivery) < takeover
