@@ -202,3 +202,43 @@ test "under a takeover, more wet boards never make either system's sample smalle
     before = after
   }
 }
+
+// Its sizes and verdicts, without the positions of events, which a withdrawal moves.
+fn old_findings(compared: Comparison) -> (List<Judged>, List<Verdict>, Int?) {
+  replayed = compared.by_record
+  revised = replayed.findings.flat_map(each => each.revisions.map(revision => revision.verdict))
+  (judged(replayed), revised, replayed.takeover_sample_size)
+}
+
+test "withdrawals change none of the old record's sizes or verdicts" (seed: u64) {
+  var rng = random.new(seed)
+  supplied = draw_rules(edit rng, 4)
+  lines = draw_lines(edit rng, 40, Source.all)
+  takeovers = draw_takeovers(edit rng, lines)
+  without = lines.filter(line => line.kind is not :withdrawal)
+  expect compare(supplied, lines, takeovers).map(old_findings)
+    == compare(supplied, without, takeovers).map(old_findings)
+}
+
+test "a withdrawal gives the level and the goal of a file that never had the delivery" (seed: u64) {
+  set_time_limit(120s)
+  var rng = random.new(seed)
+
+  // With one plan for all levels, leaving a delivery out changes no other's verdict.
+  drawn_rules = draw_rules(edit rng, 4)
+  supplied = Rules { ..drawn_rules, light: drawn_rules.normal, strict: drawn_rules.normal }
+  var lines = draw_lines(edit rng, 20, [:usual], chance_of_sorting: 0.4)
+
+  // A load can only be left out once no other names it, so the latest go first.
+  for id in reverse Set.of(lines.map(line => copy line.id)).keys() {
+    is_named = lines.any(line => line.kind is :load(load) and load.resubmits == id)
+    without = lines.filter(line => line.id != id)
+    if is_named or without.is_empty() or rng.chance(0.5) { continue }
+    if not lines.any(line => line.id == id and line.kind is :withdrawal) {
+      lines.push(Line { source: :usual, id, hour: 200, kind: :withdrawal })
+    }
+
+    expect compare(supplied, lines)[0].progress == compare(supplied, without)[0].progress
+    lines = without
+  }
+}

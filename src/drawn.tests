@@ -6,7 +6,7 @@ import ./rules { Plan, Rules }
 
 // The hours are counted from the epoch.
 pub data Line { source: Source, id: Text, hour: Int, kind: Kind }
-pub type Kind = load(Load) | correction(index: Size, grade: Grade)
+pub type Kind = load(Load) | correction(index: Size, grade: Grade) | withdrawal
 pub data Load { is_shouted: Bool, resubmits: Text?, finished: Int?, grades: List<Grade> }
 
 // The last two would be taken for the first if accents were dropped, or the names were joined.
@@ -40,12 +40,20 @@ pub fn draw_lines(
   count: Size,
   sources: [Source],
   chance_of_correction: F64 = 0.2,
+  chance_of_sorting: F64 = 0.15,
 ) -> List<Line> {
   var lines = List<Line>(), hour = 24, is_bad_spell = rng.chance(0.5)
+  chance_of_withdrawal = [0.0, 0.1, 0.25][rng.below(3)]
   for number in 1..=count {
     hour += rng.below(4)
     if rng.chance(if is_bad_spell { 0.12 } else { 0.05 }) { is_bad_spell = not is_bad_spell }
     source = sources[if rng.chance(0.6) { 0 } else { rng.below(sources.size) }]
+    if rng.chance(chance_of_withdrawal)
+        and rng.choice(standing(lines, source).last_items(6)) is some(id) {
+      lines.push(Line { source, id, hour, kind: :withdrawal })
+      continue
+    }
+
     var resubmits: Text? = none
     if rng.choice(measured_by(lines, source, hour).last_items(6)) is some((id, boards)) {
       if rng.chance(chance_of_correction) {
@@ -54,7 +62,7 @@ pub fn draw_lines(
         continue
       }
 
-      if rng.chance(0.15) { resubmits = id }
+      if rng.chance(chance_of_sorting) { resubmits = id }
     }
 
     load = Load { ..draw_load(edit rng, hour, is_bad_spell), resubmits }
@@ -62,6 +70,17 @@ pub fn draw_lines(
   }
 
   lines
+}
+
+// The ids of the loads that haven't been withdrawn.
+fn standing(lines: [Line], source: Source) -> List<Text> {
+  var ids = List<Text>()
+  for line in lines {
+    if line.source == source and line.kind is :load(_) { ids.push(line.id) }
+    if line.kind is :withdrawal { ids.retain(id => id != line.id) }
+  }
+
+  ids
 }
 
 // The id and the number of boards of each load that had been measured.
@@ -130,6 +149,7 @@ pub fn Line.json(self) -> Text {
       fields += "'type':'correction','delivery':'{@id}','at':'{@timestamp(@hour)}'"
       fields += ",'board':{index + 1},{readings(grade)}"
     }
+    :withdrawal => fields += "'type':'withdrawal','delivery':'{@id}','at':'{@timestamp(@hour)}'"
     :load(load) => {
       (mill, species) = load.names(@source)
       fields += "'type':'delivery','id':'{@id}','mill':' {mill}','species':'{species} '"

@@ -5,9 +5,16 @@ import ./ledger { Verdict }
 import ./old_record { Record }
 import ./rules { Plan, Rules }
 
-pub data ModelLoad { plan: Plan, is_resubmission: Bool, is_sorted: Bool, defects: List<Bool> = [] }
+pub data ModelLoad {
+  plan: Plan,
+  is_resubmission: Bool,
+  is_sorted: Bool,
+  defects: List<Bool> = [],
+  is_withdrawn: Bool = false,
+}
 
 pub fn ModelLoad.verdict(self) -> Verdict {
+  if @is_withdrawn { return :withdrawn }
   var found = 0
   for at in 0..@plan.sample_size {
     if at == @defects.size { return :undecided }
@@ -21,6 +28,7 @@ pub fn ModelLoad.verdict(self) -> Verdict {
 fn model_level(rules: Rules, loads: [ModelLoad]) -> Text {
   var level = "normal", run = 0, places = 0, rejected_at = List<Int>()
   for load in loads {
+    if load.is_withdrawn { continue }
     if load.verdict() == :rejected or not load.is_resubmission { places += 1 }
     if load.verdict() != :accepted { run = 0 } else if not load.is_sorted { run += 1 }
     if load.verdict() == :rejected {
@@ -92,11 +100,18 @@ pub fn steps_by_source(lines: [Line]) -> Map<Source, List<Step>> {
   steps_of(lines).group_by(step => lines[step.index].source)
 }
 
-// The index of the first line to name a delivery that hasn't been measured.
+// The index of the first line to name a delivery that hasn't been measured, or to withdraw one that
+// hasn't begun.
 pub fn first_dangling(lines: [Line], steps: [Step]) -> Size? {
-  var measured = Set<Text>()
+  var measured = Set<Text>(), begun = Set<Text>()
   for step in steps {
     line = lines[step.index]
+    if line.kind is :withdrawal {
+      if begun.has(line.id) { continue }
+      return step.index
+    }
+
+    begun.add(line.id)
     named: Text? = if line.kind is :load(load) { load.resubmits } else { line.id }
     if named is some(id) and not measured.has(id) { return step.index }
     if step.is_end { measured.add(line.id) }
@@ -131,6 +146,7 @@ pub const next_id = "the next delivery"
 // Replays the steps of one source. The old record is the real one, and always allows one defect.
 pub fn modeled(rules: Rules, lines: [Line], takeover: Int?, steps: [Step]) -> Modeled {
   var record = Record.open(), loads = List<ModelLoad>(), deliveries = Map<Text, Both>()
+  var originals = Map<Size, Size>()
   for step in steps {
     line = lines[step.index]
     ids = deliveries.keys()
@@ -147,9 +163,16 @@ pub fn modeled(rules: Rules, lines: [Line], takeover: Int?, steps: [Step]) -> Mo
         })
 
         if load.resubmits is some(original) {
-          loads[ids.find(original) else panic("it came first")].is_sorted = true
+          originals[lot] = ids.find(original) else panic("it came first")
+          mark_sorted(edit loads, originals)
         }
 
+        continue
+      }
+      :withdrawal => {
+        loads[lot].is_withdrawn = true
+        mark_sorted(edit loads, originals)
+        both.by_rules.last = :withdrawn
         continue
       }
       :load(load) => {
@@ -181,6 +204,17 @@ pub fn modeled(rules: Rules, lines: [Line], takeover: Int?, steps: [Step]) -> Mo
     good,
     next_level: model_level(rules, loads),
     goal: model_goal(rules, loads),
+  }
+}
+
+// Follows each resubmission that stands back through `originals`, to the load's first delivery.
+fn mark_sorted(edit loads: List<ModelLoad>, originals: Map<Size, Size>) {
+  for edit load in loads { load.is_sorted = load.is_resubmission }
+  for resubmission, _ in originals {
+    if loads[resubmission].is_withdrawn { continue }
+    var lot = resubmission
+    while originals.get(lot) is some(original) { lot = original }
+    loads[lot].is_sorted = true
   }
 }
 

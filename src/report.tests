@@ -31,7 +31,12 @@ fn Printed.check_summary(edit self, steps: [Step], whole: Modeled) {
     model.Both { by_record, by_rules } = whole.deliveries[line.id]
     if (by_record.size, by_record.last) == (by_rules.size, by_rules.last) { continue }
     note = if by_rules.last == :undecided { " ({load.grades.size} measured)" } else { "" }
-    plan = if model.is_early(line, @takeover) { " by the old plan" } else { "" }
+    plan = if model.is_early(line, @takeover) and by_rules.last != :withdrawn {
+      " by the old plan"
+    } else {
+      ""
+    }
+
     verdicts = "{by_record.last.name} {by_rules.last.name}{note}{plan}"
     rows.push("{line.id} {by_record.size} {by_rules.size} {verdicts}")
   }
@@ -108,6 +113,7 @@ fn Printed.load_name(self, id: Str) -> Text {
 fn happened(line: Line, step: Step, whole: Modeled) -> Text {
   match line.kind {
     :correction(index, grade) => "board {index + 1} corrected to {grade.name}"
+    :withdrawal => "withdrawn"
     :load(load) => {
       (by_record, by_rules) = whole.deliveries[line.id].first_verdicts()
       if not step.is_end { return "sampling began" }
