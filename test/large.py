@@ -41,6 +41,14 @@ def make_history(deliveries, supplies):
             yield {"type": "correction", "delivery": lot, "at": later, "board": rng.randint(1, size)} | reading
 
 
+def make_withdrawals(deliveries):
+    """Some come during the sampling, and some up to a year later."""
+    rng = random.Random(2)
+    for number in rng.sample(range(deliveries), deliveries // 20):
+        at = START + timedelta(hours=4 * number + rng.choice([0.5, 3, 100, 9000]))
+        yield {"type": "withdrawal", "delivery": f"D{number}", "at": at.isoformat()}
+
+
 def run(lines, options=()):
     Path("history").write_text("\n".join(lines))
     command = [os.environ["PROGRAM"], *options, PROJECT / "example/rules.json", "history"]
@@ -57,7 +65,8 @@ def check(lines, deliveries, takeovers, options=()):
     histories = re.findall(r"Old size (\d+), new size (\d+).*\n.*\n((?:    line .*\n)+)", report)
     assert len(histories) == report.count(", new size ") > 0
     for old, new, rows in histories[:: len(histories) // 20 + 1]:
-        alone = run([lines[int(number) - 1] for number in re.findall(r"line (\d+)", rows)] + takeovers)
+        numbers = dict.fromkeys(re.findall(r"line (\d+)", rows))  # One delivery can have two rows.
+        alone = run([lines[int(number) - 1] for number in numbers] + takeovers)
         assert f" {new} boards (old record: {old})" in alone, rows
     return report
 
@@ -71,6 +80,10 @@ def main(deliveries=2000, supplies=20):
     takeover = json.dumps({"type": "takeover", "at": end.isoformat()})
     report = check(lines, deliveries, [takeover], ["--tries", "500"])
     assert "undecided" not in report and report.count("Takeover at") == supplies
+
+    withdrawals = [json.dumps(line) for line in make_withdrawals(deliveries)]
+    report = check(lines + withdrawals, deliveries, [], ["--tries", "500"])
+    assert len(re.findall(r"(?m)^  D\d+ .* withdrawn$", report)) == len(withdrawals)
 
 
 main(*map(int, sys.argv[1:]))
