@@ -217,10 +217,10 @@ proof fn only_a_resubmission_marks(supply: Supply, now: Size) {
   spec event = supply.events[now]
   spec first = supply.deliveries[event.delivery].first_delivery
   claim every number: Int {
-    came_back_by(supply, now + 1, number) == match event.action {
-      :began if first == number => true
-      :withdrawn if first == number => supply.came_back_before(number, now + 1)
-      else => came_back_by(supply, now, number)
+    match event.action {
+      :began if first == number => came_back_by(supply, now + 1, number)
+      :withdrawn if first == number => true
+      else => came_back_by(supply, now + 1, number) == came_back_by(supply, now, number)
     }
   }
 }

@@ -159,6 +159,10 @@ pub fn Supply.began_at(self, delivery: Size) -> Moment { @events[@deliveries[del
 
 // Whether it's the first delivery of a load with a resubmission that stood before the event `end`.
 pub fn Supply.came_back_before(self, delivery: Size, end: Size) -> Bool {
+  claim result == any later in @deliveries {
+    later.first_delivery == delivery and later.began < end and not later.was_withdrawn_before(end)
+  }
+
   @deliveries[delivery].resubmissions.any(later => {
     @deliveries[later].began < end and not @deliveries[later].was_withdrawn_before(end)
   })
