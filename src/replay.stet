@@ -66,6 +66,11 @@ pub fn by_rules(rules: Rules, supply: Supply, old_plans: [Plan]) -> (Replay, Pro
     }
   }
 
+  // Just the deliveries that have a withdrawal end as withdrawn.
+  claim every number, finding in result.0.findings {
+    (finding.verdict == :withdrawn) == (supply.deliveries[number].withdrawn is not none)
+  }
+
   // The takeover's level and size come from the events before it alone.
   claim match supply.takeover_position() {
     some(position) => {
@@ -226,6 +231,10 @@ proof fn only_a_resubmission_marks(supply: Supply, now: Size) {
 }
 
 pub fn by_old_record(supply: Supply) -> Replay {
+  // It's told of one thing for each event but the withdrawals.
+  claim Record.open_lot.calls.size + Record.enter_results.calls.size + Record.amend.calls.size
+    == supply.events.count(event => event.action is not :withdrawn)
+
   takeover = supply.takeover_position()
   var record = Record.open(), findings = List<Finding>(), takeover_sample_size: Int? = none
   for now, event in supply.events {
