@@ -115,6 +115,7 @@ pub fn Track.record(edit self, at: Size, outcome: Outcome) {
 
   @standings.truncate(at)
   for next in at..@outcomes.size {
+    // The standings are up to date as far as `next`.
     invariant @standings.size == next
 
     // Counting for every outcome would make a long run of resubmissions quadratic.
