@@ -45,9 +45,9 @@ it, it's *undecided*, which ends a streak. A correction judges the load again by
 began with, and the level is worked out afresh for deliveries that begin after the correction.
 
 ## The history
-Each line is a delivery, a correction or a takeover, in any order. Boards are numbered from 1. A sorted
-load has an id of its own, and names the rejected one in `resubmits`. Leave out `finished` and `boards`
-while a load is still being sampled.
+Each line is a delivery, a correction, a withdrawal or a takeover, in any order. Boards are numbered
+from 1. A sorted load has an id of its own, and names the rejected one in `resubmits`. Leave out
+`finished` and `boards` while a load is still being sampled.
 
     {"type":"delivery","id":"B1","mill":"Ekhult","species":"birch","began":"2026-11-02T10:00:00+01:00","finished":"2026-11-02T11:00:00+01:00","boards":[{"moisture":15.2,"warp":1.0},{"moisture":9.4,"warp":6.5}]}
     {"type":"correction","delivery":"B1","at":"2026-11-02T15:00:00+01:00","board":1,"moisture":14.2,"warp":1.0}
@@ -55,13 +55,41 @@ while a load is still being sampled.
 
 Events at one instant happen in three groups, for both systems and in the shortest histories:
 1. results of samplings that began before that instant
-2. corrections to deliveries that began before that instant
+2. corrections and withdrawals of deliveries that began before that instant
 3. everything else.
 
 So a load that begins at 09:00 gets its plan after an earlier load's rejection at 09:00, and may
 resubmit that load. Within a group, the input can't settle what came first, so the order of lines
 still decides. That can matter for samplings that begin at the same instant, even those that also
 finish then, for two corrections to one board, and in the old record for two results.
+
+## Withdrawing a delivery
+If a load was entered twice, or under the wrong mill, add a line that takes the entry back:
+
+    cp example/history.jsonl tmp/record.jsonl
+    echo '{"type":"withdrawal","delivery":"B1","at":"2026-11-09T09:00:00+01:00"}' >> tmp/record.jsonl
+    tmp/main example/rules.json tmp/record.jsonl
+
+From then on, the level is what it would be if that delivery had never been entered, which may be
+lighter or stricter. Deliveries that had already begun keep their plans, and so their verdicts. The
+old record can't withdraw a lot, so it's never told.
+
+      Delivery  Old size  New size  Old verdict  New verdict
+      B1               8         8  rejected     withdrawn
+
+      Old size 13, new size 8, for the next delivery.
+      The shortest history has 4 lines:
+        line 2   2026-11-02 10:00 UTC  B1  rejected
+        line 9   2026-11-06 10:00 UTC  B3  rejected
+        line 14  2026-11-09 08:00 UTC  B1  withdrawn
+        line 11  2026-11-09 14:00 UTC  B3  board 3 corrected to sound
+
+Any delivery that has begun can be withdrawn, once, even if it's early or still being sampled. It keeps
+both its sizes and is still counted. Its later result and corrections reach the old record, but under
+the new rules it stays withdrawn.
+
+Once all of a load's resubmissions are withdrawn, its first delivery can count toward a streak again.
+A resubmission itself never counts, even if the delivery that it names is withdrawn.
 
 ## Taking over a real record
 Past loads were measured by the old record's sizes. Where the supplied rules ask for more, those loads
@@ -93,16 +121,17 @@ streaks and the rejection window carry across. The old record's level and counte
 
 "Takeover at" counts the early deliveries, and gives what the first delivery to begin at that instant
 would get. "To reach" counts on from the end of the history, and is left out at light. An early
-delivery's new verdict ends in `by the old plan`. Its "New size" is still what the supplied rules would
-have asked for, so it can differ, and make the exit code 1.
+delivery's new verdict ends in `by the old plan`, unless it's `withdrawn`. Its "New size" is still what
+the supplied rules would have asked for, so it can differ, and make the exit code 1.
 
 ## Shortest histories
 Neighbouring deliveries that differ in the same way get one history, for the first of them. It's the
 fewest earlier lines that, replayed alone up to that moment, give the same two sample sizes, with
 each load judged as it was in the full replay, both when it was measured and at that moment, and
-with no resubmitted load adding to a streak. That may be an older cause of the same two sizes, and
-not the latest one. A takeover stays in force, though it's neither shown nor counted, so early
-deliveries get their plans from the old record's replay of the short history.
+with no resubmitted load adding to a streak. A delivery that had been withdrawn by then comes with
+its withdrawal. The history may show an older cause of the same two sizes, and not the latest one.
+A takeover stays in force, though it's neither shown nor counted, so early deliveries get their plans
+from the old record's replay of the short history.
 
 The old record's counters are hidden, so the only way to be sure of the fewest is to try every
 smaller choice. The command first drops lines until none can go, and then tries up to 5,000 smaller
@@ -116,18 +145,19 @@ deliveries need the old record more often, so a record that's all early takes ab
 ## What's proved
 **The new sample sizes, verdicts and next level,** for any rules and any events of one mill and
 species (`src/replay.stet`, against `src/hindsight.stet`):
-- A delivery's new size is from the supplied plan in force when its sampling begins. Unless it's early,
-  it's always judged by that plan, on its latest grades.
-- That plan takes account of every result and correction, up to and including that instant, of the
-  deliveries that began before it. This rests on the order of the events, which is checked on every
-  call that adds one (`src/supply.stet`). Sorting them into that order is only tested.
-- A load is accepted exactly when its whole sample was measured and has no more defects than allowed.
+- A delivery's new size is from the supplied plan in force when its sampling begins. Unless it's early
+  or withdrawn, it's always judged by that plan, on its latest grades.
+- That plan takes account of every result, correction and withdrawal, up to and including that instant,
+  of the deliveries that began before it. This rests on the order of the events, which is checked on
+  every call that adds one (`src/supply.stet`). Sorting them into that order is only tested.
+- Unless it's withdrawn, a load is accepted exactly when its whole sample was measured and has no more
+  defects than allowed.
 - The level is always exactly what the table above gives for the latest verdicts. That includes just
   when rejections lead to strict, and that the streak which leaves strict isn't counted again.
   `src/levels.stet` states the table without the code that switches.
-- A resubmission never adds to a streak, and once it has begun, nor does the delivery that it names.
-  If either is accepted, it doesn't end a streak. A resubmission only takes a place in the window
-  while it stands rejected, and every other delivery always does.
+- A resubmission never adds to a streak, and from when it begins until it's withdrawn, nor does the
+  delivery that it names. If either is accepted, it doesn't end a streak. A resubmission only takes a
+  place in the window while it stands rejected, and every other delivery does unless it's withdrawn.
 - Inspection is only light if there's been a full streak since the last rejection, and an added
   delivery only ends strict inspection by completing a streak. Deliveries count in the order that
   they began, whenever their verdicts came.
@@ -135,13 +165,24 @@ species (`src/replay.stet`, against `src/hindsight.stet`):
 
 **Takeovers,** given the takeover's time and the old record's answers. Choosing the takeover that applies
 is only tested, and so is asking the old record for its sizes and the defects that it allows.
-- Just the deliveries that began before the takeover get an old plan, which has their old size. They're
-  always judged by it, on their latest grades, so the supplied rules never change their verdicts.
+- Just the deliveries that began before the takeover get an old plan, which has their old size. Unless
+  they're withdrawn, they're always judged by it, on their latest grades. The supplied rules never
+  change their verdicts.
 - On either side of a takeover, a lighter level takes a full streak, with no sorted load counted in it.
 - "To reach" is exact. By the table above, that many more accepted deliveries, none a resubmission,
   reach the next lighter level, and any fewer leave the level as it is.
 - The level and new size at the takeover follow from just what had happened to the early deliveries, up
   to and including that instant.
+
+**Withdrawals** (`src/withdrawals.stet`):
+- A delivery is withdrawn from its withdrawal on, whatever else happens to it, and never before.
+- It then adds to no streak, ends none, and takes no place in the rejection window.
+- The level and "To reach" are those of any history that lacks it, and has the same other deliveries,
+  of the same loads and with the same verdicts. That includes withdrawing a resubmission.
+- While a resubmission stands, neither it nor any delivery that it goes back to adds to a streak,
+  whichever others are withdrawn.
+- The old record is told as many things as there are events other than withdrawals (`src/replay.stet`).
+  That its sizes and verdicts stay the same is only tested.
 
 **Neither sorting nor worse timber earns lighter inspection,** within these limits (`src/fairness.stet`):
 - With the other verdicts unchanged, adding a resubmission never makes the level lighter, then or
@@ -166,16 +207,18 @@ the report is written. They don't rule out a panic.
 ## What's only tested
 That leaves reading the files, sorting and grouping the events, the Python module and its replay, the
 search's trials, the report and the exit code. Besides examples, the tests draw rules and histories
-with several mills and species, ties, time zones, unfinished loads, and defects and corrections on
-any board. On those they check that:
+with several mills and species, ties, time zones, unfinished loads, withdrawals, and defects and
+corrections on any board. On those they check that:
 - both replays and the printed report agree with a plain model, `src/model.tests`, with takeovers and
   without
 - mills and species don't affect each other, and the order of lines only matters within one of an
   instant's three groups
+- withdrawals change none of the old record's sizes or verdicts, and where all levels have one plan,
+  give the same level as a file without those deliveries
 - each history produces its difference, whether for a past delivery or the next, and that in records
   of ten lines no fewer do, with a takeover and without
 
 The rules file, the history and the types of Python's answers are checked at run time. So is that
-events reach the replay in time order, with earlier deliveries' results and corrections ahead of any
-sampling that begins at the same instant, and with each load measured at most once, before any
-correction.
+events reach the replay in time order, with earlier deliveries' results, corrections and withdrawals
+ahead of any sampling that begins at the same instant, and with each load withdrawn at most once, and
+measured at most once, before any correction.

@@ -17,6 +17,16 @@ test "$code" = 1
 grep -E '^ +(Takeover at|To reach) ' "$example/../README.md" | cut -c 5- > shown
 grep -E -m 3 'Takeover at|To reach' report | diff shown -
 
+# README.md's withdrawal.
+cat "$example/history.jsonl" > record
+grep -o '{"type":"withdrawal".*}' "$example/../README.md" >> record
+code=0
+"$PROGRAM" "$example/rules.json" record > report || code=$?
+test "$code" = 1
+grep -B 1 -A 7 -E '^ +B1 .* withdrawn$' "$example/../README.md" | cut -c 5- > shown
+test -s shown
+grep -B 1 -A 7 -E '^ +B1 .* withdrawn$' report | diff shown -
+
 # A report that can't be written mustn't look like one that found differences.
 code=0
 "$PROGRAM" "$example/rules.json" "$example/history.jsonl" > /dev/full 2> errors || code=$?
