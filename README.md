@@ -143,28 +143,32 @@ more from the old record's can take ten times as long or more, unless you lower 
 deliveries need the old record more often, so a record that's all early takes about four times as long.
 
 ## What's proved
-**The new sample sizes, verdicts and next level,** for any rules and any events of one mill and
-species (`src/replay.stet`, against `src/hindsight.stet`):
+The proofs hold for any rules and any history of one mill and species. They begin once the lines have
+been read, graded, matched to their deliveries and sorted, and end before the report is written. They
+don't rule out a panic.
+
+**The new sample sizes, verdicts and next level** (`src/replay.stet`, against `src/hindsight.stet` and
+`src/levels.stet`):
 - A delivery's new size is from the supplied plan in force when its sampling begins. Unless it's early
   or withdrawn, it's always judged by that plan, on its latest grades.
 - That plan takes account of every result, correction and withdrawal, up to and including that instant,
   of the deliveries that began before it. This rests on the order of the events, which is checked on
-  every call that adds one (`src/supply.stet`). Sorting them into that order is only tested.
+  every call that adds one (`src/supply.stet`).
 - Unless it's withdrawn, a load is accepted exactly when its whole sample was measured and has no more
   defects than allowed.
-- The level is always exactly what the table above gives for the latest verdicts. That includes just
-  when rejections lead to strict, and that the streak which leaves strict isn't counted again.
-  `src/levels.stet` states the table without the code that switches.
-- A resubmission never adds to a streak, and from when it begins until it's withdrawn, nor does the
-  delivery that it names. If either is accepted, it doesn't end a streak. A resubmission only takes a
-  place in the window while it stands rejected, and every other delivery does unless it's withdrawn.
-- Inspection is only light if there's been a full streak since the last rejection, and an added
-  delivery only ends strict inspection by completing a streak. Deliveries count in the order that
-  they began, whenever their verdicts came.
+- The level is always exactly what the table above gives for the latest verdicts. Deliveries count in
+  the order that they began, whenever their verdicts came.
+- A resubmission never adds to a streak. From when it begins until it's withdrawn, nor does any earlier
+  delivery that it goes back to, even through a withdrawn one. If these are accepted, they don't end
+  a streak either.
+- A resubmission only takes a place in the rejection window while it stands rejected. Every other
+  delivery takes one, unless it's withdrawn.
+- Inspection is only light if there's been a full streak since the last rejection. Leaving strict takes
+  a full streak too, unless a correction or a withdrawal removes its cause.
 - A good run as long as both streaks together always leads to light inspection.
 
-**Takeovers,** given the takeover's time and the old record's answers. Choosing the takeover that applies
-is only tested, and so is asking the old record for its sizes and the defects that it allows.
+**Takeovers.** Choosing the takeover that applies is only tested, and so is asking the old record for
+its sizes and the defects that it allows. Given those:
 - Just the deliveries that began before the takeover get an old plan, which has their old size. Unless
   they're withdrawn, they're always judged by it, on their latest grades. The supplied rules never
   change their verdicts.
@@ -174,41 +178,38 @@ is only tested, and so is asking the old record for its sizes and the defects th
 - The level and new size at the takeover follow from just what had happened to the early deliveries, up
   to and including that instant.
 
-**Withdrawals** (`src/withdrawals.stet`):
+**Withdrawals** (`src/withdrawals.stet`). That they change none of the old record's sizes or verdicts is
+only tested. Under the new rules:
 - A delivery is withdrawn from its withdrawal on, whatever else happens to it, and never before.
 - It then adds to no streak, ends none, and takes no place in the rejection window.
-- The level and "To reach" are those of any history that lacks it, and has the same other deliveries,
-  of the same loads and with the same verdicts. That includes withdrawing a resubmission.
-- While a resubmission stands, neither it nor any delivery that it goes back to adds to a streak,
-  whichever others are withdrawn.
-- The old record is told as many things as there are events other than withdrawals (`src/replay.stet`).
-  That its sizes and verdicts stay the same is only tested.
+- The level and "To reach" are what they'd be if it had never been entered, with two limits. Other
+  deliveries keep their verdicts, even those that it put under a lighter or stricter plan. And its own
+  resubmissions remain resubmissions, so they add to no streak.
 
 **Neither sorting nor worse timber earns lighter inspection,** within these limits (`src/fairness.stet`):
 - With the other verdicts unchanged, adding a resubmission never makes the level lighter, then or
   later, whatever its own verdict.
-- A worse verdict, with the other verdicts unchanged, never makes the level lighter, and that goes for
-  a resubmission's too. A correction that finds a defect never lightens the level in force.
+- With the other verdicts unchanged, a worse verdict never makes the level lighter, even if it's a
+  resubmission's. Rejected is worse than undecided, which is worse than accepted.
+- A correction that finds a defect never lightens the level in force.
 - If no stricter plan allows more defects than a lighter one, as in the example, then more defects
   anywhere in a history never lead to a lighter level at any later time. Under other rules they can.
   With a takeover, this assumes that the old record gives worse timber no easier plans, which is only
   tested.
 
-**The differences and the search:**
+**The differences and the shortest histories:**
 - The sizes that are compared are the two replays' own. Grouping them into differences misses none,
   makes none up and counts none twice.
-- The choice of lines that the search returns was tried and passed. Every shorter choice among the
-  lines that it says it searched was tried and failed. The trial itself, which cuts those lines out
-  and replays them, is only tested, and so is how far the search gets with its tries.
-
-The proofs begin with events that are already graded and grouped by mill and species, and end before
-the report is written. They don't rule out a panic.
+- The search puts choices of lines to a trial, which replays them alone. The history that it returns
+  passed that trial, and every shorter choice among the lines that it "searched fully" failed. The
+  trial itself is only tested, so it isn't proved that a history produces its difference, or is the
+  shortest that does. How far the search gets with its tries is only tested too.
 
 ## What's only tested
-That leaves reading the files, sorting and grouping the events, the Python module and its replay, the
-search's trials, the report and the exit code. Besides examples, the tests draw rules and histories
-with several mills and species, ties, time zones, unfinished loads, withdrawals, and defects and
-corrections on any board. On those they check that:
+That leaves reading the files, matching names and ids, sorting the events, the Python module and its
+replay, the search's trials, the report and the exit code. Besides examples, the tests draw rules and
+histories with several mills and species, ties, time zones, unfinished loads, withdrawals, and defects
+and corrections on any board. On those they check that:
 - both replays and the printed report agree with a plain model, `src/model.tests`, with takeovers and
   without
 - mills and species don't affect each other, and the order of lines only matters within one of an
