@@ -49,3 +49,75 @@ A good load has 13 sound boards, and a bad one has its first two wet.
 7. **A long record that's all early is slow under other rules.** With streaks of 10 for light and 5 to
    leave strict, 20 mills and a takeover at the end, 2,000 deliveries took 37 s and 10,000 took 194 s.
    That's the half second for each difference that README.md warns of.
+
+## 2027-01-08, a second look (2e593fb)
+**One bug, of speed. No wrong answer found.**
+
+### Bug: a long record of one mill takes minutes, and `--tries` can't shorten it
+The input is test/large.py's record of 20,000 deliveries, all from one mill and species, with each
+correction coming 30 days later. The rules are the example's, and there's no takeover.
+
+    python3 -B - > tmp/long.jsonl <<'END'
+    __file__ = "test/large.py"
+    exec(open(__file__).read().split("def run")[0])
+    for line in make_history(20000, 1):
+        if line["type"] == "correction":
+            line["at"] = (datetime.fromisoformat(line["at"]) + timedelta(days=30)).isoformat()
+        print(json.dumps(line))
+    END
+    time tmp/main example/rules.json tmp/long.jsonl > tmp/report
+    time tmp/main --tries 0 example/rules.json tmp/long.jsonl > tmp/report
+
+**Right answer:** README.md says that "each difference takes up to about half a second", that 20,000
+deliveries take 30 to 90 s under these rules, and that lowering `--tries` cures a slow run.
+
+**What it did:** on an idle machine it took 160 s, and still 124 s with `--tries 0`. Five differences
+took over 5 s each. The one "from D17602 to D17616" took 29 s, and 36 s with `--tries 0`, for a history
+of 11 lines. By contrast, `make_history(20000, 20)` as it stands takes 12 s with `--tries 0`.
+
+Another such record, with corrections up to 83 days late and 3% of its loads withdrawn, hadn't finished
+after about 8 minutes, either by default or with `--tries 0`. It takes thousands of deliveries from one
+mill and species to matter. With `--tries 0`, the slowest difference that I saw took 3.6 s among 2,000,
+and 7 s among 5,000.
+
+### Tried, on the built program
+- The 24 given cases, which match.
+- Longer histories than the last review's: 1,000 drawn files of 14 to 45 deliveries, against a new
+  model, with `--tries` from 0 to 5,000. Every size, verdict and exit code agreed, and so did each row of
+  the 2,201 shortest histories. No line could be dropped from any, and no shorter choice among the lines
+  "searched fully" gave the difference. 1,425 of them were only called the shortest *found*.
+- One busy mill, with 500 to 20,000 deliveries, overlapping samplings, late corrections and nine sets of
+  rules. Memory stayed under 70 MB on the four long records where I watched it.
+- Signals during a run, a pause of 70 s, a history replaced during a run or slow to arrive, six runs at
+  once, closed standard streams, the report fed back in, and Python settings and modules that could
+  shadow its own. None gave a wrong report. If its Python is killed, it says so and exits with 101.
+- Control characters in ids, composed and decomposed Å, repeated and null JSON members, readings just at
+  and over the limits, leap seconds, the years 0 and 9999, and odd values of `--tries`.
+
+### For the owner to decide
+These follow the rules as written, but could hurt. They use the example's rules.
+
+1. **Entering a load again under the right mill rewrites that mill's past.** X was entered under the
+   wrong mill, so it's withdrawn, and entered as X2 with its true times. A withdrawal acts from its own
+   time on, but X2 acts from when it began, in both systems.
+   - Ekhult has four good loads, then X, which is good, and then L, rejected for boards 6 to 8 of 8. With
+     X2 in, L falls under light inspection and is accepted. Ekhult goes from normal to light, the exit
+     code is 0, and L has no row.
+   - Ekhult has a bad load, then X, which is bad, and then eight good loads of 8 boards. With X2 in, all
+     eight are undecided, and Ekhult is strict.
+
+   The wrong mill is one of the ticket's two reasons for a withdrawal. Should a moved load only count
+   from when it's moved?
+2. **A load that's entered twice with the same id can't be withdrawn.** The run stops with "the id A is
+   used twice", whatever withdrawal follows. So does entering a withdrawn load under the right mill with
+   its own id. The line has to be deleted, or given a new id.
+3. **No date is too early or too late.** Four good loads and two bad ones give strict. If the last has
+   2025 for 2026, the mill is normal, with exit code 0. And a withdrawal dated 2062 already takes a mill
+   from strict to normal for its "Next delivery". Should a time in the future get a warning?
+4. **Before a takeover, "Next delivery" can ask for too few boards.** After two bad loads, a correction
+   that clears one, and a takeover next June, it says "normal inspection, 8 boards (old record: 13)" and
+   "4 more accepted in a row". Of four sound loads of 8 boards, three are then undecided by the old plan,
+   and it still says 4 more. Nothing on that line says that the old size is the one to measure.
+5. **A mill that never existed can make the exit code 1 for good.** Two bad loads under a misspelled
+   name, both withdrawn, leave that name strict in the old record and normal under the new rules. That
+   counts as a difference "still to come" in every later run.
