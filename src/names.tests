@@ -1,6 +1,14 @@
-// Names that look alike, run through the real main.
+// Names of mills and species that look alike.
+import json
+import random { Rng }
+import unicode
 import server/scenarios { CommandResult }
+import ./comparison { Comparison }
+import ./drawn
 import ./helpers { delivery_line, example_rules, november, takeover_line }
+import ./history
+import ./replay { Progress, Replay }
+import ./rules { Rules }
 import ./takeovers { ekhult_pine, expect_run }
 
 test "a no-break space doesn't make another mill, but leaving a space out does" with scenarios {
@@ -52,4 +60,81 @@ test "a name with nothing visible in it is blank" with scenarios {
   ]
   stderr = "timber: history: line 2: \"mill\": can't be blank\n"
   expect_run(example_rules(), lines, CommandResult { exit_code: 2, stderr })
+}
+
+const invisibles = "\u{ad}\u{200b}\u{200c}\u{200d}\u{2060}\u{feff}"
+
+// All that Unicode calls white space.
+const spaces = "\t\n\u{b}\u{c}\r \u{85}\u{a0}\u{1680}\u{2000}\u{2001}\u{2002}\u{2003}\u{2004}"
+  + "\u{2005}\u{2006}\u{2007}\u{2008}\u{2009}\u{200a}\u{2028}\u{2029}\u{202f}\u{205f}\u{3000}"
+
+fn draw_run(edit rng: Rng, chars: Str, count: Size) -> Text {
+  choices = chars.char_list()
+  List.filled_by(count, _ => "{choices[rng.below(choices.size)]}").join("")
+}
+
+// Invisible characters go anywhere, even between a letter and its accent. It's written for JSON.
+fn disguised(edit rng: Rng, name: Str) -> Text {
+  var typed = ""
+  for char in unicode.nfd(name).chars {
+    shown = if char == ' ' { draw_run(edit rng, spaces, 1) } else { "{char}" }
+    count = rng.below(3)
+    typed += shown
+      + draw_run(edit rng, if char == ' ' { spaces + invisibles } else { invisibles }, count)
+  }
+
+  json.encode(typed).trim_chars(`"`)
+}
+
+// Passes the line's mill and species through `rename`.
+fn renamed(line: Str, rename: fn(Str) -> Text) -> Text {
+  var changed: Text = line
+  for member in [`"mill":"`, `"species":"`] {
+    (before, some(rest)) = changed.cut_text(member) else continue
+    (name, some(after)) = rest.cut('"') else panic("the name has an end")
+    changed = "{before}{member}{rename(name)}\"{after}"
+  }
+
+  changed
+}
+
+fn decisions(supplied: Rules, lines: [Text]) -> List<(Replay, Replay, Progress)> {
+  history.parse(lines.join("\n")).map(supply => {
+    compared = Comparison(supplied, supply)
+    (compared.by_record, compared.by_rules, compared.progress)
+  })
+}
+
+test "names that differ only in spaces or what can't be seen give the same decisions" (seed: u64) {
+  var rng = random.new(seed)
+  supplied = drawn.draw_rules(edit rng, 4)
+  lines = drawn.draw_lines(edit rng, 30, drawn.Source.all)
+  plain = drawn.history_text(lines, drawn.draw_takeovers(edit rng, lines)).lines()
+
+  // Each name gets more words, so that there are spaces inside it.
+  longer = plain.map(line => renamed(line, name => " {name.trim()} i norr "))
+  typed = longer.map(line => renamed(line, name => disguised(edit rng, name)))
+  expect decisions(supplied, typed) == decisions(supplied, longer)
+}
+
+test "no line can name a mill or a species by just spaces and what can't be seen" (seed: u64) {
+  var rng = random.new(seed)
+  count = rng.between(1, 4)
+  blank =
+    json.encode(draw_run(edit rng, each(invisibles, spaces + invisibles), count)).trim_chars(`"`)
+  line = each(
+    delivery_line("a", 0, mill: blank),
+    delivery_line("a", 0, species: blank),
+    takeover_line(0, blank),
+    takeover_line(0, "Åsby", blank),
+  )
+  expect history.parse(line) fails history.InvalidLine { line: 1, reason }
+    and reason.ends_with("can't be blank")
+}
+
+test "ids that look alike are still different ids" {
+  ids: List<Text> = ["a b", "a\u{a0}b", "a  b", "a\u{200b} b", "\u{200b}"]
+  expect helpers.only_supply(ids.map(id => delivery_line(id, 0))).deliveries
+      .map(each => copy each.id)
+    == ids
 }
