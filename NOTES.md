@@ -30,6 +30,8 @@
 11. Once withdrawn, a delivery adds to no streak, ends none, and takes no place in the rejection
     window. The level is what it would be if that had never been entered, but for rules 1 and 2.
 12. A withdrawal changes none of the old record's sizes or verdicts.
+13. Names that differ only in the invisible characters below, or in the kind or length of a space, give
+    the same levels, sizes and verdicts.
 
 ## Other rules
 - Deliveries are consecutive in the order that their sampling began. One that's still being sampled
@@ -56,8 +58,10 @@
   withdrawals of deliveries that began before it, then everything else. Within a group, the order of
   lines decides.
 - Shortest histories are drawn from the recorded lines, and may show an older cause than the latest.
-- Names of mills and species match whatever their case or surrounding spaces, but Å isn't A. The old
-  record is given the first spelling. Ids match exactly, and are unique in the whole history.
+- Names of mills and species match whatever their case or surrounding spaces, but Å isn't A. U+00AD,
+  U+200B to U+200D, U+2060 and U+FEFF are ignored, and then any run of white space counts as one space,
+  so `Åsbysåg` isn't `Åsby såg`. A name with nothing else is blank, which makes a bad line. The report
+  and the old record get the first spelling. Ids match exactly, and are unique in the whole history.
 - A correction or a resubmission has to name a delivery that had been measured by then. A resubmission
   has to be from the same mill and species, but its original needn't be rejected, since the two
   systems may disagree on that. Either may name a withdrawn delivery.

@@ -2,6 +2,7 @@
 // species in the order that they happened.
 import json { Json }
 import unicode
+import ./names { Name }
 import ./old_record { Board, OldRecord }
 import ./rules { Positive }
 import ./supply { Action, Event, Supply }
@@ -9,13 +10,14 @@ import ./takeovers { Takeover, Takeovers }
 
 pub data InvalidLine { line: Int, reason: Text }
 
-type Name = Text where not unicode.trim(it).is_empty(), "can't be blank"
+// Unlike names, ids match exactly.
+type Id = Text where not unicode.trim(it).is_empty(), "can't be blank"
 
 data DeliveryLine {
-  id: Name,
+  id: Id,
   mill: Name,
   species: Name,
-  resubmits: Name?,
+  resubmits: Id?,
   began: Moment,
   finished: Moment?,
   boards: List<Board> = [],
@@ -24,14 +26,14 @@ data DeliveryLine {
     (finished is none) == boards.is_empty(), "give both finished and boards, or neither"
 
 data CorrectionLine {
-  delivery: Name,
+  delivery: Id,
   at: Moment,
   board: Positive,
   moisture: old_record.Reading,
   warp: old_record.Reading,
 }
 
-data WithdrawalLine { delivery: Name, at: Moment }
+data WithdrawalLine { delivery: Id, at: Moment }
 
 data TakeoverLine { mill: Name?, species: Name?, at: Moment }
   where species is none or mill is not none, "a takeover of a species has to name its mill"
@@ -124,7 +126,7 @@ type Builder {
 }
 
 fn Builder.find_or_add_supply(edit self, mill: Str, species: Str) -> Size {
-  key = (unicode.name_key(mill), unicode.name_key(species))
+  key = (names.key(mill), names.key(species))
   if @supply_numbers.get(key) is some(known) { return known }
 
   number = @supplies.size

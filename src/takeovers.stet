@@ -1,5 +1,6 @@
 // A history's takeovers, which say from when the supplied plans judge each mill and species.
 import unicode
+import ./names
 import ./supply { Supply }
 
 // Without a species it covers the whole mill, and without either name, every mill.
@@ -9,17 +10,14 @@ pub data Takeover { line: Int, mill: Text?, species: Text?, at: Moment }
 data Scope { mill: Text?, species: Text? }
 
 fn Takeover.scope(self) -> Scope {
-  Scope {
-    mill: @mill.map(name => unicode.name_key(name)),
-    species: @species.map(name => unicode.name_key(name)),
-  }
+  Scope { mill: @mill.map(name => names.key(name)), species: @species.map(name => names.key(name)) }
 }
 
 // The most specific comes first.
 fn scopes_covering(mill: Str, species: Str) -> List<Scope> {
   [
-    Scope { mill: unicode.name_key(mill), species: unicode.name_key(species) },
-    Scope { mill: unicode.name_key(mill), species: none },
+    Scope { mill: names.key(mill), species: names.key(species) },
+    Scope { mill: names.key(mill), species: none },
     Scope { mill: none, species: none },
   ]
 }
