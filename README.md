@@ -91,6 +91,27 @@ the new rules it stays withdrawn.
 Once all of a load's resubmissions are withdrawn, its first delivery can count toward a streak again.
 A resubmission itself never counts, even if the delivery that it names is withdrawn.
 
+Corrections and resubmissions of a withdrawn entry never reach another entry, even one for the same
+load. Enter them again, naming the entry that stands. The one exception is for a withdrawn entry that
+is itself a resubmission: a resubmission of that still keeps the load's first delivery out of a streak.
+
+## Moving a load to the right mill
+Withdraw it, and **enter it under a new id, with the withdrawal's time as both `began` and `finished`.**
+This moves the example's O1 from Ekhult to Åsby såg:
+
+    {"type":"withdrawal","delivery":"O1","at":"2026-11-12T09:00:00+01:00"}
+    {"type":"delivery","id":"O1m","mill":"Åsby såg","species":"oak","began":"2026-11-12T09:00:00+01:00","finished":"2026-11-12T09:00:00+01:00","boards":[{"moisture":7.3,"warp":0.8},{"moisture":9.9,"warp":2.1},{"moisture":10.4,"warp":3.3},{"moisture":8.0,"warp":0.2},{"moisture":11.2,"warp":0.2},{"moisture":10.9,"warp":0.6},{"moisture":10.6,"warp":2.8},{"moisture":11.0,"warp":2.0}]}
+
+The load then counts from when it was moved. It's judged by the right mill's plan at that time, so it
+can be undecided if that asks for more boards than were measured. Loads that had already begun keep
+their sizes and their new verdicts.
+
+Don't give it its true times. The file can't tell when a line was written, so the load would count as
+if it had always been there, and could change the plans and verdicts of the loads after it, with no
+warning. Say that Ekhult has four good loads, and then L, rejected for boards 6 to 8. If a fifth good
+load is entered with times before L's, then L is accepted on five boards, and Ekhult is light. Moved
+by the rule above, it leaves L rejected and Ekhult normal.
+
 ## Taking over a real record
 Past loads were measured by the old record's sizes. Where the supplied rules ask for more, those loads
 would be undecided, and could keep a good mill at strict inspection. So add a line that says when the

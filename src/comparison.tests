@@ -242,3 +242,26 @@ test "a withdrawal gives the level and the goal of a file that never had the del
     lines = without
   }
 }
+
+test "a load that's moved in changes no size or new verdict of those that had begun" (seed: u64) {
+  var rng = random.new(seed)
+  supplied = draw_rules(edit rng, 4)
+  lines = draw_lines(edit rng, 30, [:usual])
+  text = history_text(lines, each(List<Takeover>(), draw_takeovers(edit rng, lines)))
+  hour = rng.between(24, 80)
+  moved = delivery_line("moved", hour, wet: each(0, 3), lasts: 0)
+  before = Comparison(supplied, only_supply([text]))
+  after = Comparison(supplied, only_supply([text, moved]))
+  begun = lines.count(line => line.kind is :load(_) and line.hour <= hour)
+  expect after.sizes()[..begun] == before.sizes()[..begun]
+  expect judged(after.by_rules)[..begun] == judged(before.by_rules)[..begun]
+}
+
+test "a withdrawn double's correction and resubmission don't reach the entry that stands" {
+  lines = lines_of([:good_loads(3), :good_loads(0)])
+    + [delivery_line("double", 10, wet: 1), helpers.withdrawal_line("double", 12)]
+    + [correction_line("double", 14, 2, true), delivery_line("b", 16, resubmits: "double")]
+  compared = Comparison(example_rules(), only_supply(lines))
+  expect compared.by_rules.findings[..5].all(each => each.verdict == :accepted)
+  expect compared.progress.next_level == :light
+}

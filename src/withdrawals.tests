@@ -206,3 +206,43 @@ test "the later of two withdrawals is refused, even on an earlier line" with sce
   stderr = "timber: history: line 3: D1 is withdrawn twice\n"
   expect_run(example_rules(), lines, CommandResult { exit_code: 2, stderr })
 }
+
+// X belongs between G3 and L, but was entered under another mill. Boards 6 to 8 of L are wet.
+fn misplaced_load() -> List<Text> {
+  sound = `{"moisture":9,"warp":1},`
+  List.filled_by(4, at => ekhult_pine("G{at}", november(at + 1, 8), boards: 13)) + [
+    delivery_line("X", november(5, 8), mill: "Åsby såg"),
+    ekhult_pine("L", november(6, 8), wet: 3, boards: 3).replace("[", "[{sound.repeat(5)}"),
+    withdrawal_line("X", november(7, 8)),
+  ]
+}
+
+fn report_after_moving(next_at_ekhult: Str) -> CommandResult {
+  stdout = """
+    Ekhult, pine: 6 deliveries
+      Next delivery: {next_at_ekhult}
+      Every sample size and verdict so far is the same.
+
+    Åsby såg, pine: 1 delivery
+      Next delivery: normal inspection, 8 boards (old record: 8)
+
+      Delivery  Old size  New size  Old verdict  New verdict
+      X                8         8  accepted     withdrawn
+
+    Sample sizes differ for 0 of 7 deliveries, and for 0 still to come.
+
+    """
+  CommandResult { stdout }
+}
+
+test "a load that's moved at its withdrawal's time leaves a rejection standing" with scenarios {
+  lines = misplaced_load() + [ekhult_pine("X2", november(7, 8), boards: 13, lasts: 0)]
+  expected = report_after_moving("normal inspection, 8 boards (old record: 8)")
+  expect_run(example_rules(), lines, expected)
+}
+
+test "a load that's entered again with its true times counts from then" with scenarios {
+  lines = misplaced_load() + [ekhult_pine("X2", november(5, 8), boards: 13)]
+  expected = report_after_moving("light inspection, 5 boards (old record: 5)")
+  expect_run(example_rules(), lines, expected)
+}

@@ -19,13 +19,22 @@ grep -E -m 3 'Takeover at|To reach' report | diff shown -
 
 # README.md's withdrawal.
 cat "$example/history.jsonl" > record
-grep -o '{"type":"withdrawal".*}' "$example/../README.md" >> record
+grep -o '{"type":"withdrawal","delivery":"B1".*}' "$example/../README.md" >> record
 code=0
 "$PROGRAM" "$example/rules.json" record > report || code=$?
 test "$code" = 1
 grep -B 1 -A 7 -E '^ +B1 .* withdrawn$' "$example/../README.md" | cut -c 5- > shown
 test -s shown
 grep -B 1 -A 7 -E '^ +B1 .* withdrawn$' report | diff shown -
+
+# README.md's moved load.
+cat "$example/history.jsonl" > record
+grep -A 1 '{"type":"withdrawal","delivery":"O1"' "$example/../README.md" >> record
+code=0
+"$PROGRAM" "$example/rules.json" record > report || code=$?
+test "$code" = 1
+grep -q -E '^ +O1 .* withdrawn$' report
+grep -q '^Åsby såg, oak: 1 delivery$' report
 
 # A report that can't be written mustn't look like one that found differences.
 code=0
