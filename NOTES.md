@@ -1,10 +1,9 @@
 # Notes
 
 ## Open questions
-- Should withdrawing a load's only resubmission let its first delivery count toward a streak again, if
-  that stands accepted? It does now, since the ticket asks for the level as if the resubmission had
-  never been entered. That takes the withdrawal to mean that the load never came back. If it really
-  did, it has to be entered again, or rule 2 can't know of it.
+- May a resubmission that names a withdrawn *resubmission* still keep the load's first delivery out of a
+  streak? It does, since that timber was sorted and rule 2 has to hold. It's the one case where a line
+  that names a withdrawn entry reaches another entry, and README.md gives it as an exception.
 
 ## Rules that must always hold
 1. A delivery is judged by the plan in force when its sampling began, even after a correction or
@@ -47,8 +46,9 @@
   latest verdict decides, so a correction can give it a place or take that away.
 - A load's first delivery stops counting toward a streak once its resubmission begins, even if a
   correction clears it or only the old record rejected it. That can take back light inspection, though
-  the resubmission itself keeps the plan that was in force when it began. It counts again if every
-  resubmission of the load is withdrawn, including those that name another resubmission.
+  the resubmission itself keeps the plan that was in force when it began. Once every resubmission of
+  the load is withdrawn, including those that name another resubmission, the load never came back. Its
+  first delivery then counts again, if it stands accepted.
 - Loads accepted by the plan in force count toward the next streak, even if news of an earlier
   rejection came after them. So a mill can leave strict inspection without one strict sample.
 - Rules whose stricter plan allows more defects are accepted, though worse timber can then end in
