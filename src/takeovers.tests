@@ -261,3 +261,71 @@ test "a second takeover of a mill is refused, even with an earlier time" with sc
   stderr = "timber: history: line 4: EKHULT is taken over twice\n"
   expect_run(example_rules(), lines, CommandResult { exit_code: 2, stderr })
 }
+
+test "the old size is asked for until a takeover that's later than every event" with scenarios {
+  lines = [
+    ekhult_pine("P1", november(1, 8), wet: 2, boards: 13),
+    ekhult_pine("P2", november(2, 8), wet: 2, boards: 13),
+    correction_line("P2", november(3, 8), 1, false),
+    delivery_line("B1", november(1, 8), wet: 2, mill: "Ekhult", species: "birch"),
+    delivery_line("B2", november(2, 8), wet: 2, mill: "Ekhult", species: "birch"),
+    correction_line("B2", november(3, 8), 1, false),
+    takeover_line(november(20, 0)),
+    takeover_line(november(3, 8), "Ekhult", "birch"),
+  ]
+  stdout = """
+    Ekhult, pine: 2 deliveries
+      Next delivery: normal inspection, 8 boards (old record: 13)
+      Until the takeover, measure 13 boards by the old plan
+      To reach light inspection: 4 more accepted in a row
+      Takeover at 2026-11-20 00:00 UTC, after 2 deliveries: normal inspection, 8 boards (old record: 13)
+      Every sample size and verdict so far is the same.
+
+      Old size 13, new size 8, for the next delivery.
+      The shortest history has 3 lines:
+        line 1  2026-11-01 09:00 UTC  P1  rejected
+        line 2  2026-11-02 09:00 UTC  P2  rejected
+        line 3  2026-11-03 08:00 UTC  P2  board 1 corrected to sound
+
+    Ekhult, birch: 2 deliveries
+      Next delivery: normal inspection, 8 boards (old record: 13)
+      To reach light inspection: 4 more accepted in a row
+      Takeover at 2026-11-03 08:00 UTC, after 2 deliveries: normal inspection, 8 boards (old record: 13)
+      Every sample size and verdict so far is the same.
+
+      Old size 13, new size 8, for the next delivery.
+      The shortest history has 3 lines:
+        line 4  2026-11-01 09:00 UTC  B1  rejected
+        line 5  2026-11-02 09:00 UTC  B2  rejected
+        line 6  2026-11-03 08:00 UTC  B2  board 1 corrected to sound
+
+    Sample sizes differ for 0 of 4 deliveries, and for 2 still to come.
+
+    """
+  expect_run(example_rules(), lines, CommandResult { exit_code: 1, stdout })
+}
+
+test "an old size that's smaller than the new one isn't asked for" with scenarios {
+  lines = List.filled_by(5, at => ekhult_pine("G{at}", november(at + 1, 8), boards: 13))
+    + [takeover_line(november(20, 0))]
+  stdout = """
+    Ekhult, pine: 5 deliveries
+      Next delivery: normal inspection, 8 boards (old record: 5)
+      To reach light inspection: 1 more accepted in a row
+      Takeover at 2026-11-20 00:00 UTC, after 5 deliveries: normal inspection, 8 boards (old record: 5)
+      Every sample size and verdict so far is the same.
+
+      Old size 5, new size 8, for the next delivery.
+      The shortest history has 5 lines:
+        line 1  2026-11-01 09:00 UTC  G0  accepted
+        line 2  2026-11-02 09:00 UTC  G1  accepted
+        line 3  2026-11-03 09:00 UTC  G2  accepted
+        line 4  2026-11-04 09:00 UTC  G3  accepted
+        line 5  2026-11-05 09:00 UTC  G4  accepted
+
+    Sample sizes differ for 0 of 5 deliveries, and for 1 still to come.
+
+    """
+  supplied = Rules { ..example_rules(), accepted_for_light: 6 }
+  expect_run(supplied, lines, CommandResult { exit_code: 1, stdout })
+}
