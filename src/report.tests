@@ -3,6 +3,7 @@ import json
 import random
 import server/scenarios { run_command, write_file }
 import ./drawn { Line, Source, Takeover }
+import ./helpers
 import ./main as command
 import ./model { Modeled, Step, next_id }
 import ./rules { Rules }
@@ -156,4 +157,36 @@ test "the report shows every difference, with a history that produces it" (seed:
     expect printed.rows.is_empty() and ran.stderr == ""
     expect ran.exit_code == if past + to_come > 0 { 1 } else { 0 }
   })
+}
+
+// The largest number of boards that a summary tells the inspectors to measure.
+fn boards_asked_for(printed: Str) -> Size {
+  sizes = printed.lines().filter_map(row => match row.words().list() {
+    ["Next", "delivery:", _, _, size, ..] | ["Until", _, _, "measure", size, ..] => size.to_int()
+    else => none
+  })
+
+  Size(sizes.max() else panic("there's a next delivery"))
+}
+
+test "a next delivery that's measured as the report asks is never undecided" (seed: u64) {
+  var rng = random.new(seed)
+  supplied = drawn.draw_rules(edit rng, 6)
+  count = rng.between(1, 30)
+  lines = drawn.draw_lines(edit rng, count, [:usual])
+  last = model.steps_of(lines).last()?.hour else panic("there's a line")
+  text: List<Text> = [drawn.history_text(lines, [])]
+    + each(List<Text>(), [helpers.takeover_line(last + each(-1, 0, 1, 2))])
+  before = Comparison(supplied, helpers.only_supply(text))
+  boards = boards_asked_for(summary(before))
+
+  // It may be a resubmission, and may begin on either side of the takeover.
+  measured = before.supply.deliveries.last_where(delivery => delivery.measured is not none)
+  for resubmits in ["", measured?.id else ""] {
+    for began in last..last + 3 {
+      next = helpers.delivery_line("next", began, boards: boards, resubmits: resubmits)
+      after = Comparison(supplied, helpers.only_supply(text + [next]))
+      expect after.by_rules.findings.last()?.verdict == :accepted
+    }
+  }
 }
