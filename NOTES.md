@@ -31,6 +31,8 @@
 12. A withdrawal changes none of the old record's sizes or verdicts.
 13. Names that differ only in the invisible characters below, or in the kind or length of a space, give
     the same levels, sizes and verdicts.
+14. If the next delivery is measured to the largest size that "Next delivery" or "Until the takeover"
+    asks for, it's never undecided.
 
 ## Other rules
 - Deliveries are consecutive in the order that their sampling began. One that's still being sampled
@@ -78,6 +80,8 @@
   own beginning.
 - "Takeover at" gives what the first delivery to begin at that instant would get. Nothing later changes
   it, not even a resubmission that takes back the level. Its time is printed without the seconds.
+- The next delivery is one that begins after every event of its mill and species, withdrawals included.
+  So an event at the instant of the takeover, or later, leaves out "Until the takeover".
 - "To reach" takes a load that's still being sampled as undecided, so it counts from after that load,
   unless it's withdrawn.
 - "By the old plan" is only written in the table of deliveries, and not in shortest histories.

@@ -137,8 +137,12 @@ streaks and the rejection window carry across. The old record's level and counte
 
     Ekhult, birch: 3 deliveries
       Next delivery: normal inspection, 8 boards (old record: 13)
+      Until the takeover, measure 13 boards by the old plan
       To reach light inspection: 3 more accepted in a row
       Takeover at 2026-11-09 23:00 UTC, after 3 deliveries: normal inspection, 8 boards (old record: 13)
+
+"Until the takeover" is there when the takeover is later than every event of that mill and species, and
+the old record's next size is the larger. A load that begins before the takeover needs that many boards.
 
 "Takeover at" counts the early deliveries, and gives what the first delivery to begin at that instant
 would get. "To reach" counts on from the end of the history, and is left out at light. An early
@@ -198,6 +202,9 @@ its sizes and the defects that it allows. Given those:
   reach the next lighter level, and any fewer leave the level as it is.
 - The level and new size at the takeover follow from just what had happened to the early deliveries, up
   to and including that instant.
+- If a delivery could begin after every event and still be early, the size chosen for "Until the
+  takeover", or the new size if there's none, is at least the old record's next size. That a load
+  measured as the report asks is never undecided is only tested.
 
 **Withdrawals** (`src/withdrawals.stet`). That they change none of the old record's sizes or verdicts is
 only tested. Under the new rules:
@@ -237,6 +244,9 @@ and corrections on any board. On those they check that:
   instant's three groups
 - withdrawals change none of the old record's sizes or verdicts, and where all levels have one plan,
   give the same level as a file without those deliveries
+- names that differ only in spaces or invisible characters give the same decisions
+- a next delivery that's measured to the largest size that the report asks for is never undecided
+- a load that's moved in by the rule above changes no size or new verdict of those that had begun
 - each history produces its difference, whether for a past delivery or the next, and that in records
   of ten lines no fewer do, with a takeover and without
 

@@ -22,6 +22,22 @@ pub fn Comparison.new(rules: Rules, take supply: Supply) -> Comparison {
   Comparison { supply, by_record, old_plans, by_rules, progress }
 }
 
+// The old record's next size, if the next delivery may still be early and the new size is too small
+// for that.
+pub fn Comparison.size_until_takeover(self) -> Int? {
+  // Whenever the next delivery begins, enough boards are asked for.
+  claim every began: Moment {
+    if @supply.has_nothing_after(began) and @supply.takeover is some(at) and began < at {
+      @by_record.next_sample_size <= (result else @by_rules.next_sample_size)
+    }
+  }
+
+  takeover = try @supply.takeover
+  if @supply.events.last() is some(last) and takeover <= last.at { return none }
+  if @by_record.next_sample_size <= @by_rules.next_sample_size { return none }
+  @by_record.next_sample_size
+}
+
 pub data Sizes { by_record: Int, by_rules: Int }
 
 // The sample sizes for each delivery, and then for the one that comes next.

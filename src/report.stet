@@ -44,9 +44,16 @@ fn takeover_lines(compared: Comparison) -> Text? {
     try compared.by_rules.takeover_sample_size,
     try compared.by_record.takeover_sample_size,
   )
-  takeover = "  Takeover at {utc_minute(at)}, after {early}: {first}\n"
-  goal = compared.progress.goal else return takeover
-  "  To reach {goal.level.name} inspection: {goal.deliveries} more accepted in a row\n" + takeover
+  var lines = ""
+  if compared.size_until_takeover() is some(size) {
+    lines += "  Until the takeover, measure {size.with_noun("board", "boards")} by the old plan\n"
+  }
+
+  if compared.progress.goal is some(goal) {
+    lines += "  To reach {goal.level.name} inspection: {goal.deliveries} more accepted in a row\n"
+  }
+
+  lines + "  Takeover at {utc_minute(at)}, after {early}: {first}\n"
 }
 
 fn disagreement(compared: Comparison, delivery: Size) -> List<Text>? {

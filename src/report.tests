@@ -23,7 +23,7 @@ fn Printed.check_summary(edit self, steps: [Step], whole: Modeled) {
   expect @next() == "{mill}, {species}: {count.with_noun("delivery", "deliveries")}"
   expect @next()
     == "Next delivery: {whole.next_level} inspection, {new_size} boards (old record: {old_size})"
-  if @takeover is some(hour) { @check_takeover(first.source, hour, whole) }
+  if @takeover is some(hour) { @check_takeover(first.source, hour, steps, whole) }
 
   var rows = List<Text>()
   for step in steps.filter(step => not step.is_end) {
@@ -52,7 +52,12 @@ fn Printed.check_summary(edit self, steps: [Step], whole: Modeled) {
   for row in rows { expect @next() == row }
 }
 
-fn Printed.check_takeover(edit self, source: Source, hour: Int, whole: Modeled) {
+fn Printed.check_takeover(edit self, source: Source, hour: Int, steps: [Step], whole: Modeled) {
+  (next_old, next_new) = whole.deliveries[next_id].sizes()
+  if steps.all(step => step.hour < hour) and next_old > next_new {
+    expect @next() == "Until the takeover, measure {next_old} boards by the old plan"
+  }
+
   if whole.goal is some((level, count)) {
     expect @next() == "To reach {level} inspection: {count} more accepted in a row"
   }

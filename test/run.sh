@@ -14,8 +14,8 @@ echo '{"type":"takeover","at":"2026-11-10T00:00:00+01:00"}' >> record
 code=0
 "$PROGRAM" "$example/rules.json" record > report || code=$?
 test "$code" = 1
-grep -E '^ +(Takeover at|To reach) ' "$example/../README.md" | cut -c 5- > shown
-grep -E -m 3 'Takeover at|To reach' report | diff shown -
+grep -E '^ +(Takeover at|To reach|Until the takeover,) ' "$example/../README.md" | cut -c 5- > shown
+grep -E -m 4 'Takeover at|To reach|Until the takeover' report | diff shown -
 
 # README.md's withdrawal.
 cat "$example/history.jsonl" > record
