@@ -454,3 +454,41 @@ test "an early delivery that's withdrawn is just that, measured or not" with sce
     """
   with_tool(() => { expect compare(lines) == CommandResult { stdout } })
 }
+
+test "a sample size is written the same way everywhere, with no comma" with scenarios {
+  supplied = example_rules_json.replace(`": 8,`, `": 1200,`).replace(`": 13,`, `": 2000,`)
+  stdout = """
+    Ekhult, pine: 1 delivery
+      Next delivery: normal inspection, 1200 boards (old record: 8)
+
+      Delivery  Old size  New size  Old verdict  New verdict
+      A                8      1200  rejected     rejected
+
+      Old size 8, new size 1200, from A to the next delivery.
+      It takes no history: the normal plans differ.
+
+    Sample sizes differ for 1 of 1 delivery, and for 1 still to come.
+
+    """
+  with_tool(() => {
+    write_file("rules", supplied)
+    expect compare([delivery_line("A", november(1, 8), wet: 2, mill: "Ekhult")])
+      == CommandResult { exit_code: 1, stdout }
+  })
+}
+
+test "nor do counts of deliveries have commas" with scenarios {
+  lines = List.filled_by(1000, at => delivery_line("d{at}", 2 * at, boards: 8))
+  stdout = """
+    Åsby, pine: 1000 deliveries
+      Next delivery: light inspection, 5 boards (old record: 5)
+      Takeover at 2026-11-01 00:00 UTC, after 1000 deliveries: light inspection, 5 boards (old record: 5)
+      Every sample size and verdict so far is the same.
+
+    Sample sizes differ for 0 of 1000 deliveries, and for 0 still to come.
+
+    """
+  with_tool(() => {
+    expect compare(lines + [takeover_line(november(1, 0))]) == CommandResult { stdout }
+  })
+}

@@ -59,7 +59,7 @@ def run(lines, options=()):
 
 def check(lines, deliveries, takeovers, options=()):
     report = run(lines + takeovers, options)
-    assert f"of {deliveries} deliveries" in report.replace(",", "")
+    assert f"of {deliveries} deliveries" in report
 
     # The lines that a history names have to give the same two sizes when they're replayed alone.
     histories = re.findall(r"Old size (\d+), new size (\d+).*\n.*\n((?:    line .*\n)+)", report)
