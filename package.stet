@@ -5,4 +5,7 @@ limits src/main.stet
   may read args
   only src/names may use unicode.name_key
 
+  // These group digits with commas, which in Sweden mark decimals.
+  nobody may use prelude.Int.with_noun, prelude.Int.with_commas
+
 foreign src/old_record sandboxed
