@@ -85,6 +85,7 @@
 - "To reach" takes a load that's still being sampled as undecided, so it counts from after that load,
   unless it's withdrawn.
 - "By the old plan" is only written in the table of deliveries, and not in shortest histories.
+- The report groups no digits, as in "1200 boards".
 - One bad line stops the run before anything is printed.
 - The old size is what the old record asked for when sampling began, even if it later judged by another.
 - A delivery whose verdicts differ is listed even if its sizes don't, but gets no history and doesn't

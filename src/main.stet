@@ -65,7 +65,7 @@ fn run(options: Options) -> Bool {
   }
 
   print(
-    "Sample sizes differ for {differing_past} of {past.with_noun("delivery", "deliveries")}, "
+    "Sample sizes differ for {differing_past} of {report.counted(past, "delivery", "deliveries")}, "
       + "and for {differing_next} still to come."
   )
   differing_past + differing_next > 0

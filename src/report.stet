@@ -15,7 +15,7 @@ pub fn summary(compared: Comparison) -> Text {
     compared.progress.next_level, compared.by_rules.next_sample_size,
     compared.by_record.next_sample_size,
   )
-  heading = "{name}: {supply.deliveries.size.with_noun("delivery", "deliveries")}\n"
+  heading = "{name}: {counted(supply.deliveries.size, "delivery", "deliveries")}\n"
     + "  Next delivery: {next}\n"
     + (takeover_lines(compared) else "")
 
@@ -31,14 +31,19 @@ pub fn summary(compared: Comparison) -> Text {
   heading + "\n" + indented(unicode.format_table(rows, [:left, :right, :right]), "  ")
 }
 
+// As in "1 board" and "1200 boards".
+pub fn counted(count: Int, singular: Str, plural: Str) -> Text {
+  "{count} {if count == 1 { singular } else { plural }}"
+}
+
 fn inspection(level: Level, new_size: Int, old_size: Int) -> Text {
-  "{level.name} inspection, {new_size.with_noun("board", "boards")} (old record: {old_size})"
+  "{level.name} inspection, {counted(new_size, "board", "boards")} (old record: {old_size})"
 }
 
 // Returns none if the supply has no takeover.
 fn takeover_lines(compared: Comparison) -> Text? {
   at = try compared.supply.takeover
-  early = compared.old_plans.size.with_noun("delivery", "deliveries")
+  early = counted(compared.old_plans.size, "delivery", "deliveries")
   first = inspection(
     try compared.progress.takeover_level,
     try compared.by_rules.takeover_sample_size,
@@ -46,7 +51,7 @@ fn takeover_lines(compared: Comparison) -> Text? {
   )
   var lines = ""
   if compared.size_until_takeover() is some(size) {
-    lines += "  Until the takeover, measure {size.with_noun("board", "boards")} by the old plan\n"
+    lines += "  Until the takeover, measure {counted(size, "board", "boards")} by the old plan\n"
   }
 
   if compared.progress.goal is some(goal) {
@@ -91,7 +96,7 @@ pub fn explained(compared: Comparison, difference: Difference, found: Explanatio
     return heading + "  It takes no history: the normal plans differ.\n"
   }
 
-  length = found.picks.size.with_noun("line", "lines")
+  length = counted(found.picks.size, "line", "lines")
   title = if found.searched == found.earlier {
     "The shortest history has {length}:"
   } else {
