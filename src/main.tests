@@ -492,3 +492,11 @@ test "nor do counts of deliveries have commas" with scenarios {
     expect compare(lines + [takeover_line(november(1, 0))]) == CommandResult { stdout }
   })
 }
+
+test "a takeover that's in the year 10000 in UTC is a bad line" with scenarios {
+  lines = [delivery_line("A", 0), `{"type":"takeover","at":"9999-12-31T23:59:59-12:00"}`]
+  stderr = "timber: history: line 2: \"at\": must be in the years 0000 to 9999, in UTC\n"
+  with_tool(() => {
+    expect compare(lines) == CommandResult { exit_code: 2, stderr }
+  })
+}
