@@ -228,3 +228,34 @@ test "other lines can still name a withdrawn delivery, and its id stays taken" {
   expect refusal(lines + [naming]) == "not refused"
   expect refusal(lines + [delivery_line("a", 4, mill: "Ek")]) == "3: the id a is used twice"
 }
+
+// Every time that a line can have is at hour 1 in one of these histories' last lines.
+fn histories_with_each_time() -> List<List<Text>> {
+  first = delivery_line("a", 0, lasts: 0).replace("{hour(0)}", "0000-01-01T00:00:00Z")
+  [
+    `{"type":"delivery","id":"b","mill":"m","species":"s","began":"1970-01-01T01:00:00.000Z"}`,
+    delivery_line("b", 0).replace("{hour(0)}", "0000-01-01T00:00:00Z"),
+    correction_line("a", 1, 1, true),
+    withdrawal_line("a", 1),
+    takeover_line(1),
+  ].map(line => [copy first, line])
+}
+
+type Offset = Int where -24 * 60 < it < 24 * 60  // in minutes
+
+test "any time is refused just if its zone takes it outside the years 0000 to 9999" (
+  offset: Offset,
+) {
+  zone = "{if offset < 0 { "-" } else { "+" }}{(offset.abs() / 60).zero_pad(2)}:"
+    + (offset.abs() % 60).zero_pad(2)
+  (clock, is_outside) =
+    each(("0000-01-01T00:00:00", offset > 0), ("9999-12-31T23:59:59.999999", offset < 0))
+  for lines in histories_with_each_time() {
+    answer = refusal(lines.map(line => line.replace("{hour(1)}", "{clock}{zone}")))
+    if is_outside {
+      expect answer.starts_with("2: ") and answer.ends_with("in the years 0000 to 9999, in UTC")
+    } else {
+      expect answer == "not refused"
+    }
+  }
+}
