@@ -86,6 +86,7 @@
   unless it's withdrawn.
 - "By the old plan" is only written in the table of deliveries, and not in shortest histories.
 - The report groups no digits, as in "1200 boards".
+- A line with any time outside the years 0000 to 9999, in UTC, is a bad line.
 - One bad line stops the run before anything is printed.
 - The old size is what the old record asked for when sampling began, even if it later judged by another.
 - A delivery whose verdicts differ is listed even if its sizes don't, but gets no history and doesn't

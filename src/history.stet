@@ -1,6 +1,7 @@
 // Reads a history, which has a JSON object on each line, and puts the events of each mill and
 // species in the order that they happened.
 import json { Json }
+import time
 import unicode
 import ./names { Name }
 import ./old_record { Board, OldRecord }
@@ -13,13 +14,18 @@ pub data InvalidLine { line: Int, reason: Text }
 // Unlike names, ids match exactly.
 type Id = Text where not unicode.trim(it).is_empty(), "can't be blank"
 
+// A time zone can carry a time beyond the years that the report can print.
+type Time = Moment
+  where time.min_millis * 1000 <= it.micros() < (time.max_millis + 1) * 1000,
+    "must be in the years 0000 to 9999, in UTC"
+
 data DeliveryLine {
   id: Id,
   mill: Name,
   species: Name,
   resubmits: Id?,
-  began: Moment,
-  finished: Moment?,
+  began: Time,
+  finished: Time?,
   boards: List<Board> = [],
 }
   where (finished else began) >= began, "sampling can't finish before it began",
@@ -27,15 +33,15 @@ data DeliveryLine {
 
 data CorrectionLine {
   delivery: Id,
-  at: Moment,
+  at: Time,
   board: Positive,
   moisture: old_record.Reading,
   warp: old_record.Reading,
 }
 
-data WithdrawalLine { delivery: Id, at: Moment }
+data WithdrawalLine { delivery: Id, at: Time }
 
-data TakeoverLine { mill: Name?, species: Name?, at: Moment }
+data TakeoverLine { mill: Name?, species: Name?, at: Time }
   where species is none or mill is not none, "a takeover of a species has to name its mill"
 
 type Line =
