@@ -41,6 +41,13 @@ def make_history(deliveries, supplies):
             yield {"type": "correction", "delivery": lot, "at": later, "board": rng.randint(1, size)} | reading
 
 
+def with_late_corrections(history):
+    for line in history:
+        if line["type"] == "correction":
+            line["at"] = (datetime.fromisoformat(line["at"]) + timedelta(days=30)).isoformat()
+        yield line
+
+
 def make_withdrawals(deliveries):
     """Some come during the sampling, and some up to a year later."""
     rng = random.Random(2)
@@ -49,16 +56,16 @@ def make_withdrawals(deliveries):
         yield {"type": "withdrawal", "delivery": f"D{number}", "at": at.isoformat()}
 
 
-def run(lines, options=()):
+def run(lines, options=(), seconds=None):
     Path("history").write_text("\n".join(lines))
     command = [os.environ["PROGRAM"], *options, PROJECT / "example/rules.json", "history"]
-    result = subprocess.run(command, capture_output=True, text=True)
+    result = subprocess.run(command, capture_output=True, text=True, timeout=seconds)
     assert result.returncode == 1, result.stderr
     return result.stdout
 
 
-def check(lines, deliveries, takeovers, options=()):
-    report = run(lines + takeovers, options)
+def check(lines, deliveries, takeovers, options=(), seconds=None):
+    report = run(lines + takeovers, options, seconds)
     assert f"of {deliveries} deliveries" in report
 
     # The lines that a history names have to give the same two sizes when they're replayed alone.
@@ -84,6 +91,10 @@ def main(deliveries=2000, supplies=20):
     withdrawals = [json.dumps(line) for line in make_withdrawals(deliveries)]
     report = check(lines + withdrawals, deliveries, [], ["--tries", "500"])
     assert len(re.findall(r"(?m)^  D\d+ .* withdrawn$", report)) == len(withdrawals)
+
+    # One mill's long record. It takes under 10 seconds, so the limit allows for a slower machine.
+    lines = [json.dumps(line) for line in with_late_corrections(make_history(20000, 1))]
+    check(lines, 20000, [], ["--tries", "0"], seconds=45)
 
 
 main(*map(int, sys.argv[1:]))
