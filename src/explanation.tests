@@ -231,7 +231,7 @@ test "no fewer of the searched lines produce any difference, whatever lines foll
   }
 }
 
-test "among many corrections, each load in a history stands as it really did" (seed: u64) {
+test "among many corrections, a history misjudges no load and has no line to spare" (seed: u64) {
   set_time_limit(120s)
   var rng = random.new(seed)
   supplied = drawn.draw_rules(edit rng, 4)
@@ -245,5 +245,9 @@ test "among many corrections, each load in a history stands as it really did" (s
     shown = before.filter(step => numbers.has(step.index + 1))
     all_earlier = model.modeled(supplied, lines, takeover, before)
     expect model.produces(supplied, lines, takeover, shown, all_earlier)
+    for number in numbers {
+      fewer = shown.filter(step => step.index + 1 != number)
+      expect not model.produces(supplied, lines, takeover, fewer, all_earlier)
+    }
   }
 }

@@ -1,3 +1,5 @@
+import random
+
 fn mask_of(picks: [Size]) -> Int { picks.sum(at => 1 << at) }
 
 fn bits_in(mask: Int) -> Int { mask.to_radix(2, 1).count("1") }
@@ -55,4 +57,56 @@ test "whichever choices pass, the answer does, and says truly how short it is" (
     unsearched = (1 << (8 - found.searched)) - 1
     expect passing.all(mask => (mask & unsearched) != 0 or bits_in(mask) >= found.picks.size)
   }
+}
+
+// The standing before each item of a long list, as one of eight that last a few items each. As in a
+// real record, the first is the one that any replay starts from.
+fn draw_standings(edit rng: random.Rng, size: Size) -> List<Int> {
+  var standings: List<Int> = [0]
+  while standings.size <= size {
+    (count, standing) = (rng.between(1, 6), rng.below(8))
+    standings.grow_by(count, standing)
+  }
+
+  standings
+}
+
+// Whether each pick meets the standing that it had in the whole list.
+fn keeps_standings(picks: [Size], standings: [Int]) -> Bool {
+  var standing = 0
+  for pick in picks {
+    if standings[pick] != standing { return false }
+    standing = standings[pick + 1]
+  }
+
+  true
+}
+
+// Searches a long list for two items, and returns how many items its trials had in all.
+fn work_to_find(edit rng: random.Rng, age: Int) -> Int {
+  size = 10_000
+  standings = draw_standings(edit rng, size)
+  needed: List<Size> = [size - age, size - 1]
+  var work = 0
+  picks = find(size, [], 0, tried => {
+    work += tried.size
+    keeps_standings(tried, standings) and needed.all(item => tried.has(item))
+  }).picks
+
+  expect keeps_standings(picks, standings) and needed.all(item => picks.has(item))
+  for at, pick in picks {
+    expect needed.has(pick) or not keeps_standings(picks[..at] + picks[at + 1..], standings)
+  }
+
+  work
+}
+
+test "where few cuts pass, the work goes by the cause's age, and no item is spare" (seed: u64) {
+  set_time_limit(120s)
+  var rng = random.new(seed)
+  age = rng.between(1, each(50, 1000))
+
+  // Any one list can be unlucky, so the limit is on the median.
+  work = List.filled_by(9, _ => work_to_find(edit rng, age)).sorted()[4]
+  expect work < 1500 * (age + 200)
 }
