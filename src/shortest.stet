@@ -20,7 +20,10 @@ pub fn find(size: Size, leads: [Size], tries: Size, passes: fn([Size]) -> Bool) 
     }
   }
 
-  var best = shortened(passing_tail(size, leads, passes), passes)
+  // With a try for each item, the search may be completed. Its answer then shouldn't depend on
+  // steps that are only there for speed, so those are left out.
+  few: Size = if size <= tries { size } else { few_items }
+  var best = shortened(passing_tail(size, leads, few, passes), few, passes)
 
   // An age is how far an item is from the end of the list.
   var ages = List<Size>(), tried = 0
@@ -38,7 +41,7 @@ pub fn find(size: Size, leads: [Size], tries: Size, passes: fn([Size]) -> Bool) 
 
     tried += 1
     picks: List<Size> = ages.map(age => size - 1 - age)
-    if attempt(picks, passes) { best = shortened(picks, passes) }
+    if attempt(picks, passes) { best = shortened(picks, few, passes) }
   }
 
   Found { picks: best, searched: size }
@@ -57,9 +60,14 @@ spec fn has_failed(picks: [Size]) -> Bool {
 
 const recent_items = 50  // A cause among this many of the last items is tried before any lead.
 
+// A history can only be cut where the loads after the cut keep their verdicts. Doubling and halving
+// try so few cuts that bad luck can leave thousands of items in every trial. So beyond this many
+// items, a length or a width only changes by an eighth at a time.
+const few_items = 127
+
 // Tries no items, and then ever more of the last ones, so that a recent cause is cheap to find.
 // Failing that, it adds the leads, which can save going all the way back to an old cause.
-fn passing_tail(size: Size, leads: [Size], passes: fn([Size]) -> Bool) -> List<Size> {
+fn passing_tail(size: Size, leads: [Size], few: Size, passes: fn([Size]) -> Bool) -> List<Size> {
   claim has_passed(result) and (result.size == 0 or has_failed([]))
 
   var length: Size = 0
@@ -74,12 +82,13 @@ fn passing_tail(size: Size, leads: [Size], passes: fn([Size]) -> Bool) -> List<S
       if with_leads.size > length and attempt(with_leads, passes) { return with_leads }
     }
 
-    length = min(2 * length + 1, size)
+    more = if length < few { length } else { length / 8 }
+    length = min(length + more + 1, size)
   }
 }
 
 // Drops ever smaller stretches, oldest first, until no single item can be dropped.
-fn shortened(take picks: List<Size>, passes: fn([Size]) -> Bool) -> List<Size> {
+fn shortened(take picks: List<Size>, few: Size, passes: fn([Size]) -> Bool) -> List<Size> {
   claim result.size <= old picks.size and (result == old picks or has_passed(result))
 
   var kept = picks, width = max(kept.size / 2, 1)
@@ -92,7 +101,8 @@ fn shortened(take picks: List<Size>, passes: fn([Size]) -> Bool) -> List<Size> {
     }
 
     if width == 1 and kept.size == size_before { return kept }
-    width = max(width / 2, 1)
+    narrower = if kept.size <= few { width / 2 } else { min(width * 7 / 8, kept.size / 2) }
+    width = max(narrower, 1)
   }
 }
 
