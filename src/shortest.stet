@@ -20,6 +20,9 @@ pub fn find(size: Size, leads: [Size], tries: Size, passes: fn([Size]) -> Bool) 
     }
   }
 
+  // However far the search got, no item can be dropped.
+  claim has_none_to_spare(result.picks)
+
   // With a try for each item, the search may be completed. Its answer then shouldn't depend on
   // steps that are only there for speed, so those are left out.
   few: Size = if size <= tries { size } else { few_items }
@@ -28,7 +31,7 @@ pub fn find(size: Size, leads: [Size], tries: Size, passes: fn([Size]) -> Bool) 
   // An age is how far an item is from the end of the list.
   var ages = List<Size>(), tried = 0
   while best.size > 1 {
-    invariant has_passed(best) and is_oldest_first(ages)
+    invariant has_passed(best) and has_none_to_spare(best) and is_oldest_first(ages)
     invariant every picks: List<Size> {
       if picks.size < best.size and is_choice(picks, 0, size) {
         has_failed(picks) or comes_before(ages, ages_of(picks, size))
@@ -56,6 +59,10 @@ spec fn has_passed(picks: [Size]) -> Bool {
 
 spec fn has_failed(picks: [Size]) -> Bool {
   any attempt(tried, _) returned passed { tried == picks and not passed }
+}
+
+spec fn has_none_to_spare(picks: [Size]) -> Bool {
+  every at in 0..picks.size { has_failed(picks[..at] + picks[at + 1..]) }
 }
 
 const recent_items = 50  // A cause among this many of the last items is tried before any lead.
@@ -90,12 +97,18 @@ fn passing_tail(size: Size, leads: [Size], few: Size, passes: fn([Size]) -> Bool
 // Drops ever smaller stretches, oldest first, until no single item can be dropped.
 fn shortened(take picks: List<Size>, few: Size, passes: fn([Size]) -> Bool) -> List<Size> {
   claim result.size <= old picks.size and (result == old picks or has_passed(result))
+  claim has_none_to_spare(result)
 
   var kept = picks, width = max(kept.size / 2, 1)
   loop {
     size_before = kept.size
     var start = 0
     while start < kept.size {
+      invariant kept.size <= size_before
+      invariant if width == 1 and kept.size == size_before {
+        every at in 0..start { has_failed(kept[..at] + kept[at + 1..]) }
+      }
+
       rest = kept[..start] + kept[min(start + width, kept.size)..]
       if attempt(rest, passes) { kept = rest } else { start += width }
     }
