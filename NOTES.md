@@ -17,7 +17,8 @@
 5. A worse verdict, with the other verdicts unchanged, never earns a mill lighter inspection. That
    goes for a resubmission's verdict too.
 6. Every differing sample size is shown, with a history that really produces it and misjudges no
-   load. That history is only called the shortest when no shorter one does.
+   load. That history is only called the shortest when no shorter one does, and no line can be dropped
+   from it even if it's just the shortest found.
 7. With the other verdicts unchanged, adding a resubmission to a history never leaves the mill at a
    lighter level, then or later.
 8. A delivery's plan takes account of every result, correction and withdrawal, up to and including

@@ -46,7 +46,9 @@ began with, and the level is worked out afresh for deliveries that begin after t
 
 ## The history
 Each line is a delivery, a correction, a withdrawal or a takeover, in any order. Boards are numbered
-from 1. A sorted load has an id of its own, and names the rejected one in `resubmits`. Leave out
+from 1. Times have to be in the years 0000 to 9999, in UTC. Names of mills and species match whatever
+their case, the kind or length of their spaces, and the invisible characters that NOTES.md lists.
+A sorted load has an id of its own, and names the rejected one in `resubmits`. Leave out
 `finished` and `boards` while a load is still being sampled.
 
     {"type":"delivery","id":"B1","mill":"Ekhult","species":"birch","began":"2026-11-02T10:00:00+01:00","finished":"2026-11-02T11:00:00+01:00","boards":[{"moisture":15.2,"warp":1.0},{"moisture":9.4,"warp":6.5}]}
@@ -162,10 +164,20 @@ The old record's counters are hidden, so the only way to be sure of the fewest i
 smaller choice. The command first drops lines until none can go, and then tries up to 5,000 smaller
 choices, newest lines first. That's all of them if there are at most 12 earlier lines. If it runs
 out of tries, it says "the shortest history *found*", and how far back it searched fully. `--tries N`
-changes that number. By default, each difference takes up to about half a second. Under the
-example's rules, that's a few seconds for 2,000 deliveries, and 30 to 90 for 20,000. Rules that differ
-more from the old record's can take ten times as long or more, unless you lower `--tries`. Early
-deliveries need the old record more often, so a record that's all early takes about four times as long.
+changes that number. Even with `--tries 0`, no line can be dropped from a history.
+
+By default, most differences take under half a second. Under the example's rules, that's a few seconds
+for 2,000 deliveries, and 30 to 90 for 20,000, even if they're all from one mill and corrections come
+months late. With `--tries 0`, 20,000 take about 10 seconds. These records remain slow:
+- **Rules that differ more from the old record's** give more differences, and can take ten times as
+  long or more, unless you lower `--tries`.
+- **A record that's all early** needs the old record more often, and takes about four times as long.
+- **Thousands of deliveries of one mill and species, in either of those cases,** can have differences
+  that take several seconds each, which fewer tries don't cure. With 20,000 and `--tries 0`, it took
+  about 45 seconds in all, both when all were early and when the rules allowed two defects.
+- **With a try for each earlier line** of a mill and species, the command takes a slower way to its
+  first history. By default that's the first 5,000 lines, where a difference can take several seconds.
+  So raising `--tries` on one mill's long record can add minutes.
 
 ## What's proved
 The proofs hold for any rules and any history of one mill and species. They begin once the lines have
@@ -229,9 +241,10 @@ only tested. Under the new rules:
 - The sizes that are compared are the two replays' own. Grouping them into differences misses none,
   makes none up and counts none twice.
 - The search puts choices of lines to a trial, which replays them alone. The history that it returns
-  passed that trial, and every shorter choice among the lines that it "searched fully" failed. The
-  trial itself is only tested, so it isn't proved that a history produces its difference, or is the
-  shortest that does. How far the search gets with its tries is only tested too.
+  passed that trial, and failed it without any one of its lines. Every shorter choice among the lines
+  that it "searched fully" failed too. The trial itself is only tested, so it isn't proved that a
+  history produces its difference, or is the shortest that does. How far the search gets with its
+  tries, and how fast, is only tested too.
 
 ## What's only tested
 That leaves reading the files, matching names and ids, sorting the events, the Python module and its
@@ -247,8 +260,8 @@ and corrections on any board. On those they check that:
 - names that differ only in spaces or invisible characters give the same decisions
 - a next delivery that's measured to the largest size that the report asks for is never undecided
 - a load that's moved in by the rule above changes no size or new verdict of those that had begun
-- each history produces its difference, whether for a past delivery or the next, and that in records
-  of ten lines no fewer do, with a takeover and without
+- each history produces its difference, whether for a past delivery or the next, that no line can be
+  dropped from it, and that in records of ten lines no fewer do, with a takeover and without
 
 The rules file, the history and the types of Python's answers are checked at run time. So is that
 events reach the replay in time order, with earlier deliveries' results, corrections and withdrawals
