@@ -23,10 +23,8 @@ pub fn find(size: Size, leads: [Size], tries: Size, passes: fn([Size]) -> Bool) 
   // However far the search got, no item can be dropped.
   claim has_none_to_spare(result.picks)
 
-  // With a try for each item, the search may be completed. Its answer then shouldn't depend on
-  // steps that are only there for speed, so those are left out.
-  few: Size = if size <= tries { size } else { few_items }
-  var best = shortened(passing_tail(size, leads, few, passes), few, passes)
+  pace = pace_for(size, tries)
+  var best = shortened(passing_tail(size, leads, pace, passes), pace, passes)
 
   // An age is how far an item is from the end of the list.
   var ages = List<Size>(), tried = 0
@@ -44,7 +42,7 @@ pub fn find(size: Size, leads: [Size], tries: Size, passes: fn([Size]) -> Bool) 
 
     tried += 1
     picks: List<Size> = ages.map(age => size - 1 - age)
-    if attempt(picks, passes) { best = shortened(picks, few, passes) }
+    if attempt(picks, passes) { best = shortened(picks, pace, passes) }
   }
 
   Found { picks: best, searched: size }
@@ -65,16 +63,34 @@ spec fn has_none_to_spare(picks: [Size]) -> Bool {
   every at in 0..picks.size { has_failed(picks[..at] + picks[at + 1..]) }
 }
 
-const recent_items = 50  // A cause among this many of the last items is tried before any lead.
-
+// How lengths grow and widths shrink in the quick shortening.
+//
 // A history can only be cut where the loads after the cut keep their verdicts. Doubling and halving
-// try so few cuts that bad luck can leave thousands of items in every trial. So beyond this many
-// items, a length or a width only changes by an eighth at a time.
+// try so few cuts that bad luck can leave thousands of items in every trial. So it's faster to go
+// by an eighth at a time, among more than a few items. But with a try for each item the search may
+// be completed, and its answer then shouldn't depend on steps that are only there for speed.
+type Pace = by_halves | by_eighths
+
 const few_items = 127
+
+fn pace_for(size: Size, tries: Size) -> Pace {
+  if size <= tries { :by_halves } else { :by_eighths }
+}
+
+fn Pace.longer(self, length: Size) -> Int {
+  if self == :by_halves or length < few_items { 2 * length + 1 } else { length + length / 8 + 1 }
+}
+
+// `items` is how many are left to drop stretches from.
+fn Pace.narrower(self, width: Int, items: Size) -> Int {
+  if self == :by_halves or items <= few_items { width / 2 } else { min(width * 7 / 8, items / 2) }
+}
+
+const recent_items = 50  // A cause among this many of the last items is tried before any lead.
 
 // Tries no items, and then ever more of the last ones, so that a recent cause is cheap to find.
 // Failing that, it adds the leads, which can save going all the way back to an old cause.
-fn passing_tail(size: Size, leads: [Size], few: Size, passes: fn([Size]) -> Bool) -> List<Size> {
+fn passing_tail(size: Size, leads: [Size], pace: Pace, passes: fn([Size]) -> Bool) -> List<Size> {
   claim has_passed(result) and (result.size == 0 or has_failed([]))
 
   var length: Size = 0
@@ -89,13 +105,12 @@ fn passing_tail(size: Size, leads: [Size], few: Size, passes: fn([Size]) -> Bool
       if with_leads.size > length and attempt(with_leads, passes) { return with_leads }
     }
 
-    more = if length < few { length } else { length / 8 }
-    length = min(length + more + 1, size)
+    length = min(pace.longer(length), size)
   }
 }
 
 // Drops ever smaller stretches, oldest first, until no single item can be dropped.
-fn shortened(take picks: List<Size>, few: Size, passes: fn([Size]) -> Bool) -> List<Size> {
+fn shortened(take picks: List<Size>, pace: Pace, passes: fn([Size]) -> Bool) -> List<Size> {
   claim result.size <= old picks.size and (result == old picks or has_passed(result))
   claim has_none_to_spare(result)
 
@@ -114,8 +129,7 @@ fn shortened(take picks: List<Size>, few: Size, passes: fn([Size]) -> Bool) -> L
     }
 
     if width == 1 and kept.size == size_before { return kept }
-    narrower = if kept.size <= few { width / 2 } else { min(width * 7 / 8, kept.size / 2) }
-    width = max(narrower, 1)
+    width = max(pace.narrower(width, kept.size), 1)
   }
 }
 
