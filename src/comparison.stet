@@ -1,26 +1,49 @@
 // Sets the two replays of a supply side by side.
-import ./replay { Progress, Replay }
-import ./rules { Plan, Rules }
+import ./hindsight { level_at }
+import ./replay { RecordReplay, RulesReplay }
+import ./rules { Level, Plan, Rules }
 import ./supply { Supply }
 
 pub data Comparison {
   supply: Supply,
-  by_record: Replay,
+  by_record: RecordReplay,
   old_plans: List<Plan>,  // for the early deliveries
-  by_rules: Replay,
-  progress: Progress,
+  by_rules: RulesReplay,
+  takeover: TakeoverResult?,
 }
+
+// What the first delivery to begin at the instant of the takeover would get.
+pub data TakeoverResult { at: Moment, level: Level, sizes: Sizes }
+
+pub data Sizes { by_record: Int, by_rules: Int }
 
 pub fn Comparison.new(rules: Rules, take supply: Supply) -> Comparison {
   claim identical(result.supply, old supply)
-  claim (result.by_rules, result.progress) == replay.by_rules(rules, old supply, result.old_plans)
+  claim result.by_rules == replay.by_rules(rules, old supply, result.old_plans)
   claim replay.are_early_plans(old supply, result.by_record, result.old_plans)
 
-  by_record = replay.by_old_record(supply)
+  // Each takeover has a result, whose level and new size come from the events before it alone.
+  claim result.takeover?.at == (old supply).takeover
+  claim if result.takeover is some(takeover) {
+    position = (old supply).position_of(takeover.at)
+    takeover.level == level_at(rules, old supply, result.old_plans, position)
+      and takeover.sizes.by_rules == rules.plan(takeover.level).sample_size
+  }
+
+  by_record = replay.by_old_record(supply, stop_at: supply.takeover)
   old_plans = replay.early_plans(supply, by_record)
-  (by_rules, progress) = replay.by_rules(rules, supply, old_plans)
-  Comparison { supply, by_record, old_plans, by_rules, progress }
+  by_rules = replay.by_rules(rules, supply, old_plans)
+  takeover = by_record.midway.map(asked => {
+    level = by_rules.levels[supply.position_of(asked.instant)]
+    sizes = Sizes { by_record: asked.sample_size, by_rules: rules.plan(level).sample_size }
+    TakeoverResult { at: asked.instant, level, sizes }
+  })
+
+  Comparison { supply, by_record, old_plans, by_rules, takeover }
 }
+
+// How many deliveries are early. They're the first ones.
+pub fn Comparison.early_count(self) -> Size { @old_plans.size }
 
 // The old record's next size, if the next delivery may still be early and the new size is too small
 // for that.
@@ -37,8 +60,6 @@ pub fn Comparison.size_until_takeover(self) -> Int? {
   if @by_record.next_sample_size <= @by_rules.next_sample_size { return none }
   @by_record.next_sample_size
 }
-
-pub data Sizes { by_record: Int, by_rules: Int }
 
 // The sample sizes for each delivery, and then for the one that comes next.
 pub fn Comparison.sizes(self) -> List<Sizes> {

@@ -7,18 +7,22 @@ import ./helpers {
 import ./history
 import ./ledger { Verdict }
 import ./model { Judged, first_dangling, modeled, steps_by_source, steps_of }
+import ./replay { Finding }
 
 fn compare(supplied: Rules, lines: [Line], takeovers: [Takeover] = []) -> List<Comparison> {
   history.parse(history_text(lines, takeovers)).map(each => Comparison(supplied, each))
 }
 
-fn judged(replayed: Replay) -> List<Judged> {
-  replayed.findings.map(each => Judged {
+fn judged(findings: [Finding], next_sample_size: Int) -> List<Judged> {
+  findings.map(each => Judged {
     size: each.sample_size,
     first: each.first_verdict,
     last: each.verdict,
-  }) + [Judged { size: replayed.next_sample_size }]
+  }) + [Judged { size: next_sample_size }]
 }
+
+fn RecordReplay.judged(self) -> List<Judged> { judged(@findings, @next_sample_size) }
+fn RulesReplay.judged(self) -> List<Judged> { judged(@findings, @next_sample_size) }
 
 test "several mills' lines, some out of order, are replayed or refused as the model says" (
   seed: u64,
@@ -43,20 +47,17 @@ test "several mills' lines, some out of order, are replayed or refused as the mo
     expected = modeled(supplied, lines, takeover, steps)
     expect compared[at].supply.deliveries.map(each => copy each.id) + [model.next_id]
       == expected.deliveries.keys()
-    expect judged(compared[at].by_rules) == expected.deliveries.map((_, both) => both.by_rules)
-    expect judged(compared[at].by_record) == expected.deliveries.map((_, both) => both.by_record)
-    expect compared[at].progress.next_level.name == expected.next_level
+    expect compared[at].by_rules.judged() == expected.deliveries.map((_, both) => both.by_rules)
+    expect compared[at].by_record.judged() == expected.deliveries.map((_, both) => both.by_record)
+    expect compared[at].by_rules.next_level.name == expected.next_level
   }
 }
 
 // All that was decided, for each mill and species.
-fn decisions(supplied: Rules, lines: [Line]) -> Map<Text, (List<Text>, Replay, Replay, Progress)> {
+fn decisions(supplied: Rules, lines: [Line]) -> Map<Text, (List<Text>, RecordReplay, RulesReplay)> {
   Map.of(compare(supplied, lines), each => {
     ids = each.supply.deliveries.map(delivery => copy delivery.id)
-    (
-      "{each.supply.mill}, {each.supply.species}",
-      (ids, each.by_record, each.by_rules, each.progress),
-    )
+    ("{each.supply.mill}, {each.supply.species}", (ids, each.by_record, each.by_rules))
   })
 }
 
@@ -172,12 +173,12 @@ test "as many good loads as a goal asks for reach it, and one fewer doesn't" (se
 
   // The drawn lines are over by hour 200, so the takeover may come before the good loads or not.
   text: List<Text> = [history_text(lines, []), takeover_line(each(50, 203, 999))]
-  before = Comparison(supplied, only_supply(text)).progress
+  before = Comparison(supplied, only_supply(text)).by_rules
   expect (before.goal is none) == (before.next_level == :light)
   goal = before.goal else return
   good = List.filled_by(goal.deliveries, at => delivery_line("g{at}", 200 + 2 * at))
-  expect Comparison(supplied, only_supply(text + good)).progress.next_level == goal.level
-  expect Comparison(supplied, only_supply(text + good[1..])).progress.next_level
+  expect Comparison(supplied, only_supply(text + good)).by_rules.next_level == goal.level
+  expect Comparison(supplied, only_supply(text + good[1..])).by_rules.next_level
     == before.next_level
 }
 
@@ -207,7 +208,7 @@ test "under a takeover, more wet boards never make either system's sample smalle
 fn old_findings(compared: Comparison) -> (List<Judged>, List<Verdict>, Int?) {
   replayed = compared.by_record
   revised = replayed.findings.flat_map(each => each.revisions.map(revision => revision.verdict))
-  (judged(replayed), revised, replayed.takeover_sample_size)
+  (replayed.judged(), revised, compared.takeover?.sizes.by_record)
 }
 
 test "withdrawals change none of the old record's sizes or verdicts" (seed: u64) {
@@ -238,7 +239,9 @@ test "a withdrawal gives the level and the goal of a file that never had the del
       lines.push(Line { source: :usual, id, hour: 200, kind: :withdrawal })
     }
 
-    expect compare(supplied, lines)[0].progress == compare(supplied, without)[0].progress
+    withdrawn = compare(supplied, lines)[0].by_rules
+    never_entered = compare(supplied, without)[0].by_rules
+    expect withdrawn.next_level == never_entered.next_level and withdrawn.goal == never_entered.goal
     lines = without
   }
 }
@@ -254,7 +257,7 @@ test "a load that's moved in changes no size or new verdict of those that had be
   after = Comparison(supplied, only_supply([text, moved]))
   begun = lines.count(line => line.kind is :load(_) and line.hour <= hour)
   expect after.sizes()[..begun] == before.sizes()[..begun]
-  expect judged(after.by_rules)[..begun] == judged(before.by_rules)[..begun]
+  expect after.by_rules.judged()[..begun] == before.by_rules.judged()[..begun]
 }
 
 test "a withdrawn double's correction and resubmission don't reach the entry that stands" {
@@ -263,5 +266,5 @@ test "a withdrawn double's correction and resubmission don't reach the entry tha
     + [correction_line("double", 14, 2, true), delivery_line("b", 16, resubmits: "double")]
   compared = Comparison(example_rules(), only_supply(lines))
   expect compared.by_rules.findings[..5].all(each => each.verdict == :accepted)
-  expect compared.progress.next_level == :light
+  expect compared.by_rules.next_level == :light
 }

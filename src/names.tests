@@ -3,11 +3,11 @@ import json
 import random { Rng }
 import unicode
 import server/scenarios { CommandResult }
-import ./comparison { Comparison }
+import ./comparison { Comparison, TakeoverResult }
 import ./drawn
 import ./helpers { delivery_line, example_rules, november, takeover_line }
 import ./history
-import ./replay { Progress, Replay }
+import ./replay { RecordReplay, RulesReplay }
 import ./rules { Rules }
 import ./takeovers { ekhult_pine, expect_run }
 
@@ -98,10 +98,10 @@ fn renamed(line: Str, rename: fn(Str) -> Text) -> Text {
   changed
 }
 
-fn decisions(supplied: Rules, lines: [Text]) -> List<(Replay, Replay, Progress)> {
+fn decisions(supplied: Rules, lines: [Text]) -> List<(RecordReplay, RulesReplay, TakeoverResult?)> {
   history.parse(lines.join("\n")).map(supply => {
     compared = Comparison(supplied, supply)
-    (compared.by_record, compared.by_rules, compared.progress)
+    (compared.by_record, compared.by_rules, compared.takeover)
   })
 }
 

@@ -22,10 +22,18 @@ pub data Finding {
 // events.
 pub data Revision { position: Size, verdict: Verdict }
 
-pub data Replay { findings: List<Finding>, next_sample_size: Int, takeover_sample_size: Int? }
+pub data RulesReplay {
+  findings: List<Finding>,
+  levels: List<Level>,  // the level in force before each event, and then after the last
+  next_level: Level,
+  next_sample_size: Int,
+  goal: Goal?,
+}
 
-// Only the supplied rules show their levels.
-pub data Progress { next_level: Level, goal: Goal?, takeover_level: Level? }
+pub data RecordReplay { findings: List<Finding>, next_sample_size: Int, midway: SizeAt? }
+
+// What the first delivery to begin at that instant would be asked for.
+pub data SizeAt { instant: Moment, sample_size: Int }
 
 fn Finding.decide(edit self, verdict: Verdict) {
   @first_verdict = verdict
@@ -44,18 +52,18 @@ pub fn Finding.verdict_before(self, end: Size) -> Verdict {
 }
 
 // Judges the early deliveries by `old_plans`.
-pub fn by_rules(rules: Rules, supply: Supply, old_plans: [Plan]) -> (Replay, Progress) {
+pub fn by_rules(rules: Rules, supply: Supply, old_plans: [Plan]) -> RulesReplay {
   // Every delivery has a finding, and each finding and the next level are what the rules give.
-  claim result.0.findings.size == supply.deliveries.size
-  claim every number, finding in result.0.findings {
+  claim result.findings.size == supply.deliveries.size
+  claim every number, finding in result.findings {
     is_finding_at(rules, supply, old_plans, supply.events.size, number, finding)
   }
 
-  claim result.1.next_level == level_at(rules, supply, old_plans, supply.events.size)
-  claim result.0.next_sample_size == rules.plan(result.1.next_level).sample_size
+  claim result.next_level == level_at(rules, supply, old_plans, supply.events.size)
+  claim result.next_sample_size == rules.plan(result.next_level).sample_size
 
   // Nothing in the rules has any bearing on an early delivery's verdict.
-  claim every number, finding in result.0.findings {
+  claim every number, finding in result.findings {
     if old_plans.get(number) is some(plan) {
       finding.verdict
         == if supply.deliveries[number].withdrawn is none {
@@ -67,36 +75,29 @@ pub fn by_rules(rules: Rules, supply: Supply, old_plans: [Plan]) -> (Replay, Pro
   }
 
   // Just the deliveries that have a withdrawal end as withdrawn.
-  claim every number, finding in result.0.findings {
+  claim every number, finding in result.findings {
     (finding.verdict == :withdrawn) == (supply.deliveries[number].withdrawn is not none)
   }
 
-  // The takeover's level and size come from the events before it alone.
-  claim match supply.takeover_position() {
-    some(position) => {
-      level = level_at(rules, supply, old_plans, position)
-      result.1.takeover_level == level
-        and result.0.takeover_sample_size == rules.plan(level).sample_size
-    }
-    none => result.1.takeover_level is none and result.0.takeover_sample_size is none
-  }
+  // Each level comes from the events before it alone.
+  claim result.levels.size == supply.events.size + 1
+  claim every now, level in result.levels { level == level_at(rules, supply, old_plans, now) }
 
-  claim (result.1.goal is none) == (result.1.next_level == :light)
-  claim if result.1.goal is some(next) {
+  claim (result.goal is none) == (result.next_level == :light)
+  claim if result.goal is some(next) {
     levels.is_exact(rules, outcomes_at(rules, supply, old_plans, supply.events.size), next)
   }
 
   // No load is shown as accepted on fewer boards than the sample size that's shown beside it,
   // which for an early delivery is the old size.
-  claim every number, finding in result.0.findings {
+  claim every number, finding in result.findings {
     if finding.verdict == :accepted {
       latest_grades(supply.events, number).size
         >= (old_plans.get(number)?.sample_size else finding.sample_size)
     }
   }
 
-  takeover = supply.takeover_position()
-  var book = Ledger.new(rules), findings = List<Finding>(), takeover_level: Level? = none
+  var book = Ledger.new(rules), findings = List<Finding>(), past_levels = List<Level>()
   for now, event in supply.events {
     invariant is_ledger_at(rules, supply, old_plans, now, book)
       and findings.size == book.inspections.size
@@ -104,15 +105,12 @@ pub fn by_rules(rules: Rules, supply: Supply, old_plans: [Plan]) -> (Replay, Pro
       is_finding_at(rules, supply, old_plans, now, number, finding)
     }
 
-    invariant if takeover is some(position) and position < now {
-      takeover_level == level_at(rules, supply, old_plans, position)
-    } else {
-      takeover_level is none
-    }
+    invariant past_levels.size == now
+      and every at, level in past_levels { level == level_at(rules, supply, old_plans, at) }
 
     proof ledger_has_the_level(rules, supply, old_plans, now, book)
     proof only_a_resubmission_marks(supply, now)
-    if takeover == now { takeover_level = book.level() }
+    past_levels.push(book.level())
     delivery = event.delivery
     first_delivery = supply.deliveries[delivery].first_delivery
     match event.action {
@@ -142,16 +140,15 @@ pub fn by_rules(rules: Rules, supply: Supply, old_plans: [Plan]) -> (Replay, Pro
   }
 
   proof ledger_has_the_level(rules, supply, old_plans, supply.events.size, book)
-  if takeover == supply.events.size { takeover_level = book.level() }
-  replayed = Replay {
-    findings,
-    next_sample_size: rules.plan(book.level()).sample_size,
-    takeover_sample_size: takeover_level.map(level => Int(rules.plan(level).sample_size)),
-  }
-
   proof levels.goal_is_exact(rules, book.track.outcomes)
-  goal = book.track.standing().goal(rules)
-  (replayed, Progress { next_level: book.level(), goal, takeover_level })
+  past_levels.push(book.level())
+  RulesReplay {
+    findings,
+    levels: past_levels,
+    next_level: book.level(),
+    next_sample_size: rules.plan(book.level()).sample_size,
+    goal: book.track.standing().goal(rules),
+  }
 }
 
 // The size is from when sampling began, the first verdict from just after the measurement, and the
@@ -230,18 +227,35 @@ proof fn only_a_resubmission_marks(supply: Supply, now: Size) {
   }
 }
 
-pub fn by_old_record(supply: Supply) -> Replay {
+// The old record can't be asked about its past, so this can stop on the way to ask for its size.
+pub fn by_old_record(supply: Supply, stop_at: Moment? = none) -> RecordReplay {
   // It's told of one thing for each event but the withdrawals.
   claim Record.open_lot.calls.size + Record.enter_results.calls.size + Record.amend.calls.size
     == supply.events.count(event => event.action is not :withdrawn)
+  claim result.midway?.instant == stop_at
 
-  takeover = supply.takeover_position()
-  var record = Record.open(), findings = List<Finding>(), takeover_sample_size: Int? = none
-  for now, event in supply.events {
-    if takeover == now {
-      takeover_sample_size = record.sample_size(supply.mill, supply.species)
-    }
+  var record = Record.open(), findings = List<Finding>(), midway: SizeAt? = none, told: Size = 0
+  if stop_at is some(instant) {
+    told = supply.position_of(instant)
+    tell_record(edit record, edit findings, supply, 0, told)
+    midway = SizeAt { instant, sample_size: record.sample_size(supply.mill, supply.species) }
+  }
 
+  tell_record(edit record, edit findings, supply, told, supply.events.size)
+  next_sample_size = record.sample_size(supply.mill, supply.species)
+  RecordReplay { findings, next_sample_size, midway }
+}
+
+// Tells the old record of the events from `start` up to `end`.
+fn tell_record(
+  edit record: Record,
+  edit findings: List<Finding>,
+  supply: Supply,
+  start: Size,
+  end: Size,
+) {
+  for now in start..end {
+    event = supply.events[now]
     lot = event.delivery
     match event.action {
       :began => {
@@ -255,14 +269,10 @@ pub fn by_old_record(supply: Supply) -> Replay {
       :withdrawn => {}  // The old record can't withdraw a lot.
     }
   }
-
-  next_sample_size = record.sample_size(supply.mill, supply.species)
-  if takeover == supply.events.size { takeover_sample_size = next_sample_size }
-  Replay { findings, next_sample_size, takeover_sample_size }
 }
 
 // The plan that the old record had for each early delivery, when its sampling began.
-pub fn early_plans(supply: Supply, by_record: Replay) -> List<Plan> {
+pub fn early_plans(supply: Supply, by_record: RecordReplay) -> List<Plan> {
   claim are_early_plans(supply, by_record, result)
 
   var plans = List<Plan>()
@@ -276,7 +286,7 @@ pub fn early_plans(supply: Supply, by_record: Replay) -> List<Plan> {
 }
 
 // Just the deliveries that began before the takeover have a plan, and it's of their old size.
-pub spec fn are_early_plans(supply: Supply, by_record: Replay, plans: [Plan]) -> Bool {
+pub spec fn are_early_plans(supply: Supply, by_record: RecordReplay, plans: [Plan]) -> Bool {
   plans.size <= supply.deliveries.size and every number, delivery in supply.deliveries {
     if supply.takeover is some(takeover) and supply.events[delivery.began].at < takeover {
       plans.get(number) is some(plan)

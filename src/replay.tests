@@ -8,7 +8,7 @@ import ./rules { Plan }
 // The old and the new sample size for the delivery after these lines.
 fn next_sizes(lines: [Text]) -> (Int, Int) {
   supply = only_supply(lines)
-  (by_old_record(supply).next_sample_size, by_rules(example_rules(), supply, []).0.next_sample_size)
+  (by_old_record(supply).next_sample_size, by_rules(example_rules(), supply, []).next_sample_size)
 }
 
 fn plain_loads(wet_counts: [Int]) -> List<Text> {
@@ -18,7 +18,8 @@ fn plain_loads(wet_counts: [Int]) -> List<Text> {
 test "under matching rules, the two agree on plain runs and rejections" (runs: List<(Few, Few)>) {
   wet_counts = [0] + runs.flat_map(((a, b)) => List.filled(a * b + a, 1) + [2])
   supply = only_supply(plain_loads(wet_counts))
-  expect by_rules(example_rules(), supply, []).0 == by_old_record(supply)
+  (new, by_record) = (by_rules(example_rules(), supply, []), by_old_record(supply))
+  expect new.findings == by_record.findings and new.next_sample_size == by_record.next_sample_size
 }
 
 test "only the old record counts a sorted load" {
@@ -37,12 +38,12 @@ test "a rejected load that's resubmitted doesn't count, even if a correction cle
 test "nor does a resubmitted load count if only the old record rejected it" {
   supplied = Rules { ..example_rules(), normal: Plan { sample_size: 8, defects_allowed: 2 } }
   lines = plain_loads([2, 0, 0, 0, 0])
-  expect by_rules(supplied, only_supply(lines), []).1.next_level == :light
+  expect by_rules(supplied, only_supply(lines), []).next_level == :light
   expect by_rules(
     supplied,
     only_supply(lines + [delivery_line("again", 20, resubmits: "d0")]),
     [],
-  ).1.next_level == :normal
+  ).next_level == :normal
 }
 
 test "only the new rules follow a correction, in both directions" {
@@ -56,7 +57,7 @@ test "only the old record changes a delivery's plan during its sampling" {
   slow = delivery_line("slow", 11, wet: 1, boards: 8, lasts: 5).replace(`1}]`, `9}]`)
   supply = only_supply(plain_loads([0, 0, 0, 0]) + [delivery_line("fifth", 10, lasts: 2), slow])
   expect by_old_record(supply).findings[5].verdict == :accepted
-  expect by_rules(example_rules(), supply, []).0.findings[5].verdict == :rejected
+  expect by_rules(example_rules(), supply, []).findings[5].verdict == :rejected
 }
 
 test "light inspection outlasts any number of samples that are too small to judge" {
@@ -73,8 +74,8 @@ test "loads accepted while a rejection was pending can spare a mill strict inspe
 test "a rejection can end in lighter inspection, if the normal plan allows more defects than light" {
   light = Plan { sample_size: 5, defects_allowed: 0 }
   supplied = Rules { ..example_rules(), light, accepted_for_light: 2 }
-  expect by_rules(supplied, only_supply(plain_loads([0, 0, 1, 0])), []).1.next_level == :normal
-  expect by_rules(supplied, only_supply(plain_loads([0, 2, 1, 0])), []).1.next_level == :light
+  expect by_rules(supplied, only_supply(plain_loads([0, 0, 1, 0])), []).next_level == :normal
+  expect by_rules(supplied, only_supply(plain_loads([0, 2, 1, 0])), []).next_level == :light
 }
 
 // A rejection, three good loads, these lines and a rejection. That leads to strict inspection
@@ -94,7 +95,7 @@ test "a resubmission that's still being sampled takes no place in the window" {
   slow = delivery_line("x", 10, wet: each(0, 2), lasts: 50, resubmits: "d0")
   lines =
     plain_loads([2, 0, 0, 0]) + [slow, delivery_line("bad", 20, wet: 2), delivery_line("next", 22)]
-  expect by_rules(example_rules(), only_supply(lines), []).0.findings[6].sample_size == 13
+  expect by_rules(example_rules(), only_supply(lines), []).findings[6].sample_size == 13
 }
 
 test "a first delivery keeps its place in the window, even if it's undecided or comes back" {
@@ -120,7 +121,7 @@ test "a correction that rejects a resubmission gives it a place in the window" {
 test "a load that begins just as another is rejected gets the same plan in any order of lines" {
   lines = [delivery_line("a", 0, wet: 2), delivery_line("b", 2, wet: 2), delivery_line("c", 3)]
   supply = each(only_supply(lines), only_supply(lines.reversed()))
-  expect by_rules(example_rules(), supply, []).0.findings[2].sample_size == 13
+  expect by_rules(example_rules(), supply, []).findings[2].sample_size == 13
   expect by_old_record(supply).findings[2].sample_size == 13
 }
 
@@ -132,7 +133,7 @@ test "only the new rules follow a withdrawal, in both directions" {
 
 test "a load begun before a withdrawal keeps its plan, and is judged by it" {
   lines = plain_loads([2, 2]) + [delivery_line("short", 4, boards: 8), withdrawal_line("d1", 6)]
-  short = by_rules(example_rules(), only_supply(lines), []).0.findings[2]
+  short = by_rules(example_rules(), only_supply(lines), []).findings[2]
   expect (short.sample_size, short.verdict) == (13, :undecided)
 }
 
@@ -189,7 +190,7 @@ test "the new rules match a plain model" (happenings: List<Happening>, limits: [
     }
   }
 
-  (replayed, _) = by_rules(supplied, supply, [])
+  replayed = by_rules(supplied, supply, [])
   expect replayed.findings.map(each => (each.sample_size, each.verdict))
     == loads.map(load => (Int(load.plan.sample_size), load.verdict()))
   expect replayed.next_sample_size == model_plan(supplied, loads).sample_size

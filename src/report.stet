@@ -2,7 +2,7 @@
 import printf
 import time
 import unicode
-import ./comparison { Comparison, Difference }
+import ./comparison { Comparison, Difference, Sizes, TakeoverResult }
 import ./explanation { Explanation }
 import ./rules { Level }
 import ./supply { Supply }
@@ -11,13 +11,14 @@ import ./supply { Supply }
 pub fn summary(compared: Comparison) -> Text {
   supply = compared.supply
   name = printf.replace_control_chars("{supply.mill}, {supply.species}")
-  next = inspection(
-    compared.progress.next_level, compared.by_rules.next_sample_size,
-    compared.by_record.next_sample_size,
-  )
-  heading = "{name}: {counted(supply.deliveries.size, "delivery", "deliveries")}\n"
-    + "  Next delivery: {next}\n"
-    + (takeover_lines(compared) else "")
+  next = Sizes {
+    by_record: compared.by_record.next_sample_size,
+    by_rules: compared.by_rules.next_sample_size,
+  }
+
+  var heading = "{name}: {counted(supply.deliveries.size, "delivery", "deliveries")}\n"
+    + "  Next delivery: {inspection(compared.by_rules.next_level, next)}\n"
+  if compared.takeover is some(takeover) { heading += takeover_lines(compared, takeover) }
 
   var rows: List<List<Text>> = [["Delivery", "Old size", "New size", "Old verdict", "New verdict"]]
   for delivery in 0..supply.deliveries.size {
@@ -36,29 +37,24 @@ pub fn counted(count: Int, singular: Str, plural: Str) -> Text {
   "{count} {if count == 1 { singular } else { plural }}"
 }
 
-fn inspection(level: Level, new_size: Int, old_size: Int) -> Text {
-  "{level.name} inspection, {counted(new_size, "board", "boards")} (old record: {old_size})"
+fn inspection(level: Level, sizes: Sizes) -> Text {
+  boards = counted(sizes.by_rules, "board", "boards")
+  "{level.name} inspection, {boards} (old record: {sizes.by_record})"
 }
 
-// Returns none if the supply has no takeover.
-fn takeover_lines(compared: Comparison) -> Text? {
-  at = try compared.supply.takeover
-  early = counted(compared.old_plans.size, "delivery", "deliveries")
-  first = inspection(
-    try compared.progress.takeover_level,
-    try compared.by_rules.takeover_sample_size,
-    try compared.by_record.takeover_sample_size,
-  )
+fn takeover_lines(compared: Comparison, takeover: TakeoverResult) -> Text {
   var lines = ""
   if compared.size_until_takeover() is some(size) {
     lines += "  Until the takeover, measure {counted(size, "board", "boards")} by the old plan\n"
   }
 
-  if compared.progress.goal is some(goal) {
+  if compared.by_rules.goal is some(goal) {
     lines += "  To reach {goal.level.name} inspection: {goal.deliveries} more accepted in a row\n"
   }
 
-  lines + "  Takeover at {utc_minute(at)}, after {early}: {first}\n"
+  early = counted(compared.early_count(), "delivery", "deliveries")
+  first = inspection(takeover.level, takeover.sizes)
+  lines + "  Takeover at {utc_minute(takeover.at)}, after {early}: {first}\n"
 }
 
 fn disagreement(compared: Comparison, delivery: Size) -> List<Text>? {
@@ -70,7 +66,7 @@ fn disagreement(compared: Comparison, delivery: Size) -> List<Text>? {
 
   measured = compared.supply.boards_measured(delivery)
   reason = if by_rules.verdict == :undecided { " ({measured} measured)" } else { "" }
-  is_by_old_plan = compared.supply.is_early(delivery) and by_rules.verdict != :withdrawn
+  is_by_old_plan = delivery < compared.early_count() and by_rules.verdict != :withdrawn
   plan = if is_by_old_plan { " by the old plan" } else { "" }
   [
     compared.supply.deliveries[delivery].id,

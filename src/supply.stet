@@ -177,19 +177,14 @@ pub fn Supply.is_early(self, delivery: Size) -> Bool {
   @takeover is some(takeover) and @began_at(delivery) < takeover
 }
 
-// Where among the events the first delivery to begin at the instant of the takeover would go.
-pub fn Supply.takeover_position(self) -> Size? {
-  claim (result is none) == (@takeover is none)
-
-  // Before it comes just what had happened to the early deliveries, up to that very instant.
-  claim if result is some(end) and @takeover is some(instant) {
-    end <= @events.size and every position, event in @events {
-      (position < end) == (event.at <= instant and @began_at(event.delivery) < instant)
-    }
+// Where among the events the first delivery to begin at this instant would go.
+pub fn Supply.position_of(self, instant: Moment) -> Size {
+  // Before it comes just what had happened to the earlier deliveries, up to that very instant.
+  claim result <= @events.size and every position, event in @events {
+    (position < result) == (event.at <= instant and @began_at(event.delivery) < instant)
   }
 
-  takeover = try @takeover
-  @events.find_where(event => event.at > takeover or not @is_early(event.delivery))
+  @events.find_where(event => event.at > instant or @began_at(event.delivery) >= instant)
     else @events.size
 }
 

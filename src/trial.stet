@@ -16,7 +16,7 @@ pub fn passes(rules: Rules, whole: Comparison, part: Excerpt, sizes: Sizes) -> B
   if by_record.next_sample_size != sizes.by_record { return false }
   if misjudges_a_load(part, by_record.findings, whole.by_record.findings) { return false }
 
-  (by_rules, _) = replay.by_rules(rules, part.supply, replay.early_plans(part.supply, by_record))
+  by_rules = replay.by_rules(rules, part.supply, replay.early_plans(part.supply, by_record))
   if by_rules.next_sample_size != sizes.by_rules { return false }
   not misjudges_a_load(part, by_rules.findings, whole.by_rules.findings)
 }
@@ -71,6 +71,6 @@ fn is_hopeless(rules: Rules, whole: Comparison, part: Excerpt, new_size: Int) ->
 
   // Unless one is early, the loads can be judged without the old record's plans.
   if not part.supply.deliveries.is_empty() and part.supply.is_early(0) { return false }
-  (by_rules, _) = replay.by_rules(rules, part.supply, [])
+  by_rules = replay.by_rules(rules, part.supply, [])
   misjudges_a_load(part, by_rules.findings, whole.by_rules.findings)
 }
