@@ -98,45 +98,14 @@ pub fn by_rules(rules: Rules, supply: Supply, old_plans: [Plan]) -> RulesReplay 
   }
 
   var book = Ledger.new(rules), findings = List<Finding>(), past_levels = List<Level>()
-  for now, event in supply.events {
-    invariant is_ledger_at(rules, supply, old_plans, now, book)
-      and findings.size == book.inspections.size
-    invariant every number, finding in findings {
-      is_finding_at(rules, supply, old_plans, now, number, finding)
-    }
-
+  for now in 0..supply.events.size {
+    invariant is_replayed_to(rules, supply, old_plans, now, book, findings)
     invariant past_levels.size == now
       and every at, level in past_levels { level == level_at(rules, supply, old_plans, at) }
 
     proof ledger_has_the_level(rules, supply, old_plans, now, book)
-    proof only_a_resubmission_marks(supply, now)
     past_levels.push(book.level())
-    delivery = event.delivery
-    first_delivery = supply.deliveries[delivery].first_delivery
-    match event.action {
-      :began => {
-        findings.push(Finding { sample_size: rules.plan(book.level()).sample_size })
-        resubmits = supply.deliveries[delivery].resubmits
-        _ = book.begin(is_resubmission: resubmits is not none, old_plan: old_plans.get(delivery))
-        if first_delivery is some(first) { book.set_came_back(first, true) }
-      }
-      :measured(_, grades) => {
-        book.measure(delivery, grades)
-        findings[delivery].decide(book.verdict(delivery))
-      }
-      :corrected(index, _, grade) => {
-        book.correct(delivery, index, grade)
-        findings[delivery].revise(now, book.verdict(delivery))
-      }
-      :withdrawn => {
-        book.withdraw(delivery)
-        if first_delivery is some(first) {
-          book.set_came_back(first, supply.came_back_before(first, now + 1))
-        }
-
-        findings[delivery].revise(now, book.verdict(delivery))
-      }
-    }
+    tell_ledger(edit book, edit findings, supply, old_plans, now)
   }
 
   proof ledger_has_the_level(rules, supply, old_plans, supply.events.size, book)
@@ -149,6 +118,69 @@ pub fn by_rules(rules: Rules, supply: Supply, old_plans: [Plan]) -> RulesReplay 
     next_sample_size: rules.plan(book.level()).sample_size,
     goal: book.track.standing().goal(rules),
   }
+}
+
+// Tells the ledger of the event at `now`, and notes what it makes of that delivery.
+fn tell_ledger(
+  edit book: Ledger,
+  edit findings: List<Finding>,
+  supply: Supply,
+  old_plans: [Plan],
+  now: Size,
+) {
+  require now < supply.events.size
+  proved require is_replayed_to(book.track.rules, supply, old_plans, now, book, findings)
+  claim is_replayed_to(old book.track.rules, supply, old_plans, now + 1, book, findings)
+
+  proof ledger_has_the_level(book.track.rules, supply, old_plans, now, book)
+  proof only_a_resubmission_marks(supply, now)
+  delivery = supply.events[now].delivery
+  first_delivery = supply.deliveries[delivery].first_delivery
+  match supply.events[now].action {
+    :began => {
+      findings.push(Finding { sample_size: book.track.rules.plan(book.level()).sample_size })
+      resubmits = supply.deliveries[delivery].resubmits
+      _ = book.begin(is_resubmission: resubmits is not none, old_plan: old_plans.get(delivery))
+      if first_delivery is some(first) { book.set_came_back(first, true) }
+    }
+    :measured(_, grades) => {
+      book.measure(delivery, grades)
+      findings[delivery].decide(book.verdict(delivery))
+    }
+    :corrected(index, _, grade) => {
+      book.correct(delivery, index, grade)
+      findings[delivery].revise(now, book.verdict(delivery))
+    }
+    :withdrawn => {
+      book.withdraw(delivery)
+      if first_delivery is some(first) {
+        book.set_came_back(first, supply.came_back_before(first, now + 1))
+      }
+
+      findings[delivery].revise(now, book.verdict(delivery))
+    }
+  }
+
+  // These two steps make the proof several times as quick.
+  prove is_ledger_at(book.track.rules, supply, old_plans, now + 1, book)
+  prove findings[delivery].verdict
+    == verdict_at(book.track.rules, supply, old_plans, now + 1, delivery)
+}
+
+// The ledger and the findings are just what the first `now` events give.
+spec fn is_replayed_to(
+  rules: Rules,
+  supply: Supply,
+  old_plans: [Plan],
+  now: Size,
+  book: Ledger,
+  findings: [Finding],
+) -> Bool {
+  is_ledger_at(rules, supply, old_plans, now, book)
+    and findings.size == book.inspections.size
+    and every number, finding in findings {
+      is_finding_at(rules, supply, old_plans, now, number, finding)
+    }
 }
 
 // The size is from when sampling began, the first verdict from just after the measurement, and the
