@@ -8,6 +8,7 @@ import ./history
 import ./ledger { Verdict }
 import ./model { Judged, first_dangling, modeled, steps_by_source, steps_of }
 import ./replay { Finding }
+import ./timeline { InvalidLine }
 
 fn compare(supplied: Rules, lines: [Line], takeovers: [Takeover] = []) -> List<Comparison> {
   history.parse(history_text(lines, takeovers)).map(each => Comparison(supplied, each))
@@ -35,8 +36,7 @@ test "several mills' lines, some out of order, are replayed or refused as the mo
 
   // In a tie, a line may now come before the measurement that it needs.
   if first_dangling(lines, steps_of(lines)) is some(index) {
-    expect compare(supplied, lines, takeovers) fails history.InvalidLine { line, .. }
-      and line == index + 1
+    expect compare(supplied, lines, takeovers) fails InvalidLine { line, .. } and line == index + 1
     return
   }
 

@@ -11,7 +11,7 @@ const example: Str = embed "../example/history.jsonl"
 
 // This stops short of grading, since the input of a test that can call Python is never damaged.
 test "the example has twelve measured deliveries and a correction" {
-  expect read_reports(example).0.size == 2 * 12 + 1
+  expect Timeline.parse(example).events.size == 2 * 12 + 1
 }
 
 test "the example has three supplies" {
@@ -182,6 +182,12 @@ test "of two takeovers with the same names, the later line is refused" {
   expect refusal(lines + [takeover_line(at)]) == "7: every mill is taken over twice"
   expect refusal(lines + [takeover_line(at, "EK ")]) == "7: EK is taken over twice"
   expect refusal(lines + [takeover_line(at, "ek", " Oak")]) == "7: ek, Oak is taken over twice"
+}
+
+test "a second takeover and a damaged line are found in the order of the file" {
+  twice = [takeover_line(1), takeover_line(2)]
+  expect refusal(twice + ["x"]).starts_with("2: every mill")
+  expect refusal([twice[0], "x", twice[1]]).starts_with("2: must be JSON")
 }
 
 test "a blank or misspelled name can't widen a takeover" {

@@ -10,6 +10,7 @@ import ./history
 import ./replay { RecordReplay, RulesReplay }
 import ./rules { Rules }
 import ./takeovers { ekhult_pine, expect_run }
+import ./timeline { InvalidLine }
 
 test "a no-break space doesn't make another mill, but leaving a space out does" with scenarios {
   lines = [
@@ -128,7 +129,7 @@ test "no line can name a mill or a species by just spaces and what can't be seen
     takeover_line(0, blank),
     takeover_line(0, "Åsby", blank),
   )
-  expect history.parse(line) fails history.InvalidLine { line: 1, reason }
+  expect history.parse(line) fails InvalidLine { line: 1, reason }
     and reason.ends_with("can't be blank")
 }
 
