@@ -184,8 +184,8 @@ The proofs hold for any rules and any history of one mill and species. They begi
 been read, graded, matched to their deliveries and sorted, and end before the report is written. They
 don't rule out a panic.
 
-**The new sample sizes, verdicts and next level** (`src/replay.stet`, against `src/hindsight.stet` and
-`src/levels.stet`):
+**The new sample sizes, verdicts and next level** (`src/replay.stet`, against `src/proofs/hindsight.stet` and
+`src/proofs/levels.stet`):
 - A delivery's new size is from the supplied plan in force when its sampling begins. Unless it's early
   or withdrawn, it's always judged by that plan, on its latest grades.
 - That plan takes account of every result, correction and withdrawal, up to and including that instant,
@@ -218,7 +218,7 @@ its sizes and the defects that it allows. Given those:
   takeover", or the new size if there's none, is at least the old record's next size. That a load
   measured as the report asks is never undecided is only tested.
 
-**Withdrawals** (`src/withdrawals.stet`). That they change none of the old record's sizes or verdicts is
+**Withdrawals** (`src/proofs/withdrawals.stet`). That they change none of the old record's sizes or verdicts is
 only tested. Under the new rules:
 - A delivery is withdrawn from its withdrawal on, whatever else happens to it, and never before.
 - It then adds to no streak, ends none, and takes no place in the rejection window.
@@ -226,7 +226,7 @@ only tested. Under the new rules:
   deliveries keep their verdicts, even those that it put under a lighter or stricter plan. And its own
   resubmissions remain resubmissions, so they add to no streak.
 
-**Neither sorting nor worse timber earns lighter inspection,** within these limits (`src/fairness.stet`):
+**Neither sorting nor worse timber earns lighter inspection,** within these limits (`src/proofs/fairness.stet`):
 - With the other verdicts unchanged, adding a resubmission never makes the level lighter, then or
   later, whatever its own verdict.
 - With the other verdicts unchanged, a worse verdict never makes the level lighter, even if it's a

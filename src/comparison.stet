@@ -1,5 +1,5 @@
 // Sets the two replays of a supply side by side.
-import ./hindsight { level_at }
+import ./proofs/hindsight { level_at }
 import ./replay { RecordReplay, RulesReplay }
 import ./rules { Level, Plan, Rules }
 import ./supply { Supply }

@@ -1,11 +1,11 @@
 // Replays a supply's events through the supplied rules, or through the old Python record.
-import ./hindsight {
+import ./ledger { Ledger, Verdict, verdict_by }
+import ./old_record { OldRecord, Record }
+import ./proofs/hindsight {
   came_back_by, is_resubmission, is_withdrawn_by, latest_grades, level_at, outcome_at, outcomes_at,
   verdict_at,
 }
-import ./ledger { Ledger, Verdict, verdict_by }
-import ./levels
-import ./old_record { OldRecord, Record }
+import ./proofs/levels
 import ./rules { Level, Plan, Rules }
 import ./supply { Supply }
 import ./switching { Goal }

@@ -1,7 +1,7 @@
 // Finds the fewest items of a list that pass a test. Nothing is assumed about the test, since it
 // asks the old record, whose counters are hidden. So only trying every smaller choice can show that
 // an answer is the shortest, and a long list has too many. The answer says how far it got.
-import ./choices { ages_of, comes_before, is_choice, is_oldest_first, skips_none }
+import ./proofs/choices { ages_of, comes_before, is_choice, is_oldest_first, skips_none }
 
 pub data Found {
   picks: List<Size>,  // positions in the list, in order

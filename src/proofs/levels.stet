@@ -1,8 +1,8 @@
 // The switching table in README.md, stated on the deliveries themselves. It keeps no counter, and
 // mustn't share code with switching.stet, or one slip could change both. None of this runs.
-import ./rules { Level, Rules }
+import ../rules { Level, Rules }
+import ../switching { Goal, Outcome, rejections_in_last, standing_after }
 import ./streaks { good_run }
-import ./switching { Goal, Outcome, rejections_in_last, standing_after }
 
 pub spec fn level_after(rules: Rules, outcomes: [Outcome]) -> Level {
   run = good_run(outcomes)

@@ -1,7 +1,7 @@
 // What the buyers can rely on about switching. These claims count the deliveries themselves, and
 // don't trust the counter that switching keeps. None of this runs.
-import ./rules { Rules }
-import ./switching { Outcome, rejections_in_last, standing_after }
+import ../rules { Rules }
+import ../switching { Outcome, rejections_in_last, standing_after }
 
 // How many consecutive accepted deliveries the outcomes end with. Sorted loads and withdrawn
 // deliveries are passed over.

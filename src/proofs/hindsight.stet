@@ -1,12 +1,12 @@
 // What the rules make of a supply at each point of its history, worked out by looking back at the
 // events, with no ledger. `now` is how many of the events have happened, and `old_plans` are the
 // old record's plans for the early deliveries, which are the first ones. None of this runs.
-import ./ledger { Verdict, verdict_by }
+import ../ledger { Verdict, verdict_by }
+import ../old_record { Grade }
+import ../rules { Level, Plan, Rules }
+import ../supply { Event, Supply }
+import ../switching { Outcome }
 import ./levels { level_after }
-import ./old_record { Grade }
-import ./rules { Level, Plan, Rules }
-import ./supply { Event, Supply }
-import ./switching { Outcome }
 
 // The level follows from the latest verdicts of the deliveries that have begun.
 pub spec fn level_at(rules: Rules, supply: Supply, old_plans: [Plan], now: Size) -> Level {

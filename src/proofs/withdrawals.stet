@@ -1,9 +1,9 @@
 // What the buyers can rely on when a delivery is withdrawn. None of this runs.
+import ../rules { Plan, Rules }
+import ../supply { Supply }
+import ../switching { Outcome, rejections_in_last, standing_after }
 import ./hindsight { came_back_by, is_withdrawn_by, level_at, outcome_at, outcomes_at, verdict_at }
 import ./levels
-import ./rules { Plan, Rules }
-import ./supply { Supply }
-import ./switching { Outcome, rejections_in_last, standing_after }
 
 // A delivery is withdrawn from its withdrawal on, whatever else happens to it, and never before.
 pub proof fn it_stays_withdrawn(rules: Rules, supply: Supply, old_plans: [Plan], now: Size) {
