@@ -14,10 +14,6 @@ pub spec fn verdict_by(plan: Plan, grades: [Grade]) -> Verdict {
 
 // Judges a load by its first boards, as many as the plan asks for.
 pub fn judge(plan: Plan, grades: [Grade]) -> Verdict {
-  spec defects = grades[..min(grades.size, plan.sample_size)].count(grade => grade != :sound)
-  claim (result == :rejected) == (defects > plan.defects_allowed)
-  claim (result == :accepted)
-    == (defects <= plan.defects_allowed and grades.size >= plan.sample_size)
   claim result == verdict_by(plan, grades)
 
   sample = grades.first_items(plan.sample_size)
