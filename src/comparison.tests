@@ -228,7 +228,7 @@ test "a withdrawal gives the level and the goal of a file that never had the del
   // With one plan for all levels, leaving a delivery out changes no other's verdict.
   drawn_rules = draw_rules(edit rng, 4)
   supplied = Rules { ..drawn_rules, light: drawn_rules.normal, strict: drawn_rules.normal }
-  var lines = draw_lines(edit rng, 20, [:usual], chance_of_sorting: 0.4)
+  var lines = draw_lines(edit rng, 20, [:usual], chance_of_resubmission: 0.4)
 
   // A load can only be left out once no other names it, so the latest go first.
   for id in reverse Set.of(lines.map(line => copy line.id)).keys() {
@@ -260,7 +260,7 @@ test "a load that's moved in changes no size or new verdict of those that had be
   expect after.by_rules.judged()[..begun] == before.by_rules.judged()[..begun]
 }
 
-test "a withdrawn double's correction and resubmission don't reach the entry that stands" {
+test "a withdrawn double's correction and resubmission don't reach the delivery that stands" {
   lines = lines_of([:good_loads(3), :good_loads(0)])
     + [delivery_line("double", 10, wet: 1), helpers.withdrawal_line("double", 12)]
     + [correction_line("double", 14, 2, true), delivery_line("b", 16, resubmits: "double")]

@@ -40,7 +40,7 @@ pub fn draw_lines(
   count: Size,
   sources: [Source],
   chance_of_correction: F64 = 0.2,
-  chance_of_sorting: F64 = 0.15,
+  chance_of_resubmission: F64 = 0.15,
 ) -> List<Line> {
   var lines = List<Line>(), hour = 24, is_bad_spell = rng.chance(0.5)
   chance_of_withdrawal = [0.0, 0.1, 0.25][rng.below(3)]
@@ -62,7 +62,7 @@ pub fn draw_lines(
         continue
       }
 
-      if rng.chance(chance_of_sorting) { resubmits = id }
+      if rng.chance(chance_of_resubmission) { resubmits = id }
     }
 
     load = Load { ..draw_load(edit rng, hour, is_bad_spell), resubmits }

@@ -19,7 +19,7 @@ fn explanations(lines: [Text], supplied: Rules) -> List<List<Int>> {
     .map(difference => line_numbers(explain(supplied, compared, difference, 5000)))
 }
 
-test "a sorted load comes with the rejected one, and what went before is dropped" {
+test "a resubmitted load comes with the rejected one, and what went before is dropped" {
   lines = lines_of([:good_loads(2), :load(2, :large), :sorted_load(0, 0), :good_loads(3)])
   expect explanations(lines, example_rules()) == [[4, 5, 6, 7, 8, 9]]
 }

@@ -32,7 +32,7 @@ test "events go by their times, and tied results by the file's order" {
 test "at one instant, earlier deliveries' results come first, and then their corrections" {
   supply = only_supply([
     delivery_line("instant", 5, lasts: 0),
-    delivery_line("sorted", 5, resubmits: "a"),
+    delivery_line("again", 5, resubmits: "a"),
     correction_line("instant", 5, 1, true),
     correction_line("a", 5, 1, true),
     correction_line("b", 5, 1, true),
@@ -109,7 +109,7 @@ test "a line has to make sense by itself" {
   expect refusal([line[..30]]) == "1: must be JSON, but ends too soon"
 }
 
-test "a misspelled field can't make a sorted load pass for a new one" {
+test "a misspelled field can't make a resubmission pass for a new load" {
   line = delivery_line("b", 0, resubmits: "a").replace("resubmits", "resubmit")
   expect refusal(["", line]) == "2: resubmit isn't allowed here. Did you mean resubmits?"
 }

@@ -24,8 +24,8 @@ pub fn judge(plan: Plan, grades: [Grade]) -> Verdict {
 pub data Inspection {
   plan: Plan,
   is_resubmission: Bool,
-  came_back: Bool = false,   // whether it's a first delivery, and a resubmission of its load stands
-  grades: List<Grade> = [],  // empty until the boards have been measured
+  was_resubmitted: Bool = false,  // a first delivery, while a resubmission of its load stands
+  grades: List<Grade> = [],       // empty until the boards have been measured
   is_withdrawn: Bool = false,
 }
 
@@ -35,21 +35,21 @@ fn Inspection.verdict(self) -> Verdict {
 
 fn Inspection.outcome(self) -> Outcome {
   spec verdict = @verdict()
-  spec is_sorted = @is_resubmission or @came_back
-  claim (result == :accepted) == (verdict == :accepted and not is_sorted)
-  claim (result is :accepted_sorted | :accepted_resubmission)
-    == (verdict == :accepted and is_sorted)
+  spec is_of_resubmitted_load = @is_resubmission or @was_resubmitted
+  claim (result == :accepted) == (verdict == :accepted and not is_of_resubmitted_load)
+  claim (result is :accepted_then_resubmitted | :accepted_resubmission)
+    == (verdict == :accepted and is_of_resubmitted_load)
   claim (result == :rejected) == (verdict == :rejected)
   claim (result == :withdrawn) == @is_withdrawn
   claim result.has_place == (not @is_withdrawn and (verdict == :rejected or not @is_resubmission))
 
-  @verdict().outcome(@is_resubmission, @came_back)
+  @verdict().outcome(@is_resubmission, @was_resubmitted)
 }
 
-pub fn Verdict.outcome(self, is_resubmission: Bool, came_back: Bool) -> Outcome {
+pub fn Verdict.outcome(self, is_resubmission: Bool, was_resubmitted: Bool) -> Outcome {
   match self {
     :accepted if is_resubmission => :accepted_resubmission
-    :accepted => if came_back { :accepted_sorted } else { :accepted }
+    :accepted => if was_resubmitted { :accepted_then_resubmitted } else { :accepted }
     :rejected => :rejected
     :undecided => if is_resubmission { :undecided_resubmission } else { :undecided }
     :withdrawn => :withdrawn
@@ -88,7 +88,7 @@ pub fn Ledger.verdict(self, delivery: Size) -> Verdict {
   claim result == @inspections[delivery].verdict()
 
   match @track.outcomes[delivery] {
-    :accepted | :accepted_sorted | :accepted_resubmission => :accepted
+    :accepted | :accepted_then_resubmitted | :accepted_resubmission => :accepted
     :rejected => :rejected
     :undecided | :undecided_resubmission => :undecided
     :withdrawn => :withdrawn
@@ -109,18 +109,18 @@ pub fn Ledger.begin(edit self, is_resubmission: Bool, old_plan: Plan? = none) ->
   delivery
 }
 
-// Says whether the delivery's load has been sorted, and has come back as another delivery.
-pub fn Ledger.set_came_back(edit self, delivery: Size, came_back: Bool) {
+// Says whether a resubmission stands for the load that this was the first delivery of.
+pub fn Ledger.set_resubmitted(edit self, delivery: Size, was_resubmitted: Bool) {
   require delivery < @inspections.size
   claim @inspections == (old @inspections).with_item_at(delivery, Inspection {
     ..(old @inspections)[delivery],
-    came_back,
+    was_resubmitted,
   })
 
   // Recording it again would make a long chain of resubmissions quadratic.
-  if @inspections[delivery].came_back == came_back { return }
+  if @inspections[delivery].was_resubmitted == was_resubmitted { return }
 
-  @inspections[delivery].came_back = came_back
+  @inspections[delivery].was_resubmitted = was_resubmitted
   @track.record(delivery, @inspections[delivery].outcome())
 }
 
@@ -148,7 +148,7 @@ pub fn Ledger.measure(edit self, delivery: Size, grades: [Grade]) {
 
 pub fn Ledger.correct(edit self, delivery: Size, board: Size, grade: Grade) {
   require delivery < @inspections.size, board < @inspections[delivery].grades.size
-  claim @inspections[delivery].came_back == (old @inspections)[delivery].came_back
+  claim @inspections[delivery].was_resubmitted == (old @inspections)[delivery].was_resubmitted
   claim @inspections[delivery].is_withdrawn == (old @inspections)[delivery].is_withdrawn
   claim @inspections[delivery].grades[board] == grade
   claim @inspections[delivery].grades.size == (old @inspections)[delivery].grades.size

@@ -50,10 +50,10 @@ test "a streak isn't complete while a delivery inside it is being sampled" {
 
 test "a resubmitted load doesn't complete a streak, even by a correction" {
   var ledger = ledger_after([2, 0, 0, 0, 0])
-  sorted = ledger.begin(true)
-  ledger.measure(sorted, sample(8, wet: 2))
-  ledger.correct(sorted, 0, :sound)
-  expect ledger.verdict(sorted) == :accepted and ledger.level() == :normal
+  resubmission = ledger.begin(true)
+  ledger.measure(resubmission, sample(8, wet: 2))
+  ledger.correct(resubmission, 0, :sound)
+  expect ledger.verdict(resubmission) == :accepted and ledger.level() == :normal
 }
 
 test "a correction takes a streak away, and another gives it back" {

@@ -162,7 +162,7 @@ test "the search grows with the history, whichever level the rules keep a mill a
   })
 }
 
-test "sorting a load doesn't spare a mill strict inspection" with scenarios {
+test "resubmitting a load doesn't spare a mill strict inspection" with scenarios {
   lines = [
     delivery_line("A", november(2, 8), wet: 2),
     delivery_line("Ab", november(3, 8), resubmits: "A"),

@@ -8,7 +8,7 @@ import ./rules { Plan, Rules }
 pub data ModelLoad {
   plan: Plan,
   is_resubmission: Bool,
-  is_sorted: Bool,
+  is_of_resubmitted_load: Bool,
   defects: List<Bool> = [],
   is_withdrawn: Bool = false,
 }
@@ -30,7 +30,7 @@ fn model_level(rules: Rules, loads: [ModelLoad]) -> Text {
   for load in loads {
     if load.is_withdrawn { continue }
     if load.verdict() == :rejected or not load.is_resubmission { places += 1 }
-    if load.verdict() != :accepted { run = 0 } else if not load.is_sorted { run += 1 }
+    if load.verdict() != :accepted { run = 0 } else if not load.is_of_resubmitted_load { run += 1 }
     if load.verdict() == :rejected {
       rejected_at.push(places)
       recent = rejected_at.count(earlier => places - earlier < rules.rejection_window)
@@ -56,7 +56,7 @@ fn model_goal(rules: Rules, loads: [ModelLoad]) -> (Text, Int)? {
   while model_level(rules, more) == level {
     plan = model_plan(rules, more)
     defects = List.filled(plan.sample_size, false)
-    more.push(ModelLoad { plan, is_resubmission: false, is_sorted: false, defects })
+    more.push(ModelLoad { plan, is_resubmission: false, is_of_resubmitted_load: false, defects })
   }
 
   (model_level(rules, more), more.size - loads.size)
@@ -159,19 +159,19 @@ pub fn modeled(rules: Rules, lines: [Line], takeover: Int?, steps: [Step]) -> Mo
         loads.push(ModelLoad {
           plan: if is_early(line, takeover) { old_plan } else { model_plan(rules, loads) },
           is_resubmission: load.resubmits is not none,
-          is_sorted: load.resubmits is not none,
+          is_of_resubmitted_load: load.resubmits is not none,
         })
 
         if load.resubmits is some(original) {
           originals[lot] = ids.find(original) else panic("it came first")
-          mark_sorted(edit loads, originals)
+          mark_resubmitted(edit loads, originals)
         }
 
         continue
       }
       :withdrawal => {
         loads[lot].is_withdrawn = true
-        mark_sorted(edit loads, originals)
+        mark_resubmitted(edit loads, originals)
         both.by_rules.last = :withdrawn
         continue
       }
@@ -195,7 +195,7 @@ pub fn modeled(rules: Rules, lines: [Line], takeover: Int?, steps: [Step]) -> Mo
 
   var good = Set<Text>()
   for lot, id in deliveries.keys() {
-    if loads[lot].verdict() == :accepted and not loads[lot].is_sorted { good.add(id) }
+    if loads[lot].verdict() == :accepted and not loads[lot].is_of_resubmitted_load { good.add(id) }
   }
 
   deliveries[next_id] = asked_for(rules, loads, record)
@@ -208,13 +208,13 @@ pub fn modeled(rules: Rules, lines: [Line], takeover: Int?, steps: [Step]) -> Mo
 }
 
 // Follows each resubmission that stands back through `originals`, to the load's first delivery.
-fn mark_sorted(edit loads: List<ModelLoad>, originals: Map<Size, Size>) {
-  for edit load in loads { load.is_sorted = load.is_resubmission }
+fn mark_resubmitted(edit loads: List<ModelLoad>, originals: Map<Size, Size>) {
+  for edit load in loads { load.is_of_resubmitted_load = load.is_resubmission }
   for resubmission, _ in originals {
     if loads[resubmission].is_withdrawn { continue }
     var lot = resubmission
     while originals.get(lot) is some(original) { lot = original }
-    loads[lot].is_sorted = true
+    loads[lot].is_of_resubmitted_load = true
   }
 }
 

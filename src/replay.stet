@@ -2,8 +2,8 @@
 import ./ledger { Ledger, Verdict, verdict_by }
 import ./old_record { OldRecord, Record }
 import ./proofs/hindsight {
-  came_back_by, is_resubmission, is_withdrawn_by, latest_grades, level_at, outcome_at, outcomes_at,
-  verdict_at,
+  is_resubmission, is_withdrawn_by, latest_grades, level_at, outcome_at, outcomes_at, verdict_at,
+  was_resubmitted_by,
 }
 import ./proofs/levels
 import ./rules { Level, Plan, Rules }
@@ -133,7 +133,7 @@ fn tell_ledger(
   claim is_replayed_to(old book.track.rules, supply, old_plans, now + 1, book, findings)
 
   proof ledger_has_the_level(book.track.rules, supply, old_plans, now, book)
-  proof only_a_resubmission_marks(supply, now)
+  proof when_a_load_counts_as_resubmitted(supply, now)
   delivery = supply.events[now].delivery
   first_delivery = supply.deliveries[delivery].first_delivery
   match supply.events[now].action {
@@ -141,7 +141,7 @@ fn tell_ledger(
       findings.push(Finding { sample_size: book.track.rules.plan(book.level()).sample_size })
       resubmits = supply.deliveries[delivery].resubmits
       _ = book.begin(is_resubmission: resubmits is not none, old_plan: old_plans.get(delivery))
-      if first_delivery is some(first) { book.set_came_back(first, true) }
+      if first_delivery is some(first) { book.set_resubmitted(first, true) }
     }
     :measured(_, grades) => {
       book.measure(delivery, grades)
@@ -154,7 +154,7 @@ fn tell_ledger(
     :withdrawn => {
       book.withdraw(delivery)
       if first_delivery is some(first) {
-        book.set_came_back(first, supply.came_back_before(first, now + 1))
+        book.set_resubmitted(first, supply.was_resubmitted_before(first, now + 1))
       }
 
       findings[delivery].revise(now, book.verdict(delivery))
@@ -221,7 +221,7 @@ spec fn is_ledger_at(
       level = level_at(rules, supply, old_plans, supply.deliveries[number].began)
       inspection.plan == (old_plans.get(number) else rules.plan(level))
         and inspection.is_resubmission == is_resubmission(supply, number)
-        and inspection.came_back == came_back_by(supply, now, number)
+        and inspection.was_resubmitted == was_resubmitted_by(supply, now, number)
         and inspection.is_withdrawn == is_withdrawn_by(supply, now, number)
         and inspection.grades == latest_grades(past, number)
     }
@@ -245,16 +245,17 @@ proof fn ledger_has_the_level(
   levels.switching_follows_the_table(rules, book.track.outcomes)
 }
 
-proof fn only_a_resubmission_marks(supply: Supply, now: Size) {
+// That only changes as one of its resubmissions begins, or is withdrawn.
+proof fn when_a_load_counts_as_resubmitted(supply: Supply, now: Size) {
   require now < supply.events.size
 
   spec event = supply.events[now]
   spec first = supply.deliveries[event.delivery].first_delivery
   claim every number: Int {
     match event.action {
-      :began if first == number => came_back_by(supply, now + 1, number)
+      :began if first == number => was_resubmitted_by(supply, now + 1, number)
       :withdrawn if first == number => true
-      else => came_back_by(supply, now + 1, number) == came_back_by(supply, now, number)
+      else => was_resubmitted_by(supply, now + 1, number) == was_resubmitted_by(supply, now, number)
     }
   }
 }

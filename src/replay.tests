@@ -22,15 +22,15 @@ test "under matching rules, the two agree on plain runs and rejections" (runs: L
   expect new.findings == by_record.findings and new.next_sample_size == by_record.next_sample_size
 }
 
-test "only the old record counts a sorted load" {
-  sorted = delivery_line("again", 20, resubmits: "d0")
-  expect next_sizes(plain_loads([2, 0, 0, 0, 0]) + [sorted]) == (5, 8)
+test "only the old record counts a resubmitted load" {
+  resubmission = delivery_line("again", 20, resubmits: "d0")
+  expect next_sizes(plain_loads([2, 0, 0, 0, 0]) + [resubmission]) == (5, 8)
 }
 
 test "a rejected load that's resubmitted doesn't count, even if a correction clears it" {
-  sorted = delivery_line("again", 20, resubmits: "d0")
+  resubmission = delivery_line("again", 20, resubmits: "d0")
   cleared = correction_line("d0", each(18, 22), 1, false)
-  lines = plain_loads([2, 0, 0, 0, 0]) + [sorted, cleared]
+  lines = plain_loads([2, 0, 0, 0, 0]) + [resubmission, cleared]
   expect next_sizes(lines) == (5, 8)
   expect next_sizes(lines + [delivery_line("fifth", 24)]) == (5, 5)
 }
@@ -85,10 +85,10 @@ fn sizes_around(between: [Text]) -> (Int, Int) {
 }
 
 test "only in the old record can a resubmission push a rejection out of the window" {
-  sorted = delivery_line("x", 10, boards: each(13, 1), resubmits: "d0")
+  resubmission = delivery_line("x", 10, boards: each(13, 1), resubmits: "d0")
   expect sizes_around([]) == (13, 13)
-  expect sizes_around([sorted]) == (8, 13)
-  expect sizes_around([sorted, delivery_line("y", 12, resubmits: "x")]) == (8, 13)
+  expect sizes_around([resubmission]) == (8, 13)
+  expect sizes_around([resubmission, delivery_line("y", 12, resubmits: "x")]) == (8, 13)
 }
 
 test "a resubmission that's still being sampled takes no place in the window" {
@@ -98,7 +98,7 @@ test "a resubmission that's still being sampled takes no place in the window" {
   expect by_rules(example_rules(), only_supply(lines), []).findings[6].sample_size == 13
 }
 
-test "a first delivery keeps its place in the window, even if it's undecided or comes back" {
+test "a first delivery keeps its place in the window, even if it's undecided or resubmitted" {
   first = delivery_line("x", 10, boards: each(13, 1))
   expect sizes_around([first]) == (8, 8)
   expect sizes_around([first, delivery_line("y", 12, resubmits: "x")]) == (8, 8)
@@ -139,23 +139,23 @@ test "a load begun before a withdrawal keeps its plan, and is judged by it" {
 
 // The new size after five loads, of which d0 was cleared and then resubmitted as x, and these
 // lines.
-fn size_after_sorting(more: [Text]) -> Int {
-  sorted = [correction_line("d0", 10, 1, false), delivery_line("x", 12, resubmits: "d0")]
-  next_sizes(plain_loads([2, 0, 0, 0, 0]) + sorted + more).1
+fn size_after_resubmitting(more: [Text]) -> Int {
+  resubmission = [correction_line("d0", 10, 1, false), delivery_line("x", 12, resubmits: "d0")]
+  next_sizes(plain_loads([2, 0, 0, 0, 0]) + resubmission + more).1
 }
 
 test "a load counts again once all its resubmissions are withdrawn, and no sooner" {
   again = delivery_line("y", each(14, 30), resubmits: each("d0", "x"))
-  expect size_after_sorting([]) == 8
-  expect size_after_sorting([withdrawal_line("x", each(12, 20))]) == 5
-  expect size_after_sorting([again, withdrawal_line("x", 20)]) == 8
-  expect size_after_sorting([again, withdrawal_line("y", 40)]) == 8
-  expect size_after_sorting([again, withdrawal_line("x", 20), withdrawal_line("y", 40)]) == 5
+  expect size_after_resubmitting([]) == 8
+  expect size_after_resubmitting([withdrawal_line("x", each(12, 20))]) == 5
+  expect size_after_resubmitting([again, withdrawal_line("x", 20)]) == 8
+  expect size_after_resubmitting([again, withdrawal_line("y", 40)]) == 8
+  expect size_after_resubmitting([again, withdrawal_line("x", 20), withdrawal_line("y", 40)]) == 5
 }
 
 test "a resubmission doesn't count even if the delivery that it names is withdrawn" {
-  expect size_after_sorting([withdrawal_line("d0", each(11, 20))]) == 8
-  expect size_after_sorting([withdrawal_line("d0", 20), delivery_line("fifth", 22)]) == 5
+  expect size_after_resubmitting([withdrawal_line("d0", each(11, 20))]) == 8
+  expect size_after_resubmitting([withdrawal_line("d0", 20), delivery_line("fifth", 22)]) == 5
 }
 
 test "the new rules match a plain model" (happenings: List<Happening>, limits: [Few; 4]) {
@@ -178,10 +178,10 @@ test "the new rules match a plain model" (happenings: List<Happening>, limits: [
         loads.push(ModelLoad {
           plan: model_plan(supplied, loads),
           is_resubmission: resubmits is not none,
-          is_sorted: resubmits is not none,
+          is_of_resubmitted_load: resubmits is not none,
         })
 
-        if resubmits is some(original) { loads[original].is_sorted = true }
+        if resubmits is some(original) { loads[original].is_of_resubmitted_load = true }
       }
       :measured(boards, _) =>
         loads[event.delivery].defects = boards.map(each => each.moisture > 12.0)

@@ -158,7 +158,7 @@ pub fn Supply.has_nothing_after(self, at: Moment) -> Bool { (@events.last()?.at 
 pub fn Supply.began_at(self, delivery: Size) -> Moment { @events[@deliveries[delivery].began].at }
 
 // Whether it's the first delivery of a load with a resubmission that stood before the event `end`.
-pub fn Supply.came_back_before(self, delivery: Size, end: Size) -> Bool {
+pub fn Supply.was_resubmitted_before(self, delivery: Size, end: Size) -> Bool {
   claim result == any later in @deliveries {
     later.first_delivery == delivery and later.began < end and not later.was_withdrawn_before(end)
   }
@@ -168,9 +168,9 @@ pub fn Supply.came_back_before(self, delivery: Size, end: Size) -> Bool {
   })
 }
 
-// Whether its load had been sorted before the event `end`.
-pub fn Supply.was_sorted_before(self, delivery: Size, end: Size) -> Bool {
-  @deliveries[delivery].resubmits is not none or @came_back_before(delivery, end)
+// Whether it's any delivery of a load that had been resubmitted before the event `end`.
+pub fn Supply.load_was_resubmitted_before(self, delivery: Size, end: Size) -> Bool {
+  @deliveries[delivery].resubmits is not none or @was_resubmitted_before(delivery, end)
 }
 
 pub fn Supply.is_early(self, delivery: Size) -> Bool {

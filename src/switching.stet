@@ -3,14 +3,14 @@ import ./rules { Level, Rules }
 
 // What one delivery means for switching, from best to worst, and whether it takes a place in the
 // rejection window.
-pub table Outcome        | badness: Int | has_place: Bool {
-  accepted               | 0            | true
-  accepted_sorted        | 1            | true  // it passed, but was later resubmitted
-  accepted_resubmission  | 1            | false
-  withdrawn              | 1            | false  // entered by mistake, whatever its boards
-  undecided              | 2            | true   // still being sampled, or too small a sample
-  undecided_resubmission | 2            | false
-  rejected               | 3            | true  // whether or not it's a resubmission
+pub table Outcome           | badness: Int | has_place: Bool {
+  accepted                  | 0            | true
+  accepted_then_resubmitted | 1            | true
+  accepted_resubmission     | 1            | false
+  withdrawn                 | 1            | false  // entered by mistake, whatever its boards
+  undecided                 | 2            | true   // still being sampled, or too small a sample
+  undecided_resubmission    | 2            | false
+  rejected                  | 3            | true  // whether or not it's a resubmission
 }
 
 // `streak` counts the consecutive accepted deliveries toward the next lighter level.
@@ -26,7 +26,7 @@ fn Standing.after(self, rules: Rules, outcome: Outcome, rejections: Int) -> Stan
       :normal => @extended(rules.accepted_for_light, :light)
       :strict => @extended(rules.accepted_to_leave_strict, :normal)
     }
-    :accepted_sorted | :accepted_resubmission | :withdrawn => self
+    :accepted_then_resubmitted | :accepted_resubmission | :withdrawn => self
     :undecided | :undecided_resubmission => Standing { level: @level, streak: 0 }
     :rejected => {
       is_strict = @level == :strict or rejections >= rules.rejected_for_strict

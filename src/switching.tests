@@ -2,7 +2,7 @@ import ./helpers { example_rules }
 
 table outcome_of(letter: u8) -> Outcome {
   'A'  => :accepted
-  's'  => :accepted_sorted
+  't'  => :accepted_then_resubmitted
   'r'  => :accepted_resubmission
   '?'  => :undecided
   'u'  => :undecided_resubmission
@@ -28,9 +28,9 @@ test "light takes the whole streak, and one rejection ends it" {
   expect levels("AAAARAAAAA") == "nnnnnnnnnl"
 }
 
-test "a sorted load neither adds to a streak nor ends it" {
-  expect levels("AAAAssA") == "nnnnnnl"
-  expect levels("RRsssAAA") == "nssssssn"
+test "a resubmitted load neither adds to a streak nor ends it" {
+  expect levels("AAAAttA") == "nnnnnnl"
+  expect levels("RRtttAAA") == "nssssssn"
   expect levels("AAAArrA") == "nnnnnnl"
   expect levels("RRrrrAAA") == "nssssssn"
 }
@@ -49,7 +49,7 @@ test "the window reaches one further back for each resubmission that isn't rejec
   passed_over = each("r", "u", "ru").repeat(each(1, 2, 50))
   expect levels("R{passed_over}AAAR").ends_with("ns")
   expect levels("RAAA{passed_over}R").ends_with("ns")
-  expect levels("R{passed_over}AAA{each("A", "s", "?")}R").ends_with("nn")
+  expect levels("R{passed_over}AAA{each("A", "t", "?")}R").ends_with("nn")
 }
 
 test "a withdrawn delivery adds to no streak, ends none and takes no place in the window" {
@@ -66,7 +66,7 @@ test "ten in a row for light takes ten, from the start and after strict" {
   supplied = Rules { ..example_rules(), accepted_for_light: 10, accepted_to_leave_strict: 5 }
   expect levels_under(supplied, "AAAAAAAAAA") == "nnnnnnnnnl"
   expect levels_under(supplied, "RRAAAAAAAAAAAAAAA") == "nsssssnnnnnnnnnnl"
-  expect levels_under(supplied, "RRAAAAAsAAAAAAAAAsA") == "nsssssnnnnnnnnnnnnl"
+  expect levels_under(supplied, "RRAAAAAtAAAAAAAAAtA") == "nsssssnnnnnnnnnnnnl"
 }
 
 test "a wide window holds just as many deliveries as the rules say" {

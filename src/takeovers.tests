@@ -70,7 +70,8 @@ test "samples of the old size earn light inspection under rules that ask for mor
   expect_run(supplied, lines, CommandResult { exit_code: 1, stdout })
 }
 
-test "a takeover doesn't inherit the old record's streak, with its sorted load" with scenarios {
+test "a takeover doesn't inherit the old record's streak, with its resubmitted load"
+    with scenarios {
   lines = [
     takeover_line(november(7, 0), "Ekhult"),
     ekhult_pine("A", november(1, 8), wet: 2),

@@ -32,8 +32,8 @@ fn lacks_a_withdrawal(whole: Comparison, part: Excerpt) -> Bool {
 // Leaving a resubmission out would let its load's first delivery add to a streak.
 fn counts_a_resubmitted_load(whole: Comparison, part: Excerpt) -> Bool {
   part.numbers.any((original, here) => {
-    whole.supply.was_sorted_before(original, part.end)
-      and not part.supply.was_sorted_before(here, part.supply.events.size)
+    whole.supply.load_was_resubmitted_before(original, part.end)
+      and not part.supply.load_was_resubmitted_before(here, part.supply.events.size)
       and real_verdict(whole, original, part.end) == :accepted
   })
 }
@@ -63,8 +63,9 @@ fn is_hopeless(rules: Rules, whole: Comparison, part: Excerpt, new_size: Int) ->
   var track = Track.new(rules)
   for original, here in part.numbers {
     is_resubmission = part.supply.deliveries[here].resubmits is not none
-    came_back = part.supply.came_back_before(here, part.supply.events.size)
-    track.record(here, real_verdict(whole, original, part.end).outcome(is_resubmission, came_back))
+    was_resubmitted = part.supply.was_resubmitted_before(here, part.supply.events.size)
+    verdict = real_verdict(whole, original, part.end)
+    track.record(here, verdict.outcome(is_resubmission, was_resubmitted))
   }
 
   if rules.plan(track.standing().level).sample_size != new_size { return true }

@@ -6,7 +6,7 @@ import ../rules { Plan, Rules }
 import ../supply { Event, Supply }
 import ../switching { Outcome }
 import ./hindsight {
-  came_back_by, is_resubmission, latest_grades, level_at, outcome_at, outcomes_at, verdict_at,
+  is_resubmission, latest_grades, level_at, outcome_at, outcomes_at, verdict_at, was_resubmitted_by,
 }
 import ./levels { level_after }
 import ./streaks { is_as_bad }
@@ -27,7 +27,8 @@ pub proof fn worse_verdicts_never_lighten(
   require outcomes_at(rules, worse, worse_plans, worse_now).size == begun
   require every number in 0..begun {
     is_resubmission(worse, number) == is_resubmission(better, number)
-      and came_back_by(worse, worse_now, number) == came_back_by(better, better_now, number)
+      and was_resubmitted_by(worse, worse_now, number)
+        == was_resubmitted_by(better, better_now, number)
       and (
         verdict_at(rules, worse, worse_plans, worse_now, number),
         verdict_at(rules, better, better_plans, better_now, number),
@@ -46,7 +47,7 @@ pub proof fn worse_verdicts_never_lighten(
 
 // By some point, one history has all the deliveries that another has, with the same verdicts, and
 // a resubmission too, whose number is `added`. It may have any verdict, and be anywhere.
-pub proof fn sorting_never_lightens(
+pub proof fn resubmitting_never_lightens(
   rules: Rules,
   more: Supply,
   fewer: Supply,
@@ -65,7 +66,8 @@ pub proof fn sorting_never_lightens(
     verdict_at(rules, more, more_plans, more_now, moved)
         == verdict_at(rules, fewer, fewer_plans, fewer_now, number)
       and is_resubmission(more, moved) == is_resubmission(fewer, number)
-      and (came_back_by(more, more_now, moved) or not came_back_by(fewer, fewer_now, number))
+      and (was_resubmitted_by(more, more_now, moved)
+        or not was_resubmitted_by(fewer, fewer_now, number))
   }
 
   claim level_at(rules, more, more_plans, more_now).strictness

@@ -35,7 +35,11 @@ pub spec fn outcome_at(
   is_again = is_resubmission(supply, number)
   match verdict_at(rules, supply, old_plans, now, number) {
     :accepted if is_again => :accepted_resubmission
-    :accepted => if came_back_by(supply, now, number) { :accepted_sorted } else { :accepted }
+    :accepted => if was_resubmitted_by(supply, now, number) {
+      :accepted_then_resubmitted
+    } else {
+      :accepted
+    }
     :rejected => :rejected
     :withdrawn => :withdrawn
     :undecided => if is_again { :undecided_resubmission } else { :undecided }
@@ -50,8 +54,8 @@ pub spec fn is_withdrawn_by(supply: Supply, now: Size, number: Int) -> Bool {
   supply.deliveries.get(number)?.withdrawn is some(position) and position < now
 }
 
-// A load's first delivery has come back while any resubmission of that load stands.
-pub spec fn came_back_by(supply: Supply, now: Size, number: Int) -> Bool {
+// A load's first delivery counts as resubmitted while any resubmission of that load stands.
+pub spec fn was_resubmitted_by(supply: Supply, now: Size, number: Int) -> Bool {
   any at, later in supply.deliveries {
     later.first_delivery == number and later.began < now and not is_withdrawn_by(supply, now, at)
   }

@@ -19,7 +19,7 @@ spec fn level_before_run(rules: Rules, outcomes: [Outcome]) -> Level {
   last = outcomes.last() else return :normal
   earlier = outcomes[..outcomes.size - 1]
   match last {
-    :accepted | :accepted_sorted | :accepted_resubmission | :withdrawn =>
+    :accepted | :accepted_then_resubmitted | :accepted_resubmission | :withdrawn =>
       level_before_run(rules, earlier)
     :undecided | :undecided_resubmission => level_after(rules, earlier)
     :rejected if has_too_many_rejections(rules, outcomes) => :strict
@@ -79,13 +79,13 @@ pub proof fn strict_takes_enough_rejections(rules: Rules, outcomes: [Outcome], n
 
 // A resubmitted load has any outcome but :accepted. Adding one never adds to the streak or lightens
 // the level there and then.
-pub proof fn a_sorted_load_adds_no_streak(rules: Rules, outcomes: [Outcome], next: Outcome) {
+pub proof fn a_resubmitted_load_adds_no_streak(rules: Rules, outcomes: [Outcome], next: Outcome) {
   require next != :accepted
 
   spec before = standing_after(rules, outcomes)
   spec after = standing_after(rules, outcomes + [next])
   claim after.streak <= before.streak and after.level.strictness >= before.level.strictness
-  claim if next is :accepted_sorted | :accepted_resubmission { after == before }
+  claim if next is :accepted_then_resubmitted | :accepted_resubmission { after == before }
 }
 
 spec fn with_accepted(outcomes: [Outcome], count: Int) -> [Outcome] {

@@ -3,7 +3,7 @@
 import ../rules { Rules }
 import ../switching { Outcome, rejections_in_last, standing_after }
 
-// How many consecutive accepted deliveries the outcomes end with. Sorted loads and withdrawn
+// How many consecutive accepted deliveries the outcomes end with. Resubmitted loads and withdrawn
 // deliveries are passed over.
 pub spec fn good_run(outcomes: [Outcome]) -> Int {
   claim result >= 0
@@ -11,7 +11,7 @@ pub spec fn good_run(outcomes: [Outcome]) -> Int {
   last = outcomes.last() else return 0
   match last {
     :accepted => good_run(outcomes[..outcomes.size - 1]) + 1
-    :accepted_sorted | :accepted_resubmission | :withdrawn =>
+    :accepted_then_resubmitted | :accepted_resubmission | :withdrawn =>
       good_run(outcomes[..outcomes.size - 1])
     :undecided | :undecided_resubmission | :rejected => 0
   }
@@ -24,7 +24,7 @@ pub spec fn best_run_since_rejection(outcomes: [Outcome]) -> Int {
   max(good_run(outcomes), best_run_since_rejection(outcomes[..outcomes.size - 1]))
 }
 
-// The counter never includes a sorted load, or anything from before a break.
+// The counter never includes a resubmitted load, or anything from before a break.
 pub proof fn streak_is_real(rules: Rules, outcomes: [Outcome]) {
   claim 0 <= standing_after(rules, outcomes).streak <= good_run(outcomes)
 }

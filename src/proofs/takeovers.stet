@@ -2,7 +2,7 @@
 import ../rules { Plan, Rules }
 import ../supply { Supply }
 import ../switching { Outcome }
-import ./hindsight { came_back_by, is_resubmission, level_at, outcomes_at, verdict_at }
+import ./hindsight { is_resubmission, level_at, outcomes_at, verdict_at, was_resubmitted_by }
 import ./levels { level_after }
 import ./streaks
 
@@ -30,12 +30,12 @@ pub proof fn a_takeover_earns_nothing(rules: Rules, supply: Supply, old_plans: [
 
   claim every at in 0..outcomes.size { leaves_strict_fairly(rules, outcomes[..at], outcomes[at]) }
 
-  // Streaks are made of accepted loads that were never sorted, before the takeover or after it.
+  // Streaks are made of accepted loads that weren't resubmitted, on either side of the takeover.
   claim every number, outcome in outcomes {
     if outcome == :accepted {
       verdict_at(rules, supply, old_plans, now, number) == :accepted
         and not is_resubmission(supply, number)
-        and not came_back_by(supply, now, number)
+        and not was_resubmitted_by(supply, now, number)
     }
   }
 

@@ -2,7 +2,9 @@
 import ../rules { Plan, Rules }
 import ../supply { Supply }
 import ../switching { Outcome, rejections_in_last, standing_after }
-import ./hindsight { came_back_by, is_withdrawn_by, level_at, outcome_at, outcomes_at, verdict_at }
+import ./hindsight {
+  is_withdrawn_by, level_at, outcome_at, outcomes_at, verdict_at, was_resubmitted_by,
+}
 import ./levels
 
 // A delivery is withdrawn from its withdrawal on, whatever else happens to it, and never before.
@@ -56,7 +58,7 @@ proof fn shares_a_first_delivery(supply: Supply, later: Size, number: Size) {
 }
 
 // While one resubmission stands, withdrawing others lets no delivery of its load add to a streak.
-pub proof fn a_sorted_load_stays_out(
+pub proof fn a_resubmitted_load_stays_out(
   rules: Rules,
   supply: Supply,
   old_plans: [Plan],
@@ -113,17 +115,18 @@ pub proof fn as_if_never_entered(
   begun_are_the_first(more, more_now)
   begun_are_the_first(fewer, fewer_now)
   prove every number in 0..shorter.size {
-    came_back_by(more, more_now, moved(number, added)) == came_back_by(fewer, fewer_now, number)
+    was_resubmitted_by(more, more_now, moved(number, added))
+      == was_resubmitted_by(fewer, fewer_now, number)
   } by {
     prove every at in 0..more.deliveries.size {
-      if brings_back(more, more_now, at, moved(number, added)) {
-        brings_back(fewer, fewer_now, if at < added { at } else { at - 1 }, number)
+      if stands_as_resubmission_of(more, more_now, at, moved(number, added)) {
+        stands_as_resubmission_of(fewer, fewer_now, if at < added { at } else { at - 1 }, number)
       }
     }
 
     prove every at in 0..fewer.deliveries.size {
-      if brings_back(fewer, fewer_now, at, number) {
-        brings_back(more, more_now, moved(at, added), moved(number, added))
+      if stands_as_resubmission_of(fewer, fewer_now, at, number) {
+        stands_as_resubmission_of(more, more_now, moved(at, added), moved(number, added))
       }
     }
   }
@@ -147,7 +150,7 @@ proof fn begun_are_the_first(supply: Supply, now: Size) {
   if now > 0 { begun_are_the_first(supply, now - 1) }
 }
 
-spec fn brings_back(supply: Supply, now: Size, at: Int, number: Int) -> Bool {
+spec fn stands_as_resubmission_of(supply: Supply, now: Size, at: Int, number: Int) -> Bool {
   supply.deliveries.get(at) is some(later)
     and later.first_delivery == number
     and later.began < now
