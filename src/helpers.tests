@@ -1,6 +1,6 @@
 // Helpers that several modules' tests share.
 import ./history
-import ./rules { Rules }
+import ./rules { Plan, Rules }
 import ./supply { Supply }
 
 pub const example_rules_json: Str = embed "../example/rules.json"
@@ -8,6 +8,17 @@ pub const example_rules_json: Str = embed "../example/rules.json"
 // Samples are 5, 8 and 13 boards, with one defect allowed. Five accepted deliveries lead to light,
 // two rejected out of five lead to strict, and three accepted lead back.
 pub fn example_rules() -> Rules { Rules.parse(example_rules_json) }
+
+// The example's rules, with this many defects allowed at every level.
+pub fn rules_allowing(defects_allowed: Int) -> Rules {
+  example = example_rules()
+  Rules {
+    ..example,
+    light: Plan { ..example.light, defects_allowed },
+    normal: Plan { ..example.normal, defects_allowed },
+    strict: Plan { ..example.strict, defects_allowed },
+  }
+}
 
 pub fn hour(number: Int) -> Moment { Moment.epoch() + 1h * number }
 
@@ -31,6 +42,18 @@ pub fn delivery_line(
   "\{\"type\":\"delivery\",\"id\":\"{id}\",\"mill\":\"{mill}\",\"species\":\"{species}\"{sorted},"
     + "\"began\":\"{hour(began)}\",\"finished\":\"{hour(began + lasts)}\","
     + "\"boards\":[{readings.join(",")}]}"
+}
+
+// The owner's examples are mostly of this supply, with samples of the normal size.
+pub fn ekhult_pine(
+  id: Str,
+  began: Int,
+  wet: Int = 0,
+  boards: Size = 8,
+  lasts: Int = 1,
+  resubmits: Str = "",
+) -> Text {
+  delivery_line(id, began, wet, boards, lasts, resubmits, "Ekhult")
 }
 
 pub fn correction_line(id: Str, at: Int, board: Int, is_wet: Bool) -> Text {

@@ -1,19 +1,12 @@
 // These tests run the real main on a simulated machine.
-import server/scenarios { CommandResult, run_command, write_file }
+import server/scenarios { CommandResult }
+import ./command { run_timber, run_with_files }
 import ./helpers {
-  Happening, correction_line, delivery_line, example_rules_json, lines_of, november, takeover_line,
-  withdrawal_line,
+  Happening, correction_line, delivery_line, example_rules, example_rules_json, lines_of, november,
+  rules_allowing, takeover_line, withdrawal_line,
 }
 import ./old_record { OldRecord }
-
-fn with_tool(scene: fn()) {
-  scenarios.run(main, autostart: false, files: [("rules", example_rules_json)], scene)
-}
-
-fn compare(lines: [Text]) -> CommandResult {
-  write_file("history", lines.join("\n"))
-  run_command("rules history")
-}
+import ./rules { Plan }
 
 test "it exits with 0 when the two systems agree" with scenarios {
   stdout = """
@@ -24,10 +17,8 @@ test "it exits with 0 when the two systems agree" with scenarios {
     Sample sizes differ for 0 of 1 delivery, and for 0 still to come.
 
     """
-  with_tool(() => {
-    expect compare([delivery_line("a", 0)]) == CommandResult { stdout }
-    expect compare([]).exit_code == 0
-  })
+  expect run_timber([delivery_line("a", 0)]) == CommandResult { stdout }
+  expect run_timber([]).exit_code == 0
 }
 
 test "it shows the sample sizes that differ, and exits with 1" with scenarios {
@@ -54,80 +45,68 @@ test "it shows the sample sizes that differ, and exits with 1" with scenarios {
     Sample sizes differ for 1 of 4 deliveries, and for 1 still to come.
 
     """
-  with_tool(() => {
-    expect compare(lines) == CommandResult { exit_code: 1, stdout }
-  })
+  expect run_timber(lines) == CommandResult { exit_code: 1, stdout }
 }
 
 test "a search that was cut short says so" with scenarios {
   lines = lines_of([:good_loads(2), :load(2, :large), :sorted_load(0, 0), :good_loads(3)])
-  with_tool(() => {
-    expect compare(lines).stdout.contains("The shortest history has 6 lines:")
-    expect run_command("--tries 7 rules history").stdout.contains(
-      "The shortest history found has 6 lines (searched fully: the last 3 of 9 earlier lines):"
-    )
-  })
+  expect run_timber(lines).stdout.contains("The shortest history has 6 lines:")
+  expect run_timber(lines, tries: 7).stdout.contains(
+    "The shortest history found has 6 lines (searched fully: the last 3 of 9 earlier lines):"
+  )
+}
+
+fn twelve_for_light() -> Rules {
+  light = Plan { sample_size: 4, defects_allowed: 1 }
+  Rules { ..example_rules(), light, accepted_for_light: 12 }
 }
 
 test "by default, every smaller choice among 12 earlier lines is tried" with scenarios {
   // Only all 12 loads together earn light inspection, so no choice can be skipped.
-  supplied = example_rules_json
-    .replace(`_for_light": 5`, `_for_light": 12`)
-    .replace(`"sample_size": 5`, `"sample_size": 4`)
-  with_tool(() => {
-    write_file("rules", supplied)
-    expect compare(lines_of([:good_loads(3), :good_loads(3), :good_loads(3)])).stdout
-      .contains("The shortest history has 12 lines:")
+  supplied = twelve_for_light()
+  lines = lines_of([:good_loads(3), :good_loads(3), :good_loads(3)])
+  expect run_timber(lines, supplied).stdout.contains("The shortest history has 12 lines:")
 
-    // There are 4,094 smaller choices, besides the empty one. Leaving out even one has to be said.
-    expect run_command("--tries 4094 rules history").stdout.contains("The shortest history has")
-    expect run_command("--tries 4093 rules history").stdout.contains(
-      "The shortest history found has 12 lines (searched fully: the last 11 of 12 earlier lines):"
-    )
-  })
+  // There are 4,094 smaller choices, besides the empty one. Leaving out even one has to be said.
+  expect run_timber(lines, supplied, tries: 4094).stdout.contains("The shortest history has")
+  expect run_timber(lines, supplied, tries: 4093).stdout.contains(
+    "The shortest history found has 12 lines (searched fully: the last 11 of 12 earlier lines):"
+  )
 }
 
 test "a history shows where samplings overlapped" with scenarios {
   lines = lines_of([:good_loads(3)])
     + [delivery_line("slow", 8, lasts: 9), delivery_line("a", 10), delivery_line("b", 12)]
-  with_tool(() => {
-    expect compare(lines).stdout.contains("line 5  1970-01-01 08:00 UTC  slow  sampling began\n")
-  })
+  expect run_timber(lines).stdout.contains("line 5  1970-01-01 08:00 UTC  slow  sampling began\n")
 }
 
 test "another mill or species neither completes a streak nor ends it" with scenarios {
   four = List.filled_by(4, at => delivery_line("d{at}", 2 * at))
   wet = each(0, 2)
   others = [delivery_line("x", 8, wet, species: "oak"), delivery_line("y", 8, wet, mill: "Ek")]
-  with_tool(() => {
-    expect compare(four + others).stdout.lines()[1].contains("normal inspection")
-    expect compare(four + others + [delivery_line("z", 10)]).stdout.lines()[1].contains("light")
-  })
+  expect run_timber(four + others).stdout.lines()[1].contains("normal inspection")
+  expect run_timber(four + others + [delivery_line("z", 10)]).stdout.lines()[1].contains("light")
 }
 
 test "input that can't be used is refused before anything is printed" with scenarios {
-  with_tool(() => {
-    expect run_command("rules").exit_code == 2
-    expect run_command("rules x")
-      == CommandResult { exit_code: 2, stderr: "timber: x: no such file or folder\n" }
-    expect compare([delivery_line("a", 0), correction_line("a", 2, 14, true)])
-      == CommandResult { exit_code: 2, stderr: "timber: history: line 2: a has no board 14\n" }
-    write_file("rules", "[]")
-    expect compare([])
-      == CommandResult { exit_code: 2, stderr: "timber: rules: must be an object\n" }
-  })
+  expect run_with_files("rules", example_rules_json, "").exit_code == 2
+  expect run_with_files("rules x", example_rules_json, "")
+    == CommandResult { exit_code: 2, stderr: "timber: x: no such file or folder\n" }
+  expect run_timber([delivery_line("a", 0), correction_line("a", 2, 14, true)])
+    == CommandResult { exit_code: 2, stderr: "timber: history: line 2: a has no board 14\n" }
+  expect run_with_files("rules history", "[]", "")
+    == CommandResult { exit_code: 2, stderr: "timber: rules: must be an object\n" }
 }
 
 // How many loads the command replays through the old record, if `count` more follow `start`. Each
 // has this many boards, and the first ones of every 40 have these numbers of wet boards.
-fn loads_replayed(start: [Text], count: Size, boards: Size, wet: [Int]) -> Int {
+fn loads_replayed(supplied: Rules, start: [Text], count: Size, boards: Size, wet: [Int]) -> Int {
   rest = List.filled_by(
     count,
     at => delivery_line("r{at}", 100 + 2 * at, wet.get(at % 40) else 0, boards),
   )
-  write_file("history", (start + rest).join("\n"))
   before = OldRecord.open_lot.calls.size
-  expect run_command("--tries 0 rules history").exit_code == 1
+  expect run_timber(start + rest, supplied, tries: 0).exit_code == 1
   OldRecord.open_lot.calls.size - before
 }
 
@@ -144,9 +123,9 @@ test "a cause from long ago isn't searched for afresh at each difference" with s
     :load(0, :medium),
     :load(0, :medium),
   ])
-  with_tool(() => {
-    expect loads_replayed(start, 800, 8, [2]) < 6 * loads_replayed(start, 200, 8, [2])
-  })
+  supplied = example_rules()
+  expect loads_replayed(supplied, start, 800, 8, [2])
+    < 6 * loads_replayed(supplied, start, 200, 8, [2])
 }
 
 test "the search grows with the history, whichever level the rules keep a mill at" with scenarios {
@@ -156,10 +135,9 @@ test "the search grows with the history, whichever level the rules keep a mill a
   start =
     lines_of(each([Happening.good_loads(3), :good_loads(0)], [:load(3, :large), :load(3, :large)]))
   wet: List<Int> = each([2], [2, 2])
-  with_tool(() => {
-    write_file("rules", example_rules_json.replace(`_allowed": 1`, `_allowed": 2`))
-    expect loads_replayed(start, 800, 3, wet) < 6 * loads_replayed(start, 200, 3, wet)
-  })
+  supplied = rules_allowing(2)
+  expect loads_replayed(supplied, start, 800, 3, wet)
+    < 6 * loads_replayed(supplied, start, 200, 3, wet)
 }
 
 test "resubmitting a load doesn't spare a mill strict inspection" with scenarios {
@@ -188,9 +166,7 @@ test "resubmitting a load doesn't spare a mill strict inspection" with scenarios
     Sample sizes differ for 0 of 6 deliveries, and for 1 still to come.
 
     """
-  with_tool(() => {
-    expect compare(lines) == CommandResult { exit_code: 1, stdout }
-  })
+  expect run_timber(lines) == CommandResult { exit_code: 1, stdout }
 }
 
 test "nor does a resubmission whose sample is too small to judge" with scenarios {
@@ -221,9 +197,7 @@ test "nor does a resubmission whose sample is too small to judge" with scenarios
     Sample sizes differ for 0 of 6 deliveries, and for 1 still to come.
 
     """
-  with_tool(() => {
-    expect compare(lines) == CommandResult { exit_code: 1, stdout }
-  })
+  expect run_timber(lines) == CommandResult { exit_code: 1, stdout }
 }
 
 test "an undecided first delivery still takes a place in the window" with scenarios {
@@ -256,9 +230,7 @@ test "an undecided first delivery still takes a place in the window" with scenar
     Sample sizes differ for 1 of 7 deliveries, and for 0 still to come.
 
     """
-  with_tool(() => {
-    expect compare(lines) == CommandResult { exit_code: 1, stdout }
-  })
+  expect run_timber(lines) == CommandResult { exit_code: 1, stdout }
 }
 
 test "a rejected resubmission counts, even once it's resubmitted in turn" with scenarios {
@@ -275,12 +247,10 @@ test "a rejected resubmission counts, even once it's resubmitted in turn" with s
     Sample sizes differ for 0 of 3 deliveries, and for 0 still to come.
 
     """
-  with_tool(() => { expect compare(lines) == CommandResult { stdout } })
+  expect run_timber(lines) == CommandResult { stdout }
 }
 
-fn strict_at_once() -> Text {
-  example_rules_json.replace(`_for_strict": 2`, `_for_strict": 1`)
-}
+fn strict_at_once() -> Rules { Rules { ..example_rules(), rejected_for_strict: 1 } }
 
 test "a load that begins as another is rejected gets the stricter plan" with scenarios {
   lines = [delivery_line("B", november(2, 9)), delivery_line("A", november(2, 8), wet: 2)]
@@ -298,10 +268,7 @@ test "a load that begins as another is rejected gets the stricter plan" with sce
     Sample sizes differ for 1 of 2 deliveries, and for 1 still to come.
 
     """
-  with_tool(() => {
-    write_file("rules", strict_at_once())
-    expect compare(lines) == CommandResult { exit_code: 1, stdout }
-  })
+  expect run_timber(lines, strict_at_once()) == CommandResult { exit_code: 1, stdout }
 }
 
 test "a load can be resubmitted at the instant of its rejection, on an earlier line"
@@ -318,7 +285,7 @@ test "a load can be resubmitted at the instant of its rejection, on an earlier l
     Sample sizes differ for 0 of 2 deliveries, and for 0 still to come.
 
     """
-  with_tool(() => { expect compare(lines) == CommandResult { stdout } })
+  expect run_timber(lines) == CommandResult { stdout }
 }
 
 test "a history shows a result before a correction of the same instant" with scenarios {
@@ -342,10 +309,7 @@ test "a history shows a result before a correction of the same instant" with sce
     Sample sizes differ for 1 of 2 deliveries, and for 1 still to come.
 
     """
-  with_tool(() => {
-    write_file("rules", strict_at_once())
-    expect compare(lines) == CommandResult { exit_code: 1, stdout }
-  })
+  expect run_timber(lines, strict_at_once()) == CommandResult { exit_code: 1, stdout }
 }
 
 test "samplings that begin and finish at one instant go by their lines" with scenarios {
@@ -368,10 +332,7 @@ test "samplings that begin and finish at one instant go by their lines" with sce
     Sample sizes differ for 1 of 3 deliveries, and for 1 still to come.
 
     """
-  with_tool(() => {
-    write_file("rules", strict_at_once())
-    expect compare(lines) == CommandResult { exit_code: 1, stdout }
-  })
+  expect run_timber(lines, strict_at_once()) == CommandResult { exit_code: 1, stdout }
 }
 
 test "a takeover counts the early deliveries' news of its instant, and nothing else"
@@ -383,52 +344,38 @@ test "a takeover counts the early deliveries' news of its instant, and nothing e
     delivery_line("b", 4, wet: 1),
   ]
   start = "  Takeover at 1970-01-01 05:00 UTC, after 2 deliveries:"
-  with_tool(() => {
-    expect compare(lines + [correction_line("b", 5, 2, true)]).stdout
-      .contains("{start} strict inspection, 13 boards (old record: 8)\n")
-    expect compare(lines + [correction_line("b", 6, 2, true)]).stdout
-      .contains("{start} normal inspection, 8 boards (old record: 8)\n")
-  })
+  expect run_timber(lines + [correction_line("b", 5, 2, true)]).stdout
+    .contains("{start} strict inspection, 13 boards (old record: 8)\n")
+  expect run_timber(lines + [correction_line("b", 6, 2, true)]).stdout
+    .contains("{start} normal inspection, 8 boards (old record: 8)\n")
 }
 
 test "a resubmission after a takeover takes back its level, but not its line" with scenarios {
   lines = lines_of([:good_loads(3), :good_loads(0)])
     + [takeover_line(10), delivery_line("again", each(10, 11), resubmits: "d0")]
-  with_tool(() => {
-    stdout = compare(lines).stdout
-    expect stdout.contains("Next delivery: normal inspection")
-    expect stdout.contains("after 5 deliveries: light inspection, 5 boards (old record: 5)\n")
-  })
+  stdout = run_timber(lines).stdout
+  expect stdout.contains("Next delivery: normal inspection")
+  expect stdout.contains("after 5 deliveries: light inspection, 5 boards (old record: 5)\n")
 }
 
 test "a takeover is shown however far it is from the deliveries" with scenarios {
   lines = [delivery_line("a", 0), takeover_line(0)]
-  with_tool(() => {
-    supplied = example_rules_json
-      .replace(`5, "defects_allowed": 1`, `1, "defects_allowed": 0`)
-      .replace(`8, "defects_allowed": 1`, `1, "defects_allowed": 0`)
-    write_file("rules", supplied)
-    expect compare([lines[0], lines[1].replace("1970", "1900")]).stdout.contains(
-      "Takeover at 1900-01-01 00:00 UTC, after 0 deliveries: normal inspection, 1 board (old"
-    )
-    expect compare([lines[0], lines[1].replace("1970", "9999")]).stdout.contains(
-      "Takeover at 9999-01-01 00:00 UTC, after 1 delivery: normal inspection, 1 board (old"
-    )
-  })
+  one_board = Plan { sample_size: 1, defects_allowed: 0 }
+  supplied = Rules { ..example_rules(), light: one_board, normal: one_board }
+  expect run_timber([lines[0], lines[1].replace("1970", "1900")], supplied).stdout.contains(
+    "Takeover at 1900-01-01 00:00 UTC, after 0 deliveries: normal inspection, 1 board (old"
+  )
+  expect run_timber([lines[0], lines[1].replace("1970", "9999")], supplied).stdout
+    .contains("Takeover at 9999-01-01 00:00 UTC, after 1 delivery: normal inspection, 1 board (old")
 }
 
 test "under a takeover, the old record isn't asked about choices that the rules exclude"
     with scenarios {
   // None of the 4,094 smaller choices has the 12 good loads that light inspection takes.
-  supplied = example_rules_json
-    .replace(`_for_light": 5`, `_for_light": 12`)
-    .replace(`"sample_size": 5`, `"sample_size": 4`)
+  supplied = twelve_for_light()
   lines = lines_of([:good_loads(3), :good_loads(3), :good_loads(3)]) + [takeover_line(99)]
-  with_tool(() => {
-    write_file("rules", supplied)
-    expect compare(lines).stdout.contains("The shortest history has 12 lines:")
-    expect OldRecord.open_lot.calls.size < 500
-  })
+  expect run_timber(lines, supplied).stdout.contains("The shortest history has 12 lines:")
+  expect OldRecord.open_lot.calls.size < 500
 }
 
 test "an early delivery that's withdrawn is just that, measured or not" with scenarios {
@@ -452,11 +399,16 @@ test "an early delivery that's withdrawn is just that, measured or not" with sce
     Sample sizes differ for 0 of 2 deliveries, and for 0 still to come.
 
     """
-  with_tool(() => { expect compare(lines) == CommandResult { stdout } })
+  expect run_timber(lines) == CommandResult { stdout }
 }
 
 test "a sample size is written the same way everywhere, with no comma" with scenarios {
-  supplied = example_rules_json.replace(`": 8,`, `": 1200,`).replace(`": 13,`, `": 2000,`)
+  supplied = Rules {
+    ..example_rules(),
+    normal: Plan { sample_size: 1200, defects_allowed: 1 },
+    strict: Plan { sample_size: 2000, defects_allowed: 1 },
+  }
+
   stdout = """
     Ekhult, pine: 1 delivery
       Next delivery: normal inspection, 1200 boards (old record: 8)
@@ -470,11 +422,8 @@ test "a sample size is written the same way everywhere, with no comma" with scen
     Sample sizes differ for 1 of 1 delivery, and for 1 still to come.
 
     """
-  with_tool(() => {
-    write_file("rules", supplied)
-    expect compare([delivery_line("A", november(1, 8), wet: 2, mill: "Ekhult")])
-      == CommandResult { exit_code: 1, stdout }
-  })
+  expect run_timber([delivery_line("A", november(1, 8), wet: 2, mill: "Ekhult")], supplied)
+    == CommandResult { exit_code: 1, stdout }
 }
 
 test "nor do counts of deliveries have commas" with scenarios {
@@ -488,15 +437,11 @@ test "nor do counts of deliveries have commas" with scenarios {
     Sample sizes differ for 0 of 1000 deliveries, and for 0 still to come.
 
     """
-  with_tool(() => {
-    expect compare(lines + [takeover_line(november(1, 0))]) == CommandResult { stdout }
-  })
+  expect run_timber(lines + [takeover_line(november(1, 0))]) == CommandResult { stdout }
 }
 
 test "a takeover that's in the year 10000 in UTC is a bad line" with scenarios {
   lines = [delivery_line("A", 0), `{"type":"takeover","at":"9999-12-31T23:59:59-12:00"}`]
   stderr = "timber: history: line 2: \"at\": must be in the years 0000 to 9999, in UTC\n"
-  with_tool(() => {
-    expect compare(lines) == CommandResult { exit_code: 2, stderr }
-  })
+  expect run_timber(lines) == CommandResult { exit_code: 2, stderr }
 }

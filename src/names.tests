@@ -3,13 +3,13 @@ import json
 import random { Rng }
 import unicode
 import server/scenarios { CommandResult }
+import ./command { run_timber }
 import ./comparison { Comparison, TakeoverResult }
 import ./drawn
-import ./helpers { delivery_line, example_rules, november, takeover_line }
+import ./helpers { delivery_line, ekhult_pine, november, takeover_line }
 import ./history
 import ./replay { RecordReplay, RulesReplay }
 import ./rules { Rules }
-import ./takeovers { ekhult_pine, expect_run }
 import ./timeline { InvalidLine }
 
 test "a no-break space doesn't make another mill, but leaving a space out does" with scenarios {
@@ -30,7 +30,7 @@ test "a no-break space doesn't make another mill, but leaving a space out does" 
     Sample sizes differ for 0 of 3 deliveries, and for 0 still to come.
 
     """
-  expect_run(example_rules(), lines, CommandResult { stdout })
+  expect run_timber(lines) == CommandResult { stdout }
 }
 
 test "species and takeovers are matched as mills are, and the first spelling is shown"
@@ -51,7 +51,7 @@ test "species and takeovers are matched as mills are, and the first spelling is 
     Sample sizes differ for 0 of 3 deliveries, and for 0 still to come.
 
     """
-  expect_run(example_rules(), lines, CommandResult { stdout })
+  expect run_timber(lines) == CommandResult { stdout }
 }
 
 test "a name with nothing visible in it is blank" with scenarios {
@@ -60,7 +60,7 @@ test "a name with nothing visible in it is blank" with scenarios {
     delivery_line("B", november(2, 8), mill: "\u{200b} \u{ad}"),
   ]
   stderr = "timber: history: line 2: \"mill\": can't be blank\n"
-  expect_run(example_rules(), lines, CommandResult { exit_code: 2, stderr })
+  expect run_timber(lines) == CommandResult { exit_code: 2, stderr }
 }
 
 const invisibles = "\u{ad}\u{200b}\u{200c}\u{200d}\u{2060}\u{feff}"

@@ -1,10 +1,9 @@
 // Compares all that the command prints for a drawn history with what the model makes of it.
-import json
 import random
-import server/scenarios { run_command, write_file }
+import server/scenarios
+import ./command { run_timber }
 import ./drawn { Line, Source, Takeover }
 import ./helpers
-import ./main as command
 import ./model { Modeled, Step, next_id }
 import ./rules { Rules }
 
@@ -137,31 +136,27 @@ test "the report shows every difference, with a history that produces it" (seed:
   count = rng.below(30)
   lines = drawn.draw_lines(edit rng, count, Source.all)
   takeovers = each(List<Takeover>(), drawn.draw_takeovers(edit rng, lines))
-  scenarios.run(command.main, autostart: false, () => {
-    write_file("rules", json.encode(supplied))
-    write_file("history", drawn.history_text(lines, takeovers))
-    ran = run_command("--tries 20 rules history")
-    var printed = Printed { rules: supplied, history: lines, rows: Deque() }
-    for row in ran.stdout.lines() {
-      if not row.is_blank() { printed.rows.push_back(row.words().list().join(" ")) }
-    }
+  ran = run_timber([drawn.history_text(lines, takeovers)], supplied, tries: 20)
+  var printed = Printed { rules: supplied, history: lines, rows: Deque() }
+  for row in ran.stdout.lines() {
+    if not row.is_blank() { printed.rows.push_back(row.words().list().join(" ")) }
+  }
 
-    var past = 0, to_come = 0
-    for source, steps in model.steps_by_source(lines) {
-      printed.takeover = model.takeover_of(takeovers, source)
-      whole = model.modeled(supplied, lines, printed.takeover, steps)
-      printed.check_summary(steps, whole)
-      printed.check_differences(steps, whole)
-      past += whole.deliveries.count((id, both) => id != next_id and both.differs())
-      if whole.deliveries[next_id].differs() { to_come += 1 }
-    }
+  var past = 0, to_come = 0
+  for source, steps in model.steps_by_source(lines) {
+    printed.takeover = model.takeover_of(takeovers, source)
+    whole = model.modeled(supplied, lines, printed.takeover, steps)
+    printed.check_summary(steps, whole)
+    printed.check_differences(steps, whole)
+    past += whole.deliveries.count((id, both) => id != next_id and both.differs())
+    if whole.deliveries[next_id].differs() { to_come += 1 }
+  }
 
-    loads = lines.count(line => line.kind is :load(_)).with_noun("delivery", "deliveries")
-    expect printed.next()
-      == "Sample sizes differ for {past} of {loads}, and for {to_come} still to come."
-    expect printed.rows.is_empty() and ran.stderr == ""
-    expect ran.exit_code == if past + to_come > 0 { 1 } else { 0 }
-  })
+  loads = lines.count(line => line.kind is :load(_)).with_noun("delivery", "deliveries")
+  expect printed.next()
+    == "Sample sizes differ for {past} of {loads}, and for {to_come} still to come."
+  expect printed.rows.is_empty() and ran.stderr == ""
+  expect ran.exit_code == if past + to_come > 0 { 1 } else { 0 }
 }
 
 // The largest number of boards that a summary tells the inspectors to measure.

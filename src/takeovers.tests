@@ -1,32 +1,11 @@
 // The owner's examples of takeovers, run through the real main.
-import json
-import server/scenarios { CommandResult, run_command }
-import ./helpers { correction_line, delivery_line, example_rules, november, takeover_line }
-import ./main as command
+import server/scenarios { CommandResult }
+import ./command { run_timber }
+import ./helpers {
+  correction_line, delivery_line, ekhult_pine, example_rules, november, rules_allowing,
+  takeover_line,
+}
 import ./rules { Plan, Rules }
-
-pub fn expect_run(supplied: Rules, lines: [Text], expected: CommandResult) {
-  scenarios.run(command.main, autostart: false, () => {
-    scenarios.write_file("rules", json.encode(supplied))
-    scenarios.write_file("history", lines.join("\n"))
-    expect run_command("rules history") == expected
-  })
-}
-
-fn no_defects_allowed() -> Rules {
-  Rules.parse(helpers.example_rules_json.replace(`_allowed": 1`, `_allowed": 0`))
-}
-
-pub fn ekhult_pine(
-  id: Str,
-  began: Int,
-  wet: Int = 0,
-  boards: Size = 8,
-  lasts: Int = 1,
-  resubmits: Str = "",
-) -> Text {
-  delivery_line(id, began, wet, boards, lasts, resubmits, "Ekhult")
-}
 
 test "samples of the old size earn light inspection under rules that ask for more" with scenarios {
   lines = [
@@ -67,7 +46,7 @@ test "samples of the old size earn light inspection under rules that ask for mor
 
     """
   supplied = Rules { ..example_rules(), accepted_for_light: 10 }
-  expect_run(supplied, lines, CommandResult { exit_code: 1, stdout })
+  expect run_timber(lines, supplied) == CommandResult { exit_code: 1, stdout }
 }
 
 test "a takeover doesn't inherit the old record's streak, with its resubmitted load"
@@ -100,7 +79,7 @@ test "a takeover doesn't inherit the old record's streak, with its resubmitted l
     Sample sizes differ for 0 of 6 deliveries, and for 1 still to come.
 
     """
-  expect_run(example_rules(), lines, CommandResult { exit_code: 1, stdout })
+  expect run_timber(lines) == CommandResult { exit_code: 1, stdout }
 }
 
 test "a load that begins at the takeover gets the supplied plan, unlike one under way"
@@ -143,7 +122,7 @@ test "a load that begins at the takeover gets the supplied plan, unlike one unde
 
     """
   supplied = Rules { ..example_rules(), normal: Plan { sample_size: 10, defects_allowed: 0 } }
-  expect_run(supplied, lines, CommandResult { exit_code: 1, stdout })
+  expect run_timber(lines, supplied) == CommandResult { exit_code: 1, stdout }
 }
 
 test "a correction after the takeover goes by the old plan, and leaves its line alone"
@@ -170,7 +149,7 @@ test "a correction after the takeover goes by the old plan, and leaves its line 
     Sample sizes differ for 0 of 2 deliveries, and for 1 still to come.
 
     """
-  expect_run(no_defects_allowed(), lines, CommandResult { exit_code: 1, stdout })
+  expect run_timber(lines, rules_allowing(0)) == CommandResult { exit_code: 1, stdout }
 }
 
 test "each mill and species is taken over by the most specific line" with scenarios {
@@ -208,7 +187,7 @@ test "each mill and species is taken over by the most specific line" with scenar
     Sample sizes differ for 0 of 5 deliveries, and for 0 still to come.
 
     """
-  expect_run(no_defects_allowed(), lines, CommandResult { stdout })
+  expect run_timber(lines, rules_allowing(0)) == CommandResult { stdout }
 }
 
 test "a short early sample is undecided, and a mill with no takeover gets no new lines"
@@ -239,7 +218,7 @@ test "a short early sample is undecided, and a mill with no takeover gets no new
     Sample sizes differ for 0 of 5 deliveries, and for 0 still to come.
 
     """
-  expect_run(example_rules(), lines, CommandResult { stdout })
+  expect run_timber(lines) == CommandResult { stdout }
 }
 
 test "a takeover can't name one delivery's mill and another's species" with scenarios {
@@ -249,7 +228,7 @@ test "a takeover can't name one delivery's mill and another's species" with scen
     takeover_line(november(2, 0), "Ekhult", "oak"),
   ]
   stderr = "timber: history: line 3: no delivery is from Ekhult, oak\n"
-  expect_run(example_rules(), lines, CommandResult { exit_code: 2, stderr })
+  expect run_timber(lines) == CommandResult { exit_code: 2, stderr }
 }
 
 test "a second takeover of a mill is refused, even with an earlier time" with scenarios {
@@ -260,7 +239,7 @@ test "a second takeover of a mill is refused, even with an earlier time" with sc
     takeover_line(november(2, 0), "EKHULT "),
   ]
   stderr = "timber: history: line 4: EKHULT is taken over twice\n"
-  expect_run(example_rules(), lines, CommandResult { exit_code: 2, stderr })
+  expect run_timber(lines) == CommandResult { exit_code: 2, stderr }
 }
 
 test "the old size is asked for until a takeover that's later than every event" with scenarios {
@@ -303,7 +282,7 @@ test "the old size is asked for until a takeover that's later than every event" 
     Sample sizes differ for 0 of 4 deliveries, and for 2 still to come.
 
     """
-  expect_run(example_rules(), lines, CommandResult { exit_code: 1, stdout })
+  expect run_timber(lines) == CommandResult { exit_code: 1, stdout }
 }
 
 test "an old size that's smaller than the new one isn't asked for" with scenarios {
@@ -328,5 +307,5 @@ test "an old size that's smaller than the new one isn't asked for" with scenario
 
     """
   supplied = Rules { ..example_rules(), accepted_for_light: 6 }
-  expect_run(supplied, lines, CommandResult { exit_code: 1, stdout })
+  expect run_timber(lines, supplied) == CommandResult { exit_code: 1, stdout }
 }

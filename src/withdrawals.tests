@@ -1,9 +1,9 @@
 // The owner's examples of withdrawals, run through the real main.
 import server/scenarios { CommandResult }
+import ./command { run_timber }
 import ./helpers {
-  correction_line, delivery_line, example_rules, november, takeover_line, withdrawal_line,
+  correction_line, delivery_line, ekhult_pine, november, takeover_line, withdrawal_line,
 }
-import ./takeovers { ekhult_pine, expect_run }
 
 test "a rejected load that was entered twice no longer leads to strict inspection" with scenarios {
   lines = [
@@ -27,7 +27,7 @@ test "a rejected load that was entered twice no longer leads to strict inspectio
     Sample sizes differ for 0 of 2 deliveries, and for 1 still to come.
 
     """
-  expect_run(example_rules(), lines, CommandResult { exit_code: 1, stdout })
+  expect run_timber(lines) == CommandResult { exit_code: 1, stdout }
 }
 
 test "withdrawing an accepted load takes back light inspection, and the count follows"
@@ -62,7 +62,7 @@ test "withdrawing an accepted load takes back light inspection, and the count fo
     Sample sizes differ for 0 of 5 deliveries, and for 1 still to come.
 
     """
-  expect_run(example_rules(), lines, CommandResult { exit_code: 1, stdout })
+  expect run_timber(lines) == CommandResult { exit_code: 1, stdout }
 }
 
 test "a streak runs across a load that's withdrawn while it's being sampled" with scenarios {
@@ -86,7 +86,7 @@ test "a streak runs across a load that's withdrawn while it's being sampled" wit
     Sample sizes differ for 0 of 7 deliveries, and for 0 still to come.
 
     """
-  expect_run(example_rules(), lines, CommandResult { stdout })
+  expect run_timber(lines) == CommandResult { stdout }
 }
 
 test "withdrawing an accepted load can bring two rejections into one window" with scenarios {
@@ -119,7 +119,7 @@ test "withdrawing an accepted load can bring two rejections into one window" wit
     Sample sizes differ for 0 of 6 deliveries, and for 1 still to come.
 
     """
-  expect_run(example_rules(), lines, CommandResult { exit_code: 1, stdout })
+  expect run_timber(lines) == CommandResult { exit_code: 1, stdout }
 }
 
 test "a withdrawal at the instant of a takeover is in time for it" with scenarios {
@@ -149,7 +149,7 @@ test "a withdrawal at the instant of a takeover is in time for it" with scenario
     Sample sizes differ for 1 of 3 deliveries, and for 1 still to come.
 
     """
-  expect_run(example_rules(), lines, CommandResult { exit_code: 1, stdout })
+  expect run_timber(lines) == CommandResult { exit_code: 1, stdout }
 }
 
 test "a result and a correction after a withdrawal only reach the old record" with scenarios {
@@ -183,7 +183,7 @@ test "a result and a correction after a withdrawal only reach the old record" wi
     Sample sizes differ for 1 of 4 deliveries, and for 1 still to come.
 
     """
-  expect_run(example_rules(), lines, CommandResult { exit_code: 1, stdout })
+  expect run_timber(lines) == CommandResult { exit_code: 1, stdout }
 }
 
 test "a withdrawal can't come before its delivery begins" with scenarios {
@@ -193,7 +193,7 @@ test "a withdrawal can't come before its delivery begins" with scenarios {
     ekhult_pine("D2", november(3, 8)),
   ]
   stderr = "timber: history: line 2: no delivery D2 had begun by then\n"
-  expect_run(example_rules(), lines, CommandResult { exit_code: 2, stderr })
+  expect run_timber(lines) == CommandResult { exit_code: 2, stderr }
 }
 
 test "the later of two withdrawals is refused, even on an earlier line" with scenarios {
@@ -204,7 +204,7 @@ test "the later of two withdrawals is refused, even on an earlier line" with sce
     withdrawal_line("D1", november(4, 9)),
   ]
   stderr = "timber: history: line 3: D1 is withdrawn twice\n"
-  expect_run(example_rules(), lines, CommandResult { exit_code: 2, stderr })
+  expect run_timber(lines) == CommandResult { exit_code: 2, stderr }
 }
 
 // X belongs between G3 and L, but was entered under another mill. Boards 6 to 8 of L are wet.
@@ -238,11 +238,11 @@ fn report_after_moving(next_at_ekhult: Str) -> CommandResult {
 test "a load that's moved at its withdrawal's time leaves a rejection standing" with scenarios {
   lines = misplaced_load() + [ekhult_pine("X2", november(7, 8), boards: 13, lasts: 0)]
   expected = report_after_moving("normal inspection, 8 boards (old record: 8)")
-  expect_run(example_rules(), lines, expected)
+  expect run_timber(lines) == expected
 }
 
 test "a load that's entered again with its true times counts from then" with scenarios {
   lines = misplaced_load() + [ekhult_pine("X2", november(5, 8), boards: 13)]
   expected = report_after_moving("light inspection, 5 boards (old record: 5)")
-  expect_run(example_rules(), lines, expected)
+  expect run_timber(lines) == expected
 }
