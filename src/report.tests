@@ -1,11 +1,55 @@
-// Compares all that the command prints for a drawn history with what the model makes of it.
+// Checks what the command prints: first some details, and then all of it against the model.
 import random
-import server/scenarios
+import server/scenarios { CommandResult }
 import ./command { run_timber }
 import ./drawn { Line, Source, Takeover }
-import ./helpers
+import ./helpers { delivery_line, example_rules, lines_of, november, only_supply, takeover_line }
 import ./model { Modeled, Step, next_id }
-import ./rules { Rules }
+import ./rules { Plan, Rules }
+
+test "a history shows where samplings overlapped" with scenarios {
+  lines = lines_of([:good_loads(3)])
+    + [delivery_line("slow", 8, lasts: 9), delivery_line("a", 10), delivery_line("b", 12)]
+  expect run_timber(lines).stdout.contains("line 5  1970-01-01 08:00 UTC  slow  sampling began\n")
+}
+
+test "a sample size is written the same way everywhere, with no comma" with scenarios {
+  supplied = Rules {
+    ..example_rules(),
+    normal: Plan { sample_size: 1200, defects_allowed: 1 },
+    strict: Plan { sample_size: 2000, defects_allowed: 1 },
+  }
+
+  stdout = """
+    Ekhult, pine: 1 delivery
+      Next delivery: normal inspection, 1200 boards (old record: 8)
+
+      Delivery  Old size  New size  Old verdict  New verdict
+      A                8      1200  rejected     rejected
+
+      Old size 8, new size 1200, from A to the next delivery.
+      It takes no history: the normal plans differ.
+
+    Sample sizes differ for 1 of 1 delivery, and for 1 still to come.
+
+    """
+  expect run_timber([delivery_line("A", november(1, 8), wet: 2, mill: "Ekhult")], supplied)
+    == CommandResult { exit_code: 1, stdout }
+}
+
+test "nor do counts of deliveries have commas" with scenarios {
+  lines = List.filled_by(1000, at => delivery_line("d{at}", 2 * at, boards: 8))
+  stdout = """
+    Åsby, pine: 1000 deliveries
+      Next delivery: light inspection, 5 boards (old record: 5)
+      Takeover at 2026-11-01 00:00 UTC, after 1000 deliveries: light inspection, 5 boards (old record: 5)
+      Every sample size and verdict so far is the same.
+
+    Sample sizes differ for 0 of 1000 deliveries, and for 0 still to come.
+
+    """
+  expect run_timber(lines + [takeover_line(november(1, 0))]) == CommandResult { stdout }
+}
 
 // The report's lines that are yet to be checked, without blank ones or padding. `takeover` is the
 // hour for the mill and species that they've got to.
@@ -175,17 +219,17 @@ test "a next delivery that's measured as the report asks is never undecided" (se
   count = rng.between(1, 30)
   lines = drawn.draw_lines(edit rng, count, [:usual])
   last = model.steps_of(lines).last()?.hour else panic("there's a line")
-  text: List<Text> = [drawn.history_text(lines, [])]
-    + each(List<Text>(), [helpers.takeover_line(last + each(-1, 0, 1, 2))])
-  before = Comparison(supplied, helpers.only_supply(text))
+  text: List<Text> =
+    [drawn.history_text(lines, [])] + each(List<Text>(), [takeover_line(last + each(-1, 0, 1, 2))])
+  before = Comparison(supplied, only_supply(text))
   boards = boards_asked_for(summary(before))
 
   // It may be a resubmission, and may begin on either side of the takeover.
   measured = before.supply.deliveries.last_where(delivery => delivery.measured is not none)
   for resubmits in ["", measured?.id else ""] {
     for began in last..last + 3 {
-      next = helpers.delivery_line("next", began, boards: boards, resubmits: resubmits)
-      after = Comparison(supplied, helpers.only_supply(text + [next]))
+      next = delivery_line("next", began, boards: boards, resubmits: resubmits)
+      after = Comparison(supplied, only_supply(text + [next]))
       expect after.by_rules.findings.last()?.verdict == :accepted
     }
   }

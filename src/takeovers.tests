@@ -1,8 +1,8 @@
-// The owner's examples of takeovers, run through the real main.
+// Takeovers, run through the real main.
 import server/scenarios { CommandResult }
 import ./command { run_timber }
 import ./helpers {
-  correction_line, delivery_line, ekhult_pine, example_rules, november, rules_allowing,
+  correction_line, delivery_line, ekhult_pine, example_rules, lines_of, november, rules_allowing,
   takeover_line,
 }
 import ./rules { Plan, Rules }
@@ -221,25 +221,38 @@ test "a short early sample is undecided, and a mill with no takeover gets no new
   expect run_timber(lines) == CommandResult { stdout }
 }
 
-test "a takeover can't name one delivery's mill and another's species" with scenarios {
+test "a takeover counts the early deliveries' news of its instant, and nothing else"
+    with scenarios {
   lines = [
-    ekhult_pine("A", november(1, 8)),
-    delivery_line("S", november(1, 8), boards: 8, mill: "Åsby", species: "oak"),
-    takeover_line(november(2, 0), "Ekhult", "oak"),
+    takeover_line(5),
+    delivery_line("instant", 5, wet: 2, lasts: 0),
+    delivery_line("a", 0, wet: 2),
+    delivery_line("b", 4, wet: 1),
   ]
-  stderr = "timber: history: line 3: no delivery is from Ekhult, oak\n"
-  expect run_timber(lines) == CommandResult { exit_code: 2, stderr }
+  start = "  Takeover at 1970-01-01 05:00 UTC, after 2 deliveries:"
+  expect run_timber(lines + [correction_line("b", 5, 2, true)]).stdout
+    .contains("{start} strict inspection, 13 boards (old record: 8)\n")
+  expect run_timber(lines + [correction_line("b", 6, 2, true)]).stdout
+    .contains("{start} normal inspection, 8 boards (old record: 8)\n")
 }
 
-test "a second takeover of a mill is refused, even with an earlier time" with scenarios {
-  lines = [
-    takeover_line(november(5, 0), "Ekhult"),
-    ekhult_pine("A", november(1, 8)),
-    takeover_line(november(3, 0)),
-    takeover_line(november(2, 0), "EKHULT "),
-  ]
-  stderr = "timber: history: line 4: EKHULT is taken over twice\n"
-  expect run_timber(lines) == CommandResult { exit_code: 2, stderr }
+test "a resubmission after a takeover takes back its level, but not its line" with scenarios {
+  lines = lines_of([:good_loads(3), :good_loads(0)])
+    + [takeover_line(10), delivery_line("again", each(10, 11), resubmits: "d0")]
+  stdout = run_timber(lines).stdout
+  expect stdout.contains("Next delivery: normal inspection")
+  expect stdout.contains("after 5 deliveries: light inspection, 5 boards (old record: 5)\n")
+}
+
+test "a takeover is shown however far it is from the deliveries" with scenarios {
+  lines = [delivery_line("a", 0), takeover_line(0)]
+  one_board = Plan { sample_size: 1, defects_allowed: 0 }
+  supplied = Rules { ..example_rules(), light: one_board, normal: one_board }
+  expect run_timber([lines[0], lines[1].replace("1970", "1900")], supplied).stdout.contains(
+    "Takeover at 1900-01-01 00:00 UTC, after 0 deliveries: normal inspection, 1 board (old"
+  )
+  expect run_timber([lines[0], lines[1].replace("1970", "9999")], supplied).stdout
+    .contains("Takeover at 9999-01-01 00:00 UTC, after 1 delivery: normal inspection, 1 board (old")
 }
 
 test "the old size is asked for until a takeover that's later than every event" with scenarios {
@@ -308,4 +321,31 @@ test "an old size that's smaller than the new one isn't asked for" with scenario
     """
   supplied = Rules { ..example_rules(), accepted_for_light: 6 }
   expect run_timber(lines, supplied) == CommandResult { exit_code: 1, stdout }
+}
+
+test "a takeover can't name one delivery's mill and another's species" with scenarios {
+  lines = [
+    ekhult_pine("A", november(1, 8)),
+    delivery_line("S", november(1, 8), boards: 8, mill: "Åsby", species: "oak"),
+    takeover_line(november(2, 0), "Ekhult", "oak"),
+  ]
+  stderr = "timber: history: line 3: no delivery is from Ekhult, oak\n"
+  expect run_timber(lines) == CommandResult { exit_code: 2, stderr }
+}
+
+test "a second takeover of a mill is refused, even with an earlier time" with scenarios {
+  lines = [
+    takeover_line(november(5, 0), "Ekhult"),
+    ekhult_pine("A", november(1, 8)),
+    takeover_line(november(3, 0)),
+    takeover_line(november(2, 0), "EKHULT "),
+  ]
+  stderr = "timber: history: line 4: EKHULT is taken over twice\n"
+  expect run_timber(lines) == CommandResult { exit_code: 2, stderr }
+}
+
+test "a takeover that's in the year 10000 in UTC is a bad line" with scenarios {
+  lines = [delivery_line("A", 0), `{"type":"takeover","at":"9999-12-31T23:59:59-12:00"}`]
+  stderr = "timber: history: line 2: \"at\": must be in the years 0000 to 9999, in UTC\n"
+  expect run_timber(lines) == CommandResult { exit_code: 2, stderr }
 }

@@ -1,4 +1,4 @@
-// The owner's examples of withdrawals, run through the real main.
+// Withdrawals, run through the real main.
 import server/scenarios { CommandResult }
 import ./command { run_timber }
 import ./helpers {
@@ -150,6 +150,30 @@ test "a withdrawal at the instant of a takeover is in time for it" with scenario
 
     """
   expect run_timber(lines) == CommandResult { exit_code: 1, stdout }
+}
+
+test "an early delivery that's withdrawn is just that, measured or not" with scenarios {
+  lines = [
+    delivery_line("a", 0, boards: 2),
+    `{"type":"delivery","id":"b","mill":"Åsby","species":"pine","began":"1970-01-01T02:00:00Z"}`,
+    withdrawal_line("a", 4),
+    withdrawal_line("b", 4),
+    takeover_line(9),
+  ]
+  stdout = """
+    Åsby, pine: 2 deliveries
+      Next delivery: normal inspection, 8 boards (old record: 8)
+      To reach light inspection: 5 more accepted in a row
+      Takeover at 1970-01-01 09:00 UTC, after 2 deliveries: normal inspection, 8 boards (old record: 8)
+
+      Delivery  Old size  New size  Old verdict  New verdict
+      a                8         8  accepted     withdrawn
+      b                8         8  undecided    withdrawn
+
+    Sample sizes differ for 0 of 2 deliveries, and for 0 still to come.
+
+    """
+  expect run_timber(lines) == CommandResult { stdout }
 }
 
 test "a result and a correction after a withdrawal only reach the old record" with scenarios {

@@ -1,0 +1,85 @@
+// How far the real main searches for shortest histories, and how much work that takes.
+import server/scenarios
+import ./command { run_timber }
+import ./helpers {
+  Happening, delivery_line, example_rules, lines_of, rules_allowing, takeover_line,
+}
+import ./old_record { OldRecord }
+import ./rules { Plan, Rules }
+
+test "a search that was cut short says so" with scenarios {
+  lines = lines_of([:good_loads(2), :load(2, :large), :sorted_load(0, 0), :good_loads(3)])
+  expect run_timber(lines).stdout.contains("The shortest history has 6 lines:")
+  expect run_timber(lines, tries: 7).stdout.contains(
+    "The shortest history found has 6 lines (searched fully: the last 3 of 9 earlier lines):"
+  )
+}
+
+fn twelve_for_light() -> Rules {
+  light = Plan { sample_size: 4, defects_allowed: 1 }
+  Rules { ..example_rules(), light, accepted_for_light: 12 }
+}
+
+test "by default, every smaller choice among 12 earlier lines is tried" with scenarios {
+  // Only all 12 loads together earn light inspection, so no choice can be skipped.
+  supplied = twelve_for_light()
+  lines = lines_of([:good_loads(3), :good_loads(3), :good_loads(3)])
+  expect run_timber(lines, supplied).stdout.contains("The shortest history has 12 lines:")
+
+  // There are 4,094 smaller choices, besides the empty one. Leaving out even one has to be said.
+  expect run_timber(lines, supplied, tries: 4094).stdout.contains("The shortest history has")
+  expect run_timber(lines, supplied, tries: 4093).stdout.contains(
+    "The shortest history found has 12 lines (searched fully: the last 11 of 12 earlier lines):"
+  )
+}
+
+test "under a takeover, the old record isn't asked about choices that the rules exclude"
+    with scenarios {
+  // None of the 4,094 smaller choices has the 12 good loads that light inspection takes.
+  supplied = twelve_for_light()
+  lines = lines_of([:good_loads(3), :good_loads(3), :good_loads(3)]) + [takeover_line(99)]
+  expect run_timber(lines, supplied).stdout.contains("The shortest history has 12 lines:")
+  expect OldRecord.open_lot.calls.size < 500
+}
+
+// How many loads the command replays through the old record, if `count` more follow `start`. Each
+// has this many boards, and the first ones of every 40 have these numbers of wet boards.
+fn loads_replayed(supplied: Rules, start: [Text], count: Size, boards: Size, wet: [Int]) -> Int {
+  rest = List.filled_by(
+    count,
+    at => delivery_line("r{at}", 100 + 2 * at, wet.get(at % 40) else 0, boards),
+  )
+  before = OldRecord.open_lot.calls.size
+  expect run_timber(start + rest, supplied, tries: 0).exit_code == 1
+  OldRecord.open_lot.calls.size - before
+}
+
+test "a cause from long ago isn't searched for afresh at each difference" with scenarios {
+  set_time_limit(120s)
+
+  // A correction leads to strict inspection, which samples of eight boards can never end.
+  start = lines_of([
+    :good_loads(0),
+    :correction(0, 1, true),
+    :load(2, :large),
+    :load(0, :medium),
+    :load(0, :medium),
+    :load(0, :medium),
+    :load(0, :medium),
+  ])
+  supplied = example_rules()
+  expect loads_replayed(supplied, start, 800, 8, [2])
+    < 6 * loads_replayed(supplied, start, 200, 8, [2])
+}
+
+test "the search grows with the history, whichever level the rules keep a mill at" with scenarios {
+  set_time_limit(120s)
+
+  // The start decides the level. No later sample is enough for a verdict, except in the old record.
+  start =
+    lines_of(each([Happening.good_loads(3), :good_loads(0)], [:load(3, :large), :load(3, :large)]))
+  wet: List<Int> = each([2], [2, 2])
+  supplied = rules_allowing(2)
+  expect loads_replayed(supplied, start, 800, 3, wet)
+    < 6 * loads_replayed(supplied, start, 200, 3, wet)
+}
