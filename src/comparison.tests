@@ -2,16 +2,16 @@
 import random
 import ./drawn { Line, Source, Takeover, draw_lines, draw_rules, draw_takeovers, history_text }
 import ./helpers {
-  correction_line, delivery_line, example_rules, lines_of, only_supply, takeover_line,
+  Decisions, comparisons, correction_line, decisions, delivery_line, example_rules, lines_of,
+  only_supply, takeover_line, withdrawal_line,
 }
-import ./history
 import ./ledger { Verdict }
 import ./model { Judged, first_dangling, modeled, steps_by_source, steps_of }
 import ./replay { Finding }
 import ./timeline { InvalidLine }
 
 fn compare(supplied: Rules, lines: [Line], takeovers: [Takeover] = []) -> List<Comparison> {
-  history.parse(history_text(lines, takeovers)).map(each => Comparison(supplied, each))
+  comparisons(supplied, history_text(lines, takeovers))
 }
 
 fn judged(findings: [Finding], next_sample_size: Int) -> List<Judged> {
@@ -53,11 +53,9 @@ test "several mills' lines, some out of order, are replayed or refused as the mo
   }
 }
 
-// All that was decided, for each mill and species.
-fn decisions(supplied: Rules, lines: [Line]) -> Map<Text, (List<Text>, RecordReplay, RulesReplay)> {
+fn decisions_by_name(supplied: Rules, lines: [Line]) -> Map<Text, Decisions> {
   Map.of(compare(supplied, lines), each => {
-    ids = each.supply.deliveries.map(delivery => copy delivery.id)
-    ("{each.supply.mill}, {each.supply.species}", (ids, each.by_record, each.by_rules))
+    ("{each.supply.mill}, {each.supply.species}", decisions(each))
   })
 }
 
@@ -66,9 +64,9 @@ test "each mill and species gets the same decisions alone as among the others" (
   supplied = draw_rules(edit rng, 4)
   lines = draw_lines(edit rng, 40, Source.all)
   alone = Source.all.flat_map(
-    source => decisions(supplied, lines.filter(line => line.source == source)).entry_list()
+    source => decisions_by_name(supplied, lines.filter(line => line.source == source)).entry_list()
   )
-  together = decisions(supplied, lines)
+  together = decisions_by_name(supplied, lines)
   expect together.size == alone.size
   for entry in alone { expect together.get(entry.key) == entry.value }
 }
@@ -91,7 +89,8 @@ test "the order of lines only matters within one group of an instant, for one mi
     shuffled.insert(rng.between(earliest, shuffled.size), index)
   }
 
-  expect decisions(supplied, shuffled.map(index => lines[index])) == decisions(supplied, lines)
+  expect decisions_by_name(supplied, shuffled.map(index => lines[index]))
+    == decisions_by_name(supplied, lines)
 }
 
 test "a resubmission added anywhere in a file never makes a sample smaller" (seed: u64) {
@@ -262,7 +261,7 @@ test "a load that's moved in changes no size or new verdict of those that had be
 
 test "a withdrawn double's correction and resubmission don't reach the delivery that stands" {
   lines = lines_of([:good_loads(3), :good_loads(0)])
-    + [delivery_line("double", 10, wet: 1), helpers.withdrawal_line("double", 12)]
+    + [delivery_line("double", 10, wet: 1), withdrawal_line("double", 12)]
     + [correction_line("double", 14, 2, true), delivery_line("b", 16, resubmits: "double")]
   compared = Comparison(example_rules(), only_supply(lines))
   expect compared.by_rules.findings[..5].all(each => each.verdict == :accepted)

@@ -1,5 +1,7 @@
 // Helpers that several modules' tests share.
+import ./comparison { Comparison, TakeoverResult }
 import ./history
+import ./replay { RecordReplay, RulesReplay }
 import ./rules { Plan, Rules }
 import ./supply { Supply }
 
@@ -76,6 +78,27 @@ pub fn takeover_line(at: Int, mill: Str = "", species: Str = "") -> Text {
 pub fn only_supply(lines: [Text]) -> Supply {
   [supply] = history.parse(lines.join("\n")) else panic("the lines are about one mill and species")
   supply
+}
+
+pub fn comparisons(supplied: Rules, history_text: Str) -> List<Comparison> {
+  history.parse(history_text).map(supply => Comparison(supplied, supply))
+}
+
+// All that was decided for one mill and species, whatever its names and its lines' numbers.
+pub data Decisions {
+  ids: List<Text>,
+  by_record: RecordReplay,
+  by_rules: RulesReplay,
+  takeover: TakeoverResult?,
+}
+
+pub fn decisions(compared: Comparison) -> Decisions {
+  Decisions {
+    ids: compared.supply.deliveries.map(delivery => copy delivery.id),
+    by_record: compared.by_record,
+    by_rules: compared.by_rules,
+    takeover: compared.takeover,
+  }
 }
 
 // Generated histories are made of these. Most loads are good, so that streaks are common.

@@ -4,12 +4,11 @@ import random { Rng }
 import unicode
 import server/scenarios { CommandResult }
 import ./command { run_timber }
-import ./comparison { Comparison, TakeoverResult }
 import ./drawn
-import ./helpers { delivery_line, ekhult_pine, november, takeover_line }
+import ./helpers {
+  comparisons, decisions, delivery_line, ekhult_pine, november, only_supply, takeover_line,
+}
 import ./history
-import ./replay { RecordReplay, RulesReplay }
-import ./rules { Rules }
 import ./timeline { InvalidLine }
 
 test "a no-break space doesn't make another mill, but leaving a space out does" with scenarios {
@@ -99,13 +98,6 @@ fn renamed(line: Str, rename: fn(Str) -> Text) -> Text {
   changed
 }
 
-fn decisions(supplied: Rules, lines: [Text]) -> List<(RecordReplay, RulesReplay, TakeoverResult?)> {
-  history.parse(lines.join("\n")).map(supply => {
-    compared = Comparison(supplied, supply)
-    (compared.by_record, compared.by_rules, compared.takeover)
-  })
-}
-
 test "names that differ only in spaces or what can't be seen give the same decisions" (seed: u64) {
   var rng = random.new(seed)
   supplied = drawn.draw_rules(edit rng, 4)
@@ -115,7 +107,8 @@ test "names that differ only in spaces or what can't be seen give the same decis
   // Each name gets more words, so that there are spaces inside it.
   longer = plain.map(line => renamed(line, name => " {name.trim()} i norr "))
   typed = longer.map(line => renamed(line, name => disguised(edit rng, name)))
-  expect decisions(supplied, typed) == decisions(supplied, longer)
+  expect comparisons(supplied, typed.join("\n")).map(decisions)
+    == comparisons(supplied, longer.join("\n")).map(decisions)
 }
 
 test "no line can name a mill or a species by just spaces and what can't be seen" (seed: u64) {
@@ -135,7 +128,6 @@ test "no line can name a mill or a species by just spaces and what can't be seen
 
 test "ids that look alike are still different ids" {
   ids: List<Text> = ["a b", "a\u{a0}b", "a  b", "a\u{200b} b", "\u{200b}"]
-  expect helpers.only_supply(ids.map(id => delivery_line(id, 0))).deliveries
-      .map(each => copy each.id)
+  expect only_supply(ids.map(id => delivery_line(id, 0))).deliveries.map(each => copy each.id)
     == ids
 }
