@@ -2,11 +2,12 @@
 import random
 import ./drawn { Line, Source, Takeover, draw_lines, draw_rules, draw_takeovers, history_text }
 import ./helpers {
-  Decisions, comparisons, correction_line, decisions, delivery_line, example_rules, lines_of,
-  only_supply, takeover_line, withdrawal_line,
+  Decisions, comparisons, correction_line, decisions, delivery_line, example_rules, graded_line,
+  hour, lines_of, only_supply, sample, takeover_at, takeover_line, withdrawal_line,
 }
 import ./ledger { Verdict }
 import ./model { Judged, first_dangling, modeled, steps_by_source, steps_of }
+import ./old_record { Grade }
 import ./replay { Finding }
 import ./timeline { InvalidLine }
 
@@ -133,7 +134,7 @@ fn harsh_verdicts(lines: [Text]) -> List<Verdict> {
 
 test "a delivery is early if it began before its takeover, however late it finished" {
   lines = [delivery_line("a", 4, wet: 1, lasts: 9), delivery_line("b", 5, wet: 1)]
-  just_after = takeover_line(5).replace(".000Z", ".000001Z")
+  just_after = takeover_at("{hour(5) + 1us}")
   expect harsh_verdicts(lines) == [:rejected, :rejected]
   expect harsh_verdicts(lines + [takeover_line(5)]) == [:accepted, :rejected]
   expect harsh_verdicts(lines + [just_after]) == [:accepted, :accepted]
@@ -146,9 +147,9 @@ test "a resubmission goes by its own beginning" {
 }
 
 test "an early delivery keeps the old plan, however late it's corrected" {
-  lines = [delivery_line("a", 0, boards: 8), takeover_line(5), correction_line("a", 99, 1, true)]
+  lines = [delivery_line("a", 0, boards: 8), takeover_line(5), correction_line("a", 99, 1, :wet)]
   expect harsh_verdicts(lines) == [:accepted]
-  expect harsh_verdicts(lines + [correction_line("a", 99, 8, true)]) == [:rejected]
+  expect harsh_verdicts(lines + [correction_line("a", 99, 8, :wet)]) == [:rejected]
 }
 
 test "a sample that's short of the old plan is undecided, unless it already rejects" {
@@ -158,7 +159,7 @@ test "a sample that's short of the old plan is undecided, unless it already reje
 
 test "the old plan is from when sampling began, even if the old record judged by another" {
   // Board 1 is wet and board 8 warped, and the old record turns to light during the sampling.
-  slow = delivery_line("slow", 11, wet: 1, boards: 8, lasts: 5).replace(`1}]`, `9}]`)
+  slow = graded_line("slow", 11, sample(7, wet: 1) + [Grade.warped], lasts: 5)
   lines =
     lines_of([:good_loads(3)]) + [delivery_line("fifth", 10, lasts: 2), slow, takeover_line(99)]
   expect Comparison(example_rules(), only_supply(lines)).by_record.findings[5].verdict == :accepted
@@ -262,7 +263,7 @@ test "a load that's moved in changes no size or new verdict of those that had be
 test "a withdrawn double's correction and resubmission don't reach the delivery that stands" {
   lines = lines_of([:good_loads(3), :good_loads(0)])
     + [delivery_line("double", 10, wet: 1), withdrawal_line("double", 12)]
-    + [correction_line("double", 14, 2, true), delivery_line("b", 16, resubmits: "double")]
+    + [correction_line("double", 14, 2, :wet), delivery_line("b", 16, resubmits: "double")]
   compared = Comparison(example_rules(), only_supply(lines))
   expect compared.by_rules.findings[..5].all(each => each.verdict == :accepted)
   expect compared.by_rules.next_level == :light

@@ -1,8 +1,9 @@
 // Draws rules and histories as plain values, and writes them as the command reads them.
 import random { Rng }
 import time
-import ./old_record { Board, Grade }
+import ./old_record { Grade }
 import ./rules { Plan, Rules }
+import ./written
 
 // The hours are counted from the epoch.
 pub data Line { source: Source, id: Text, hour: Int, kind: Kind }
@@ -114,12 +115,6 @@ fn draw_grade(edit rng: Rng, chance_of_defect: F64) -> Grade {
   if rng.chance(0.5) { :wet } else { :warped }
 }
 
-pub table board_of(grade: Grade) -> Board {
-  :sound  => Board { moisture: 12.0, warp: 4.0 }
-  :wet    => Board { moisture: 12.1, warp: 0.0 }
-  :warped => Board { moisture: 3.0, warp: 4.1 }
-}
-
 // The mill and the species as this load's line has them.
 pub fn Load.names(self, source: Source) -> (Text, Text) {
   if @is_shouted {
@@ -138,31 +133,24 @@ fn Line.timestamp(self, hour: Int) -> Text {
   "{clock(hour + offset)}:00+0{offset}:00"
 }
 
-fn readings(grade: Grade) -> Text {
-  "'moisture':{board_of(grade).moisture},'warp':{board_of(grade).warp}"
-}
-
-pub fn Line.json(self) -> Text {
-  var fields = ""
+fn Line.written(self) -> written.Line {
+  at = @timestamp(@hour)
   match @kind {
-    :correction(index, grade) => {
-      fields += "'type':'correction','delivery':'{@id}','at':'{@timestamp(@hour)}'"
-      fields += ",'board':{index + 1},{readings(grade)}"
-    }
-    :withdrawal => fields += "'type':'withdrawal','delivery':'{@id}','at':'{@timestamp(@hour)}'"
+    :correction(index, grade) => :correction(written.Correction(@id, at, index + 1, grade))
+    :withdrawal => :withdrawal(written.Withdrawal { delivery: @id, at })
     :load(load) => {
       (mill, species) = load.names(@source)
-      fields += "'type':'delivery','id':'{@id}','mill':' {mill}','species':'{species} '"
-      fields += ",'began':'{@timestamp(@hour)}'"
-      if load.resubmits is some(original) { fields += ",'resubmits':'{original}'" }
-      if load.finished is some(hour) {
-        boards = load.grades.map(grade => "\{{readings(grade)}}").join(",")
-        fields += ",'finished':'{@timestamp(hour)}','boards':[{boards}]"
-      }
+      :delivery(written.Delivery {
+        id: @id,
+        mill: " {mill}",
+        species: "{species} ",
+        resubmits: load.resubmits,
+        began: at,
+        finished: load.finished.map(hour => @timestamp(hour)),
+        boards: load.finished.map(_ => load.grades.map(written.board_of)),
+      })
     }
   }
-
-  "\{{fields}}".replace("'", "\"")
 }
 
 // `names` is a mill and a species, just a mill, or empty.
@@ -181,14 +169,19 @@ pub fn draw_takeovers(edit rng: Rng, lines: [Line]) -> List<Takeover> {
   choices.map(names => Takeover { names, hour: rng.between(23, (lines.last()?.hour else 24) + 9) })
 }
 
-pub fn Takeover.json(self) -> Text {
-  var fields = "'type':'takeover','at':'{clock(@hour + 1)}:00+01:00'"
-  if @names.get(0) is some(mill) { fields += ",'mill':'{mill.upper_ascii()} '" }
-  if @names.get(1) is some(species) { fields += ",'species':'{species}'" }
-  "\{{fields}}".replace("'", "\"")
+fn Takeover.written(self) -> written.Line {
+  :takeover(written.Takeover {
+    mill: @names.get(0).map(mill => "{mill.upper_ascii()} "),
+    species: @names.get(1),
+    at: "{clock(@hour + 1)}:00+01:00",
+  })
 }
 
 // The takeovers go last, so that a line's index still gives its number.
+pub fn written_lines(lines: [Line], takeovers: [Takeover]) -> List<written.Line> {
+  lines.map(line => line.written()) + takeovers.map(takeover => takeover.written())
+}
+
 pub fn history_text(lines: [Line], takeovers: [Takeover]) -> Text {
-  (lines.map(line => line.json()) + takeovers.map(takeover => takeover.json())).join("\n")
+  written_lines(lines, takeovers).map(written.line).join("\n")
 }

@@ -1,12 +1,13 @@
 import random
 import ./drawn
 import ./helpers {
-  Happening, correction_line, delivery_line, example_rules, lines_of, only_supply, takeover_line,
-  withdrawal_line,
+  Happening, correction_line, delivery_line, example_rules, graded_line, lines_of, only_supply,
+  sample, takeover_line, withdrawal_line,
 }
 import ./history
 import ./ledger { Verdict }
 import ./model
+import ./old_record { Grade }
 
 fn line_numbers(found: Explanation) -> List<Int> {
   Set.of(found.history.events.map(event => event.line)).keys()
@@ -40,13 +41,13 @@ test "a past difference isn't explained by what was measured or corrected after 
     delivery_line("a", 0, wet: 2),
     delivery_line("b", 2, wet: 1),
     delivery_line("slow", 4, wet: 2, lasts: 9),
-    correction_line("b", 6, 8, true),
+    correction_line("b", 6, 8, :wet),
     delivery_line("c", 8),
   ]
-  expect explanations(lines + [correction_line("b", 9, 8, false)], example_rules()) == [[1, 2, 4]]
+  expect explanations(lines + [correction_line("b", 9, 8, :sound)], example_rules()) == [[1, 2, 4]]
 
   // A correction at the instant that c begins is in time for its plan.
-  expect explanations(lines + [correction_line("b", 8, 8, false)], example_rules()) == []
+  expect explanations(lines + [correction_line("b", 8, 8, :sound)], example_rules()) == []
 }
 
 test "a different normal plan needs no history" {
@@ -58,7 +59,7 @@ test "samples that were large enough at the time aren't blamed" {
   // Alone, the five light samples would give the same two sizes, by being too small to judge.
   light = List.filled(5, Happening.load(1, :small))
   lines = lines_of([Happening.good_loads(3), :good_loads(0)] + light)
-    + [correction_line("d9", 30, 2, true)]
+    + [correction_line("d9", 30, 2, :wet)]
   expect explanations(lines, example_rules()) == [[1, 2, 3, 4, 5, 10, 11]]
 }
 
@@ -68,7 +69,7 @@ test "a load that the old record accepted isn't blamed as one that it rejected" 
 
   // Board 8 is warped, so the old record only accepts this load after the five good ones. Without
   // them, the last three lines would still give the same two sizes.
-  borderline = delivery_line("a", 10, wet: 1, boards: 8).replace(`1}]`, `9}]`)
+  borderline = graded_line("a", 10, sample(7, wet: 1) + [Grade.warped])
   lines = lines_of([:good_loads(3), :good_loads(0)])
     + [borderline, delivery_line("b", 12, wet: 2), delivery_line("c", 14, wet: 2)]
   expect explanations(lines, supplied) == [[1, 2, 3, 4, 5], [1, 2, 3, 4, 5, 6, 7, 8]]
@@ -79,15 +80,15 @@ fn corrected_into_strict() -> List<Text> {
   [
     delivery_line("y", 20),
     delivery_line("z", 22, wet: 2),
-    correction_line("y", 24, 1, true),
-    correction_line("y", 26, 2, true),
+    correction_line("y", 24, 1, :wet),
+    correction_line("y", 26, 2, :wet),
   ]
 }
 
 test "a correction that rejected nothing isn't blamed" {
   // Board 7 is outside x's light sample. Without the five good loads, it would reject x.
   lines = lines_of([:good_loads(3), :good_loads(0)])
-    + [delivery_line("x", 10, wet: 1), correction_line("x", 12, 7, true)]
+    + [delivery_line("x", 10, wet: 1), correction_line("x", 12, 7, :wet)]
   expect explanations(lines + corrected_into_strict(), example_rules()) == [[8, 9, 10, 11]]
 }
 
@@ -125,7 +126,7 @@ test "an early delivery's plan comes from the old record's replay of the short h
   lines = [takeover_line(99)]
     + lines_of([:good_loads(3), :good_loads(0)])
     + [delivery_line("x", 10, wet: 1, boards: 5), delivery_line("y", 12, wet: 2)]
-    + [correction_line("x", 14, 2, true)]
+    + [correction_line("x", 14, 2, :wet)]
   expect explanations(lines, example_rules()) == [[2, 3, 4, 5, 6, 7, 8, 9]]
 }
 
@@ -141,7 +142,7 @@ test "a withdrawn load that was still being sampled isn't blamed for breaking a 
   // Without its withdrawal, the slow load would stand in for a and its corrections.
   lines = lines_of([:good_loads(3)])
     + [delivery_line("slow", 8, lasts: 99), withdrawal_line("slow", 9), delivery_line("a", 10)]
-    + [delivery_line("b", 12), correction_line("a", 14, 1, true), correction_line("a", 14, 2, true)]
+    + [delivery_line("b", 12), correction_line("a", 14, 1, :wet), correction_line("a", 14, 2, :wet)]
     + [delivery_line("c", 16)]
     + each(List<Text>(), [takeover_line(99)])
   expect explanations(lines, example_rules()) == [[2, 3, 4, 7, 8, 9, 10]]

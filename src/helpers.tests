@@ -1,9 +1,12 @@
 // Helpers that several modules' tests share.
+import time
 import ./comparison { Comparison, TakeoverResult }
 import ./history
+import ./old_record { Grade }
 import ./replay { RecordReplay, RulesReplay }
 import ./rules { Plan, Rules }
 import ./supply { Supply }
+import ./written { board_of }
 
 pub const example_rules_json: Str = embed "../example/rules.json"
 
@@ -25,9 +28,38 @@ pub fn rules_allowing(defects_allowed: Int) -> Rules {
 pub fn hour(number: Int) -> Moment { Moment.epoch() + 1h * number }
 
 // The hour, counted from the epoch, of a time in November 2026.
-pub fn november(day: Int, hours: Int) -> Int { (20_757 + day) * 24 + hours }
+pub fn november(day: Int, hours: Int) -> Int {
+  date = time.Date.of(2026, 11, day) else panic("November has that day")
+  date.day_number() * 24 + hours
+}
 
-// A history's line for a delivery whose first boards are wet. Times are in hours.
+// A sample whose first boards are wet.
+pub fn sample(size: Size, wet: Int = 0) -> List<Grade> {
+  List.filled_by(size, at => if at < wet { Grade.wet } else { Grade.sound })
+}
+
+// These make a history's lines. Times are in hours, and an empty id or name is left out.
+pub fn graded_line(
+  id: Str,
+  began: Int,
+  grades: [Grade],
+  lasts: Int = 1,
+  resubmits: Str = "",
+  mill: Str = "Åsby",
+  species: Str = "pine",
+) -> Text {
+  written.line(:delivery(written.Delivery {
+    id,
+    mill,
+    species,
+    resubmits: unless_empty(resubmits),
+    began: "{hour(began)}",
+    finished: "{hour(began + lasts)}",
+    boards: grades.map(board_of),
+  }))
+}
+
+// A delivery whose first boards are wet.
 pub fn delivery_line(
   id: Str,
   began: Int,
@@ -38,12 +70,7 @@ pub fn delivery_line(
   mill: Str = "Åsby",
   species: Str = "pine",
 ) -> Text {
-  readings =
-    List.filled_by(boards, at => "\{\"moisture\":{if at < wet { 15 } else { 9 }},\"warp\":1}")
-  sorted = if resubmits.is_empty() { "" } else { ",\"resubmits\":\"{resubmits}\"" }
-  "\{\"type\":\"delivery\",\"id\":\"{id}\",\"mill\":\"{mill}\",\"species\":\"{species}\"{sorted},"
-    + "\"began\":\"{hour(began)}\",\"finished\":\"{hour(began + lasts)}\","
-    + "\"boards\":[{readings.join(",")}]}"
+  graded_line(id, began, sample(boards, wet), lasts, resubmits, mill, species)
 }
 
 // The owner's examples are mostly of this supply, with samples of the normal size.
@@ -58,21 +85,31 @@ pub fn ekhult_pine(
   delivery_line(id, began, wet, boards, lasts, resubmits, "Ekhult")
 }
 
-pub fn correction_line(id: Str, at: Int, board: Int, is_wet: Bool) -> Text {
-  "\{\"type\":\"correction\",\"delivery\":\"{id}\",\"at\":\"{hour(at)}\",\"board\":{board},"
-    + "\"moisture\":{if is_wet { 15 } else { 9 }},\"warp\":1}"
+pub fn unfinished_line(id: Str, began: Int, mill: Str = "Åsby") -> Text {
+  written.line(:delivery(written.Delivery { id, mill, began: "{hour(began)}" }))
+}
+
+pub fn correction_line(id: Str, at: Int, board: Int, grade: Grade) -> Text {
+  written.line(:correction(written.Correction(id, "{hour(at)}", board, grade)))
 }
 
 pub fn withdrawal_line(id: Str, at: Int) -> Text {
-  "\{\"type\":\"withdrawal\",\"delivery\":\"{id}\",\"at\":\"{hour(at)}\"}"
+  written.line(:withdrawal(written.Withdrawal { delivery: id, at: "{hour(at)}" }))
 }
 
-// An empty name is left out.
 pub fn takeover_line(at: Int, mill: Str = "", species: Str = "") -> Text {
-  var names = ""
-  if not mill.is_empty() { names += ",\"mill\":\"{mill}\"" }
-  if not species.is_empty() { names += ",\"species\":\"{species}\"" }
-  "\{\"type\":\"takeover\"{names},\"at\":\"{hour(at)}\"}"
+  written.line(:takeover(written.Takeover {
+    mill: unless_empty(mill),
+    species: unless_empty(species),
+    at: "{hour(at)}",
+  }))
+}
+
+// A takeover of every mill, at a time that isn't given in hours.
+pub fn takeover_at(at: Str) -> Text { written.line(:takeover(written.Takeover { at })) }
+
+fn unless_empty(text: Str) -> Text? {
+  if text.is_empty() { none } else { text }
 }
 
 pub fn only_supply(lines: [Text]) -> Supply {
@@ -133,7 +170,12 @@ pub fn lines_of(happenings: [Happening]) -> List<Text> {
           delivery_line(id, now, wet, resubmits: measured.last_items(back + 1).first() else break)
         }
         :correction(back, board, is_wet) => {
-          correction_line(measured.last_items(back + 1).first() else break, now, board + 1, is_wet)
+          correction_line(
+            measured.last_items(back + 1).first() else break,
+            now,
+            board + 1,
+            if is_wet { :wet } else { :sound },
+          )
         }
       })
 

@@ -1,6 +1,8 @@
 import ./helpers {
-  correction_line, delivery_line, hour, only_supply, takeover_line, withdrawal_line,
+  correction_line, delivery_line, hour, only_supply, takeover_line, unfinished_line,
+  withdrawal_line,
 }
+import ./written
 
 fn refusal(lines: [Text]) -> Text {
   _ = parse(lines.join("\n")) catch e { return "{e.line}: {e.reason}" }
@@ -20,7 +22,7 @@ test "the example has three supplies" {
 
 test "events go by their times, and tied results by the file's order" {
   supply = only_supply([
-    correction_line("a", 9, 1, true),
+    correction_line("a", 9, 1, :wet),
     delivery_line("b", 2, lasts: 3),
     delivery_line("a", 1, lasts: 4),
     delivery_line("c", 5, lasts: 0),
@@ -33,9 +35,9 @@ test "at one instant, earlier deliveries' results come first, and then their cor
   supply = only_supply([
     delivery_line("instant", 5, lasts: 0),
     delivery_line("again", 5, resubmits: "a"),
-    correction_line("instant", 5, 1, true),
-    correction_line("a", 5, 1, true),
-    correction_line("b", 5, 1, true),
+    correction_line("instant", 5, 1, :wet),
+    correction_line("a", 5, 1, :wet),
+    correction_line("b", 5, 1, :wet),
     delivery_line("b", 4),
     delivery_line("a", 0, lasts: 5),
   ])
@@ -44,13 +46,13 @@ test "at one instant, earlier deliveries' results come first, and then their cor
 
 test "a sampling that takes no time can't be named at that instant by an earlier line" {
   instant = delivery_line("a", 5, lasts: 0)
-  naming = each(correction_line("a", 5, 1, true), delivery_line("b", 5, resubmits: "a"))
+  naming = each(correction_line("a", 5, 1, :wet), delivery_line("b", 5, resubmits: "a"))
   expect refusal([instant, naming]) == "not refused"
   expect refusal([naming, instant]) == "1: no delivery a had been measured by then"
 }
 
 test "a tie doesn't hide an id that's unknown or used twice" {
-  correction = correction_line("a", 5, 14, true)
+  correction = correction_line("a", 5, 14, :wet)
   first = delivery_line("a", 4)
   second = delivery_line("a", 5, lasts: each(0, 1))
   both: List<Text> = each([first, second], [second, first])
@@ -61,7 +63,7 @@ test "a tie doesn't hide an id that's unknown or used twice" {
 }
 
 test "boards are graded as they're read" {
-  supply = only_supply([delivery_line("a", 0, wet: 1, boards: 2), correction_line("a", 2, 2, true)])
+  supply = only_supply([delivery_line("a", 0, wet: 1, boards: 2), correction_line("a", 2, 2, :wet)])
   expect supply.events[1].action is :measured(_, grades) and grades == [:wet, :sound]
   expect supply.events[2].action is :corrected(1, _, :wet)
 }
@@ -79,15 +81,14 @@ test "a supply is one mill and species, however they're typed" {
 }
 
 test "a delivery may still be being sampled" {
-  line = `{"type":"delivery","id":"a","mill":"m","species":"s","began":"2026-03-02T08:00:00+01:00"}`
-  expect only_supply([line]).deliveries[0].measured is none
+  expect only_supply([unfinished_line("a", 8)]).deliveries[0].measured is none
 }
 
 test "a line has to agree with what happened before it" {
   first = delivery_line("a", 0, lasts: 5)
   expect refusal([first, delivery_line("a", 9, mill: "Ekhult")]) == "2: the id a is used twice"
-  expect refusal([first, correction_line("a", 9, 14, true)]) == "2: a has no board 14"
-  expect refusal([first, correction_line("a", 4, 1, true)])
+  expect refusal([first, correction_line("a", 9, 14, :wet)]) == "2: a has no board 14"
+  expect refusal([first, correction_line("a", 4, 1, :wet)])
     == "2: no delivery a had been measured by then"
   expect refusal([first, delivery_line("b", 4, resubmits: "a")])
     == "2: no delivery a had been measured by then"
@@ -103,9 +104,9 @@ test "a line has to make sense by itself" {
   expect refusal([delivery_line("a", 0, boards: 0)])
     == "1: give both finished and boards, or neither"
   expect refusal([delivery_line("a", 0, mill: " ")]) == `1: "mill": can't be blank`
-  expect refusal([line.replace(":9,", each(":-9,", `:"NaN",`))])
+  expect refusal([line.replace(`"moisture":12`, each(`"moisture":-9`, `"moisture":"NaN"`))])
     == `1: "boards[0].moisture": must be a number, 0 or more`
-  expect refusal([correction_line("a", 4, 0, true)]) == `1: "board": must be at least 1`
+  expect refusal([correction_line("a", 4, 0, :wet)]) == `1: "board": must be at least 1`
   expect refusal([line[..30]]) == "1: must be JSON, but ends too soon"
 }
 
@@ -122,7 +123,7 @@ test "a misspelled reading is reported on its own line" {
 test "wherever a line is damaged, the reason names no other line" {
   line = each(
     delivery_line("b", 2, boards: 2, resubmits: "a", mill: "Ek"),
-    correction_line("a", 2, 1, true),
+    correction_line("a", 2, 1, :wet),
     takeover_line(2, "Ek", "pine"),
     withdrawal_line("a", 2),
   )
@@ -202,7 +203,7 @@ test "at one instant, a withdrawal is ordered as a correction is" {
     delivery_line("new", 5),
     withdrawal_line("new", 5),
     withdrawal_line("a", 5),
-    correction_line("a", 5, 1, true),
+    correction_line("a", 5, 1, :wet),
     withdrawal_line("b", 5),
     delivery_line("b", 4),
     delivery_line("a", 0),
@@ -227,7 +228,7 @@ test "of two withdrawals of one delivery, the one that happens later is refused"
 test "other lines can still name a withdrawn delivery, and its id stays taken" {
   lines = [delivery_line("a", 0), withdrawal_line("a", 2)]
   naming = each(
-    correction_line("a", 4, 1, true),
+    correction_line("a", 4, 1, :wet),
     delivery_line("b", 4, resubmits: "a"),
     takeover_line(4, "Åsby"),
   )
@@ -235,16 +236,23 @@ test "other lines can still name a withdrawn delivery, and its id stays taken" {
   expect refusal(lines + [delivery_line("a", 4, mill: "Ek")]) == "3: the id a is used twice"
 }
 
-// Every time that a line can have is at hour 1 in one of these histories' last lines.
-fn histories_with_each_time() -> List<List<Text>> {
-  first = delivery_line("a", 0, lasts: 0).replace("{hour(0)}", "0000-01-01T00:00:00Z")
-  [
-    `{"type":"delivery","id":"b","mill":"m","species":"s","began":"1970-01-01T01:00:00.000Z"}`,
-    delivery_line("b", 0).replace("{hour(0)}", "0000-01-01T00:00:00Z"),
-    correction_line("a", 1, 1, true),
-    withdrawal_line("a", 1),
-    takeover_line(1),
-  ].map(line => [copy first, line])
+// A history for each time that a line can have, whose second line has `at` there.
+fn histories_with_time(at: Str) -> List<List<Text>> {
+  first = written.Delivery {
+    id: "a",
+    began: "0000-01-01T00:00:00Z",
+    finished: "0000-01-01T00:00:00Z",
+    boards: [written.board_of(:sound)],
+  }
+
+  seconds: List<written.Line> = [
+    :delivery(written.Delivery { id: "b", mill: "m", species: "s", began: at }),
+    :delivery(written.Delivery { ..first, id: "b", finished: at }),
+    :correction(written.Correction("a", at, 1, :wet)),
+    :withdrawal(written.Withdrawal { delivery: "a", at }),
+    :takeover(written.Takeover { at }),
+  ]
+  seconds.map(second => [written.line(:delivery(first)), written.line(second)])
 }
 
 type Offset = Int where -24 * 60 < it < 24 * 60  // in minutes
@@ -256,8 +264,8 @@ test "any time is refused just if its zone takes it outside the years 0000 to 99
     + (offset.abs() % 60).zero_pad(2)
   (clock, is_outside) =
     each(("0000-01-01T00:00:00", offset > 0), ("9999-12-31T23:59:59.999999", offset < 0))
-  for lines in histories_with_each_time() {
-    answer = refusal(lines.map(line => line.replace("{hour(1)}", "{clock}{zone}")))
+  for lines in histories_with_time("{clock}{zone}") {
+    answer = refusal(lines)
     if is_outside {
       expect answer.starts_with("2: ") and answer.ends_with("in the years 0000 to 9999, in UTC")
     } else {

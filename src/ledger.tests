@@ -1,9 +1,4 @@
-import ./helpers { example_rules }
-
-// A sample whose first boards are wet.
-fn sample(size: Size, wet: Int = 0) -> List<Grade> {
-  List.filled_by(size, at => if at < wet { Grade.wet } else { Grade.sound })
-}
+import ./helpers { example_rules, sample }
 
 // A ledger of deliveries with these numbers of wet boards.
 fn ledger_after(wet_counts: [Int]) -> Ledger {

@@ -21,7 +21,7 @@ test "it shows the sample sizes that differ, and exits with 1" with scenarios {
     delivery_line("a", 0, wet: 2),
     delivery_line("b", 2),
     delivery_line("c", 4, wet: 1),
-    correction_line("c", 6, 2, true),
+    correction_line("c", 6, 2, :wet),
     delivery_line("d", 8, boards: 8),
   ]
   stdout = """
@@ -55,7 +55,7 @@ test "input that can't be used is refused before anything is printed" with scena
   expect run_with_files("rules", example_rules_json, "").exit_code == 2
   expect run_with_files("rules x", example_rules_json, "")
     == CommandResult { exit_code: 2, stderr: "timber: x: no such file or folder\n" }
-  expect run_timber([delivery_line("a", 0), correction_line("a", 2, 14, true)])
+  expect run_timber([delivery_line("a", 0), correction_line("a", 2, 14, :wet)])
     == CommandResult { exit_code: 2, stderr: "timber: history: line 2: a has no board 14\n" }
   expect run_with_files("rules history", "[]", "")
     == CommandResult { exit_code: 2, stderr: "timber: rules: must be an object\n" }

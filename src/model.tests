@@ -1,9 +1,10 @@
 // A model of the rules as README.md words them, which starts from the beginning every time. It
 // works on drawn lines, so it shares neither the reader nor the replays with the program.
-import ./drawn { Line, Source, Takeover, board_of }
+import ./drawn { Line, Source, Takeover }
 import ./ledger { Verdict }
 import ./old_record { Record }
 import ./rules { Plan, Rules }
+import ./written { board_of }
 
 pub data ModelLoad {
   plan: Plan,

@@ -1,5 +1,4 @@
 // Names of mills and species that look alike.
-import json
 import random { Rng }
 import unicode
 import server/scenarios { CommandResult }
@@ -10,6 +9,7 @@ import ./helpers {
 }
 import ./history
 import ./timeline { InvalidLine }
+import ./written
 
 test "a no-break space doesn't make another mill, but leaving a space out does" with scenarios {
   lines = [
@@ -36,7 +36,7 @@ test "species and takeovers are matched as mills are, and the first spelling is 
     with scenarios {
   lines = [
     delivery_line("A", november(1, 8), mill: "Åsby såg", species: "Scots pine"),
-    delivery_line("B", november(2, 8), mill: "Åsby \u{200b} såg", species: `Scots\tpine`),
+    delivery_line("B", november(2, 8), mill: "Åsby \u{200b} såg", species: "Scots\tpine"),
     delivery_line("C", november(3, 8), mill: "\u{feff} Ås\u{ad}by såg", species: "scots  pine"),
     takeover_line(november(10, 0), "ÅSBY\u{a0} SÅG", "Scots\u{2060} pine"),
   ]
@@ -73,7 +73,7 @@ fn draw_run(edit rng: Rng, chars: Str, count: Size) -> Text {
   List.filled_by(count, _ => "{choices[rng.below(choices.size)]}").join("")
 }
 
-// Invisible characters go anywhere, even between a letter and its accent. It's written for JSON.
+// Invisible characters go anywhere, even between a letter and its accent.
 fn disguised(edit rng: Rng, name: Str) -> Text {
   var typed = ""
   for char in unicode.nfd(name).chars {
@@ -83,39 +83,43 @@ fn disguised(edit rng: Rng, name: Str) -> Text {
       + draw_run(edit rng, if char == ' ' { spaces + invisibles } else { invisibles }, count)
   }
 
-  json.encode(typed).trim_chars(`"`)
+  typed
 }
 
 // Passes the line's mill and species through `rename`.
-fn renamed(line: Str, rename: fn(Str) -> Text) -> Text {
-  var changed: Text = line
-  for member in [`"mill":"`, `"species":"`] {
-    (before, some(rest)) = changed.cut_text(member) else continue
-    (name, some(after)) = rest.cut('"') else panic("the name has an end")
-    changed = "{before}{member}{rename(name)}\"{after}"
+fn renamed(line: written.Line, rename: fn(Str) -> Text) -> written.Line {
+  match line {
+    :delivery(given) => :delivery(written.Delivery {
+      ..given,
+      mill: rename(given.mill),
+      species: rename(given.species),
+    })
+    :takeover(given) => :takeover(written.Takeover {
+      ..given,
+      mill: given.mill.map(name => rename(name)),
+      species: given.species.map(name => rename(name)),
+    })
+    :correction(_) | :withdrawal(_) => line
   }
-
-  changed
 }
 
 test "names that differ only in spaces or what can't be seen give the same decisions" (seed: u64) {
   var rng = random.new(seed)
   supplied = drawn.draw_rules(edit rng, 4)
   lines = drawn.draw_lines(edit rng, 30, drawn.Source.all)
-  plain = drawn.history_text(lines, drawn.draw_takeovers(edit rng, lines)).lines()
+  plain = drawn.written_lines(lines, drawn.draw_takeovers(edit rng, lines))
 
   // Each name gets more words, so that there are spaces inside it.
   longer = plain.map(line => renamed(line, name => " {name.trim()} i norr "))
   typed = longer.map(line => renamed(line, name => disguised(edit rng, name)))
-  expect comparisons(supplied, typed.join("\n")).map(decisions)
-    == comparisons(supplied, longer.join("\n")).map(decisions)
+  expect comparisons(supplied, typed.map(written.line).join("\n")).map(decisions)
+    == comparisons(supplied, longer.map(written.line).join("\n")).map(decisions)
 }
 
 test "no line can name a mill or a species by just spaces and what can't be seen" (seed: u64) {
   var rng = random.new(seed)
   count = rng.between(1, 4)
-  blank =
-    json.encode(draw_run(edit rng, each(invisibles, spaces + invisibles), count)).trim_chars(`"`)
+  blank = draw_run(edit rng, each(invisibles, spaces + invisibles), count)
   line = each(
     delivery_line("a", 0, mill: blank),
     delivery_line("a", 0, species: blank),

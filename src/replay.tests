@@ -1,8 +1,9 @@
 import ./helpers {
-  Few, Happening, correction_line, delivery_line, example_rules, lines_of, only_supply,
-  withdrawal_line,
+  Few, Happening, correction_line, delivery_line, example_rules, graded_line, lines_of, only_supply,
+  sample, withdrawal_line,
 }
 import ./model { ModelLoad, model_plan }
+import ./old_record { Grade }
 import ./rules { Plan }
 
 // The old and the new sample size for the delivery after these lines.
@@ -29,7 +30,7 @@ test "only the old record counts a resubmitted load" {
 
 test "a rejected load that's resubmitted doesn't count, even if a correction clears it" {
   resubmission = delivery_line("again", 20, resubmits: "d0")
-  cleared = correction_line("d0", each(18, 22), 1, false)
+  cleared = correction_line("d0", each(18, 22), 1, :sound)
   lines = plain_loads([2, 0, 0, 0, 0]) + [resubmission, cleared]
   expect next_sizes(lines) == (5, 8)
   expect next_sizes(lines + [delivery_line("fifth", 24)]) == (5, 5)
@@ -47,14 +48,14 @@ test "nor does a resubmitted load count if only the old record rejected it" {
 }
 
 test "only the new rules follow a correction, in both directions" {
-  expect next_sizes(plain_loads([0, 0, 1, 0, 0]) + [correction_line("d2", 20, 2, true)]) == (5, 8)
-  expect next_sizes(plain_loads([2, 2]) + [correction_line("d1", 20, 2, false)]) == (13, 8)
+  expect next_sizes(plain_loads([0, 0, 1, 0, 0]) + [correction_line("d2", 20, 2, :wet)]) == (5, 8)
+  expect next_sizes(plain_loads([2, 2]) + [correction_line("d1", 20, 2, :sound)]) == (13, 8)
 }
 
 test "only the old record changes a delivery's plan during its sampling" {
   // Board 1 is wet and board 8 warped, so the load passes a light inspection and fails a normal
   // one.
-  slow = delivery_line("slow", 11, wet: 1, boards: 8, lasts: 5).replace(`1}]`, `9}]`)
+  slow = graded_line("slow", 11, sample(7, wet: 1) + [Grade.warped], lasts: 5)
   supply = only_supply(plain_loads([0, 0, 0, 0]) + [delivery_line("fifth", 10, lasts: 2), slow])
   expect by_old_record(supply).findings[5].verdict == :accepted
   expect by_rules(example_rules(), supply, []).findings[5].verdict == :rejected
@@ -107,7 +108,7 @@ test "a first delivery keeps its place in the window, even if it's undecided or 
 test "a correction that clears a resubmission takes its place in the window away" {
   lines = [
     delivery_line("x", 10, wet: 2, resubmits: "d0"),
-    correction_line("x", each(12, 30), 1, false),
+    correction_line("x", each(12, 30), 1, :sound),
   ]
   expect sizes_around(lines).1 == 13
 }
@@ -115,7 +116,7 @@ test "a correction that clears a resubmission takes its place in the window away
 test "a correction that rejects a resubmission gives it a place in the window" {
   lines = [delivery_line("fourth", 8), delivery_line("x", 10, wet: 1, resubmits: "d0")]
   expect sizes_around(lines).1 == 8
-  expect sizes_around(lines + [correction_line("x", each(12, 30), 2, true)]).1 == 13
+  expect sizes_around(lines + [correction_line("x", each(12, 30), 2, :wet)]).1 == 13
 }
 
 test "a load that begins just as another is rejected gets the same plan in any order of lines" {
@@ -140,7 +141,7 @@ test "a load begun before a withdrawal keeps its plan, and is judged by it" {
 // The new size after five loads, of which d0 was cleared and then resubmitted as x, and these
 // lines.
 fn size_after_resubmitting(more: [Text]) -> Int {
-  resubmission = [correction_line("d0", 10, 1, false), delivery_line("x", 12, resubmits: "d0")]
+  resubmission = [correction_line("d0", 10, 1, :sound), delivery_line("x", 12, resubmits: "d0")]
   next_sizes(plain_loads([2, 0, 0, 0, 0]) + resubmission + more).1
 }
 

@@ -3,7 +3,7 @@ import server/scenarios { CommandResult }
 import ./command { run_timber }
 import ./helpers {
   correction_line, delivery_line, ekhult_pine, example_rules, lines_of, november, rules_allowing,
-  takeover_line,
+  takeover_at, takeover_line,
 }
 import ./rules { Plan, Rules }
 
@@ -131,7 +131,7 @@ test "a correction after the takeover goes by the old plan, and leaves its line 
     ekhult_pine("A", november(1, 8), wet: 2),
     ekhult_pine("B", november(2, 8), wet: 2),
     takeover_line(november(3, 0)),
-    correction_line("B", november(4, 9), 1, false),
+    correction_line("B", november(4, 9), 1, :sound),
   ]
   stdout = """
     Ekhult, pine: 2 deliveries
@@ -230,9 +230,9 @@ test "a takeover counts the early deliveries' news of its instant, and nothing e
     delivery_line("b", 4, wet: 1),
   ]
   start = "  Takeover at 1970-01-01 05:00 UTC, after 2 deliveries:"
-  expect run_timber(lines + [correction_line("b", 5, 2, true)]).stdout
+  expect run_timber(lines + [correction_line("b", 5, 2, :wet)]).stdout
     .contains("{start} strict inspection, 13 boards (old record: 8)\n")
-  expect run_timber(lines + [correction_line("b", 6, 2, true)]).stdout
+  expect run_timber(lines + [correction_line("b", 6, 2, :wet)]).stdout
     .contains("{start} normal inspection, 8 boards (old record: 8)\n")
 }
 
@@ -245,13 +245,13 @@ test "a resubmission after a takeover takes back its level, but not its line" wi
 }
 
 test "a takeover is shown however far it is from the deliveries" with scenarios {
-  lines = [delivery_line("a", 0), takeover_line(0)]
+  load = delivery_line("a", 0)
   one_board = Plan { sample_size: 1, defects_allowed: 0 }
   supplied = Rules { ..example_rules(), light: one_board, normal: one_board }
-  expect run_timber([lines[0], lines[1].replace("1970", "1900")], supplied).stdout.contains(
+  expect run_timber([load, takeover_at("1900-01-01T00:00:00Z")], supplied).stdout.contains(
     "Takeover at 1900-01-01 00:00 UTC, after 0 deliveries: normal inspection, 1 board (old"
   )
-  expect run_timber([lines[0], lines[1].replace("1970", "9999")], supplied).stdout
+  expect run_timber([load, takeover_at("9999-01-01T00:00:00Z")], supplied).stdout
     .contains("Takeover at 9999-01-01 00:00 UTC, after 1 delivery: normal inspection, 1 board (old")
 }
 
@@ -259,10 +259,10 @@ test "the old size is asked for until a takeover that's later than every event" 
   lines = [
     ekhult_pine("P1", november(1, 8), wet: 2, boards: 13),
     ekhult_pine("P2", november(2, 8), wet: 2, boards: 13),
-    correction_line("P2", november(3, 8), 1, false),
+    correction_line("P2", november(3, 8), 1, :sound),
     delivery_line("B1", november(1, 8), wet: 2, mill: "Ekhult", species: "birch"),
     delivery_line("B2", november(2, 8), wet: 2, mill: "Ekhult", species: "birch"),
-    correction_line("B2", november(3, 8), 1, false),
+    correction_line("B2", november(3, 8), 1, :sound),
     takeover_line(november(20, 0)),
     takeover_line(november(3, 8), "Ekhult", "birch"),
   ]
@@ -345,7 +345,7 @@ test "a second takeover of a mill is refused, even with an earlier time" with sc
 }
 
 test "a takeover that's in the year 10000 in UTC is a bad line" with scenarios {
-  lines = [delivery_line("A", 0), `{"type":"takeover","at":"9999-12-31T23:59:59-12:00"}`]
+  lines = [delivery_line("A", 0), takeover_at("9999-12-31T23:59:59-12:00")]
   stderr = "timber: history: line 2: \"at\": must be in the years 0000 to 9999, in UTC\n"
   expect run_timber(lines) == CommandResult { exit_code: 2, stderr }
 }

@@ -45,7 +45,7 @@ test "a load can be resubmitted at the instant of its rejection, on an earlier l
 test "a history shows a result before a correction of the same instant" with scenarios {
   lines = [
     delivery_line("B", november(2, 9)),
-    correction_line("A", november(2, 9), 2, true),
+    correction_line("A", november(2, 9), 2, :wet),
     delivery_line("A", november(2, 8), wet: 1),
   ]
   stdout = """

@@ -2,7 +2,8 @@
 import server/scenarios { CommandResult }
 import ./command { run_timber }
 import ./helpers {
-  correction_line, delivery_line, ekhult_pine, november, takeover_line, withdrawal_line,
+  correction_line, delivery_line, ekhult_pine, graded_line, november, sample, takeover_line,
+  unfinished_line, withdrawal_line,
 }
 
 test "a rejected load that was entered twice no longer leads to strict inspection" with scenarios {
@@ -69,7 +70,7 @@ test "a streak runs across a load that's withdrawn while it's being sampled" wit
   lines = [
     ekhult_pine("D1", november(2, 8)),
     ekhult_pine("D2", november(3, 8)),
-    `{"type":"delivery","id":"X","mill":"Ekhult","species":"pine","began":"2026-11-03T10:00:00Z"}`,
+    unfinished_line("X", november(3, 10), "Ekhult"),
     ekhult_pine("D3", november(4, 8)),
     ekhult_pine("D4", november(5, 8)),
     ekhult_pine("D5", november(6, 8)),
@@ -155,7 +156,7 @@ test "a withdrawal at the instant of a takeover is in time for it" with scenario
 test "an early delivery that's withdrawn is just that, measured or not" with scenarios {
   lines = [
     delivery_line("a", 0, boards: 2),
-    `{"type":"delivery","id":"b","mill":"Åsby","species":"pine","began":"1970-01-01T02:00:00Z"}`,
+    unfinished_line("b", 2),
     withdrawal_line("a", 4),
     withdrawal_line("b", 4),
     takeover_line(9),
@@ -182,7 +183,7 @@ test "a result and a correction after a withdrawal only reach the old record" wi
     withdrawal_line("X", november(2, 10)),
     ekhult_pine("D1", november(3, 8), wet: 2),
     ekhult_pine("D2", november(4, 8)),
-    correction_line("X", november(5, 9), 1, false),
+    correction_line("X", november(5, 9), 1, :sound),
     delivery_line("K1", november(4, 8), wet: 2, boards: 8, mill: "Ekhult", species: "oak"),
   ]
   stdout = """
@@ -233,10 +234,9 @@ test "the later of two withdrawals is refused, even on an earlier line" with sce
 
 // X belongs between G3 and L, but was entered under another mill. Boards 6 to 8 of L are wet.
 fn misplaced_load() -> List<Text> {
-  sound = `{"moisture":9,"warp":1},`
   List.filled_by(4, at => ekhult_pine("G{at}", november(at + 1, 8), boards: 13)) + [
     delivery_line("X", november(5, 8), mill: "Åsby såg"),
-    ekhult_pine("L", november(6, 8), wet: 3, boards: 3).replace("[", "[{sound.repeat(5)}"),
+    graded_line("L", november(6, 8), sample(5) + sample(3, wet: 3), mill: "Ekhult"),
     withdrawal_line("X", november(7, 8)),
   ]
 }
