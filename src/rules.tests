@@ -1,8 +1,23 @@
 const example: Str = embed "../example/rules.json"
 
-// Returns why the example is refused once a part of it has been replaced.
-fn refusal(part: Str, replacement: Str) -> Text {
-  _ = Rules.parse(example.replace(part, replacement)) catch e { return "{e}" }
+// The example's rules, in types that can also hold rules that make no sense.
+data GivenPlan { sample_size: Int, defects_allowed: Int = 1 }
+
+data GivenRules {
+  light: GivenPlan = GivenPlan { sample_size: 5 },
+  normal: GivenPlan = GivenPlan { sample_size: 8 },
+  strict: GivenPlan = GivenPlan { sample_size: 13 },
+  accepted_for_light: Int = 5,
+  accepted_to_leave_strict: Int = 3,
+  rejected_for_strict: Int = 2,
+  rejection_window: Int = 5,
+  skip_after: Int? = none,  // There's no such rule.
+}
+
+GivenRules is Json
+
+fn refusal(given: GivenRules) -> Text {
+  _ = Rules.parse(json.encode(given)) catch e { return "{e}" }
   "not refused"
 }
 
@@ -12,14 +27,17 @@ test "each level has its own plan" {
 }
 
 test "rules that make no sense are refused" {
-  expect refusal(`"sample_size": 13`, `"sample_size": 7`).contains("smaller sample_size")
-  expect refusal(`"sample_size": 5`, `"sample_size": 1`).contains("below sample_size")
-  expect refusal(`_allowed": 1`, `_allowed": -1`).contains("from 0")
-  expect refusal(`_window": 5`, `_window": 1`).contains("above rejection_window")
-  expect refusal(`_for_light": 5`, `_for_light": 0`).contains("accepted_for_light")
+  expect refusal(GivenRules {}) == "not refused"
+  expect refusal(GivenRules { strict: GivenPlan { sample_size: 7 } })
+    .contains("smaller sample_size")
+  expect refusal(GivenRules { light: GivenPlan { sample_size: 1 } }).contains("below sample_size")
+  expect refusal(GivenRules { light: GivenPlan { sample_size: 5, defects_allowed: -1 } })
+    .contains("from 0")
+  expect refusal(GivenRules { rejection_window: 1 }).contains("above rejection_window")
+  expect refusal(GivenRules { accepted_for_light: 0 }).contains("accepted_for_light")
 }
 
 test "a rule that the command doesn't know is refused" {
-  expect refusal(`"light":`, `"skip_after": 9, "light":`)
-    == "line 2: the name at column 3 isn't allowed here"
+  expect Rules.parse(json.pretty(json.encode(GivenRules { skip_after: 9 }))) fails json.Error(e)
+    and "{e}" == "line 18: the name at column 3 isn't allowed here"
 }
