@@ -20,6 +20,7 @@ pub table Source | mill: Str | species: Str {
 
 // No streak or window is longer than `longest`. A stricter plan may allow more defects or fewer.
 pub fn draw_rules(edit rng: Rng, longest: Int) -> Rules {
+  rejected_for_strict = rng.between(1, min(4, longest))
   Rules {
     light: Plan { sample_size: rng.between(4, 5), defects_allowed: rng.below(3) },
     normal: Plan {
@@ -29,8 +30,8 @@ pub fn draw_rules(edit rng: Rng, longest: Int) -> Rules {
     strict: Plan { sample_size: rng.between(12, 13), defects_allowed: rng.below(3) },
     accepted_for_light: rng.between(1, longest),
     accepted_to_leave_strict: rng.between(1, longest),
-    rejected_for_strict: rng.between(1, 3),
-    rejection_window: rng.between(3, longest),
+    rejected_for_strict,
+    rejection_window: rng.between(rejected_for_strict, longest),
   }
 }
 

@@ -6,7 +6,7 @@ import ./old_record { Record }
 import ./rules { Plan, Rules }
 import ./written { board_of }
 
-pub data ModelLoad {
+data ModelLoad {
   plan: Plan,
   is_resubmission: Bool,
   is_of_resubmitted_load: Bool,
@@ -14,7 +14,7 @@ pub data ModelLoad {
   is_withdrawn: Bool = false,
 }
 
-pub fn ModelLoad.verdict(self) -> Verdict {
+fn ModelLoad.verdict(self) -> Verdict {
   if @is_withdrawn { return :withdrawn }
   var found = 0
   for at in 0..@plan.sample_size {
@@ -63,7 +63,7 @@ fn model_goal(rules: Rules, loads: [ModelLoad]) -> (Text, Int)? {
   (model_level(rules, more), more.size - loads.size)
 }
 
-pub fn model_plan(rules: Rules, loads: [ModelLoad]) -> Plan {
+fn model_plan(rules: Rules, loads: [ModelLoad]) -> Plan {
   level = model_level(rules, loads)
   if level == "light" {
     rules.light

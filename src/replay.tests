@@ -1,8 +1,7 @@
 import ./helpers {
-  Few, Happening, correction_line, delivery_line, example_rules, graded_line, lines_of, only_supply,
-  sample, withdrawal_line,
+  Few, correction_line, delivery_line, example_rules, graded_line, only_supply, sample,
+  withdrawal_line,
 }
-import ./model { ModelLoad, model_plan }
 import ./old_record { Grade }
 import ./rules { Plan }
 
@@ -157,42 +156,4 @@ test "a load counts again once all its resubmissions are withdrawn, and no soone
 test "a resubmission doesn't count even if the delivery that it names is withdrawn" {
   expect size_after_resubmitting([withdrawal_line("d0", each(11, 20))]) == 8
   expect size_after_resubmitting([withdrawal_line("d0", 20), delivery_line("fifth", 22)]) == 5
-}
-
-test "the new rules match a plain model" (happenings: List<Happening>, limits: [Few; 4]) {
-  supplied = Rules {
-    ..example_rules(),
-    light: Plan { sample_size: 5, defects_allowed: 2 },
-    accepted_for_light: limits[0] + 1,
-    accepted_to_leave_strict: limits[1] + 1,
-    rejected_for_strict: limits[2] + 1,
-    rejection_window: limits[2] + limits[3] + 1,
-  }
-
-  supply = only_supply(lines_of([Happening.good_loads(0)] + happenings))
-
-  var loads = List<ModelLoad>()
-  for event in supply.events {
-    resubmits = supply.deliveries[event.delivery].resubmits
-    match event.action {
-      :began => {
-        loads.push(ModelLoad {
-          plan: model_plan(supplied, loads),
-          is_resubmission: resubmits is not none,
-          is_of_resubmitted_load: resubmits is not none,
-        })
-
-        if resubmits is some(original) { loads[original].is_of_resubmitted_load = true }
-      }
-      :measured(boards, _) =>
-        loads[event.delivery].defects = boards.map(each => each.moisture > 12.0)
-      :corrected(index, board, _) => loads[event.delivery].defects[index] = board.moisture > 12.0
-      :withdrawn => panic("no happening is a withdrawal")
-    }
-  }
-
-  replayed = by_rules(supplied, supply, [])
-  expect replayed.findings.map(each => (each.sample_size, each.verdict))
-    == loads.map(load => (Int(load.plan.sample_size), load.verdict()))
-  expect replayed.next_sample_size == model_plan(supplied, loads).sample_size
 }
