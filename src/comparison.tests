@@ -2,8 +2,8 @@
 import random
 import ./drawn { Line, Source, Takeover, draw_lines, draw_rules, draw_takeovers, history_text }
 import ./helpers {
-  Decisions, comparisons, correction_line, decisions, delivery_line, example_rules, graded_line,
-  hour, lines_of, only_supply, sample, takeover_at, takeover_line, withdrawal_line,
+  Decisions, comparisons, correction_line, decisions, delivery_line, example_rules, good_loads,
+  graded_line, hour, only_supply, sample, takeover_at, takeover_line, withdrawal_line,
 }
 import ./ledger { Verdict }
 import ./model { Judged, first_dangling, modeled, steps_by_source, steps_of }
@@ -160,8 +160,7 @@ test "a sample that's short of the old plan is undecided, unless it already reje
 test "the old plan is from when sampling began, even if the old record judged by another" {
   // Board 1 is wet and board 8 warped, and the old record turns to light during the sampling.
   slow = graded_line("slow", 11, sample(7, wet: 1) + [Grade.warped], lasts: 5)
-  lines =
-    lines_of([:good_loads(3)]) + [delivery_line("fifth", 10, lasts: 2), slow, takeover_line(99)]
+  lines = good_loads(4) + [delivery_line("fifth", 10, lasts: 2), slow, takeover_line(99)]
   expect Comparison(example_rules(), only_supply(lines)).by_record.findings[5].verdict == :accepted
   expect harsh_verdicts(lines)[5] == :rejected
 }
@@ -261,7 +260,7 @@ test "a load that's moved in changes no size or new verdict of those that had be
 }
 
 test "a withdrawn double's correction and resubmission don't reach the delivery that stands" {
-  lines = lines_of([:good_loads(3), :good_loads(0)])
+  lines = good_loads(5)
     + [delivery_line("double", 10, wet: 1), withdrawal_line("double", 12)]
     + [correction_line("double", 14, 2, :wet), delivery_line("b", 16, resubmits: "double")]
   compared = Comparison(example_rules(), only_supply(lines))

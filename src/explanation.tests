@@ -1,13 +1,14 @@
 import random
 import ./drawn
 import ./helpers {
-  Happening, correction_line, delivery_line, example_rules, graded_line, lines_of, only_supply,
+  correction_line, delivery_line, example_rules, good_loads, graded_line, only_supply, plain_loads,
   sample, takeover_line, withdrawal_line,
 }
 import ./history
 import ./ledger { Verdict }
 import ./model
 import ./old_record { Grade }
+import ./written
 
 fn line_numbers(found: Explanation) -> List<Int> {
   Set.of(found.history.events.map(event => event.line)).keys()
@@ -21,17 +22,18 @@ fn explanations(lines: [Text], supplied: Rules) -> List<List<Int>> {
 }
 
 test "a resubmitted load comes with the rejected one, and what went before is dropped" {
-  lines = lines_of([:good_loads(2), :load(2, :large), :sorted_load(0, 0), :good_loads(3)])
+  lines =
+    plain_loads([1, 1, 1, 2]) + [delivery_line("d4", 8, resubmits: "d3")] + good_loads(4, first: 5)
   expect explanations(lines, example_rules()) == [[4, 5, 6, 7, 8, 9]]
 }
 
 test "a correction comes with its delivery, and the good loads between are dropped" {
-  lines = lines_of([:load(2, :large), :good_loads(2), :load(2, :large), :correction(0, 0, false)])
+  lines = plain_loads([2, 1, 1, 1, 2]) + [correction_line("d4", 10, 1, :sound)]
   expect explanations(lines, example_rules()) == [[1, 5, 6]]
 }
 
 test "a delivery that was still being sampled stays unfinished" {
-  lines = lines_of([:good_loads(3)])
+  lines = good_loads(4)
     + [delivery_line("slow", 8, lasts: 9), delivery_line("a", 10), delivery_line("b", 12)]
   expect explanations(lines, example_rules()) == [[1, 2, 3, 4, 5, 6]]
 }
@@ -57,8 +59,8 @@ test "a different normal plan needs no history" {
 
 test "samples that were large enough at the time aren't blamed" {
   // Alone, the five light samples would give the same two sizes, by being too small to judge.
-  light = List.filled(5, Happening.load(1, :small))
-  lines = lines_of([Happening.good_loads(3), :good_loads(0)] + light)
+  lines = good_loads(5)
+    + plain_loads([1, 1, 1, 1, 1], boards: 5, first: 5)
     + [correction_line("d9", 30, 2, :wet)]
   expect explanations(lines, example_rules()) == [[1, 2, 3, 4, 5, 10, 11]]
 }
@@ -70,8 +72,8 @@ test "a load that the old record accepted isn't blamed as one that it rejected" 
   // Board 8 is warped, so the old record only accepts this load after the five good ones. Without
   // them, the last three lines would still give the same two sizes.
   borderline = graded_line("a", 10, sample(7, wet: 1) + [Grade.warped])
-  lines = lines_of([:good_loads(3), :good_loads(0)])
-    + [borderline, delivery_line("b", 12, wet: 2), delivery_line("c", 14, wet: 2)]
+  lines =
+    good_loads(5) + [borderline, delivery_line("b", 12, wet: 2), delivery_line("c", 14, wet: 2)]
   expect explanations(lines, supplied) == [[1, 2, 3, 4, 5], [1, 2, 3, 4, 5, 6, 7, 8]]
 }
 
@@ -87,13 +89,12 @@ fn corrected_into_strict() -> List<Text> {
 
 test "a correction that rejected nothing isn't blamed" {
   // Board 7 is outside x's light sample. Without the five good loads, it would reject x.
-  lines = lines_of([:good_loads(3), :good_loads(0)])
-    + [delivery_line("x", 10, wet: 1), correction_line("x", 12, 7, :wet)]
+  lines = good_loads(5) + [delivery_line("x", 10, wet: 1), correction_line("x", 12, 7, :wet)]
   expect explanations(lines + corrected_into_strict(), example_rules()) == [[8, 9, 10, 11]]
 }
 
 test "a correction that was taken back isn't blamed" {
-  lines = lines_of([:good_loads(0), :correction(0, 1, true), :correction(0, 1, false)])
+  lines = good_loads(1) + [correction_line("d0", 2, 2, :wet), correction_line("d0", 4, 2, :sound)]
   expect explanations(lines + corrected_into_strict(), example_rules()) == [[4, 5, 6, 7]]
 }
 
@@ -107,16 +108,25 @@ test "a streak in a history doesn't include a load that was resubmitted" {
   expect explanations(lines, Rules { ..example_rules(), accepted_for_light: 2 }) == [[1, 4]]
 }
 
+test "a resubmission is shown even if all that it does is keep its load out of a streak" {
+  lines = good_loads(2) + [delivery_line("short", 4, boards: 2)] + good_loads(2, first: 3)
+  again = delivery_line("again", 10, lasts: 9, resubmits: "d0")
+  supplied = Rules { ..example_rules(), accepted_for_light: 3 }
+  compared = Comparison(supplied, only_supply(lines + [again, delivery_line("next", 12)]))
+  difference = Difference { first: 6, last: 6, sizes: compared.sizes()[6] }
+  expect line_numbers(explain(supplied, compared, difference, 5000)) == [1, 2, 3, 4, 5, 6]
+}
+
 test "an earlier cause of the same two sizes is shown, if it takes fewer lines" {
   supplied = Rules { ..example_rules(), rejected_for_strict: 1, accepted_to_leave_strict: 1 }
-  lines = lines_of([
-    :good_loads(0),
-    :correction(0, 1, true),
-    :good_loads(0),
-    :load(0, :large),
-    :correction(0, 0, true),
-    :correction(0, 1, true),
-  ])
+  lines = [
+    delivery_line("a", 0, wet: 1),
+    correction_line("a", 2, 2, :wet),
+    delivery_line("b", 4, wet: 1),
+    delivery_line("c", 6),
+    correction_line("c", 8, 1, :wet),
+    correction_line("c", 10, 2, :wet),
+  ]
   expect explanations(lines, supplied) == [[1, 2], [1, 2]]
 }
 
@@ -124,7 +134,7 @@ test "an early delivery's plan comes from the old record's replay of the short h
   // By the light plan that x really had, the last three lines would be enough. Alone, x gets the
   // normal plan, and its five boards are too few.
   lines = [takeover_line(99)]
-    + lines_of([:good_loads(3), :good_loads(0)])
+    + good_loads(5)
     + [delivery_line("x", 10, wet: 1, boards: 5), delivery_line("y", 12, wet: 2)]
     + [correction_line("x", 14, 2, :wet)]
   expect explanations(lines, example_rules()) == [[2, 3, 4, 5, 6, 7, 8, 9]]
@@ -140,7 +150,7 @@ test "a delivery comes with its withdrawal, if that had happened by then" {
 
 test "a withdrawn load that was still being sampled isn't blamed for breaking a streak" {
   // Without its withdrawal, the slow load would stand in for a and its corrections.
-  lines = lines_of([:good_loads(3)])
+  lines = good_loads(4)
     + [delivery_line("slow", 8, lasts: 99), withdrawal_line("slow", 9), delivery_line("a", 10)]
     + [delivery_line("b", 12), correction_line("a", 14, 1, :wet), correction_line("a", 14, 2, :wet)]
     + [delivery_line("c", 16)]
@@ -154,6 +164,11 @@ fn verdicts(compared: Comparison, delivery: Size) -> List<(Verdict, Verdict)> {
   )
 }
 
+fn adds_to_a_streak(compared: Comparison, delivery: Size) -> Bool {
+  compared.by_rules.findings[delivery].verdict == :accepted
+    and not compared.supply.load_was_resubmitted_before(delivery, compared.supply.events.size)
+}
+
 // Replays lines of the file through the real reader, with none of the code that makes excerpts.
 fn reproduces_from_text(lines: [Text], supplied: Rules, whole: Comparison) -> Bool {
   [supply] = (history.parse(lines.join("\n")) catch _ { return false }) else return false
@@ -162,14 +177,17 @@ fn reproduces_from_text(lines: [Text], supplied: Rules, whole: Comparison) -> Bo
     there =
       whole.supply.deliveries.find_where(each => each.id == delivery.id) else panic("it's a part")
     if verdicts(alone, here) != verdicts(whole, there) { return false }
+    if adds_to_a_streak(alone, here) and not adds_to_a_streak(whole, there) { return false }
   }
 
   alone.sizes().last() == whole.sizes().last()
 }
 
-test "the lines shown produce the difference, and no fewer do" (happenings: List<Happening>) {
+test "the lines shown produce the difference, and no fewer do" (seed: u64) {
+  set_time_limit(120s)
+  var rng = random.new(seed)
   supplied = Rules { ..example_rules(), accepted_for_light: 3 }
-  lines = copy lines_of([Happening.good_loads(0)] + happenings).first_items(8)
+  lines = drawn.written_lines(drawn.draw_lines(edit rng, 8, [:usual]), []).map(written.line)
   compared = Comparison(supplied, only_supply(lines))
   next = compared.supply.deliveries.size
   sizes = compared.sizes()[next]

@@ -85,6 +85,19 @@ pub fn ekhult_pine(
   delivery_line(id, began, wet, boards, lasts, resubmits, "Ekhult")
 }
 
+// Deliveries with these numbers of wet boards. They're named d0, d1 and so on, counting from
+// `first`, and each begins at the hour that's twice its number.
+pub fn plain_loads(wet_counts: [Int], boards: Size = 13, first: Int = 0) -> List<Text> {
+  List.filled_by(wet_counts.size, at => {
+    delivery_line("d{first + at}", 2 * (first + at), wet_counts[at], boards)
+  })
+}
+
+// Each has the one wet board that the example's rules allow.
+pub fn good_loads(count: Size, first: Int = 0) -> List<Text> {
+  plain_loads(List.filled(count, 1), first: first)
+}
+
 pub fn unfinished_line(id: Str, began: Int, mill: Str = "Åsby") -> Text {
   written.line(:delivery(written.Delivery { id, mill, began: "{hour(began)}" }))
 }
@@ -136,52 +149,4 @@ pub fn decisions(compared: Comparison) -> Decisions {
     by_rules: compared.by_rules,
     takeover: compared.takeover,
   }
-}
-
-// Generated histories are made of these. Most loads are good, so that streaks are common.
-pub type Few = Int where 0 <= it <= 3
-
-pub type Happening =
-  | good_loads(Few)
-  | load(wet: Few, size: SampleSize)
-  | slow_load(wet: Few, overlaps: Few)
-  | sorted_load(wet: Few, back: Few)
-  | correction(back: Few, board: Few, is_wet: Bool)
-
-pub table SampleSize | boards: Size {
-  small              | 5
-  medium             | 8
-  large              | 13
-}
-
-// Returns a valid history for one mill and species, in which a line starts every two hours.
-pub fn lines_of(happenings: [Happening]) -> List<Text> {
-  var lines = List<Text>(), measured = List<Text>()
-  for happening in happenings {
-    times = if happening is :good_loads(more) { more + 1 } else { 1 }
-    for _ in 0..times {
-      id = "d{lines.size}"
-      now = 2 * lines.size
-      lines.push(match happening {
-        :good_loads(_) => delivery_line(id, now, wet: 1)
-        :load(wet, size) => delivery_line(id, now, wet, size.boards)
-        :slow_load(wet, overlaps) => delivery_line(id, now, wet, lasts: overlaps + 2)
-        :sorted_load(wet, back) => {
-          delivery_line(id, now, wet, resubmits: measured.last_items(back + 1).first() else break)
-        }
-        :correction(back, board, is_wet) => {
-          correction_line(
-            measured.last_items(back + 1).first() else break,
-            now,
-            board + 1,
-            if is_wet { :wet } else { :sound },
-          )
-        }
-      })
-
-      if happening is :good_loads(_) | :load(_, _) | :sorted_load(_, _) { measured.push(id) }
-    }
-  }
-
-  lines
 }

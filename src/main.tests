@@ -1,7 +1,7 @@
 // The command itself: what it reads, what it prints and its exit codes.
 import server/scenarios { CommandResult }
 import ./command { run_timber, run_with_files }
-import ./helpers { correction_line, delivery_line, example_rules_json }
+import ./helpers { correction_line, delivery_line, example_rules_json, plain_loads }
 
 test "it exits with 0 when the two systems agree" with scenarios {
   stdout = """
@@ -44,7 +44,7 @@ test "it shows the sample sizes that differ, and exits with 1" with scenarios {
 }
 
 test "another mill or species neither completes a streak nor ends it" with scenarios {
-  four = List.filled_by(4, at => delivery_line("d{at}", 2 * at))
+  four = plain_loads([0, 0, 0, 0])
   wet = each(0, 2)
   others = [delivery_line("x", 8, wet, species: "oak"), delivery_line("y", 8, wet, mill: "Ek")]
   expect run_timber(four + others).stdout.lines()[1].contains("normal inspection")

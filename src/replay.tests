@@ -1,5 +1,5 @@
 import ./helpers {
-  Few, correction_line, delivery_line, example_rules, graded_line, only_supply, sample,
+  correction_line, delivery_line, example_rules, graded_line, only_supply, plain_loads, sample,
   withdrawal_line,
 }
 import ./old_record { Grade }
@@ -11,9 +11,7 @@ fn next_sizes(lines: [Text]) -> (Int, Int) {
   (by_old_record(supply).next_sample_size, by_rules(example_rules(), supply, []).next_sample_size)
 }
 
-fn plain_loads(wet_counts: [Int]) -> List<Text> {
-  List.filled_by(wet_counts.size, at => delivery_line("d{at}", 2 * at, wet_counts[at]))
-}
+type Few = Int where 0 <= it <= 3
 
 test "under matching rules, the two agree on plain runs and rejections" (runs: List<(Few, Few)>) {
   wet_counts = [0] + runs.flat_map(((a, b)) => List.filled(a * b + a, 1) + [2])

@@ -3,12 +3,12 @@ import random
 import server/scenarios { CommandResult }
 import ./command { run_timber }
 import ./drawn { Line, Source, Takeover }
-import ./helpers { delivery_line, example_rules, lines_of, november, only_supply, takeover_line }
+import ./helpers { delivery_line, example_rules, good_loads, november, only_supply, takeover_line }
 import ./model { Modeled, Step, next_id }
 import ./rules { Plan, Rules }
 
 test "a history shows where samplings overlapped" with scenarios {
-  lines = lines_of([:good_loads(3)])
+  lines = good_loads(4)
     + [delivery_line("slow", 8, lasts: 9), delivery_line("a", 10), delivery_line("b", 12)]
   expect run_timber(lines).stdout.contains("line 5  1970-01-01 08:00 UTC  slow  sampling began\n")
 }

@@ -2,13 +2,15 @@
 import server/scenarios
 import ./command { run_timber }
 import ./helpers {
-  Happening, delivery_line, example_rules, lines_of, rules_allowing, takeover_line,
+  correction_line, delivery_line, example_rules, good_loads, plain_loads, rules_allowing,
+  takeover_line,
 }
 import ./old_record { OldRecord }
 import ./rules { Plan, Rules }
 
 test "a search that was cut short says so" with scenarios {
-  lines = lines_of([:good_loads(2), :load(2, :large), :sorted_load(0, 0), :good_loads(3)])
+  lines =
+    plain_loads([1, 1, 1, 2]) + [delivery_line("d4", 8, resubmits: "d3")] + good_loads(4, first: 5)
   expect run_timber(lines).stdout.contains("The shortest history has 6 lines:")
   expect run_timber(lines, tries: 7).stdout.contains(
     "The shortest history found has 6 lines (searched fully: the last 3 of 9 earlier lines):"
@@ -23,7 +25,7 @@ fn twelve_for_light() -> Rules {
 test "by default, every smaller choice among 12 earlier lines is tried" with scenarios {
   // Only all 12 loads together earn light inspection, so no choice can be skipped.
   supplied = twelve_for_light()
-  lines = lines_of([:good_loads(3), :good_loads(3), :good_loads(3)])
+  lines = good_loads(12)
   expect run_timber(lines, supplied).stdout.contains("The shortest history has 12 lines:")
 
   // There are 4,094 smaller choices, besides the empty one. Leaving out even one has to be said.
@@ -37,7 +39,7 @@ test "under a takeover, the old record isn't asked about choices that the rules 
     with scenarios {
   // None of the 4,094 smaller choices has the 12 good loads that light inspection takes.
   supplied = twelve_for_light()
-  lines = lines_of([:good_loads(3), :good_loads(3), :good_loads(3)]) + [takeover_line(99)]
+  lines = good_loads(12) + [takeover_line(99)]
   expect run_timber(lines, supplied).stdout.contains("The shortest history has 12 lines:")
   expect OldRecord.open_lot.calls.size < 500
 }
@@ -58,15 +60,9 @@ test "a cause from long ago isn't searched for afresh at each difference" with s
   set_time_limit(120s)
 
   // A correction leads to strict inspection, which samples of eight boards can never end.
-  start = lines_of([
-    :good_loads(0),
-    :correction(0, 1, true),
-    :load(2, :large),
-    :load(0, :medium),
-    :load(0, :medium),
-    :load(0, :medium),
-    :load(0, :medium),
-  ])
+  start = good_loads(1)
+    + [correction_line("d0", 2, 2, :wet), delivery_line("d2", 4, wet: 2)]
+    + plain_loads([0, 0, 0, 0], boards: 8, first: 3)
   supplied = example_rules()
   expect loads_replayed(supplied, start, 800, 8, [2])
     < 6 * loads_replayed(supplied, start, 200, 8, [2])
@@ -76,8 +72,7 @@ test "the search grows with the history, whichever level the rules keep a mill a
   set_time_limit(120s)
 
   // The start decides the level. No later sample is enough for a verdict, except in the old record.
-  start =
-    lines_of(each([Happening.good_loads(3), :good_loads(0)], [:load(3, :large), :load(3, :large)]))
+  start = each(good_loads(5), plain_loads([3, 3]))
   wet: List<Int> = each([2], [2, 2])
   supplied = rules_allowing(2)
   expect loads_replayed(supplied, start, 800, 3, wet)

@@ -2,7 +2,7 @@
 import server/scenarios { CommandResult }
 import ./command { run_timber }
 import ./helpers {
-  correction_line, delivery_line, ekhult_pine, example_rules, lines_of, november, rules_allowing,
+  correction_line, delivery_line, ekhult_pine, example_rules, good_loads, november, rules_allowing,
   takeover_at, takeover_line,
 }
 import ./rules { Plan, Rules }
@@ -237,8 +237,7 @@ test "a takeover counts the early deliveries' news of its instant, and nothing e
 }
 
 test "a resubmission after a takeover takes back its level, but not its line" with scenarios {
-  lines = lines_of([:good_loads(3), :good_loads(0)])
-    + [takeover_line(10), delivery_line("again", each(10, 11), resubmits: "d0")]
+  lines = good_loads(5) + [takeover_line(10), delivery_line("again", each(10, 11), resubmits: "d0")]
   stdout = run_timber(lines).stdout
   expect stdout.contains("Next delivery: normal inspection")
   expect stdout.contains("after 5 deliveries: light inspection, 5 boards (old record: 5)\n")
