@@ -1,7 +1,13 @@
 // The command itself: what it reads, what it prints and its exit codes.
+import json
 import server/scenarios { CommandResult }
 import ./command { run_timber, run_with_files }
-import ./helpers { correction_line, delivery_line, example_rules_json, plain_loads }
+import ./helpers {
+  correction_line, delivery_line, ekhult_pine, example_rules_json, graded_line, november,
+  plain_loads, sample, unfinished_line,
+}
+import ./old_record { Grade }
+import ./written { GivenPlan, GivenRules }
 
 test "it exits with 0 when the two systems agree" with scenarios {
   stdout = """
@@ -43,6 +49,55 @@ test "it shows the sample sizes that differ, and exits with 1" with scenarios {
   expect run_timber(lines) == CommandResult { exit_code: 1, stdout }
 }
 
+test "lines may be in any order and any time zone, and a warped board is a defect" with scenarios {
+  lines = [
+    written.line(:correction(written.Correction("B", "2026-11-05T00:30:00+01:00", 8, :warped))),
+    graded_line("B", november(3, 8), [Grade.warped] + sample(7), mill: "Ekhult"),
+    graded_line("A", november(2, 8), [Grade.warped] + sample(7, wet: 1), mill: "Ekhult"),
+  ]
+  stdout = """
+    Ekhult, pine: 2 deliveries
+      Next delivery: strict inspection, 13 boards (old record: 8)
+      Every sample size and verdict so far is the same.
+
+      Old size 8, new size 13, for the next delivery.
+      The shortest history has 3 lines:
+        line 3  2026-11-02 09:00 UTC  A  rejected
+        line 2  2026-11-03 09:00 UTC  B  accepted
+        line 1  2026-11-04 23:30 UTC  B  board 8 corrected to warped
+
+    Sample sizes differ for 0 of 2 deliveries, and for 1 still to come.
+
+    """
+  expect run_timber(lines) == CommandResult { exit_code: 1, stdout }
+}
+
+test "a delivery that's still being sampled has both its sizes, and no verdict" with scenarios {
+  lines = [
+    ekhult_pine("A", november(1, 8), wet: 2, boards: 13),
+    ekhult_pine("B", november(2, 8), wet: 2, boards: 13),
+    correction_line("B", november(3, 9), 1, :sound),
+    unfinished_line("C", november(4, 8), "Ekhult"),
+  ]
+  stdout = """
+    Ekhult, pine: 3 deliveries
+      Next delivery: normal inspection, 8 boards (old record: 13)
+
+      Delivery  Old size  New size  Old verdict  New verdict
+      C               13         8  undecided    undecided (0 measured)
+
+      Old size 13, new size 8, from C to the next delivery.
+      The shortest history has 3 lines:
+        line 1  2026-11-01 09:00 UTC  A  rejected
+        line 2  2026-11-02 09:00 UTC  B  rejected
+        line 3  2026-11-03 09:00 UTC  B  board 1 corrected to sound
+
+    Sample sizes differ for 1 of 3 deliveries, and for 1 still to come.
+
+    """
+  expect run_timber(lines) == CommandResult { exit_code: 1, stdout }
+}
+
 test "another mill or species neither completes a streak nor ends it" with scenarios {
   four = plain_loads([0, 0, 0, 0])
   wet = each(0, 2)
@@ -59,4 +114,21 @@ test "input that can't be used is refused before anything is printed" with scena
     == CommandResult { exit_code: 2, stderr: "timber: history: line 2: a has no board 14\n" }
   expect run_with_files("rules history", "[]", "")
     == CommandResult { exit_code: 2, stderr: "timber: rules: must be an object\n" }
+}
+
+test "rules whose strict sample is smaller than the normal one are refused" with scenarios {
+  rules_text = json.encode(GivenRules { strict: GivenPlan { sample_size: 7 } })
+  stderr = "timber: rules: a stricter level can't have a smaller sample_size\n"
+  expect run_with_files("rules history", rules_text, ekhult_pine("A", november(1, 8), boards: 13))
+    == CommandResult { exit_code: 2, stderr }
+}
+
+test "a correction can't name a board that only another delivery has" with scenarios {
+  lines = [
+    ekhult_pine("A", november(1, 8)),
+    ekhult_pine("B", november(2, 8), boards: 13),
+    correction_line("A", november(3, 9), 9, :wet),
+  ]
+  stderr = "timber: history: line 3: A has no board 9\n"
+  expect run_timber(lines) == CommandResult { exit_code: 2, stderr }
 }

@@ -1,20 +1,6 @@
+import ./written { GivenPlan, GivenRules }
+
 const example: Str = embed "../example/rules.json"
-
-// The example's rules, in types that can also hold rules that make no sense.
-data GivenPlan { sample_size: Int, defects_allowed: Int = 1 }
-
-data GivenRules {
-  light: GivenPlan = GivenPlan { sample_size: 5 },
-  normal: GivenPlan = GivenPlan { sample_size: 8 },
-  strict: GivenPlan = GivenPlan { sample_size: 13 },
-  accepted_for_light: Int = 5,
-  accepted_to_leave_strict: Int = 3,
-  rejected_for_strict: Int = 2,
-  rejection_window: Int = 5,
-  skip_after: Int? = none,  // There's no such rule.
-}
-
-GivenRules is Json
 
 fn refusal(given: GivenRules) -> Text {
   _ = Rules.parse(json.encode(given)) catch e { return "{e}" }

@@ -1,9 +1,9 @@
 // How far the real main searches for shortest histories, and how much work that takes.
-import server/scenarios
+import server/scenarios { CommandResult }
 import ./command { run_timber }
 import ./helpers {
-  correction_line, delivery_line, example_rules, good_loads, plain_loads, rules_allowing,
-  takeover_line,
+  correction_line, delivery_line, ekhult_pine, example_rules, good_loads, november, plain_loads,
+  rules_allowing, takeover_line,
 }
 import ./old_record { OldRecord }
 import ./rules { Plan, Rules }
@@ -15,6 +15,34 @@ test "a search that was cut short says so" with scenarios {
   expect run_timber(lines, tries: 7).stdout.contains(
     "The shortest history found has 6 lines (searched fully: the last 3 of 9 earlier lines):"
   )
+}
+
+test "a search that was cut short shows the history that it had found" with scenarios {
+  lines = [
+    ekhult_pine("G1", november(1, 8), boards: 13),
+    ekhult_pine("G2", november(2, 8), boards: 13),
+    ekhult_pine("G3", november(3, 8), boards: 13),
+    ekhult_pine("A", november(4, 8), wet: 2, boards: 13),
+    ekhult_pine("Ab", november(5, 8), boards: 13, resubmits: "A"),
+  ] + List.filled_by(4, at => ekhult_pine("H{at + 1}", november(6 + at, 8), boards: 13))
+  stdout = """
+    Ekhult, pine: 9 deliveries
+      Next delivery: normal inspection, 8 boards (old record: 5)
+      Every sample size and verdict so far is the same.
+
+      Old size 5, new size 8, for the next delivery.
+      The shortest history found has 6 lines (searched fully: the last 3 of 9 earlier lines):
+        line 4  2026-11-04 09:00 UTC  A              rejected
+        line 5  2026-11-05 09:00 UTC  Ab (A sorted)  accepted
+        line 6  2026-11-06 09:00 UTC  H1             accepted
+        line 7  2026-11-07 09:00 UTC  H2             accepted
+        line 8  2026-11-08 09:00 UTC  H3             accepted
+        line 9  2026-11-09 09:00 UTC  H4             accepted
+
+    Sample sizes differ for 0 of 9 deliveries, and for 1 still to come.
+
+    """
+  expect run_timber(lines, tries: 7) == CommandResult { exit_code: 1, stdout }
 }
 
 fn twelve_for_light() -> Rules {

@@ -322,6 +322,11 @@ test "an old size that's smaller than the new one isn't asked for" with scenario
   expect run_timber(lines, supplied) == CommandResult { exit_code: 1, stdout }
 }
 
+test "a history of just a takeover has nothing to show" with scenarios {
+  stdout = "Sample sizes differ for 0 of 0 deliveries, and for 0 still to come.\n"
+  expect run_timber([takeover_line(november(1, 0))]) == CommandResult { stdout }
+}
+
 test "a takeover can't name one delivery's mill and another's species" with scenarios {
   lines = [
     ekhult_pine("A", november(1, 8)),

@@ -211,6 +211,55 @@ test "a result and a correction after a withdrawal only reach the old record" wi
   expect run_timber(lines) == CommandResult { exit_code: 1, stdout }
 }
 
+// A is rejected, resubmitted as Ab, and then cleared by a correction.
+fn resubmitted_and_cleared() -> List<Text> {
+  [
+    ekhult_pine("A", november(1, 8), wet: 2, boards: 13),
+    ekhult_pine("Ab", november(2, 8), boards: 13, resubmits: "A"),
+    correction_line("A", november(3, 9), 1, :sound),
+  ]
+}
+
+test "a load counts again once its only resubmission is withdrawn" with scenarios {
+  lines = resubmitted_and_cleared()
+    + List.filled_by(4, at => ekhult_pine("G{at + 1}", november(4 + at, 8), boards: 13))
+    + [withdrawal_line("Ab", november(9, 8))]
+  stdout = """
+    Ekhult, pine: 6 deliveries
+      Next delivery: light inspection, 5 boards (old record: 5)
+
+      Delivery  Old size  New size  Old verdict  New verdict
+      Ab               8         8  accepted     withdrawn
+
+    Sample sizes differ for 0 of 6 deliveries, and for 0 still to come.
+
+    """
+  expect run_timber(lines) == CommandResult { stdout }
+}
+
+test "a resubmission of a withdrawn resubmission still keeps the load out of a streak"
+    with scenarios {
+  lines = resubmitted_and_cleared() + [
+    withdrawal_line("Ab", november(4, 8)),
+    ekhult_pine("Ac", november(5, 8), boards: 13, resubmits: "Ab"),
+    ekhult_pine("G1", november(6, 8), boards: 13),
+    takeover_line(november(1, 0)),
+  ]
+  stdout = """
+    Ekhult, pine: 4 deliveries
+      Next delivery: normal inspection, 8 boards (old record: 8)
+      To reach light inspection: 4 more accepted in a row
+      Takeover at 2026-11-01 00:00 UTC, after 0 deliveries: normal inspection, 8 boards (old record: 8)
+
+      Delivery  Old size  New size  Old verdict  New verdict
+      Ab               8         8  accepted     withdrawn
+
+    Sample sizes differ for 0 of 4 deliveries, and for 0 still to come.
+
+    """
+  expect run_timber(lines) == CommandResult { stdout }
+}
+
 test "a withdrawal can't come before its delivery begins" with scenarios {
   lines = [
     ekhult_pine("D1", november(2, 8)),

@@ -1,5 +1,5 @@
-// Writes a history's lines as JSON, for all the tests. These types check nothing, and their times
-// are text, so they can also make lines that the program has to refuse.
+// Writes rules and a history's lines as JSON, for all the tests. These types check nothing, and
+// their times are text, so they can also make input that the program has to refuse.
 import json { Json }
 import ./old_record { Board, Grade }
 
@@ -37,3 +37,19 @@ pub table board_of(grade: Grade) -> Board {
 pub fn Correction.new(delivery: Str, at: Str, board: Int, grade: Grade) -> Correction {
   Correction { delivery, at, board, moisture: board_of(grade).moisture, warp: board_of(grade).warp }
 }
+
+pub data GivenPlan { sample_size: Int, defects_allowed: Int = 1 }
+
+// The defaults are the example's rules.
+pub data GivenRules {
+  light: GivenPlan = GivenPlan { sample_size: 5 },
+  normal: GivenPlan = GivenPlan { sample_size: 8 },
+  strict: GivenPlan = GivenPlan { sample_size: 13 },
+  accepted_for_light: Int = 5,
+  accepted_to_leave_strict: Int = 3,
+  rejected_for_strict: Int = 2,
+  rejection_window: Int = 5,
+  skip_after: Int? = none,  // There's no such rule.
+}
+
+pub GivenRules is Json
