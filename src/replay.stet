@@ -245,7 +245,7 @@ proof fn ledger_has_the_level(
   levels.switching_follows_the_table(rules, book.track.outcomes)
 }
 
-// That only changes as one of its resubmissions begins, or is withdrawn.
+// Only a resubmission's beginning or its withdrawal changes whether its load counts as resubmitted.
 proof fn when_a_load_counts_as_resubmitted(supply: Supply, now: Size) {
   require now < supply.events.size
 

@@ -124,6 +124,8 @@ fn start_times(events: [RawEvent]) -> Map<Text, Moment> {
 // before that instant. A revision is a correction or a withdrawal.
 type Turn = result | revision | other
 
+// A result goes by its own line and not by `starts`, so that it follows its own beginning even if
+// its id is used twice.
 fn RawEvent.turn(self, starts: Map<Text, Moment>) -> Turn {
   (turn, began): (Turn, Moment?) = match @action {
     :began(_) => return :other

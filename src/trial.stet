@@ -6,8 +6,8 @@ import ./replay { Finding }
 import ./rules { Rules }
 import ./switching { Track }
 
-// It has to mislead about none of its deliveries, and each system, replaying it alone, has to end
-// in the size that it has in the difference.
+// The excerpt mustn't mislead about any of its deliveries, and replayed alone, it has to end in the
+// difference's two sizes.
 pub fn passes(rules: Rules, whole: Comparison, part: Excerpt, sizes: Sizes) -> Bool {
   if lacks_a_withdrawal(whole, part) or counts_a_resubmitted_load(whole, part) { return false }
   if is_hopeless(rules, whole, part, sizes.by_rules) { return false }  // This is only for speed.

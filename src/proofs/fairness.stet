@@ -109,7 +109,7 @@ pub proof fn a_defect_never_lightens(rules: Rules, supply: Supply, old_plans: [P
 }
 
 // Worse boards can put later loads under other plans, and so change their verdicts too. That never
-// ends in lighter inspection, unless a stricter plan allows more defects (see NOTES.md), or
+// ends in lighter inspection, unless a stricter plan allows more defects (see README.md), or
 // the old record gives the worse timber an easier plan.
 pub proof fn worse_boards_never_lighten(
   rules: Rules,
