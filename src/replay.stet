@@ -99,7 +99,10 @@ pub fn by_rules(rules: Rules, supply: Supply, old_plans: [Plan]) -> RulesReplay 
 
   var book = Ledger.new(rules), findings = List<Finding>(), past_levels = List<Level>()
   for now in 0..supply.events.size {
+    // The ledger and the findings are up to date.
     invariant is_replayed_to(rules, supply, old_plans, now, book, findings)
+
+    // So are the levels.
     invariant past_levels.size == now
       and every at, level in past_levels { level == level_at(rules, supply, old_plans, at) }
 
